@@ -1,0 +1,62 @@
+// Which of a sorter's choices may be used to estimate her cutoffs for a defect.
+import json { Json }
+import ./grading { Defect, Fruit, Grade, Limits, Line }
+
+// Only this many of her latest oranges count for a defect, so the estimate follows her as she
+// learns.
+pub const remembered = 60
+
+// She has to judge this many on each side of a limit before anything is said about her line.
+pub const needed_per_side = 3
+
+// One choice. The true grade isn't kept, since it follows from whatever the limits are now.
+pub data Judgement { fruit: Fruit, chosen: Grade }
+
+pub Judgement is Json
+
+// The estimator accepts nothing but this type, so no other orange can reach it.
+pub type Evidence {
+  pub readonly limits: Limits,
+  pub readonly defect: Defect,
+  pub readonly judgements: List<Judgement>,
+}
+  claim every judgement in @judgements { @limits.sole_defect(judgement.fruit) == @defect }
+  claim @judgements.size <= remembered
+
+// Picks out the latest oranges that this defect decided alone, from a history that's oldest first.
+pub fn Evidence.new(history: [Judgement], limits: Limits, defect: Defect) -> Evidence {
+  spec decided = history.filter(judgement => limits.sole_defect(judgement.fruit) == defect)
+  claim result.judgements == decided[max(0, decided.size - remembered)..]
+  claim result.limits == limits and result.defect == defect
+
+  usable = history.filter(judgement => limits.sole_defect(judgement.fruit) == defect)
+  Evidence { limits, defect, judgements: usable[max(0, usable.size - remembered)..] }
+}
+
+// How some oranges fall about a line, by the supervisor's limit and by the sorter's own choices.
+pub data Sides { within: Size, over: Size, kept: Size, sent_down: Size }
+
+pub fn count_sides(judgements: [Judgement], limits: Limits, defect: Defect, line: Line) -> Sides {
+  claim result.within == judgements.count(it => it.fruit.amount(defect) <= limits.at(defect, line))
+  claim result.over == judgements.count(it => it.fruit.amount(defect) > limits.at(defect, line))
+  claim result.kept == judgements.count(it => line.keeps(it.chosen))
+  claim result.sent_down == judgements.count(it => not line.keeps(it.chosen))
+
+  limit = limits.at(defect, line)
+  Sides {
+    within: judgements.count(it => it.fruit.amount(defect) <= limit),
+    over: judgements.count(it => it.fruit.amount(defect) > limit),
+    kept: judgements.count(it => line.keeps(it.chosen)),
+    sent_down: judgements.count(it => not line.keeps(it.chosen)),
+  }
+}
+
+pub fn Evidence.sides(self, line: Line) -> Sides {
+  count_sides(@judgements, @limits, @defect, line)
+}
+
+// "Both sides" is meant in both senses. She has seen oranges on each side of the limit, and she has
+// put one on each side of her own line, since until then there's no telling where that is.
+pub fn Sides.are_both_judged(self) -> Bool {
+  @within >= needed_per_side and @over >= needed_per_side and @kept > 0 and @sent_down > 0
+}

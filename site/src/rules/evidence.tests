@@ -1,0 +1,26 @@
+import ./grading { usual_limits }
+import ./samples { judged }
+
+test "clean oranges, mixed ones and those with another defect aren't evidence" {
+  mixed = Judgement { fruit: Fruit { scar: 150, green: 55 }, chosen: :juice }
+  history = judged(:scar, [20, 5, 40], :local) + [mixed] + judged(:green, [70], :local)
+  expect Evidence(history, usual_limits, :scar).judgements.map(it => it.fruit.scar) == [20, 40]
+  expect Evidence(history, usual_limits, :green).judgements.size == 1
+  expect Evidence(history, usual_limits, :shape).judgements.is_empty()
+}
+
+test "the oldest evidence is the first to go" {
+  history = judged(:scar, [11, 12], :local) + judged(:scar, List.filled(59, 50), :local)
+  kept = Evidence(history, usual_limits, :scar).judgements
+  expect kept.size == 60 and kept[0].fruit.scar == 12
+}
+
+test "each line has its own sides, and an orange at the limit is within it" {
+  history = judged(:scar, [10, 30], :export)
+    + judged(:scar, [29, 31, 100], :local)
+    + judged(:scar, [90], :juice)
+  evidence = Evidence(history, usual_limits, :scar)
+  expect evidence.sides(:export) == Sides { within: 3, over: 3, kept: 2, sent_down: 4 }
+  expect evidence.sides(:local) == Sides { within: 6, over: 0, kept: 5, sent_down: 1 }
+  expect evidence.sides(:export).are_both_judged() and not evidence.sides(:local).are_both_judged()
+}
