@@ -1,0 +1,24 @@
+// A pretend sorter, whose habits are known. Tests check that the drill finds them.
+import random { Rng }
+import ./grading { Defect, Fruit, Grade, Limits }
+
+pub data Habit {
+  cutoff: F64 = 1.0,      // Her cutoffs, as a multiple of the supervisor's limits.
+  noise: F64 = 0.12,      // The standard deviation of what she sees, on a logarithmic scale.
+  spots_look: F64 = 1.0,  // How large scattered spots look to her, beside the same area in a patch.
+}
+
+pub data Eye { scar: Habit = Habit {}, green: Habit = Habit {}, shape: Habit = Habit {} }
+
+// She misjudges each defect a little, and then grades by the worst, as she was taught.
+pub fn Eye.choose(self, fruit: Fruit, limits: Limits, edit rng: Rng) -> Grade {
+  var worst = Grade.export
+  for (defect, habit) in [(Defect.scar, @scar), (Defect.green, @green), (Defect.shape, @shape)] {
+    pattern = habit.spots_look.pow(if fruit.is_scattered { 0.5 } else { -0.5 })
+    seen = F64(fruit.amount(defect)) * pattern * (habit.noise * rng.normal()).exp() / habit.cutoff
+    if seen > F64(limits.at(defect, :local)) { return :juice }
+    if seen > F64(limits.at(defect, :export)) { worst = :local }
+  }
+
+  worst
+}
