@@ -1,0 +1,153 @@
+// What the page may say about a sorter, and when it has to hold its tongue.
+import ./evidence { Evidence, Judgement, Sides, count_sides }
+import ./fit { Estimate, fit }
+import ./grading { Defect, Limits, Line }
+
+// A cutoff that's off by less than this percentage of the limit isn't worth correcting.
+pub const tolerance = 10
+
+// She's only said to be on the line once her whole range is within this percentage of it.
+const widest_match = 25
+
+// A wobble of more than this percentage is inconsistent.
+pub const widest_steady_wobble = 25
+
+pub type Leaning = strict | lenient | on_the_line | unclear
+pub type Steadiness = steady | inconsistent | unclear
+
+pub data Finding<Verdict> { estimate: Estimate, verdict: Verdict }
+
+pub data LineReport { line: Line, limit: Int, sides: Sides, cutoff: Finding<Leaning>? }
+
+// A finding is none until she has judged enough to have one. The views draw only from this.
+pub type Assessment {
+  pub readonly evidence: Evidence,
+  pub readonly export: LineReport,
+  pub readonly local: LineReport,
+  pub readonly wobble: Finding<Steadiness>?,
+  pub readonly scatter: Finding<Leaning>?,
+}
+
+pub fn Assessment.at(self, line: Line) -> LineReport {
+  match line {
+    :export => @export
+    :local => @local
+  }
+}
+
+pub fn assess(history: [Judgement], limits: Limits, defect: Defect) -> Assessment {
+  spec judged = result.evidence.judgements
+  claim result.evidence == Evidence(history, limits, defect)
+
+  // No leaning is reported until she has judged both sides, and one always is from then on.
+  claim every line: Line {
+    (result.at(line).cutoff is not none) == has_judged_both_sides(judged, limits, defect, line)
+  }
+
+  claim (result.wobble is none) == (result.export.cutoff is none and result.local.cutoff is none)
+  claim if result.scatter is not none {
+    defect.can_scatter and any line: Line {
+      has_judged_both_sides(judged.filter(it => it.fruit.is_scattered), limits, defect, line)
+        and has_judged_both_sides(
+          judged.filter(it => not it.fruit.is_scattered),
+          limits,
+          defect,
+          line,
+        )
+    }
+  }
+
+  // She isn't accused of a fault while her range leaves room for doubt.
+  claim every line: Line {
+    if result.at(line).cutoff is some(found) {
+      (found.verdict != :strict or found.estimate.high < limits.at(defect, line))
+        and (found.verdict != :lenient or found.estimate.low > limits.at(defect, line))
+    }
+  }
+
+  claim if result.wobble is some(found) {
+    found.verdict != :inconsistent or found.estimate.low > 25
+  }
+
+  assess_evidence(Evidence(history, limits, defect))
+}
+
+// An orange that this defect didn't decide alone changes nothing that's said about the defect,
+// wherever it comes in her history and whichever bin she put it in.
+pub proof fn ignores_other_fruit(
+  before: [Judgement],
+  other: Judgement,
+  after: [Judgement],
+  limits: Limits,
+  defect: Defect,
+) {
+  require limits.sole_defect(other.fruit) != defect
+  require before.size + after.size < Size.max_items()
+  claim identical(
+    assess(before + [other] + after, limits, defect),
+    assess(before + after, limits, defect),
+  )
+}
+
+spec fn has_judged_both_sides(
+  judged: [Judgement],
+  limits: Limits,
+  defect: Defect,
+  line: Line,
+) -> Bool {
+  judged.count(it => it.fruit.amount(defect) <= limits.at(defect, line)) >= 3
+    and judged.count(it => it.fruit.amount(defect) > limits.at(defect, line)) >= 3
+    and judged.count(it => line.keeps(it.chosen)) >= 1
+    and judged.count(it => not line.keeps(it.chosen)) >= 1
+}
+
+fn assess_evidence(evidence: Evidence) -> Assessment {
+  found = fit(evidence)
+  export = report_line(evidence, :export, found.export)
+  local = report_line(evidence, :local, found.local)
+  has_a_line = export.cutoff is not none or local.cutoff is not none
+  can_compare = evidence.defect.can_scatter
+    and (has_judged_both_patterns(evidence, :export) or has_judged_both_patterns(evidence, :local))
+  wobble = Finding { estimate: found.wobble, verdict: steadiness(found.wobble) }
+
+  Assessment {
+    evidence,
+    export,
+    local,
+    wobble: if has_a_line { wobble } else { none },
+    scatter: if can_compare { compare(found.scatter, 100) } else { none },
+  }
+}
+
+fn report_line(evidence: Evidence, line: Line, estimate: Estimate) -> LineReport {
+  (limit, sides) = (evidence.limits.at(evidence.defect, line), evidence.sides(line))
+  if not sides.are_both_judged() { return LineReport { line, limit, sides, cutoff: none } }
+  LineReport { line, limit, sides, cutoff: compare(estimate, limit) }
+}
+
+// Spots can only be compared with patches once she has judged both sides of a line in each.
+fn has_judged_both_patterns(evidence: Evidence, line: Line) -> Bool {
+  spots = evidence.judgements.filter(it => it.fruit.is_scattered)
+  patches = evidence.judgements.filter(it => not it.fruit.is_scattered)
+  count_sides(spots, evidence.limits, evidence.defect, line).are_both_judged()
+    and count_sides(patches, evidence.limits, evidence.defect, line).are_both_judged()
+}
+
+fn compare(estimate: Estimate, target: Int) -> Finding<Leaning> {
+  Finding { estimate, verdict: leaning(estimate, target) }
+}
+
+fn leaning(estimate: Estimate, target: Int) -> Leaning {
+  if 100 * (estimate.best - target).abs() >= tolerance * target {
+    if estimate.high < target { return :strict }
+    return if estimate.low > target { :lenient } else { :unclear }
+  }
+
+  reach = max(target - estimate.low, estimate.high - target)
+  if 100 * reach <= widest_match * target { :on_the_line } else { :unclear }
+}
+
+fn steadiness(wobble: Estimate) -> Steadiness {
+  if wobble.low > widest_steady_wobble { return :inconsistent }
+  if wobble.high <= widest_steady_wobble { :steady } else { :unclear }
+}

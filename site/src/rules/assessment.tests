@@ -1,0 +1,54 @@
+import ./grading { usual_limits }
+import ./samples { judged }
+
+fn leaning_of(low: Int, best: Int, high: Int) -> Leaning {
+  leaning(Estimate { low, best, high }, 100)
+}
+
+test leaning_of {
+  70, 90, 99    => :strict
+  70, 85, 100   => :unclear
+  101, 110, 130 => :lenient
+  100, 120, 130 => :unclear
+  88, 91, 95    => :on_the_line
+  75, 100, 125  => :on_the_line
+  74, 100, 110  => :unclear
+  90, 100, 126  => :unclear
+}
+
+fn steadiness_of(low: Int, high: Int) -> Steadiness {
+  steadiness(Estimate { low, best: low, high })
+}
+
+test steadiness_of {
+  10, 25 => :steady
+  10, 26 => :unclear
+  25, 60 => :unclear
+  26, 60 => :inconsistent
+}
+
+fn assess_scars(history: [Judgement]) -> Assessment { assess(history, usual_limits, :scar) }
+
+test "however plainly strict she is, nothing is said until the third orange over the limit" {
+  within = judged(:scar, [9, 10, 11, 12], :export) + judged(:scar, [16, 18, 20, 22, 25, 28], :local)
+  early = assess_scars(within + judged(:scar, [35, 40], :local))
+  expect early.export.cutoff is none and early.wobble is none and early.scatter is none
+
+  ready = assess_scars(within + judged(:scar, [35, 40, 45], :local))
+  expect ready.export.cutoff?.verdict == :strict and ready.wobble is not none
+  expect ready.local.cutoff is none
+}
+
+test "someone who exports everything has no line to report" {
+  found = assess_scars(judged(:scar, [10, 20, 25, 40, 60, 120, 150, 200], :export))
+  expect found.export.cutoff is none and found.local.cutoff is none
+}
+
+test "spots are only compared with patches once both have been judged on both sides" {
+  patches = judged(:scar, [18, 22, 24], :export) + judged(:scar, [26, 28, 32, 35, 40], :local)
+  kept_spots = judged(:scar, [20, 25, 30, 35, 40, 45], :export, is_scattered: true)
+  expect assess_scars(patches + kept_spots).scatter is none
+
+  sent_down_spots = judged(:scar, [50, 55, 60], :local, is_scattered: true)
+  expect assess_scars(patches + kept_spots + sent_down_spots).scatter?.verdict == :lenient
+}
