@@ -10,7 +10,7 @@ pub const tolerance = 10
 const widest_match = 25
 
 // A wobble of more than this percentage is inconsistent.
-pub const widest_steady_wobble = 25
+pub const widest_steady_wobble = 20
 
 pub type Leaning = strict | lenient | on_the_line | unclear
 pub type Steadiness = steady | inconsistent | unclear
@@ -66,7 +66,7 @@ pub fn assess(history: [Judgement], limits: Limits, defect: Defect) -> Assessmen
   }
 
   claim if result.wobble is some(found) {
-    found.verdict != :inconsistent or found.estimate.low > 25
+    found.verdict != :inconsistent or found.estimate.low > 20
   }
 
   assess_evidence(Evidence(history, limits, defect))

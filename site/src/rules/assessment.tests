@@ -21,10 +21,10 @@ fn steadiness_of(low: Int, high: Int) -> Steadiness {
 }
 
 test steadiness_of {
-  10, 25 => :steady
-  10, 26 => :unclear
-  25, 60 => :unclear
-  26, 60 => :inconsistent
+  10, 20 => :steady
+  10, 21 => :unclear
+  20, 60 => :unclear
+  21, 60 => :inconsistent
 }
 
 fn assess_scars(history: [Judgement]) -> Assessment { assess(history, usual_limits, :scar) }

@@ -74,7 +74,7 @@ fn Tally.weigh_width(edit self, evidence: Evidence, width: Int) {
   reach = if evidence.defect.can_scatter { shift_reach } else { 0 }
 
   for shift in -reach..=reach {
-    prior = bell(width - width_count / 2, 2.5) * bell(shift, 3.5)
+    prior = bell(width - width_count / 2, 3.5) * bell(shift, 3.5)
     (export, local) = (export_curves.weights(shift), local_curves.weights(shift))
     (export_total, local_total) = (export.sum(), local.sum())
     for at in 0..export.size {

@@ -1,6 +1,8 @@
 // A pretend sorter, whose habits are known. Tests check that the drill finds them.
 import random { Rng }
+import ./evidence { Judgement }
 import ./grading { Defect, Fruit, Grade, Limits }
+import ./serving { serve }
 
 pub data Habit {
   cutoff: F64 = 1.0,      // Her cutoffs, as a multiple of the supervisor's limits.
@@ -21,4 +23,12 @@ pub fn Eye.choose(self, fruit: Fruit, limits: Limits, edit rng: Rng) -> Grade {
   }
 
   worst
+}
+
+// She grades this many more oranges, as the drill serves them.
+pub fn Eye.drill(self, edit history: List<Judgement>, count: Size, limits: Limits, edit rng: Rng) {
+  for _ in 0..count {
+    fruit = serve(history, limits, u32.wrap(rng.next()))
+    history.push(Judgement { fruit, chosen: @choose(fruit, limits, edit rng) })
+  }
 }

@@ -1,0 +1,91 @@
+// These run the whole drill on pretend sorters, to see whether it finds the habits that they have.
+import ./assessment { Assessment, assess }
+import ./grading { Allowance, usual_limits }
+import ./pretend { Eye, Habit }
+
+fn drilled(eye: Eye, count: Size, seed: Int) -> List<Judgement> {
+  var rng = random.new(seed), history = List<Judgement>()
+  eye.drill(edit history, count, usual_limits, edit rng)
+  history
+}
+
+// What's found about scars in twenty people with the same habit, once their evidence is full.
+fn twenty_with(habit: Habit) -> List<Assessment> {
+  List.filled_by(20, seed => assess(drilled(Eye { scar: habit }, 220, seed), usual_limits, :scar))
+}
+
+test "a strict, steady sorter is found to be strict, and never inconsistent" {
+  set_time_limit(120s)
+  found = twenty_with(Habit { cutoff: 0.7 })
+  expect found.all(
+    it => it.export.cutoff?.verdict == :strict and it.local.cutoff?.verdict == :strict
+  )
+  expect found.all(it => 60 <= (it.local.cutoff?.estimate.best else 0) <= 80)
+  expect found.count(it => it.wobble?.verdict == :steady) >= 15
+  expect found.all(it => it.wobble?.verdict != :inconsistent)
+}
+
+test "an inconsistent sorter is found to be inconsistent, and seldom strict" {
+  set_time_limit(120s)
+  found = twenty_with(Habit { noise: 0.8 })
+  expect found.count(it => it.wobble?.verdict == :inconsistent) >= 15
+  expect found.all(it => it.wobble?.verdict != :steady)
+  expect found.count(it => it.export.cutoff?.verdict == :strict) <= 3
+}
+
+test "a sorter who overlooks scattered spots is found out, and one who doesn't is cleared" {
+  set_time_limit(120s)
+  expect twenty_with(Habit { spots_look: 0.6 }).all(it => it.scatter?.verdict == :lenient)
+  expect twenty_with(Habit {}).count(it => it.scatter?.verdict == :on_the_line) >= 15
+}
+
+test "the oranges gather round her own cutoffs, and not the supervisor's" {
+  history = drilled(Eye { shape: Habit { cutoff: 1.5 } }, 200, each(0..3))
+  shapes = Evidence(history, usual_limits, :shape).judgements.map(it => it.fruit.shape)
+  latest = shapes[shapes.size - 30..]
+
+  // Her cutoffs are at 15% and 36%, and the limits are 10% and 24%.
+  expect latest.count(shape => 110 <= shape <= 200 or 265 <= shape <= 480) >= 22
+}
+
+test "someone who is far off still gets both sides of every limit, all through a long drill" {
+  set_time_limit(120s)
+  habit = Habit { cutoff: each(0.5, 2.0) }
+  history = drilled(Eye { scar: habit, green: habit, shape: habit }, 400, 1)
+  for count in 100..=400 by 10 {
+    for defect in Defect.all {
+      evidence = Evidence(history[..count], usual_limits, defect)
+      expect Line.all.all(line => evidence.sides(line).are_both_judged())
+    }
+  }
+}
+
+test "most oranges have one defect, some have two, and every defect gets its turn" {
+  history = drilled(Eye {}, 140, 1)
+  expect 10 <= history.count(it => usual_limits.sole_defect(it.fruit) is none) <= 30
+  expect Defect.all.all(
+    defect => 35 <= Evidence(history, usual_limits, defect).judgements.size <= 45
+  )
+}
+
+test "an orange can be served for any limits and history, and its marks fit on its peel" (
+  history: List<Judgement>,
+  limits: Limits,
+  seed: u32,
+) {
+  fruit = serve(history, limits, seed)
+  expect fruit.scar + fruit.green <= 850
+}
+
+test "someone who always picks the same bin can be served under the most extreme limits" {
+  limit = each(10, 250)
+  chosen = each(grading.Grade.export, grading.Grade.juice)
+  allowance = Allowance { export: limit, local: limit }
+  limits = Limits { scar: allowance, green: allowance, shape: allowance }
+  var history = List<Judgement>()
+  for seed in 0..80 {
+    history.push(Judgement { fruit: serve(history, limits, u32(seed)), chosen })
+  }
+
+  expect history.all(it => it.fruit.scar + it.fruit.green <= 850)
+}
