@@ -10,7 +10,11 @@ pub const remembered = 60
 pub const needed_per_side = 3
 
 // One choice. The true grade isn't kept, since it follows from whatever the limits are now.
-pub data Judgement { fruit: Fruit, chosen: Grade }
+pub data Judgement {
+  fruit: Fruit,
+  chosen: Grade,
+  led_to_references: Bool = false,  // She was shown reference oranges after this one.
+}
 
 pub Judgement is Json
 

@@ -1,0 +1,64 @@
+// Notices when her latest choices have slid to one side of a limit, so that it's time for
+// references.
+import ./evidence { Evidence, Judgement }
+import ./grading { Defect, Limits, Line }
+
+// A drift is looked for in this many of a defect's latest oranges.
+const recent = 12
+
+// It takes this many more misses one way than the other. Misses both ways are wobble, and not
+// drift.
+const misses_to_drift = 3
+
+pub type Direction = strict | lenient
+
+// Of the last `out_of` oranges with this defect, she missed `misses` in this direction.
+pub data Drift { defect: Defect, line: Line, direction: Direction, misses: Size, out_of: Size }
+
+// Only her latest orange can set off a drift, so the references follow the miss that they explain.
+pub fn find_drift(history: [Judgement], limits: Limits) -> Drift? {
+  // A drift is a leaning too, so it waits until she has judged both sides.
+  claim if result is some(drift) {
+    Evidence(history, limits, drift.defect).sides(drift.line).are_both_judged()
+  }
+
+  // She's never stopped after a right answer, or twice for the same orange.
+  claim if result is some(drift) {
+    history.last() is some(last)
+      and not last.led_to_references
+      and last.chosen != limits.grade(last.fruit)
+      and limits.sole_defect(last.fruit) == drift.defect
+  }
+
+  last = try history.last()
+  if last.led_to_references { return none }
+  evidence = Evidence(history, limits, try limits.sole_defect(last.fruit))
+  drift_at(evidence, :export, last) else drift_at(evidence, :local, last)
+}
+
+fn drift_at(evidence: Evidence, line: Line, last: Judgement) -> Drift? {
+  if not evidence.sides(line).are_both_judged() { return none }
+  direction = try miss(evidence, line, last)
+  latest = since_references(evidence.judgements)
+  misses = latest.count(it => miss(evidence, line, it) == direction)
+  opposite = latest.count(it => miss(evidence, line, it) is some(other) and other != direction)
+  if misses - opposite < misses_to_drift { return none }
+  Drift { defect: evidence.defect, line, direction, misses, out_of: latest.size }
+}
+
+// Misses that she has already been shown references for aren't held against her again.
+fn since_references(judgements: [Judgement]) -> [Judgement] {
+  shown_at = judgements.find_last_where(it => it.led_to_references) else -1
+  judgements[max(shown_at + 1, judgements.size - recent)..]
+}
+
+table direction_of(is_within: Bool, was_kept: Bool) -> Direction? {
+  true  | false => :strict
+  false | true  => :lenient
+  _     | _     => none
+}
+
+fn miss(evidence: Evidence, line: Line, judgement: Judgement) -> Direction? {
+  is_within = judgement.fruit.amount(evidence.defect) <= evidence.limits.at(evidence.defect, line)
+  direction_of(is_within, line.keeps(judgement.chosen))
+}
