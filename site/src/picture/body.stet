@@ -37,6 +37,12 @@ pub fn Body.radius(self, direction: Vector) -> F64 {
   ellipsoid * (1.0 + @lump * toward_lump * (2.5 * toward_lump * toward_lump - 1.5))
 }
 
+// A side from which it looks out of round, with the stem just in view.
+pub fn Body.profile(self) -> Vector {
+  sideways = @axis.unit_perpendicular() else panic("an axis has a length")
+  (sideways + stem * 0.2).normalize_or_zero()
+}
+
 pub fn Body.point(self, direction: Vector) -> Vector { direction * @radius(direction) }
 
 pub fn Body.normal(self, direction: Vector) -> Vector {

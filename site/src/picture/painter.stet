@@ -26,7 +26,13 @@ const glint: Vector = (light + vec3(0.0, 0.0, 1.0)).normalize_or_zero()
 data Corner { point: Vector, normal: Vector, u: F64, v: F64 }
 
 // An orange that's ready to be painted in a square of `size` pixels.
-pub type Model { size: Size, radius: F64, corners: List<Corner>, peel: Peel }
+pub type Model {
+  pub readonly telling_side: Vector,  // A side that shows its marks, or else its shape.
+  size: Size,
+  radius: F64,
+  corners: List<Corner>,
+  peel: Peel,
+}
 
 pub fn Model.new(fruit: Fruit, size: Size) -> Model {
   body = Body(fruit)
@@ -39,11 +45,13 @@ pub fn Model.new(fruit: Fruit, size: Size) -> Model {
 
   farthest = corners.map(corner => corner.point.length()).max() else 1.0
   peel_cells = max(48, size / 6)
+  surface = Peel(fruit, globe.grid(peel_cells), peel_cells)
   Model {
+    telling_side: if fruit.scar + fruit.green > 0 { surface.marked_side } else { body.profile() },
     size,
     radius: F64(size) * min(usual_radius, largest_radius / farthest),
     corners,
-    peel: Peel(fruit, globe.grid(peel_cells), peel_cells),
+    peel: surface,
   }
 }
 
@@ -135,7 +143,7 @@ fn Model.color_at(self, facing: Facing, u: F64, v: F64, normal: Vector, pores: P
   }
 
   // In a small picture the pores are finer than the pixels, and would only look like noise.
-  depth = min(0.17, @radius / 1000.0)
+  depth = min(0.24, @radius / 750.0)
   pitted = normal + (facing.across * pore.across + facing.along * pore.along) * depth
   lit(surface, pitted * (1.0 / pitted.length()))
 }

@@ -15,8 +15,9 @@ fn look(model: Model, from: Vector, pores: Pores) -> Seen {
     columns.add(i % side)
 
     // A shine adds the same to all three, so differences from blue tell the colors apart. That
-    // fails where red is at its top, which only happens on ripe peel.
-    if red < 255.0 and green - blue > 0.78 * (red - blue) {
+    // fails where red is at its top, which only happens on ripe peel. The two ratios are those
+    // of peel that's half way to each mark's color.
+    if red < 255.0 and green - blue > 0.71 * (red - blue) {
       seen.green += 1
     } else if blue > 0.14 * red and red < 200.0 {
       seen.scar += 1

@@ -12,13 +12,19 @@ import ./globe { Node, Vector, stem }
 // The radius of the stem's button, in radians.
 pub const stem_radius = 0.085
 
-const spot_count = 14
+const spot_count = 18
 
 // `scar` and `green` say how far inside such a mark a point is, in radians, and are negative
 // outside it. `tone` is a harmless mottling, from about -1 to 1.
 pub data Sample { scar: F64, green: F64, tone: F64 }
 
-pub type Peel { cells: Size, scar: List<F64>, green: List<F64>, tone: List<F64> }
+pub type Peel {
+  pub readonly marked_side: Vector,  // The middle of one mark, of the kind that there's more of.
+  cells: Size,
+  scar: List<F64>,
+  green: List<F64>,
+  tone: List<F64>,
+}
 
 // `nodes` is the globe's grid of that many cells.
 pub fn Peel.new(fruit: Fruit, nodes: [Node], cells: Size) -> Peel {
@@ -50,7 +56,9 @@ pub fn Peel.new(fruit: Fruit, nodes: [Node], cells: Size) -> Peel {
     if depth > 0.0 { free[i] = 0.0 }
   }
 
-  Peel { cells, scar, green: grow(green_marks, fruit.green, pushed, free, whole), tone }
+  green = grow(green_marks, fruit.green, pushed, free, whole)
+  marked_side = if fruit.scar >= fruit.green { scar_marks[0].middle } else { green_marks[0].middle }
+  Peel { marked_side, cells, scar, green, tone }
 }
 
 // What's on the peel at a point of one of the globe's faces.
@@ -79,7 +87,7 @@ fn Ripple.new(frequency: F64, edit rng: Rng) -> Ripple {
   Ripple {
     wave: globe.any_direction(edit rng) * frequency,
     phase: tau * rng.float(),
-    push: globe.any_direction(edit rng) * (0.42 / frequency),
+    push: globe.any_direction(edit rng) * (0.55 / frequency),
   }
 }
 

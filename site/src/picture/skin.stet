@@ -10,9 +10,9 @@ pub type Color = Vector
 
 const ripe: Color = vec3(1.0, 0.53, 0.05)
 const mottle: Color = vec3(0.0, 0.035, 0.01)
-const unripe: Color = vec3(0.4, 0.56, 0.11)
-const cork: Color = vec3(0.56, 0.41, 0.27)
-const scab: Color = vec3(0.38, 0.24, 0.13)
+const unripe: Color = vec3(0.42, 0.55, 0.1)
+const cork: Color = vec3(0.66, 0.48, 0.28)
+const scab: Color = vec3(0.42, 0.25, 0.12)
 const calyx: Color = vec3(0.47, 0.42, 0.17)
 const cut_stalk: Color = vec3(0.85, 0.77, 0.55)
 
@@ -20,12 +20,12 @@ pub data Skin { color: Color, gloss: F64 }
 
 // A mark is half way to its full color at its very edge, so a soft edge doesn't change its area.
 pub fn skin_of(sample: Sample, grain: F64) -> Skin {
-  greenness = ramp((sample.green + 0.008 * grain) / 0.035)
-  scarring = ramp((sample.scar + 0.004 * grain) / 0.012)
-  living = (ripe + mottle * sample.tone).mix(unripe + mottle * grain, greenness)
+  greenness = ramp((sample.green + 0.018 * grain) / 0.09)
+  scarring = ramp((sample.scar + 0.012 * grain) / 0.016)
+  living = (ripe + mottle * sample.tone).mix(unripe + mottle * (grain - sample.tone), greenness)
   if scarring == 0.0 { return Skin { color: living, gloss: 1.0 } }
 
-  dead = scab.mix(cork, ramp(sample.scar / 0.05 + 0.3 * grain + 0.2 * sample.tone - 0.3))
+  dead = scab.mix(cork, ramp(min(sample.scar / 0.1, 0.4) + 0.45 * grain + 0.25 * sample.tone - 0.3))
   Skin { color: living.mix(dead, scarring), gloss: 1.0 - 0.9 * scarring }
 }
 
@@ -41,37 +41,40 @@ pub fn Skin.under_stem(self, x: F64, y: F64) -> Skin {
 fn ramp(x: F64) -> F64 { (0.5 + x).clamp(0.0, 1.0) }
 
 // The slope of the peel in two directions, and a roughness from about -1 to 1.
-pub data Pore { across: F64 = 0.0, along: F64 = 0.0, grain: F64 = 0.0 }
+pub data Pore { across: F64, along: F64, grain: F64 }
 
-// A square of pitted peel, which is repeated over every orange.
-pub type Pores { tile: List<Pore> }
+// A square of pitted peel, which is repeated over every orange. It's read for every pixel, and in
+// a browser, lists of numbers are several times as quick to read as one list of Pores.
+pub type Pores { across: List<F64>, along: List<F64>, grain: List<F64> }
 
-const tile_size = 256
-const pit_count = 1500
+const tile_size = 128
+const pit_count = 380
 const pit_reach = 8
 
 pub fn Pores.new() -> Pores {
-  var rng = random.new(1), tile = List.filled(tile_size * tile_size, Pore {})
+  flat = List.filled(tile_size * tile_size, 0.0)
+  var rng = random.new(1), tile = Pores { across: flat, along: flat, grain: flat }
   for _ in 0..pit_count {
     (x, y) = (rng.below(tile_size), rng.below(tile_size))
     (width, roughness) = (2.0 + 1.8 * rng.float(), (tau * rng.float()).sin())
     for dy in -pit_reach..=pit_reach {
       for dx in -pit_reach..=pit_reach {
         depth = (-F64(dx * dx + dy * dy) / (width * width)).exp()
-        edit pore = tile[(y + dy).floor_mod(tile_size) * tile_size + (x + dx).floor_mod(tile_size)]
-        pore.across -= depth * F64(dx) / width
-        pore.along -= depth * F64(dy) / width
-        pore.grain += depth * roughness
+        at = (y + dy).floor_mod(tile_size) * tile_size + (x + dx).floor_mod(tile_size)
+        tile.across[at] -= depth * F64(dx) / width
+        tile.along[at] -= depth * F64(dy) / width
+        tile.grain[at] += depth * roughness
       }
     }
   }
 
-  Pores { tile }
+  tile
 }
 
-// The tile fits twice each way on a face of the globe.
-pub fn Pores.at(self, u: F64, v: F64) -> read Pore {
-  x = (u * 2.0 * tile_size).to_int_clamped(0, 2 * tile_size) % tile_size
-  y = (v * 2.0 * tile_size).to_int_clamped(0, 2 * tile_size) % tile_size
-  @tile[y * tile_size + x]
+// The tile fits four times each way on a face of the globe.
+pub fn Pores.at(self, u: F64, v: F64) -> Pore {
+  x = (u * 4.0 * tile_size).to_int_clamped(0, 4 * tile_size) % tile_size
+  y = (v * 4.0 * tile_size).to_int_clamped(0, 4 * tile_size) % tile_size
+  at = y * tile_size + x
+  Pore { across: @across[at], along: @along[at], grain: @grain[at] }
 }

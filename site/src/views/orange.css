@@ -1,0 +1,16 @@
+.orange {
+  aspect-ratio: 1;
+  border-radius: 50%;
+  cursor: grab;
+  touch-action: none;
+  user-select: none;
+}
+
+.orange:active { cursor: grabbing }
+
+canvas {
+  display: block;
+  width: 100%;
+  height: 100%;
+  filter: drop-shadow(0 0.5rem 0.5rem rgb(0 0 0 / 0.35));
+}
