@@ -13,6 +13,7 @@ pub const needed_per_side = 3
 pub data Judgement {
   fruit: Fruit,
   chosen: Grade,
+  took_ms: u32 = 0,
   led_to_references: Bool = false,  // She was shown reference oranges after this one.
 }
 

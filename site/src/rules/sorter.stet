@@ -1,0 +1,70 @@
+// One person's record of grading.
+import json { Json }
+import ./evidence { Judgement }
+import ./grading { Fruit, Limits }
+import ./serving
+
+// Oranges come in crates, which give a drill with no end somewhere to pause.
+pub const crate_size = 20
+
+// This is enough to fill every defect's evidence, and lets a whole crew fit in a browser's storage.
+pub const history_size = 300
+
+pub type Name = Text where 1 <= it.size <= 80
+
+pub type Sorter {
+  pub readonly id: Int,
+  pub name: Name,
+  // It's saved, so that a reload doesn't swap a hard orange for another.
+  pub readonly next_seed: u32,
+  pub readonly history: List<Judgement> = [],  // Her latest oranges, oldest first.
+  pub readonly graded: Int = 0,                // How many she has graded in all.
+}
+  claim @history.size <= history_size and @history.size <= @graded
+
+pub Sorter is Json
+
+pub fn Sorter.new(id: Int, take name: Name, seed: u32) -> Sorter {
+  Sorter { id, name, next_seed: seed }
+}
+
+pub fn Sorter.on_belt(self, limits: Limits) -> Fruit { serving.serve(@history, limits, @next_seed) }
+
+// Records her choice for the orange on the belt. One that has already been graded, as it may have
+// been in another tab, isn't counted twice.
+pub fn Sorter.record(edit self, judgement: Judgement, next_seed: u32) {
+  spec is_on_belt = judgement.fruit.seed == old @next_seed
+  claim if not is_on_belt { identical(self, old self) }
+  claim if is_on_belt {
+    @graded == old @graded + 1
+      and @next_seed == next_seed
+      and @history == (old @history)[max(0, old @history.size + 1 - history_size)..] + [judgement]
+  }
+
+  if judgement.fruit.seed != @next_seed { return }
+  if @history.size == history_size { @history.remove(0) }
+  @history.push(judgement)
+  (@graded, @next_seed) = (@graded + 1, next_seed)
+}
+
+pub fn Sorter.note_references_seen(edit self) {
+  if not @history.is_empty() { @history[@history.size - 1].led_to_references = true }
+}
+
+// A full crate stays the current one until the next orange is graded.
+pub fn Sorter.crate_number(self) -> Int { max(1, @graded.ceil_div(crate_size)) }
+
+pub fn Sorter.crate(self) -> [Judgement] { @latest(@graded - (@crate_number() - 1) * crate_size) }
+
+pub fn Sorter.latest(self, count: Int) -> [Judgement] { @history[max(0, @history.size - count)..] }
+
+// The median of her last crateful, so that one tea break doesn't spoil it.
+pub fn Sorter.usual_seconds(self) -> F64? {
+  times = @latest(crate_size).map(it => F64(it.took_ms) / 1000.0).sorted()
+  if times.is_empty() { return none }
+  (times[(times.size - 1) / 2] + times[times.size / 2]) / 2.0
+}
+
+pub fn count_right(judgements: [Judgement], limits: Limits) -> Size {
+  judgements.count(it => it.chosen == limits.grade(it.fruit))
+}
