@@ -1,8 +1,22 @@
-import ./rules/grading { Fruit }
-import ./views/orange { Orange }
+import site
+import widgets/shortcuts
+import ./bench
+import ./views/belt { Belt, bin_keys }
+
+const config = site.Config { base: "./" }
 
 view Page() {
-  <main class="flow narrow">
-    <Orange fruit={Fruit { scar: 30, seed: 1 }} size={440} label="A scarred orange"/>
-  </main>
+  var keys = shortcuts.Listener()
+
+  // A key that's held down would otherwise grade a stream of oranges unseen.
+  fn press(event: KeyEvent) {
+    if not event.repeat and @keys.press(event, bin_keys) is some(grade) { bench.grade(grade) }
+  }
+
+  <div class="page" on.keydown={press(event)}>
+    <header class="masthead">
+      <h1>"Grading Oranges " <em>"by Eye"</em></h1>
+    </header>
+    <main><Belt/></main>
+  </div>
 }

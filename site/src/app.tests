@@ -1,12 +1,96 @@
 import test_tabs { css, open_tab, wait }
+import ./drills { belt_colors, on_belt, open_after, put_in, saved }
+import ./rules/samples { judged }
 
-test "an orange is painted with its scar in view, and the arrow keys roll that away"
-    with test_tabs {
+with test_tabs
+
+test "each bin, and its key, records a choice for the orange that was shown" {
+  tab = open_after([])
+  shown = on_belt(tab)
+  for bin in ["Juice", "Export", "Local"] { put_in(tab, bin) }
+
+  for key in ["1", "2", "3"] {
+    wait(2s)
+    tab.press(key)
+  }
+
+  history = saved(tab).current().history
+  expect history.map(it => it.chosen.name).join(" ") == "juice export local export local juice"
+  expect history[0].fruit == shown and history[5].took_ms / 100 == 20
+}
+
+test "a double click or a held key grades just one orange" {
+  tab = open_after([])
+  wait(1s)
+  tab.double_click("Export")
+  expect saved(tab).current().graded == 1
+
+  wait(1s)
+  tab.key_down("2")
+  wait(1s)
+  tab.key_repeat("2")
+  tab.key_up("2")
+  expect saved(tab).current().graded == 2
+}
+
+test "the crate shows which were right, and the next orange starts a new one" {
+  tab = open_after(
+    judged(:scar, List.filled(13, 20), :export) + judged(:green, List.filled(7, 200), :local)
+  )
+  expect tab.texts(css(".crate p")) == ["Crate 1 · 13 of 20 right"]
+  expect tab.count(css(".pips .right")) == 13 and tab.count(css(".pips .wrong")) == 7
+  put_in(tab, saved(tab).limits.grade(on_belt(tab)).label)
+  expect tab.texts(css(".crate p")) == ["Crate 2 · 1 of 1 right"]
+    and tab.count(css(".pips i")) == 20
+}
+
+test "a reload keeps the orange on the belt, and grading brings another" {
+  tab = open_after([])
+  put_in(tab, "Local")
+  wait(1s)
+  before = belt_colors(tab)
+  tab.reload()
+  expect belt_colors(tab) == before
+  put_in(tab, "Local")
+  expect belt_colors(tab) != before
+}
+
+test "the rollers turn the orange until they're stopped" {
   tab = open_tab("/")
-  middle = tab.bounding_box(css("canvas")).width / 2.0
-  expect tab.color_at(css("canvas"), middle, middle).r < 200
-  for _ in 0..3 { tab.press_in(css(".orange"), "right") }
-
+  first = belt_colors(tab)
+  wait(200ms)
+  expect belt_colors(tab) != first
+  tab.click("Stop the rollers")
   wait(100ms)
-  expect tab.color_at(css("canvas"), middle, middle).r > 220
+  stopped = belt_colors(tab)
+  wait(1s)
+  expect belt_colors(tab) == stopped and tab.is_visible("Start the rollers")
+}
+
+test "a drag or an arrow key rolls the orange, and a drag that's cut short lets go of it" {
+  tab = open_after([])
+  first = belt_colors(tab)
+  tab.press_in("The orange to grade", "right")
+  wait(100ms)
+  pushed = belt_colors(tab)
+  expect pushed != first
+
+  tab.finger_down("The orange to grade", 100.0, 200.0)
+  tab.finger_move("The orange to grade", 250.0, 200.0)
+  tab.cancel_touch()
+  wait(100ms)
+  dragged = belt_colors(tab)
+  expect dragged != pushed
+
+  tab.point_at("The orange to grade", 150.0, 150.0)
+  wait(1s)
+  expect belt_colors(tab) == dragged
+}
+
+test "two tabs share one record, and show the same orange" {
+  (one, other) = (open_after([]), open_tab("/"))
+  put_in(one, "Export")
+  next = on_belt(one)
+  put_in(other, "Juice")
+  expect saved(one).current().graded == 2 and saved(one).current().history[1].fruit == next
 }

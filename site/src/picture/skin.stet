@@ -9,7 +9,7 @@ import ./peel { Sample, stem_radius }
 pub type Color = Vector
 
 const ripe: Color = vec3(1.0, 0.53, 0.05)
-const mottle: Color = vec3(0.0, 0.035, 0.01)
+const mottle: Color = vec3(0.0, 0.024, 0.01)
 const unripe: Color = vec3(0.42, 0.55, 0.1)
 const cork: Color = vec3(0.66, 0.48, 0.28)
 const scab: Color = vec3(0.42, 0.25, 0.12)

@@ -14,3 +14,11 @@ canvas {
   height: 100%;
   filter: drop-shadow(0 0.5rem 0.5rem rgb(0 0 0 / 0.35));
 }
+
+@media (prefers-reduced-motion: no-preference) {
+  canvas.arriving { animation: arrive 280ms ease-out }
+}
+
+@keyframes arrive {
+  from { opacity: 0; transform: translateY(-35%) scale(0.9) }
+}

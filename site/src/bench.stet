@@ -1,0 +1,37 @@
+// The page's state. Nearly all of it follows from the saved packhouse, so it can't go stale.
+import storage
+import ./rules/evidence { Judgement }
+import ./rules/grading { Grade }
+import ./rules/packhouse { Packhouse }
+
+// A press that comes sooner than this is the second half of a double click. She hasn't seen the
+// new orange yet, so it mustn't count as her opinion of it.
+const shortest_look = 300ms
+
+live store = storage.slot("packhouse", Packhouse())
+
+pub live limits = @store.value.limits
+pub live sorter = @store.value.current()
+pub live on_belt = @sorter.on_belt(@limits)
+
+pub var rollers_are_on = not Window.matches_media("(prefers-reduced-motion: reduce)")
+
+var shown_at = Clock.monotonic()
+
+task time_each_orange {
+  restart on @on_belt
+
+  @shown_at = Clock.monotonic()
+}
+
+pub fn grade(chosen: Grade) {
+  looked_for = Clock.monotonic() - @shown_at
+  if looked_for < shortest_look { return }
+  judgement = Judgement { fruit: @on_belt, chosen, took_ms: u32(min(looked_for, 1h).ms()) }
+  (id, seed) = (@sorter.id, new_seed())
+  @store.change(house => house.change_sorter(id, it => it.record(judgement, seed)))
+}
+
+pub fn toggle_rollers() { @rollers_are_on = not @rollers_are_on }
+
+fn new_seed() -> u32 { u32(Random.below(1 << 32)) }

@@ -1,0 +1,44 @@
+// What the page tests share.
+import json
+import test_tabs { BrowserTab, css, open_blank_tab, wait }
+import ./rules/evidence { Judgement }
+import ./rules/grading { Fruit }
+import ./rules/packhouse { Packhouse }
+
+// Opens the page for someone who has already made these choices. The rollers are off, since
+// painting every frame would only slow the tests.
+pub fn open_after(history: [Judgement]) -> BrowserTab {
+  var house = Packhouse()
+  for judgement in history {
+    fruit = Fruit { ..judgement.fruit, seed: house.current().next_seed }
+    house.change_sorter(1, it => it.record(Judgement { ..judgement, fruit }, fruit.seed + 1))
+  }
+
+  tab = open_blank_tab()
+  tab.set_reduced_motion(true)
+  tab.visit("/")
+  tab.store(:local, "packhouse", json.encode(house))
+  tab.reload()
+  tab
+}
+
+pub fn saved(tab: BrowserTab) -> Packhouse {
+  json.decode<Packhouse>(tab.stored(:local, "packhouse") else panic("nothing is saved"))
+}
+
+pub fn on_belt(tab: BrowserTab) -> Fruit { saved(tab).current().on_belt(saved(tab).limits) }
+
+// Looks at the orange for a second, and puts it in a bin.
+pub fn put_in(tab: BrowserTab, bin: Str) {
+  wait(1s)
+  tab.click(css(".bin", showing: bin))
+}
+
+// The colors on a grid of points over the orange on the belt.
+pub fn belt_colors(tab: BrowserTab) -> List<test_tabs.TestColor> {
+  step = tab.bounding_box(css(".stage canvas")).width / 8.0
+  List.filled_by(
+    9,
+    i => tab.color_at(css(".stage canvas"), step * F64(3 + i % 3), step * F64(3 + i / 3)),
+  )
+}
