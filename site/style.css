@@ -27,6 +27,40 @@ h3 { font-size: 1.1rem }
   padding: 0 1.25rem 2rem;
 }
 
+.panel {
+  display: grid;
+  align-content: start;
+  gap: 0.6rem;
+  padding: 1rem 1.15rem;
+  border: 1px solid var(--border);
+  border-radius: var(--radius-panel);
+  background: var(--card);
+}
+
+.grade { color: var(--grade-ink); font-weight: 600 }
+
+/* A finding's tone says what kind of trouble it is. Leaning and wobbling never share a color. */
+.tone-waiting { --tone: var(--muted-foreground); --tone-soft: transparent }
+.tone-unsure { --tone: var(--muted-foreground); --tone-soft: var(--secondary) }
+.tone-good { --tone: var(--success); --tone-soft: var(--success-soft) }
+.tone-leaning { --tone: var(--primary-text); --tone-soft: light-dark(#ffe9d2, #43260e) }
+.tone-wobbling { --tone: light-dark(#6a3fb5, #c4a8f5); --tone-soft: light-dark(#eee6fc, #322650) }
+
+.tag {
+  display: inline-block;
+  padding: 0 0.5rem;
+  border: 1px solid transparent;
+  border-radius: 1rem;
+  color: var(--tone);
+  background: var(--tone-soft);
+  font: 600 0.8rem/1.6 var(--font-sans);
+  letter-spacing: 0;
+  white-space: nowrap;
+}
+
+.tag.tone-waiting { border: 1px dashed var(--input); font-weight: 400 }
+.tag.tone-unsure { font-weight: 400 }
+
 .masthead {
   display: flex;
   flex-wrap: wrap;

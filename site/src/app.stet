@@ -1,7 +1,8 @@
 import site
 import widgets/shortcuts
 import ./bench
-import ./views/belt { Belt, bin_keys }
+import ./views/belt { bin_keys }
+import ./views/drill { Drill }
 
 const config = site.Config { base: "./" }
 
@@ -17,6 +18,6 @@ view Page() {
     <header class="masthead">
       <h1>"Grading Oranges " <em>"by Eye"</em></h1>
     </header>
-    <main><Belt/></main>
+    <main><Drill/></main>
   </div>
 }

@@ -1,7 +1,8 @@
 // The page's state. Nearly all of it follows from the saved packhouse, so it can't go stale.
 import storage
+import ./rules/assessment { assess }
 import ./rules/evidence { Judgement }
-import ./rules/grading { Grade }
+import ./rules/grading { Defect, Grade }
 import ./rules/packhouse { Packhouse }
 
 // A press that comes sooner than this is the second half of a double click. She hasn't seen the
@@ -13,6 +14,7 @@ live store = storage.slot("packhouse", Packhouse())
 pub live limits = @store.value.limits
 pub live sorter = @store.value.current()
 pub live on_belt = @sorter.on_belt(@limits)
+pub live assessments = Defect.all.map(defect => assess(@sorter.history, @limits, defect))
 
 pub var rollers_are_on = not Window.matches_media("(prefers-reduced-motion: reduce)")
 

@@ -1,5 +1,34 @@
 // How figures and findings are put into words.
+import ./rules/assessment { Finding, LineReport, Steadiness }
 import ./rules/grading { Defect }
+
+pub type Tone = waiting | unsure | good | leaning | wobbling
+
+pub data Verdict { label: Text, tone: Tone }
+
+const too_early = Verdict { label: "Too early", tone: :waiting }
+const not_sure = Verdict { label: "Not sure yet", tone: :unsure }
+
+pub fn leaning(report: LineReport) -> Verdict {
+  claim (result.tone == :waiting) == (report.cutoff is none)
+
+  found = report.cutoff else return too_early
+  match found.verdict {
+    :strict => Verdict { label: "Too strict", tone: :leaning }
+    :lenient => Verdict { label: "Too lenient", tone: :leaning }
+    :on_the_line => Verdict { label: "On the line", tone: :good }
+    :unclear => not_sure
+  }
+}
+
+pub fn steadiness(wobble: Finding<Steadiness>?) -> Verdict {
+  found = wobble else return too_early
+  match found.verdict {
+    :steady => Verdict { label: "Steady", tone: :good }
+    :inconsistent => Verdict { label: "Inconsistent", tone: :wobbling }
+    :unclear => not_sure
+  }
+}
 
 pub fn percent(tenths: Int) -> Text { "{tenths / 10}.{tenths % 10}%" }
 

@@ -1,0 +1,33 @@
+// The screen where she grades.
+import ../bench
+import ./belt { Belt }
+import ./feedback { Feedback }
+import ./progress { Progress }
+
+pub view Drill() {
+  <div class="drill">
+    <Belt/>
+    <aside>
+      if bench.sorter.history.last() is some(judgement) {
+        <Feedback judgement={judgement}/>
+        <Progress/>
+      } else {
+        <Welcome/>
+      }
+    </aside>
+  </div>
+}
+
+view Welcome() {
+  <section class="panel welcome">
+    <h2>"Where do you draw the line?"</h2>
+    <p>
+      "Look the orange over for scars, green patches and an odd shape, and put it in a bin. "
+      <strong>"Its worst defect sets its grade."</strong>
+    </p>
+    <p>
+      "After three crates or so, the drill can start to tell where your own lines are, and whether "
+      "your misses come from being too strict, too lenient or just inconsistent."
+    </p>
+  </section>
+}

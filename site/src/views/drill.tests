@@ -1,0 +1,43 @@
+import test_tabs { css }
+import ../drills { open_after, put_in }
+import ../rules/evidence { Judgement }
+import ../rules/grading { Fruit }
+import ../rules/samples { judged }
+
+with test_tabs
+
+test "the welcome gives way to the truth about the last orange" {
+  tab = open_after([])
+  expect tab.is_visible("Where do you draw the line?") and tab.count(css(".feedback")) == 0
+  put_in(tab, "Export")
+  expect not tab.is_visible("Where do you draw the line?") and tab.count(css(".feedback")) == 1
+}
+
+test "a wrong choice is corrected, with each defect's amount and grade" {
+  tab = open_after([Judgement { fruit: Fruit { scar: 40, green: 181, shape: 12 }, chosen: :local }])
+  expect tab.texts(css(".feedback h2")) == ["Juice, not Local"]
+  expect tab.texts(css(".feedback li"))
+    == ["Scars 4.0% Local", "Green 18.1% Juice", "Shape 1.2% Export"]
+  expect tab.has_text(css(".feedback"), "It's only practice, and doesn't move your lines.")
+
+  // The scars' meter runs to 16%, so the needle is a quarter of the way along.
+  (meter, needle) = (tab.bounding_boxes(css(".meter"))[0], tab.bounding_boxes(css(".meter b"))[0])
+  expect (needle.x + needle.width / 2.0).is_near(meter.x + meter.width / 4.0, 1.0)
+}
+
+test "a right choice says which lines it counts toward" {
+  tab = open_after(judged(:shape, [240], :local))
+  expect tab.texts(css(".feedback h2")) == ["Right: Local"]
+  expect tab.is_visible("It counts toward your lines for shape.")
+}
+
+test "no leaning shows until the third orange on the other side" {
+  strict = judged(:green, [18, 20, 22, 24], :export)
+    + judged(:green, [32, 36, 40, 44, 50, 56, 70, 80], :local)
+  tab = open_after(strict)
+  expect tab.texts(css(".progress .tag")) == List.filled(9, "Too early")
+
+  later = open_after(strict + judged(:green, [90], :local))
+  expect later.texts(css(".progress .tag"))[..5]
+    == ["Too early", "Too early", "Too early", "Too strict", "Too early"]
+}
