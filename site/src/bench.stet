@@ -1,6 +1,7 @@
 // The page's state. Nearly all of it follows from the saved packhouse, so it can't go stale.
 import storage
 import ./rules/assessment { assess }
+import ./rules/drift { find_drift }
 import ./rules/evidence { Judgement }
 import ./rules/grading { Defect, Grade }
 import ./rules/packhouse { Packhouse }
@@ -15,23 +16,31 @@ pub live limits = @store.value.limits
 pub live sorter = @store.value.current()
 pub live on_belt = @sorter.on_belt(@limits)
 pub live assessments = Defect.all.map(defect => assess(@sorter.history, @limits, defect))
+pub live drift = find_drift(@sorter.history, @limits)
 
 pub var rollers_are_on = not Window.matches_media("(prefers-reduced-motion: reduce)")
 
+live is_belt_in_view = @drift is none
 var shown_at = Clock.monotonic()
 
 task time_each_orange {
-  restart on @on_belt
+  restart on @on_belt, @is_belt_in_view
 
   @shown_at = Clock.monotonic()
 }
 
 pub fn grade(chosen: Grade) {
   looked_for = Clock.monotonic() - @shown_at
-  if looked_for < shortest_look { return }
+  if not @is_belt_in_view or looked_for < shortest_look { return }
   judgement = Judgement { fruit: @on_belt, chosen, took_ms: u32(min(looked_for, 1h).ms()) }
   (id, seed) = (@sorter.id, new_seed())
   @store.change(house => house.change_sorter(id, it => it.record(judgement, seed)))
+}
+
+pub fn leave_references() {
+  if Clock.monotonic() - @shown_at < shortest_look { return }
+  id = @sorter.id
+  @store.change(house => house.change_sorter(id, it => it.note_references_seen()))
 }
 
 pub fn toggle_rollers() { @rollers_are_on = not @rollers_are_on }

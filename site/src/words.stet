@@ -1,5 +1,6 @@
 // How figures and findings are put into words.
 import ./rules/assessment { Finding, LineReport, Steadiness }
+import ./rules/drift { Drift }
 import ./rules/grading { Defect }
 
 pub type Tone = waiting | unsure | good | leaning | wobbling
@@ -40,6 +41,21 @@ pub table measure(defect: Defect) -> Str {
 
 // A defect's name in the middle of a sentence.
 pub fn noun(defect: Defect) -> Text { defect.label.lower_ascii() }
+
+pub fn drift_sentence(drift: Drift) -> Text {
+  (latest, limit) =
+    ("Of your last {drift.out_of} with {kind(drift.defect)}", "{drift.line.name} limit")
+  match drift.direction {
+    :strict => "{latest}, you sent down {drift.misses} that were within the {limit}."
+    :lenient => "{latest}, you let through {drift.misses} that were over the {limit}."
+  }
+}
+
+table kind(defect: Defect) -> Str {
+  :scar  => "scars"
+  :green => "green patches"
+  :shape => "an odd shape"
+}
 
 test percent {
   0   => "0.0%"

@@ -1,7 +1,7 @@
 // Notices when her latest choices have slid to one side of a limit, so that it's time for
 // references.
 import ./evidence { Evidence, Judgement }
-import ./grading { Defect, Limits, Line }
+import ./grading { Defect, Fruit, Limits, Line, specimen }
 
 // A drift is looked for in this many of a defect's latest oranges.
 const recent = 12
@@ -34,6 +34,22 @@ pub fn find_drift(history: [Judgement], limits: Limits) -> Drift? {
   if last.led_to_references { return none }
   evidence = Evidence(history, limits, try limits.sole_defect(last.fruit))
   drift_at(evidence, :export, last) else drift_at(evidence, :local, last)
+}
+
+pub data References { within: Fruit, at_limit: Fruit, over: Fruit }
+
+// The oranges that put her right: one at the limit, and one a little to each side of it.
+pub fn Drift.references(self, limits: Limits, is_scattered: Bool) -> References {
+  claim result.at_limit.amount(@defect) == limits.at(@defect, @line)
+  claim @line.keeps(limits.grade(result.within)) and @line.keeps(limits.grade(result.at_limit))
+  claim not @line.keeps(limits.grade(result.over))
+
+  limit = limits.at(@defect, @line)
+  References {
+    within: specimen(@defect, limit * 7 / 10, is_scattered: is_scattered),
+    at_limit: specimen(@defect, limit, is_scattered: is_scattered),
+    over: specimen(@defect, limit * 14 / 10, is_scattered: is_scattered),
+  }
 }
 
 fn drift_at(evidence: Evidence, line: Line, last: Judgement) -> Drift? {

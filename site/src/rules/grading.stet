@@ -70,6 +70,12 @@ pub fn Fruit.having(self, defect: Defect, amount: Amount) -> Fruit {
   }
 }
 
+// An orange with just one defect, to show what an amount of it looks like. They all share a seed,
+// so that two side by side differ only in the amount.
+pub fn specimen(defect: Defect, amount: Amount, is_scattered: Bool = false) -> Fruit {
+  Fruit { is_scattered, seed: 2 }.having(defect, amount)
+}
+
 pub fn Limits.allowance(self, defect: Defect) -> Allowance {
   match defect {
     :scar => @scar

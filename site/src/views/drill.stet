@@ -3,10 +3,11 @@ import ../bench
 import ./belt { Belt }
 import ./feedback { Feedback }
 import ./progress { Progress }
+import ./references { References }
 
 pub view Drill() {
   <div class="drill">
-    <Belt/>
+    if bench.drift is some(drift) { <References drift={drift}/> } else { <Belt/> }
     <aside>
       if bench.sorter.history.last() is some(judgement) {
         <Feedback judgement={judgement}/>

@@ -1,0 +1,37 @@
+// When she drifts, the belt stops and shows her where the limit really is.
+import ../bench
+import ../rules/drift { Drift }
+import ../words
+import ./specimen { PatternSwitch, Specimen }
+
+pub view References(drift: Drift) {
+  // They start out with the pattern of the orange that she has just missed.
+  var is_scattered = bench.sorter.history.last()?.fruit.is_scattered else false
+  live shown = drift.references(bench.limits, @is_scattered)
+
+  <section class="references dark" aria-label="Reference oranges">
+    <header role="status">
+      <h2>"You're drifting {drift.direction.name} on {words.noun(drift.defect)}"</h2>
+      <p>"{words.drift_sentence(drift)} Here's where that line really is."</p>
+    </header>
+    <div class="specimens">
+      for (title, fruit) in [
+        ("Within", @shown.within),
+        ("At the limit", @shown.at_limit),
+        ("Over", @shown.over),
+      ]
+          key title {
+        grade = bench.limits.grade(fruit)
+        <Specimen fruit={fruit} defect={drift.defect} title={title} size={320}>
+          <span class="grade grade-{grade.name}">{grade.label}</span>
+        </Specimen>
+      }
+    </div>
+    <footer>
+      if drift.defect.can_scatter { <PatternSwitch is_scattered={edit @is_scattered}/> }
+      <button class="primary" autofocus on.click={bench.leave_references()}>
+        "Back to the belt"
+      </button>
+    </footer>
+  </section>
+}
