@@ -18,7 +18,8 @@
 html, body { background: var(--paper) }
 
 h1, h2, h3, p, figure { margin: 0 }
-h2 { font-size: 1.3rem }
+h2, h3 { font-family: var(--font-heading); font-weight: 700 }
+h2 { font-size: 1.35rem }
 h3 { font-size: 1.1rem }
 
 .page {
@@ -60,6 +61,22 @@ h3 { font-size: 1.1rem }
 
 .tag.tone-waiting { border: 1px dashed var(--input); font-weight: 400 }
 .tag.tone-unsure { font-weight: 400 }
+
+.screen { display: grid; grid-template-columns: minmax(0, 1fr); gap: 1rem }
+
+.screen > header {
+  display: flex;
+  flex-wrap: wrap;
+  align-items: end;
+  justify-content: space-between;
+  gap: 0.75rem 2rem;
+  padding-top: 0.5rem;
+}
+
+.screen > header h2 { font-size: 1.8rem }
+.screen > header p { max-width: 42rem; color: var(--muted-foreground) }
+
+[role="tabpanel"] { padding: 0 }
 
 .masthead {
   display: flex;

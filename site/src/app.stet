@@ -1,8 +1,10 @@
 import site
 import widgets/shortcuts
-import ./bench
+import widgets/tabs
+import ./bench { Screen }
 import ./views/belt { bin_keys }
 import ./views/drill { Drill }
+import ./views/limits { LimitsScreen }
 
 const config = site.Config { base: "./" }
 
@@ -17,7 +19,23 @@ view Page() {
   <div class="page" on.keydown={press(event)}>
     <header class="masthead">
       <h1>"Grading Oranges " <em>"by Eye"</em></h1>
+      <tabs.Tabs
+        id="screens"
+        aria-label="Screens"
+        items={Screen.all}
+        selected={bench.screen}
+        on.select={bench.show(value)}
+      >
+        view label(screen) { {screen.label} }
+      </tabs.Tabs>
     </header>
-    <main><Drill/></main>
+    <main>
+      <tabs.Panel id="screens">
+        match bench.screen {
+          :drill => <Drill/>
+          :limits => <LimitsScreen/>
+        }
+      </tabs.Panel>
+    </main>
   </div>
 }

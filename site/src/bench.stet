@@ -3,12 +3,19 @@ import storage
 import ./rules/assessment { assess }
 import ./rules/drift { find_drift }
 import ./rules/evidence { Judgement }
-import ./rules/grading { Defect, Grade }
+import ./rules/grading { Defect, Grade, Limits }
 import ./rules/packhouse { Packhouse }
 
 // A press that comes sooner than this is the second half of a double click. She hasn't seen the
 // new orange yet, so it mustn't count as her opinion of it.
 const shortest_look = 300ms
+
+pub table Screen | label: Str {
+  drill          | "Drill"
+  limits         | "Limits"
+}
+
+pub var screen = Screen.drill
 
 live store = storage.slot("packhouse", Packhouse())
 
@@ -20,7 +27,7 @@ pub live drift = find_drift(@sorter.history, @limits)
 
 pub var rollers_are_on = not Window.matches_media("(prefers-reduced-motion: reduce)")
 
-live is_belt_in_view = @drift is none
+live is_belt_in_view = @screen == :drill and @drift is none
 var shown_at = Clock.monotonic()
 
 task time_each_orange {
@@ -42,6 +49,10 @@ pub fn leave_references() {
   id = @sorter.id
   @store.change(house => house.change_sorter(id, it => it.note_references_seen()))
 }
+
+pub fn show(chosen: Screen) { @screen = chosen }
+
+pub fn set_limits(chosen: Limits) { @store.change(house => house.limits = chosen) }
 
 pub fn toggle_rollers() { @rollers_are_on = not @rollers_are_on }
 

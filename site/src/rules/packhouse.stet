@@ -1,7 +1,7 @@
 // Everything that's saved: the supervisor's limits, and the sorters who share this device.
 import json { Json }
 import unicode
-import ./grading { Allowance, Defect, Limits, usual_limits }
+import ./grading { Limits, usual_limits }
 import ./sorter { Name, Sorter }
 
 pub type NameProblem = blank | too_long | taken
@@ -19,19 +19,19 @@ pub type Packhouse {
 
 pub Packhouse is Json
 
+// The first orange that anybody sees is a good one to start on: well scarred, and a little green.
+const first_seed = 21
+
 pub fn Packhouse.new() -> Packhouse {
-  Packhouse { limits: usual_limits, sorters: [Sorter(1, "Guest", 1)], at_belt: 0, next_id: 2 }
+  Packhouse {
+    limits: usual_limits,
+    sorters: [Sorter(1, "Guest", first_seed)],
+    at_belt: 0,
+    next_id: 2,
+  }
 }
 
 pub fn Packhouse.current(self) -> read Sorter { @sorters[@at_belt] }
-
-pub fn Packhouse.set_allowance(edit self, defect: Defect, allowance: Allowance) {
-  match defect {
-    :scar => @limits.scar = allowance
-    :green => @limits.green = allowance
-    :shape => @limits.shape = allowance
-  }
-}
 
 // Sorters are named by id here and below, and one that another tab has removed is left alone.
 pub fn Packhouse.change_sorter(edit self, id: Int, change: fn(edit Sorter)) {

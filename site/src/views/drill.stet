@@ -1,5 +1,7 @@
 // The screen where she grades.
 import ../bench
+import ../rules/grading { Defect }
+import ../words { percent }
 import ./belt { Belt }
 import ./feedback { Feedback }
 import ./progress { Progress }
@@ -26,6 +28,23 @@ view Welcome() {
       "Look the orange over for scars, green patches and an odd shape, and put it in a bin. "
       <strong>"Its worst defect sets its grade."</strong>
     </p>
+    <ul class="allowances">
+      for defect in Defect.all {
+        allowance = bench.limits.allowance(defect)
+        <li>
+          <strong>{defect.label}</strong>
+          <span>
+            <span class="grade grade-export">"Export"</span>" to {percent(allowance.export)}"
+          </span>
+          <span>
+            <span class="grade grade-local">"Local"</span>" to {percent(allowance.local)}"
+          </span>
+        </li>
+      }
+    </ul>
+    <button class="primary" on.click={bench.show(:limits)}>
+      "See what those limits look like"
+    </button>
     <p>
       "After three crates or so, the drill can start to tell where your own lines are, and whether "
       "your misses come from being too strict, too lenient or just inconsistent."

@@ -1,0 +1,71 @@
+import test_tabs { css, wait }
+import ../drills { open_after, saved }
+import ../rules/grading { Allowance, Limits, usual_limits }
+import ../rules/samples { judged }
+
+with test_tabs
+
+test "the welcome leads to an orange at each limit" {
+  tab = open_after([])
+  expect tab.texts(css(".allowances li"))[1] == "Green Export to 6.0% Local to 18.0%"
+  tab.click("See what those limits look like")
+  expect tab.texts(css("figcaption")) == [
+    "Export limit 3.0% of the peel scarred",
+    "Local limit 10.0% of the peel scarred",
+    "Export limit 6.0% of the peel green",
+    "Local limit 18.0% of the peel green",
+    "Export limit 10.0% out of round",
+    "Local limit 24.0% out of round",
+  ]
+
+  // The belt is out of sight, so its keys do nothing.
+  wait(1s)
+  tab.press("1")
+  expect saved(tab).current().graded == 0
+  tab.click("Go to the belt")
+  expect tab.is_visible("The orange to grade")
+}
+
+test "saved limits mark past choices again" {
+  tab = open_after(judged(:green, [70], :export))
+  expect tab.texts(css(".feedback h2")) == ["Local, not Export"]
+  tab.click("Limits")
+  tab.click("Change the limits")
+  tab.type("Green, export limit in percent", "8")
+  tab.type("Green, local limit in percent", "25")
+  expect tab.is_visible("25.0% of the peel green")
+  tab.click("Save the limits")
+  expect saved(tab).limits == Limits { ..usual_limits, green: Allowance { export: 80, local: 250 } }
+  tab.click("Drill")
+  expect tab.texts(css(".feedback h2")) == ["Right: Export"]
+
+  tab.click("Limits")
+  tab.click("Change the limits")
+  tab.click("Use the usual ones")
+  tab.click("Save the limits")
+  expect saved(tab).limits == usual_limits
+}
+
+test "a change that isn't saved grades nothing, outlasts another screen, and can be canceled" {
+  tab = open_after(judged(:scar, [40], :export))
+  tab.click("Limits")
+  tab.click("Change the limits")
+  tab.type("Scars, export limit in percent", "5")
+  tab.click("Drill")
+  expect tab.texts(css(".feedback h2")) == ["Local, not Export"]
+  tab.click("Limits")
+  expect tab.is_visible("5.0% of the peel scarred")
+  tab.click("Cancel")
+  expect tab.is_visible("3.0% of the peel scarred") and tab.is_focused("Change the limits")
+  expect saved(tab).limits == usual_limits
+}
+
+test "an export limit can't be put above its local limit" {
+  tab = open_after([])
+  tab.click("Limits")
+  tab.click("Change the limits")
+  tab.press_in("Scars, export limit in percent", "end")
+  tab.press("right")
+  tab.click("Save the limits")
+  expect saved(tab).limits.scar == Allowance { export: 100, local: 100 }
+}
