@@ -5,6 +5,7 @@ import ./bench { Screen }
 import ./views/belt { bin_keys }
 import ./views/drill { Drill }
 import ./views/limits { LimitsScreen }
+import ./views/report { ReportScreen }
 
 const config = site.Config { base: "./" }
 
@@ -33,6 +34,7 @@ view Page() {
       <tabs.Panel id="screens">
         match bench.screen {
           :drill => <Drill/>
+          :report => <ReportScreen/>
           :limits => <LimitsScreen/>
         }
       </tabs.Panel>

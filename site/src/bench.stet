@@ -12,6 +12,7 @@ const shortest_look = 300ms
 
 pub table Screen | label: Str {
   drill          | "Drill"
+  report         | "Report"
   limits         | "Limits"
 }
 

@@ -1,6 +1,7 @@
 // How figures and findings are put into words.
-import ./rules/assessment { Finding, LineReport, Steadiness }
+import ./rules/assessment { Finding, Leaning, LineReport, Steadiness }
 import ./rules/drift { Drift }
+import ./rules/evidence { Sides, needed_per_side }
 import ./rules/grading { Defect }
 
 pub type Tone = waiting | unsure | good | leaning | wobbling
@@ -28,6 +29,56 @@ pub fn steadiness(wobble: Finding<Steadiness>?) -> Verdict {
     :steady => Verdict { label: "Steady", tone: :good }
     :inconsistent => Verdict { label: "Inconsistent", tone: :wobbling }
     :unclear => not_sure
+  }
+}
+
+pub fn scatter(finding: Finding<Leaning>?) -> Verdict {
+  found = finding else return too_early
+  match found.verdict {
+    :strict | :lenient => Verdict { label: "Fooled", tone: :leaning }
+    :on_the_line => Verdict { label: "Not fooled", tone: :good }
+    :unclear => not_sure
+  }
+}
+
+pub fn line_sentence(report: LineReport) -> Text {
+  cutoff = report.cutoff?.estimate else return still_needed(report.sides)
+  "You draw it at about {percent(cutoff.best)}, and probably between {percent(cutoff.low)} and "
+    + "{percent(cutoff.high)}. The limit is {percent(report.limit)}."
+}
+
+fn still_needed(sides: Sides) -> Text {
+  var needs = List<Text>()
+  if sides.within < needed_per_side {
+    needs.push("{needed_per_side - sides.within} more within the limit")
+  }
+
+  if sides.over < needed_per_side {
+    needs.push("{needed_per_side - sides.over} more over the limit")
+  }
+
+  if not needs.is_empty() {
+    return "Nothing is said until you've judged {needs.join(" and ")}."
+  }
+
+  habit = if sides.kept == 0 { "sent every one down past" } else { "kept every one above" }
+  "You've {habit} this line, so there's no telling where you draw it."
+}
+
+pub fn wobble_sentence(finding: Finding<Steadiness>?) -> Text {
+  wobble = finding?.estimate else return "This waits until one of your lines has been found."
+  "Your calls waver until an orange is about {wobble.best}% clear of your own line (probably "
+    + "{wobble.low}% to {wobble.high}%). Steady is {assessment.widest_steady_wobble}% or less."
+}
+
+pub fn scatter_sentence(finding: Finding<Leaning>?) -> Text {
+  found =
+    finding else return "This waits until you've judged spots and patches on both sides of a line."
+  match found.verdict {
+    :lenient => "You allow about {found.estimate.best - 100}% more in spots than in one patch."
+    :strict => "You allow about {100 - found.estimate.best}% less in spots than in one patch."
+    :on_the_line => "You allow about as much in spots as in one patch."
+    :unclear => "So far, any difference between spots and one patch could be chance."
   }
 }
 

@@ -1,8 +1,10 @@
-// A pretend sorter, whose habits are known. Tests check that the drill finds them.
+// A pretend sorter, whose habits are known. Tests check that the drill finds them, and
+// the example report is hers.
 import random { Rng }
 import ./evidence { Judgement }
 import ./grading { Defect, Fruit, Grade, Limits }
 import ./serving { serve }
+import ./sorter { Sorter }
 
 pub data Habit {
   cutoff: F64 = 1.0,      // Her cutoffs, as a multiple of the supervisor's limits.
@@ -31,4 +33,17 @@ pub fn Eye.drill(self, edit history: List<Judgement>, count: Size, limits: Limit
     fruit = serve(history, limits, u32.wrap(rng.next()))
     history.push(Judgement { fruit, chosen: @choose(fruit, limits, edit rng) })
   }
+}
+
+// She's strict on scars, inconsistent on green and right on shape, and scattered scars fool her.
+pub fn example_sorter(limits: Limits) -> Sorter {
+  eye = Eye { scar: Habit { cutoff: 0.7, spots_look: 0.7 }, green: Habit { noise: 0.85 } }
+  var rng = random.new(5), person = Sorter(0, "Thandi", 0)
+  for _ in 0..200 {
+    fruit = person.on_belt(limits)
+    (chosen, took_ms) = (eye.choose(fruit, limits, edit rng), u32(rng.between(1500, 5000)))
+    person.record(Judgement { fruit, chosen, took_ms }, u32.wrap(rng.next()))
+  }
+
+  person
 }

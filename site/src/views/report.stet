@@ -1,0 +1,56 @@
+// What the drill has found out about a sorter.
+import ../bench
+import ../rules/assessment { assess }
+import ../rules/grading { Defect, Limits, usual_limits }
+import ../rules/pretend { example_sorter }
+import ../rules/sorter { Sorter, count_right, crate_size }
+import ./findings { Findings }
+
+pub view ReportScreen() {
+  var shows_example = false
+
+  <div class="screen">
+    <header>
+      <div>
+        if @shows_example {
+          <h2>"An example report"</h2>
+          <p>
+            "This pretend sorter was given some bad habits, and the drill was left to find them."
+          </p>
+        } else {
+          <h2>"Report for {bench.sorter.name}"</h2>
+          <p>
+            "Where you draw each line, and how steadily. It follows your latest oranges as you learn."
+          </p>
+        }
+      </div>
+      <button on.click={@shows_example = not @shows_example}>
+        if @shows_example { "Back to my report" } else { "See an example" }
+      </button>
+    </header>
+    if @shows_example {
+      <Report person={example_sorter(usual_limits)} limits={usual_limits}/>
+    } else if bench.sorter.graded == 0 {
+      <div class="panel nothing">
+        <p>"You haven't graded any oranges yet, so there's nothing to report."</p>
+        <button class="primary" on.click={bench.show(:drill)}>"Go to the belt"</button>
+      </div>
+    } else {
+      <Report person={bench.sorter} limits={bench.limits}/>
+    }
+  </div>
+}
+
+view Report(person: Sorter, limits: Limits) {
+  live assessments = Defect.all.map(defect => assess(person.history, limits, defect))
+  latest = person.latest(crate_size)
+
+  <dl class="figures">
+    <div><dt>"Oranges graded"</dt><dd>{person.graded.with_commas()}</dd></div>
+    <div><dt>"Right, of the last {latest.size}"</dt><dd>"{count_right(latest, limits)}"</dd></div>
+    if person.usual_seconds() is some(seconds) {
+      <div><dt>"Usual time for each"</dt><dd>"{seconds.to_fixed(1)} s"</dd></div>
+    }
+  </dl>
+  for found in @assessments key found.evidence.defect { <Findings found={found}/> }
+}
