@@ -2,6 +2,7 @@
 import ../rules/assessment { Assessment, LineReport }
 import ../rules/grading { Defect, Line, max_amount }
 import ../words { Verdict }
+import ./chart { Chart }
 import ./specimen { Specimen }
 import ./tag { Tag }
 
@@ -15,6 +16,7 @@ pub view Findings(found: Assessment) {
         "From {found.evidence.judgements.size.with_noun("orange", "oranges")} with no other defect to speak of"
       </p>
     </header>
+    <Chart found={found}/>
     <div class="parts">
       for line in Line.all {
         report = found.at(line)

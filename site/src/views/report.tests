@@ -17,7 +17,7 @@ test "a sharp sorter's lines are given in figures, and as oranges" {
     == ["Too strict", "Too lenient", "Steady", "Not fooled"]
   expect tab.texts(css("#findings-scar .part p"))[0]
     == "You draw it at about 2.0%, and probably between 1.9% and 2.2%. The limit is 3.0%."
-  expect tab.texts(css("#findings-scar figcaption")) == [
+  expect tab.texts(css("#findings-scar .specimen figcaption")) == [
     "Your line 2.0% of the peel scarred",
     "The limit 3.0% of the peel scarred",
     "Your line 13.8% of the peel scarred",
@@ -52,7 +52,7 @@ test "until she has judged both sides, it says what's missing and gives no line"
   expect tab.texts(css("#findings-shape .part p"))[0]
     == "You've kept every one above this line, so there's no telling where you draw it."
   expect tab.texts(css(".findings .tag")) == List.filled(11, "Too early")
-  expect tab.count(css(".findings figure")) == 0
+  expect tab.count(css(".findings .specimen, .findings .own, .findings .zone")) == 0
 }
 
 test "the example finds the pretend sorter's habits, and leaves the real record alone" {
@@ -64,4 +64,33 @@ test "the example finds the pretend sorter's habits, and leaves the real record 
   expect tab.texts(css("#findings-shape .tag")) == ["On the line", "On the line", "Steady"]
   tab.click("Back to my report")
   expect tab.is_visible("Report for Guest") and saved(tab).current().graded == 0
+}
+
+// The middle of each shape in the chart for scars, in the window's pixels.
+fn middles(tab: BrowserTab, selector: Str) -> List<(F64, F64)> {
+  tab.bounding_boxes(css("#findings-scar svg {selector}"))
+    .map(box => (box.x + box.width / 2.0, box.y + box.height / 2.0))
+}
+
+test "the chart puts each orange in its chosen row, and her lines between the right ones" {
+  tab = open_report(sharp_on_scars + judged(:green, [70], :local))
+  (dots, rows) = (middles(tab, "circle"), middles(tab, ".bin-row"))
+  (limits, own) = (middles(tab, ".limit"), middles(tab, ".own"))
+  expect dots.size == 30 and middles(tab, "circle.spots") == dots[15..]
+  expect rows.map(row => dots.count(dot => (dot.1 - row.1).abs() < 17.0)) == [10, 14, 6]
+
+  // Eighteen are within the export limit, and none is between the limits. She kept ten for export,
+  // and sent six for juice.
+  expect limits.map(line => dots.count(dot => dot.0 < line.0)) == [18, 18]
+  expect own.map(line => dots.count(dot => dot.0 < line.0)) == [10, 24]
+  expect tab.texts(css("#findings-scar svg text"))
+    == ["Limit 3.0%", "You 2.0%", "Limit 10.0%", "You 13.8%"]
+
+  // The tint in the row for local sale runs from one limit to the other.
+  tint = tab.bounding_box(css("#findings-scar .correct.grade-local"))
+  expect tint.x.is_near(limits[0].0, 1.0) and (tint.x + tint.width).is_near(limits[1].0, 1.0)
+
+  // Her wobble is 5% each way, and the limits are a ratio of 10 to 3 apart.
+  zone = tab.bounding_boxes(css("#findings-scar .zone"))[0]
+  expect (zone.width / tint.width).is_near(2.0 * 1.05.ln() / (10.0 / 3.0).ln(), 0.003)
 }
