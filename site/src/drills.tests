@@ -22,6 +22,12 @@ pub fn open_after(history: [Judgement]) -> BrowserTab {
   tab
 }
 
+pub fn open_report(history: [Judgement]) -> BrowserTab {
+  tab = open_after(history)
+  tab.click("Report")
+  tab
+}
+
 pub fn saved(tab: BrowserTab) -> Packhouse {
   json.decode<Packhouse>(tab.stored(:local, "packhouse") else panic("nothing is saved"))
 }

@@ -1,5 +1,5 @@
 .chart {
-  --zone: light-dark(rgb(124 77 210 / 0.17), rgb(170 135 240 / 0.25));
+  --zone: rgb(143 100 222 / 0.6);
   display: grid;
   grid-template-columns: auto minmax(0, 1fr);
   gap: 0.3rem 0.6rem;
@@ -11,7 +11,7 @@
   display: grid;
   grid-auto-rows: 40px;
   align-items: center;
-  padding-top: 24px;
+  padding-top: 32px;
 }
 
 svg { width: 100%; overflow: visible }
@@ -44,4 +44,4 @@ figcaption i {
 
 .key-dot { border: 1.3px solid var(--foreground); border-radius: 50%; background: var(--foreground) }
 .key-spots { background: none }
-figcaption .key-zone { width: 1.2rem; background: var(--zone) }
+figcaption .key-zone { width: 1.2rem; height: 7px; border-radius: 4px; background: var(--zone) }

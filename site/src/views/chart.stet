@@ -7,7 +7,7 @@ import ../rules/evidence { Judgement }
 import ../rules/grading { Grade, Line }
 import ../words { measure, percent }
 
-const top = 24
+const top = 32
 const row_height = 40
 const bottom = top + 3 * row_height
 
@@ -90,7 +90,7 @@ fn dot_y(judgement: Judgement, position: Int) -> Int {
   row_top(judgement.chosen) + 8 + position * 7 % 25
 }
 
-// The supervisor's limit, and her own line if it has been found. Each spans the two bins it parts.
+// The supervisor's limit, and her own line if it has been found.
 view Lines(found: Assessment, line: Line, scale: Scale) {
   (report, other) = (found.at(line), if line == :export { found.local } else { found.export })
   (limit, other_limit) = (scale.x(F64(report.limit)), scale.x(F64(other.limit)))
@@ -109,19 +109,13 @@ view Lines(found: Assessment, line: Line, scale: Scale) {
   if report.cutoff is some(cutoff) and found.wobble is some(wobble) {
     (own, reach) = (F64(cutoff.estimate.best), 1.0 + F64(wobble.estimate.best) / 100.0)
     (left, middle, right) = (scale.x(own / reach), scale.x(own), scale.x(own * reach))
-    <rect
-      class="zone"
-      x="{left}%"
-      y={row_top(line.better)}
-      width="{right - left}%"
-      height={2 * row_height}
-    />
-    <line class="own" x1="{middle}%" x2="{middle}%" y1={top - 6} y2={bottom}/>
+    <rect class="zone" x="{left}%" y={top - 11} width="{right - left}%" height="7" rx="3.5"/>
+    <line class="own" x1="{middle}%" x2="{middle}%" y1={top - 14} y2={bottom}/>
     <text
       class="own-label"
       text-anchor={anchor(line, middle, other_own)}
       x="{middle}%"
-      y={top - 11}
+      y={top - 19}
     >
       "You {percent(cutoff.estimate.best)}"
     </text>

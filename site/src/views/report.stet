@@ -5,6 +5,7 @@ import ../rules/grading { Defect, Limits, usual_limits }
 import ../rules/pretend { example_sorter }
 import ../rules/sorter { Sorter, count_right, crate_size }
 import ./findings { Findings }
+import ./overview { Overview }
 
 pub view ReportScreen() {
   var shows_example = false
@@ -52,5 +53,6 @@ view Report(person: Sorter, limits: Limits) {
       <div><dt>"Usual time for each"</dt><dd>"{seconds.to_fixed(1)} s"</dd></div>
     }
   </dl>
+  <Overview assessments={@assessments}/>
   for found in @assessments key found.evidence.defect { <Findings found={found}/> }
 }

@@ -1,15 +1,9 @@
 import test_tabs { BrowserTab, css }
-import ../drills { open_after, saved }
+import ../drills { open_report, saved }
 import ../rules/evidence { Judgement }
 import ../rules/samples { judged, sharp_on_scars }
 
 with test_tabs
-
-fn open_report(history: [Judgement]) -> BrowserTab {
-  tab = open_after(history)
-  tab.click("Report")
-  tab
-}
 
 test "a sharp sorter's lines are given in figures, and as oranges" {
   tab = open_report(sharp_on_scars)

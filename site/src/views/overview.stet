@@ -1,0 +1,103 @@
+// The top of the report: what to work on, and a map that keeps leaning apart from wobbling.
+import ../advice { advise }
+import ../rules/assessment { Assessment, tolerance, widest_steady_wobble }
+import ../rules/grading { Defect, Line }
+import ../words
+
+pub view Overview(assessments: [Assessment]) {
+  all_advice = assessments.flat_map(found => advise(found))
+  line_count = assessments.sum(found => Line.all.count(line => found.at(line).cutoff is not none))
+
+  <div class="overview">
+    <section class="panel">
+      <h2>"What to work on"</h2>
+      if line_count == 0 {
+        <p>
+          "It's too early to say. A line is only reported once you've judged oranges on both sides of it."
+        </p>
+      } else if all_advice.is_empty() {
+        <p>
+          "Nothing stands out so far, with {line_count} of your 6 lines found. Each crate makes the picture sharper."
+        </p>
+      }
+      <ul class="advice">
+        for item in all_advice {
+          <li class="tone-{item.tone.name}">
+            <strong>{item.title}</strong><span>{item.cure}</span>
+          </li>
+        }
+      </ul>
+    </section>
+    <section class="panel">
+      <h2>"Strict, or inconsistent?"</h2>
+      <EyeMap assessments={assessments}/>
+    </section>
+  </div>
+}
+
+// The map runs from a cutoff of half the limit to twice it, and from a wobble of 4% to 100%. These
+// give percentages of its width and height. Anything further out is drawn at the edge.
+fn across(ratio: F64) -> F64 { 50.0 + 44.0 * ratio.log2().clamp(-1.0, 1.0) }
+
+fn down(wobble: Int) -> F64 {
+  86.0 - 72.0 * ((F64(wobble) / 4.0).ln() / 25.0.ln()).clamp(0.0, 1.0)
+}
+
+table initials(defect: Defect) -> Str {
+  :scar  => "Sc"
+  :green => "Gr"
+  :shape => "Sh"
+}
+
+view EyeMap(assessments: [Assessment]) {
+  (left, right) = (across(1.0 - F64(tolerance) / 100.0), across(1.0 + F64(tolerance) / 100.0))
+  steady = down(widest_steady_wobble)
+
+  <svg
+    class="map"
+    role="img"
+    aria-label="Your lines, by how far each leans and how much it wobbles"
+  >
+    <rect class="wobbly" width="100%" height="{steady}%"/>
+    <rect
+      class="target"
+      x="{left}%"
+      y="{steady}%"
+      width="{right - left}%"
+      height="{100.0 - steady}%"
+    />
+    <line class="axis" x1="50%" x2="50%" y2="100%"/>
+    <text class="wobbly-label" x="2%" y="20">"↑ Inconsistent"</text>
+    <text x="2%" y="{steady}%" dy="20">"↓ Steady"</text>
+    <text class="lean-label" x="2%" y="97%">"← Too strict"</text>
+    <text class="lean-label" x="98%" y="97%" text-anchor="end">"Too lenient →"</text>
+    for found in assessments key found.evidence.defect {
+      for line in Line.all { <Marker found={found} line={line}/> }
+    }
+  </svg>
+  <p class="muted key">
+    "Sc is scars, Gr green and Sh shape. A solid marker is the export line and a hollow one the "
+    "local line. Each bar shows where that line probably is. Aim for the green box."
+  </p>
+}
+
+view Marker(found: Assessment, line: Line) {
+  (defect, report) = (found.evidence.defect, found.at(line))
+  cutoff = report.cutoff?.estimate else return
+  wobble = found.wobble?.estimate else return
+  limit = F64(report.limit)
+  (x, y) = (across(F64(cutoff.best) / limit), down(wobble.best))
+
+  // A defect's two lines share a wobble, so they're set a little apart to keep both in view.
+  <g class="marker {defect.name} {line.name}" transform="translate(0 {22 * Int(line) - 11})">
+    <title>"{defect.label}, {line.name} line: {words.leaning(report).label}"</title>
+    <line
+      x1="{across(F64(cutoff.low) / limit)}%"
+      x2="{across(F64(cutoff.high) / limit)}%"
+      y1="{y}%"
+      y2="{y}%"
+    />
+    <circle cx="{x}%" cy="{y}%" r="11"/>
+    <text x="{x}%" y="{y}%" dy="4" text-anchor="middle">{initials(defect)}</text>
+  </g>
+}

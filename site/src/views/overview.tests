@@ -1,0 +1,58 @@
+import test_tabs { BrowserTab, css }
+import ../drills { open_report }
+import ../rules/samples { judged, sharp_on_scars }
+
+with test_tabs
+
+// Where a marker is, as fractions of the map's width and height.
+fn place(tab: BrowserTab, marker: Str) -> (F64, F64) {
+  (map, circle) = (tab.bounding_box(css(".map")), tab.bounding_box(css(".marker{marker} circle")))
+  (
+    (circle.x + circle.width / 2.0 - map.x) / map.width,
+    (circle.y + circle.height / 2.0 - map.y) / map.height,
+  )
+}
+
+test "each leaning gets its own advice, and its place on the map" {
+  tab = open_report(sharp_on_scars)
+  expect tab.texts(css(".advice li")) == [
+    "Too strict on scars, at the export line Fruit that's fit for Export is going to Local. Let a little more through.",
+    "Too lenient on scars, at the local line Fruit that belongs in Juice is passing as Local. Draw the line sooner.",
+  ]
+
+  // Her lines are at 2/3 and 1.38 of the limits, and each doubling is 44% of the map.
+  expect tab.count(css(".marker")) == 2
+  expect place(tab, ".export").0.is_near(0.243, 0.005)
+    and place(tab, ".local").0.is_near(0.704, 0.005)
+  expect place(tab, ".export").1 > 0.7
+}
+
+test "the example's strictness and inconsistency are in different parts of the map" {
+  tab = open_report([])
+  tab.click("See an example")
+  expect tab.texts(css(".advice strong")) == [
+    "Too strict on scars, at the export line",
+    "Too strict on scars, at the local line",
+    "Fooled by scattered scars",
+    "Inconsistent on green",
+  ]
+  expect tab.has_text(css(".advice"), "Spots add up to more than they seem.")
+
+  (scar, green, shape) =
+    (place(tab, ".scar.local"), place(tab, ".green.local"), place(tab, ".shape.local"))
+  expect scar.0 < 0.35 and scar.1 > 0.5 and green.1 < 0.4
+  expect shape.0.is_near(0.5, 0.06) and shape.1 > 0.5
+}
+
+test "there's no advice and no marker before she has judged both sides" {
+  tab = open_report(
+    judged(:scar, [10], :export) + judged(:scar, [14, 16, 18, 20, 22, 24, 26, 28], :local)
+  )
+  expect tab.count(css(".advice li, .marker")) == 0
+    and tab.has_text(css(".overview"), "It's too early to say.")
+}
+
+test "someone with no fault is told how many lines that rests on" {
+  tab = open_report(judged(:scar, [20, 24, 28], :export) + judged(:scar, [33, 38, 44], :local))
+  expect tab.has_text(css(".overview"), "Nothing stands out so far, with 1 of your 6 lines found.")
+}
