@@ -5,6 +5,7 @@ import ../rules/grading { Defect, Limits, usual_limits }
 import ../rules/pretend { example_sorter }
 import ../rules/sorter { Sorter, count_right, crate_size }
 import ./findings { Findings }
+import ./log { Log }
 import ./overview { Overview }
 
 pub view ReportScreen() {
@@ -55,4 +56,5 @@ view Report(person: Sorter, limits: Limits) {
   </dl>
   <Overview assessments={@assessments}/>
   for found in @assessments key found.evidence.defect { <Findings found={found}/> }
+  <Log person={person} limits={limits}/>
 }

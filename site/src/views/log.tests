@@ -1,0 +1,33 @@
+import test_tabs { css, role }
+import ../drills { open_report }
+import ../rules/evidence { Judgement }
+import ../rules/samples { judged }
+
+with test_tabs
+
+const mixed = Judgement { fruit: Fruit { scar: 120, green: 65, shape: 4 }, chosen: :local }
+
+test "the log is newest first, and numbers oranges from her very first" {
+  tab = open_report(
+    judged(:scar, List.filled(303, 20), :export) + [mixed] + judged(:shape, [150], :local)
+  )
+  expect tab.texts(css(".log tbody tr"))[..3] == [
+    "305 0.0% 0.0% 15.0% Local Local Right Shape Look",
+    "304 12.0% 6.5% 0.4% Juice Local Missed Practice only Look",
+    "303 2.0% 0.0% 0.0% Export Export Right Scars Look",
+  ]
+}
+
+test "her misses can be picked out, and looked at again" {
+  tab = open_report([mixed] + judged(:green, [20, 30], :export))
+  tab.click("Filter by Result")
+  tab.click(role(:checkbox, "Missed"))
+  tab.press("escape")
+  expect tab.count(css(".log tbody tr")) == 1
+
+  tab.click("Look at orange 1")
+  expect tab.texts(css("dialog h2, dialog p"))
+    == ["Orange 1: Juice", "Scars 12.0%, green 6.5% and shape 0.4%. You put it in Local."]
+  tab.press("escape")
+  expect tab.count(css("dialog")) == 0
+}
