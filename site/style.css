@@ -87,10 +87,14 @@ h3 { font-size: 1.1rem }
 }
 
 .masthead h1 { font-size: 1.6rem }
+.masthead .who { margin-left: auto; max-width: 12rem }
+.masthead .who span { overflow: hidden; text-overflow: ellipsis; white-space: nowrap }
 .masthead em { color: var(--primary-text) }
 
 @media (max-width: 40rem) {
   .page { padding-inline: 0.75rem }
-  .masthead { padding: 0.6rem 0 }
+  .masthead { display: grid; grid-template-columns: auto minmax(0, 1fr); gap: 0 0.5rem; padding: 0.5rem 0 0.75rem }
+  .masthead .who { max-width: 100% }
+  .masthead [role="tablist"] { grid-area: 2 / 1 / auto / -1 }
   .masthead h1 { font-size: 1.25rem }
 }

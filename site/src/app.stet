@@ -1,8 +1,11 @@
+import icons { Icon }
 import site
+import widgets/dialog
 import widgets/shortcuts
 import widgets/tabs
 import ./bench { Screen }
 import ./views/belt { bin_keys }
+import ./views/crew { CrewScreen }
 import ./views/drill { Drill }
 import ./views/limits { LimitsScreen }
 import ./views/report { ReportScreen }
@@ -29,6 +32,13 @@ view Page() {
       >
         view label(screen) { {screen.label} }
       </tabs.Tabs>
+      <button
+        class="ghost who"
+        aria-label="{bench.sorter.name} is at the belt. Change sorter"
+        on.click={bench.show(:crew)}
+      >
+        <Icon name={icons.user_round}/><span>{bench.sorter.name}</span>
+      </button>
     </header>
     <main>
       <tabs.Panel id="screens">
@@ -36,8 +46,10 @@ view Page() {
           :drill => <Drill/>
           :report => <ReportScreen/>
           :limits => <LimitsScreen/>
+          :crew => <CrewScreen/>
         }
       </tabs.Panel>
     </main>
+    <dialog.ConfirmDialog/>
   </div>
 }

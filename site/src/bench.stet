@@ -14,6 +14,7 @@ pub table Screen | label: Str {
   drill          | "Drill"
   report         | "Report"
   limits         | "Limits"
+  crew           | "Crew"
 }
 
 pub var screen = Screen.drill
@@ -21,6 +22,7 @@ pub var screen = Screen.drill
 live store = storage.slot("packhouse", Packhouse())
 
 pub live limits = @store.value.limits
+pub live crew = @store.value.sorters
 pub live sorter = @store.value.current()
 pub live on_belt = @sorter.on_belt(@limits)
 pub live assessments = Defect.all.map(defect => assess(@sorter.history, @limits, defect))
@@ -54,6 +56,25 @@ pub fn leave_references() {
 pub fn show(chosen: Screen) { @screen = chosen }
 
 pub fn set_limits(chosen: Limits) { @store.change(house => house.limits = chosen) }
+
+pub fn add_sorter(name: Str) {
+  seed = new_seed()
+  @store.change(house => house.add(name, seed))
+}
+
+pub fn rename_sorter(id: Int, name: Str) { @store.change(house => house.rename(id, name)) }
+
+pub fn remove_sorter(id: Int) { @store.change(house => house.remove(id)) }
+
+pub fn clear_record(id: Int) {
+  seed = new_seed()
+  @store.change(house => house.clear_record(id, seed))
+}
+
+pub fn switch_to(id: Int, next: Screen) {
+  @store.change(house => house.switch_to(id))
+  @screen = next
+}
 
 pub fn toggle_rollers() { @rollers_are_on = not @rollers_are_on }
 

@@ -35,6 +35,8 @@ pub fn Assessment.at(self, line: Line) -> LineReport {
   }
 }
 
+pub fn Assessment.lines_found(self) -> Size { Line.all.count(line => @at(line).cutoff is not none) }
+
 pub fn assess(history: [Judgement], limits: Limits, defect: Defect) -> Assessment {
   spec judged = result.evidence.judgements
   claim result.evidence == Evidence(history, limits, defect)

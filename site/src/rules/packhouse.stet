@@ -6,7 +6,7 @@ import ./sorter { Name, Sorter }
 
 pub type NameProblem = blank | too_long | taken
 
-const longest_name = 20
+pub const longest_name = 20
 
 pub type Packhouse {
   pub limits: Limits,

@@ -6,7 +6,7 @@ import ../words
 
 pub view Overview(assessments: [Assessment]) {
   all_advice = assessments.flat_map(found => advise(found))
-  line_count = assessments.sum(found => Line.all.count(line => found.at(line).cutoff is not none))
+  line_count = assessments.sum(found => found.lines_found())
 
   <div class="overview">
     <section class="panel">

@@ -1,0 +1,2 @@
+.crew { grid-template-columns: minmax(0, 1fr) }
+.actions { display: flex; justify-content: end; gap: 0.35rem }

@@ -1,0 +1,96 @@
+import test_tabs { BrowserTab, css, open_tab, role }
+import ../drills { open_after, put_in, saved }
+import ../rules/samples { sharp_on_scars }
+
+with test_tabs
+
+// Guest has graded thirty oranges, and Ana none.
+fn open_crew() -> BrowserTab {
+  tab = open_after(sharp_on_scars)
+  tab.click("Crew")
+  tab.click("Add a sorter")
+  tab.type("Name", "Ana")
+  tab.press("enter")
+  tab
+}
+
+fn counts(tab: BrowserTab) -> List<Text> { saved(tab).sorters.map(it => "{it.name} {it.graded}") }
+
+test "the table sums up each sorter" {
+  expect open_crew().texts(css("tbody tr")) == [
+    "Ana 0 – 0 of 6 Nothing so far Drill Report",
+    "Guest At the belt 30 55% 2 of 6 Too strict on scars, at the export line. Too lenient on scars, at the local line. Drill Report",
+  ]
+}
+
+test "each sorter's choices go on her own record" {
+  tab = open_crew()
+  tab.click("Drill Ana")
+  expect tab.is_visible("Where do you draw the line?")
+  put_in(tab, "Juice")
+  expect counts(tab) == ["Guest 30", "Ana 1"]
+  tab.click("Ana is at the belt. Change sorter")
+  tab.click("Report for Guest")
+  expect tab.texts(css(".figures dd"))[0] == "30"
+}
+
+test "a bad name is explained and kept to be mended, and a canceled one changes nothing" {
+  tab = open_crew()
+  tab.click("More for Guest")
+  tab.click("Rename")
+  expect tab.value("Name") == "Guest"
+  for (name, why) in [
+    (" ", "Type a name first."),
+    ("ana", "already has that name"),
+    ("Wolfeschlegelsteinhausen", "20 letters"),
+  ] {
+    tab.type("Name", name)
+    tab.click("Save")
+    expect tab.has_text(css("dialog [role=alert]"), why) and tab.value("Name") == name
+  }
+
+  tab.type("Name", "Bo")
+  tab.click("Save")
+  tab.click("Add a sorter")
+  tab.type("Name", "Cy")
+  tab.press("escape")
+  expect counts(tab) == ["Bo 30", "Ana 0"]
+}
+
+test "starting over and removing both ask first, and the last sorter stays" {
+  tab = open_crew()
+  tab.click("More for Guest")
+  tab.click("Start over")
+  expect tab.is_visible("The record of 30 oranges will be lost for good.")
+  tab.press("escape")
+  expect counts(tab) == ["Guest 30", "Ana 0"]
+
+  tab.click("More for Guest")
+  tab.click("Start over")
+  tab.click("Erase the record")
+  expect counts(tab) == ["Guest 0", "Ana 0"]
+
+  tab.click("More for Guest")
+  tab.click("Remove")
+  tab.click("Remove the sorter")
+  expect counts(tab) == ["Ana 0"] and tab.is_visible("Ana is at the belt. Change sorter")
+  tab.click("More for Ana")
+  expect tab.is_disabled("Remove")
+}
+
+test "if two tabs remove the same sorter, nobody else goes" {
+  one = open_crew()
+  other = open_tab("/")
+  other.click("Crew")
+  for tab in [one, other] {
+    tab.click("More for Guest")
+    tab.click("Remove")
+  }
+
+  one.click("Remove the sorter")
+  one.click("Add a sorter")
+  one.type("Name", "Bo")
+  one.click("Save")
+  other.click("Remove the sorter")
+  expect counts(one) == ["Ana 0", "Bo 0"]
+}
