@@ -76,6 +76,8 @@ h3 { font-size: 1.1rem }
 .screen > header h2 { font-size: 1.8rem }
 .screen > header p { max-width: 42rem; color: var(--muted-foreground) }
 
+main > .alert { margin-bottom: 1rem }
+
 [role="tabpanel"] { padding: 0 }
 
 .masthead {

@@ -41,6 +41,11 @@ view Page() {
       </button>
     </header>
     <main>
+      if bench.is_unreadable {
+        <p class="alert warning" role="alert">
+          "The saved records couldn't be read, so the drill has started afresh."
+        </p>
+      }
       <tabs.Panel id="screens">
         match bench.screen {
           :drill => <Drill/>

@@ -1,6 +1,6 @@
 import test_tabs { css, open_tab, wait }
 import ./drills { belt_colors, on_belt, open_after, put_in, saved }
-import ./rules/samples { judged }
+import ./rules/samples { judged, sharp_on_scars }
 
 with test_tabs
 
@@ -93,4 +93,48 @@ test "two tabs share one record, and show the same orange" {
   next = on_belt(one)
   put_in(other, "Juice")
   expect saved(one).current().graded == 2 and saved(one).current().history[1].fruit == next
+}
+
+test "a full crate offers the report" {
+  tab = open_after(judged(:scar, List.filled(19, 20), :export))
+  expect not tab.is_visible("Crate done. See your report")
+  put_in(tab, "Local")
+  tab.click("Crate done. See your report")
+  expect tab.is_visible("Report for Guest")
+}
+
+test "saved text that breaks a rule is set aside, and she's told" {
+  tab = open_after(sharp_on_scars)
+  broken = (tab.stored(:local, "packhouse") else "").replace(`"export":30`, `"export":0`)
+  tab.store(:local, "packhouse", broken)
+  tab.reload()
+  expect tab.is_visible("The saved records couldn't be read, so the drill has started afresh.")
+  put_in(tab, "Local")
+  expect saved(tab).current().graded == 1 and tab.stored(:local, "packhouse.unread") == broken
+}
+
+test "with the storage full, she's told, and can go on grading" {
+  tab = open_after([])
+  tab.set_storage_full(true)
+  put_in(tab, "Local")
+  put_in(tab, "Local")
+  expect tab.has_text(css(".crate p"), "of 2 right") and tab.count(css("[role=alert]")) == 1
+}
+
+test "every screen fits a phone, with the bins in reach" {
+  tab = open_after(sharp_on_scars)
+  tab.resize(360, 640)
+  bin = tab.bounding_box("Juice")
+  expect bin.y + bin.height <= 640.0
+  for screen in ["Report", "Limits", "Crew", "Drill"] {
+    tab.click(test_tabs.role(:tab, screen))
+    expect not tab.overflows_horizontally(css("html"))
+  }
+}
+
+test "clicking and typing at random never breaks the page" {
+  set_time_limit(120s)
+  tab = open_after(sharp_on_scars)
+  tab.run_random_steps(120)
+  expect not saved(tab).sorters.is_empty()
 }

@@ -21,6 +21,7 @@ pub var screen = Screen.drill
 
 live store = storage.slot("packhouse", Packhouse())
 
+pub live is_unreadable = @store.is_unreadable
 pub live limits = @store.value.limits
 pub live crew = @store.value.sorters
 pub live sorter = @store.value.current()

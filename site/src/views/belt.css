@@ -71,6 +71,7 @@
   color: #bcd2c8;
 }
 
+.crate-done { position: absolute; bottom: 0.6rem; left: 0.8rem }
 .hint { left: 1.1rem; pointer-events: none }
 
 .rollers {

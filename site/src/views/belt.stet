@@ -31,7 +31,11 @@ pub view Belt() {
           rolls={bench.rollers_are_on}
         />
       </div>
-      <p class="hint">"Drag the orange to roll it over"</p>
+      if bench.sorter.crate().size == crate_size {
+        <button class="primary crate-done" on.click={bench.show(:report)}>"Crate done. See your report"</button>
+      } else {
+        <p class="hint">"Drag the orange to roll it over"</p>
+      }
       <button class="plain rollers" on.click={bench.toggle_rollers()}>
         <Icon name={if bench.rollers_are_on { icons.pause } else { icons.play }}/>
         if bench.rollers_are_on { "Stop the rollers" } else { "Start the rollers" }
