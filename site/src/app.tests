@@ -87,6 +87,16 @@ test "a drag or an arrow key rolls the orange, and a drag that's cut short lets 
   expect belt_colors(tab) == dragged
 }
 
+test "starting the rollers turns an orange that has been picked up" {
+  tab = open_after([])
+  tab.press_in("The orange to grade", "right")
+  wait(100ms)
+  held = belt_colors(tab)
+  tab.click("Start the rollers")
+  wait(200ms)
+  expect belt_colors(tab) != held
+}
+
 test "two tabs share one record, and show the same orange" {
   (one, other) = (open_after([]), open_tab("/"))
   put_in(one, "Export")

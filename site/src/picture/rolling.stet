@@ -61,6 +61,8 @@ pub fn Pose.flick(edit self, right: F64, down: F64) {
   (@is_handled, @spin) = (true, vec3(down, right, 0.0))
 }
 
+pub fn Pose.put_back(edit self) { @is_handled = false }
+
 fn Pose.rotate(edit self, by: Vector) {
   @turn = Turn.from_rotation_vector(by).times(@turn).normalize() else @turn
 }

@@ -2,10 +2,11 @@
   aspect-ratio: 1;
   border-radius: 50%;
   cursor: grab;
-  touch-action: none;
+  touch-action: pan-y;  /* A page full of oranges still has to scroll. */
   user-select: none;
 }
 
+.orange.on-belt { touch-action: none }
 .orange:active { cursor: grabbing }
 
 canvas {
@@ -16,7 +17,7 @@ canvas {
 }
 
 @media (prefers-reduced-motion: no-preference) {
-  canvas.arriving { animation: arrive 280ms ease-out }
+  .on-belt canvas { animation: arrive 280ms ease-out }
 }
 
 @keyframes arrive {

@@ -19,6 +19,12 @@ pub view Orange(fruit: Fruit, size: Size, label: Str, on_belt: Bool = false, rol
   var pointers = gestures.Pointers.new()
   var flick = gestures.Flick.new()
 
+  task return_to_rollers {
+    run while rolls
+
+    @pose.put_back()
+  }
+
   fn animate(canvas: HTMLCanvasElement) {
     pen = canvas.get_context("2d") else return
     (model, image) = (Model(fruit, size), ImageData(size, size))
@@ -66,6 +72,7 @@ pub view Orange(fruit: Fruit, size: Size, label: Str, on_belt: Bool = false, rol
 
   <div
     class="orange"
+    class.on-belt={on_belt}
     role="img"
     aria-label={label}
     tabindex="0"
@@ -80,7 +87,6 @@ pub view Orange(fruit: Fruit, size: Size, label: Str, on_belt: Bool = false, rol
   >
     <canvas
       key={fruit}
-      class.arriving={on_belt}
       width={size}
       height={size}
       on.mount={await animate(element)}
