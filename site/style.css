@@ -38,6 +38,9 @@ h3 { font-size: 1.1rem }
   background: var(--card);
 }
 
+.panel tr { --row-background: var(--card) }
+.panel th { background: var(--card) }
+
 .grade { color: var(--grade-ink); font-weight: 600 }
 
 /* A finding's tone says what kind of trouble it is. Leaning and wobbling never share a color. */

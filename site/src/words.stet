@@ -74,9 +74,10 @@ pub fn wobble_sentence(finding: Finding<Steadiness>?) -> Text {
 pub fn scatter_sentence(finding: Finding<Leaning>?) -> Text {
   found =
     finding else return "This waits until you've judged spots and patches on both sides of a line."
+  versus = "in spots than in one patch. The lines shown are between the two."
   match found.verdict {
-    :lenient => "You allow about {found.estimate.best - 100}% more in spots than in one patch."
-    :strict => "You allow about {100 - found.estimate.best}% less in spots than in one patch."
+    :lenient => "You allow about {found.estimate.best - 100}% more {versus}"
+    :strict => "You allow about {100 - found.estimate.best}% less {versus}"
     :on_the_line => "You allow about as much in spots as in one patch."
     :unclear => "So far, any difference between spots and one patch could be chance."
   }

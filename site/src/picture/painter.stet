@@ -27,7 +27,7 @@ data Corner { point: Vector, normal: Vector, u: F64, v: F64 }
 
 // An orange that's ready to be painted in a square of `size` pixels.
 pub type Model {
-  pub readonly telling_side: Vector,  // A side that shows its marks, or else its shape.
+  pub readonly telling_side: Vector,  // A side that shows whatever stands out most.
   size: Size,
   radius: F64,
   corners: List<Corner>,
@@ -47,7 +47,11 @@ pub fn Model.new(fruit: Fruit, size: Size) -> Model {
   peel_cells = max(48, size / 6)
   surface = Peel(fruit, globe.grid(peel_cells), peel_cells)
   Model {
-    telling_side: if fruit.scar + fruit.green > 0 { surface.marked_side } else { body.profile() },
+    telling_side: if 3 * (fruit.scar + fruit.green) > fruit.shape {
+      surface.marked_side
+    } else {
+      body.profile()
+    },
     size,
     radius: F64(size) * min(usual_radius, largest_radius / farthest),
     corners,

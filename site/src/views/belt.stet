@@ -32,7 +32,9 @@ pub view Belt() {
         />
       </div>
       if bench.sorter.crate().size == crate_size {
-        <button class="primary crate-done" on.click={bench.show(:report)}>"Crate done. See your report"</button>
+        <button class="primary crate-done" on.click={bench.show(:report)}>
+          "Crate done. See your report"
+        </button>
       } else {
         <p class="hint">"Drag the orange to roll it over"</p>
       }

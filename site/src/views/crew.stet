@@ -17,7 +17,7 @@ data Member {
   graded: Int,
   percent_right: Int?,
   lines_found: Int,
-  faults: Text,
+  faults: List<Text>,
 }
 
 Member is fields.Fields
@@ -27,7 +27,7 @@ const columns = [
   column("graded", "Graded"),
   column("percent_right", "Right, of last {crate_size}"),
   column("lines_found", "Lines found"),
-  column("faults", "To work on", sortable: false, cell_class: "wrap"),
+  column("faults", "To work on", width: 340, cell_class: "wrap", has_data: false),
   data_table.actions_column("Actions", width: 190),
 ]
 
@@ -44,7 +44,7 @@ fn summarize(person: Sorter, limits: Limits) -> Member {
       100 * count_right(latest, limits) / latest.size
     },
     lines_found: assessments.sum(found => found.lines_found()),
-    faults: assessments.flat_map(found => advise(found)).map(item => "{item.title}.").join(" "),
+    faults: assessments.flat_map(found => advise(found)).map(item => item.title),
   }
 }
 
@@ -85,7 +85,7 @@ pub view CrewScreen() {
             "faults" => if member.faults.is_empty() {
               <span class="muted">"Nothing so far"</span>
             } else {
-              "{member.faults}"
+              for fault in member.faults { <div>{fault}</div> }
             }
             "actions" => <Actions member={member} on.rename={@renaming = member}/>
             else => "{@table.cell_text(member, field)}"

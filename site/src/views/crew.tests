@@ -19,7 +19,7 @@ fn counts(tab: BrowserTab) -> List<Text> { saved(tab).sorters.map(it => "{it.nam
 test "the table sums up each sorter" {
   expect open_crew().texts(css("tbody tr")) == [
     "Ana 0 – 0 of 6 Nothing so far Drill Report",
-    "Guest At the belt 30 55% 2 of 6 Too strict on scars, at the export line. Too lenient on scars, at the local line. Drill Report",
+    "Guest At the belt 30 55% 2 of 6 Too strict on scars, at the export line Too lenient on scars, at the local line Drill Report",
   ]
 }
 

@@ -85,11 +85,6 @@ pub view Orange(fruit: Fruit, size: Size, label: Str, on_belt: Bool = false, rol
     on.keydown.up.prevent={@pose.push(0.0, -radians_a_key)}
     on.keydown.down.prevent={@pose.push(0.0, radians_a_key)}
   >
-    <canvas
-      key={fruit}
-      width={size}
-      height={size}
-      on.mount={await animate(element)}
-    ></canvas>
+    <canvas key={fruit} width={size} height={size} on.mount={await animate(element)}></canvas>
   </div>
 }

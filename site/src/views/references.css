@@ -24,3 +24,11 @@ footer {
   justify-content: center;
   gap: 0.75rem 1.5rem;
 }
+
+/* Three in a row would be too small on a phone, so the one at the limit goes above the others. */
+@media (max-width: 34rem) {
+  .references { gap: 0.75rem; padding-block: 1rem }
+  .specimens { grid-template-columns: repeat(4, minmax(0, 4.5rem)); justify-content: center }
+  .specimens > :global(*) { grid-column: span 2 }
+  .specimens > :global(:nth-child(2)) { grid-area: 1 / 2 / auto / span 2 }
+}
