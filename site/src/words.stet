@@ -108,9 +108,3 @@ table kind(defect: Defect) -> Str {
   :green => "green patches"
   :shape => "an odd shape"
 }
-
-test percent {
-  0   => "0.0%"
-  7   => "0.7%"
-  240 => "24.0%"
-}

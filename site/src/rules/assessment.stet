@@ -59,6 +59,14 @@ pub fn assess(history: [Judgement], limits: Limits, defect: Defect) -> Assessmen
     }
   }
 
+  // Each line is reported with its own limit and its own estimate.
+  claim every line: Line {
+    result.at(line).limit == limits.at(defect, line)
+      and if result.at(line).cutoff is some(found) {
+        found.estimate == fit(result.evidence).cutoff(line)
+      }
+  }
+
   // She isn't accused of a fault while her range leaves room for doubt.
   claim every line: Line {
     if result.at(line).cutoff is some(found) {
