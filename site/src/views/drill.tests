@@ -2,7 +2,7 @@ import test_tabs { css }
 import ../drills { open_after, put_in }
 import ../rules/evidence { Judgement }
 import ../rules/grading { Fruit }
-import ../rules/samples { judged }
+import ../rules/samples { judged, sharp_on_scars }
 
 with test_tabs
 
@@ -40,4 +40,16 @@ test "no leaning shows until the third orange on the other side" {
   later = open_after(strict + judged(:green, [90], :local))
   expect later.texts(css(".progress .tag"))[..5]
     == ["Too early", "Too early", "Too early", "Too strict", "Too early"]
+}
+
+test "the panel beside the belt gives each line and her steadiness" {
+  expect open_after(sharp_on_scars).texts(css(".progress dl div"))[..3]
+    == ["Export line Too strict", "Local line Too lenient", "Steadiness Steady"]
+}
+
+test "the thumbnail is the orange that she graded, with its defect in view" {
+  tab = open_after(judged(:green, [200], :juice))
+  middle = tab.bounding_box(css(".thumbnail canvas")).width / 2.0
+  color = tab.color_at(css(".thumbnail canvas"), middle, middle)
+  expect color.g > color.r
 }

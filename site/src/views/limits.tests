@@ -1,4 +1,4 @@
-import test_tabs { css, wait }
+import test_tabs { BrowserTab, css, wait }
 import ../drills { open_after, saved }
 import ../rules/grading { Allowance, Limits, usual_limits }
 import ../rules/samples { judged }
@@ -68,4 +68,33 @@ test "an export limit can't be put above its local limit" {
   tab.press("right")
   tab.click("Save the limits")
   expect saved(tab).limits.scar == Allowance { export: 100, local: 100 }
+}
+
+const scarred = "Local limit: 10.0% of the peel scarred"
+
+// Which of three points are scarred, from left to right across the middle of that orange.
+fn scars_across(tab: BrowserTab) -> List<Bool> {
+  canvas = css("[aria-label='{scarred}'] canvas")
+  width = tab.bounding_box(canvas).width
+  [0.3, 0.5, 0.8].map(across => tab.color_at(canvas, across * width, 0.55 * width).r < 170)
+}
+
+test "the peel follows a drag" {
+  tab = open_after([])
+  tab.click("Limits")
+  expect scars_across(tab)[..2] == [true, true]
+  tab.point_at(scarred, 50.0, 90.0)
+  tab.pointer_down()
+  tab.point_at(scarred, 120.0, 90.0)
+  wait(1s)
+  tab.pointer_up()
+  wait(1s)
+  expect scars_across(tab) == [false, false, true]
+}
+
+test "the limits can be seen as scattered spots" {
+  tab = open_after([])
+  tab.click("Limits")
+  tab.click("Scattered spots")
+  expect scars_across(tab)[..2] != [true, true] and tab.is_visible("10.0% of the peel scarred")
 }

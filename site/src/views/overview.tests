@@ -25,6 +25,10 @@ test "each leaning gets its own advice, and its place on the map" {
   expect place(tab, ".export").0.is_near(0.243, 0.005)
     and place(tab, ".local").0.is_near(0.704, 0.005)
   expect place(tab, ".export").1 > 0.7
+
+  // The local line's bar runs from 12.7% to 15.1%, give or take its round ends.
+  (map, bar) = (tab.bounding_box(css(".map")), tab.bounding_box(css(".marker.local line")))
+  expect (bar.width / map.width).is_near(0.44 * (15.1 / 12.7).log2(), 0.008)
 }
 
 test "the example's strictness and inconsistency are in different parts of the map" {

@@ -1,3 +1,4 @@
+import json
 import test_tabs { BrowserTab, css }
 import ../drills { open_report, saved }
 import ../rules/evidence { Judgement }
@@ -47,6 +48,13 @@ test "until she has judged both sides, it says what's missing and gives no line"
     == "You've kept every one above this line, so there's no telling where you draw it."
   expect tab.texts(css(".findings .tag")) == List.filled(11, "Too early")
   expect tab.count(css(".findings .specimen, .findings .own, .findings .zone")) == 0
+}
+
+test "the example keeps to the usual limits, which its sorter was drilled on" {
+  tab = open_report([])
+  tab.store(:local, "packhouse", json.encode(saved(tab)).replace(`"export":30`, `"export":20`))
+  tab.click("See an example")
+  expect tab.texts(css("#findings-scar .limit-label"))[0] == "Limit 3.0%"
 }
 
 test "the example finds the pretend sorter's habits, and leaves the real record alone" {
