@@ -1,5 +1,5 @@
 import ./grading { usual_limits }
-import ./samples { judged }
+import ./samples { Bins, judged }
 
 fn leaning_of(low: Int, best: Int, high: Int) -> Leaning {
   leaning(Estimate { low, best, high }, 100)
@@ -51,4 +51,48 @@ test "spots are only compared with patches once both have been judged on both si
 
   sent_down_spots = judged(:scar, [50, 55, 60], :local, is_scattered: true)
   expect assess_scars(patches + kept_spots + sent_down_spots).scatter?.verdict == :lenient
+}
+
+// Whether there's such a finding, with its figure in this range.
+fn reads(finding: Finding<Leaning>?, verdict: Leaning, least: Int, most: Int) -> Bool {
+  finding is some(found) and found.verdict == verdict and least <= found.estimate.best <= most
+}
+
+test "someone who juices everything over 2% is steady, with both lines there" {
+  found = assess_scars(samples.juices_over_two_percent)
+  expect found.wobble?.verdict == :steady
+  expect reads(found.export.cutoff, :strict, 18, 21) and reads(found.local.cutoff, :strict, 18, 21)
+}
+
+test "someone who exports five times the limit is steady, and lenient by that much" {
+  found = assess_scars(samples.very_lenient)
+  expect found.wobble?.verdict == :steady
+  expect reads(found.export.cutoff, :lenient, 145, 155)
+  expect reads(found.local.cutoff, :lenient, 190, 210)
+}
+
+test "never using Juice doesn't count against her steadiness, or blur her export line" {
+  found = assess_scars(samples.never_juices)
+  expect found.wobble?.verdict == :steady
+  expect reads(found.export.cutoff, :on_the_line, 29, 31) and found.local.cutoff is none
+}
+
+test "someone who allows four times as much in spots is steady, and fooled by that much" {
+  found = assess_scars(samples.badly_fooled)
+  expect found.wobble?.verdict == :steady
+  expect reads(found.scatter, :lenient, 350, 450)
+}
+
+test "someone who really wavers is inconsistent, and isn't given a leaning" {
+  bins = Bins { export: [12, 24, 45], local: [16, 35, 50, 80, 130], juice: [70, 120, 200] }
+  found = assess_scars(bins.in_both_patterns())
+  expect found.wobble?.verdict == :inconsistent
+  expect found.export.cutoff?.verdict == :unclear and found.local.cutoff?.verdict == :unclear
+}
+
+test "a steady sorter can be strict at one line and lenient at the other" {
+  found = assess_scars(samples.sharp_on_scars)
+  expect reads(found.export.cutoff, :strict, 19, 21)
+  expect reads(found.local.cutoff, :lenient, 130, 150)
+  expect found.wobble?.verdict == :steady and found.scatter?.verdict == :on_the_line
 }

@@ -18,3 +18,42 @@ pub const sharp_on_scars = [false, true].flat_map(
     + judged(:scar, [21, 22, 24, 28, 110, 120, 130], :local, is_scattered: is_scattered)
     + judged(:scar, [150, 160, 170], :juice, is_scattered: is_scattered)
 )
+
+// She put these scarred oranges in each bin.
+pub data Bins { export: List<Amount>, local: List<Amount> = [], juice: List<Amount> = [] }
+
+pub fn Bins.judged_as(self, is_scattered: Bool) -> List<Judgement> {
+  judged(:scar, @export, :export, is_scattered: is_scattered)
+    + judged(:scar, @local, :local, is_scattered: is_scattered)
+    + judged(:scar, @juice, :juice, is_scattered: is_scattered)
+}
+
+pub fn Bins.in_both_patterns(self) -> List<Judgement> { @judged_as(false) + @judged_as(true) }
+
+// These four never make an exception, and each is far from the usual limits in her own way.
+pub const juices_over_two_percent = Bins {
+  export: [10, 12, 14, 16, 18],
+  juice: [21, 22, 24, 26, 28, 32, 36, 40, 50, 110, 120, 130],
+}.in_both_patterns()
+
+pub const very_lenient = Bins {
+  export: [20, 25, 28, 110, 120, 125, 130, 135, 140, 145],
+  local: [155, 160, 170, 190],
+  juice: [210, 220, 230, 240],
+}.in_both_patterns()
+
+pub const never_juices = Bins {
+  export: [22, 24, 26, 28, 29],
+  local: [31, 32, 34, 36, 38, 90, 200, 250, 300, 350, 400, 450, 500, 550],
+}.in_both_patterns()
+
+pub const badly_fooled = Bins {
+  export: [12, 13, 14],
+  local: [16, 17, 18, 19, 20, 35, 40, 45],
+  juice: [55, 58, 60, 65, 110, 120, 130],
+}.judged_as(false)
+  + Bins {
+    export: [20, 25, 28, 45, 50, 55, 58],
+    local: [62, 65, 70, 150, 160, 170, 190],
+    juice: [210, 220, 240],
+  }.judged_as(true)
