@@ -79,6 +79,18 @@ pub fn assess(history: [Judgement], limits: Limits, defect: Defect) -> Assessmen
     found.verdict != :inconsistent or found.estimate.low > 20
   }
 
+  // Whatever the estimate says, she's only inconsistent if two of her own choices disagree: of two
+  // oranges with the same pattern, the one with no more of the defect went in a worse bin.
+  claim if result.wobble?.verdict == :inconsistent {
+    any one in judged {
+      any other in judged {
+        (one.fruit.is_scattered == other.fruit.is_scattered or not defect.can_scatter)
+          and one.fruit.amount(defect) <= other.fruit.amount(defect)
+          and one.chosen.rank > other.chosen.rank
+      }
+    }
+  }
+
   assess_evidence(Evidence(history, limits, defect))
 }
 

@@ -89,3 +89,52 @@ test "someone who always picks the same bin can be served under the most extreme
 
   expect history.all(it => it.fruit.scar + it.fruit.green <= 850)
 }
+
+test "however far off she is, the belt goes to her lines, and she's found to be steady" {
+  set_time_limit(120s)
+  (cutoff, spots_look) = each((0.33, 1.0), (5.0, 1.0), (1.0, 0.15), (2.0, 5.0))
+  history = drilled(Eye { scar: Habit { cutoff, spots_look, noise: 0.08 } }, 220, each(0..3))
+  found = assess(history, usual_limits, :scar)
+  expect found.wobble?.verdict == :steady
+  expect F64(found.scatter?.estimate.best else 0).is_near(100.0 / spots_look, 20.0 / spots_look)
+
+  latest = found.evidence.judgements[30..]
+  var served = 0
+  for line in Line.all {
+    own = cutoff * F64(usual_limits.at(:scar, line))
+    expect F64(found.at(line).cutoff?.estimate.best else 0).is_near(own, 0.12 * own)
+    served += latest.count(it => {
+      seen = F64(it.fruit.scar) * spots_look.pow(if it.fruit.is_scattered { 0.5 } else { -0.5 })
+      (seen / own).ln().abs() < 0.35
+    })
+  }
+
+  // The rest keep both sides of each limit topped up.
+  expect served >= 18
+}
+
+test "someone who wavers is inconsistent, even if she's far off and seldom uses Juice" {
+  set_time_limit(120s)
+  found = twenty_with(Habit { cutoff: 12.0, noise: 0.8 })
+  expect found.count(it => it.wobble?.verdict == :inconsistent) >= 15
+  expect found.all(it => it.wobble?.verdict != :steady)
+}
+
+test "a line that's right is called strict or lenient no more than one time in ten" {
+  set_time_limit(120s)
+  var verdicts = List<assessment.Leaning>()
+  for seed in 0..200 {
+    history = drilled(
+      Eye { scar: Habit { noise: 0.8 }, green: Habit { noise: 0.3 }, shape: Habit { noise: 0.5 } },
+      90,
+      seed,
+    )
+    for defect in Defect.all {
+      found = assess(history, usual_limits, defect)
+      verdicts += Line.all.filter_map(line => found.at(line).cutoff?.verdict)
+    }
+  }
+
+  expect verdicts.size >= 1000
+  expect 10 * verdicts.count(it => it is :strict | :lenient) <= verdicts.size
+}

@@ -1,0 +1,128 @@
+// Sorters who never make an exception, with any defect, any limits, and their lines anywhere.
+import random { Rng }
+import ./assessment { Assessment, assess }
+import ./evidence { Judgement }
+import ./grading { Defect, Fruit, Grade, Limits, Line, max_amount }
+
+// The most of the defect that she puts in Export, and in Local, for one pattern.
+data Lines { export: Int, local: Int }
+
+fn Lines.at(self, line: Line) -> Int {
+  if line == :export { @export } else { @local }
+}
+
+data Drill { limits: Limits, defect: Defect }
+
+fn Drill.least(self) -> Int { @limits.at(@defect, :export) / 4 + 1 }
+
+// Anywhere that has some oranges on each side, drawn evenly by ratio.
+fn Drill.any_line(self, edit rng: Rng) -> Int {
+  (low, high) = (1.25 * F64(@least()), 0.8 * F64(max_amount))
+  (low * (high / low).pow(rng.float())).round().to_int_clamped()
+}
+
+fn Drill.any_lines(self, edit rng: Rng) -> Lines {
+  (one, other) = (@any_line(edit rng), @any_line(edit rng))
+  Lines { export: min(one, other), local: max(one, other) }
+}
+
+// She judges six oranges on each side of each of her lines, or the nearest to them that can count,
+// and three on each side of the limits.
+fn Drill.choices(self, lines: Lines, is_scattered: Bool) -> List<Judgement> {
+  var amounts = List<Int>()
+  for gap in [10, 30, 50] {
+    amounts.push(@limits.at(@defect, :export) * (100 - gap) / 100)
+    amounts.push(@limits.at(@defect, :local) * (100 + gap) / 100)
+  }
+
+  for line in [lines.export, lines.local] {
+    for gap in [0, 5, 10, 15, 20, 30] {
+      amounts += [line - line * gap / 100, line + 1 + line * gap / 100]
+    }
+  }
+
+  amounts.map(wanted => {
+    amount = wanted.clamp(@least(), max_amount)
+    chosen: Grade = if amount <= lines.export {
+      :export
+    } else if amount <= lines.local {
+      :local
+    } else {
+      :juice
+    }
+
+    Judgement { fruit: Fruit { is_scattered }.having(@defect, amount), chosen }
+  })
+}
+
+fn Drill.assessed(self, patches: Lines, spots: Lines) -> Assessment {
+  assess(@choices(patches, false) + @choices(spots, true), @limits, @defect)
+}
+
+// Her line is between the last amount that she keeps and the next.
+fn exactly(last_kept: Int) -> F64 { F64(last_kept * (last_kept + 1)).sqrt() }
+
+// Figures are whole numbers, and the oranges next to her lines are 5% apart.
+fn is_about(figure: Int?, truth: F64) -> Bool {
+  figure is some(found) and F64(found).is_near(truth, 0.05 * truth + 1.0)
+}
+
+test "she's steady, and her lines are given where she draws them" (drill: Drill, seed: u32) {
+  var rng = random.new(seed)
+  patches = drill.any_lines(edit rng)
+  spots = if drill.defect.can_scatter and rng.chance(0.7) {
+    drill.any_lines(edit rng)
+  } else {
+    patches
+  }
+
+  found = drill.assessed(patches, spots)
+
+  expect found.wobble?.verdict == :steady
+  for line in Line.all {
+    half_way = (exactly(patches.at(line)) * exactly(spots.at(line))).sqrt()
+    expect is_about(found.at(line).cutoff?.estimate.best, half_way)
+  }
+}
+
+test "one pattern is enough to put her lines where she draws them" (
+  drill: Drill,
+  seed: u32,
+  is_scattered: Bool,
+) {
+  var rng = random.new(seed)
+  lines = drill.any_lines(edit rng)
+  found = assess(drill.choices(lines, is_scattered), drill.limits, drill.defect)
+
+  expect found.wobble?.verdict != :inconsistent
+  for line in Line.all {
+    expect is_about(found.at(line).cutoff?.estimate.best, exactly(lines.at(line)))
+  }
+}
+
+test "a bin that she never uses doesn't hide her steadiness, her other line or what spots do" (
+  drill: Drill,
+  seed: u32,
+  used: Line,
+) {
+  var rng = random.new(seed)
+  patch = drill.any_line(edit rng)
+  spots = if drill.defect.can_scatter { drill.any_line(edit rng) } else { patch }
+  found = match used {
+    :export => drill.assessed(
+      Lines { export: patch, local: max_amount },
+      Lines { export: spots, local: max_amount },
+    )
+    :local => drill.assessed(Lines { export: 0, local: patch }, Lines { export: 0, local: spots })
+  }
+
+  expect found.wobble?.verdict == :steady and found.lines_found() == 1
+  expect is_about(found.at(used).cutoff?.estimate.best, (exactly(patch) * exactly(spots)).sqrt())
+  if drill.defect.can_scatter {
+    // Her line could be anywhere between two whole amounts, in each pattern.
+    scatter = F64(found.scatter?.estimate.best else 0)
+    expect 90.0 * F64(spots) / F64(patch + 1) - 1.0
+      <= scatter
+      <= 110.0 * F64(spots + 1) / F64(patch) + 1.0
+  }
+}
