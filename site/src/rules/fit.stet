@@ -6,8 +6,10 @@
 // separate numbers, which is what tells a strict sorter from an inconsistent one.
 //
 // Every combination on a grid is weighed by how well it explains her choices, which is Bayes' rule.
+// Whatever the grid can't explain as a cutoff it puts down to wobble, so it has to hold every place
+// where she could draw a line, and give each of them a fair chance.
 import ./evidence { Evidence }
-import ./grading { Line }
+import ./grading { Line, max_amount }
 
 // A figure, with a range that has a 90% chance of holding the truth.
 pub data Estimate { low: Int, best: Int, high: Int }
@@ -17,16 +19,32 @@ pub data Fit {
   local: Estimate,
   // How far from her cutoff, in percent, she still goes the other way 1 time in 4.
   wobble: Estimate,
-  scatter: Estimate,  // Her cutoff for scattered spots, as a percentage of her cutoff for a patch.
+  // Her cutoff for scattered spots, as a percentage of her cutoff for a patch: at each line, and
+  // for the two together.
+  export_scatter: Estimate,
+  local_scatter: Estimate,
+  scatter: Estimate,
 }
 
-// Cutoffs are tried in steps of about 4.5%, from a third of the limit to three times it.
+// Cutoffs are tried in steps of about 4.5%, past every orange that can count and this many steps
+// more. One that's further out keeps every orange, or sends them all down.
 const step = 0.044
-const cutoff_reach = 24
+const margin = 12
 
-// Scattering moves her cutoff by up to this many steps one way, and a single patch as far the
-// other.
-const shift_reach = 8
+// Before any evidence, a cutoff is thought likeliest near the limit. But on each side of it, these
+// chances go to one that could be anywhere, and to her never crossing the line at all.
+const far_chance = 0.2
+const never_chance = 0.04
+
+// Scattering moves her cutoff some steps one way, and a single patch as far the other. That's the
+// shift, and it's usually no more than this.
+const usual_shift = 8
+
+// How likely a much larger shift is thought, beside none at all.
+const far_shift_weight = 0.03
+
+// The chance that spots fool her by a different amount at each line.
+const unlike_shifts_chance = 0.04
 
 // Each width of the curve that's tried is √2 times the one before.
 const width_count = 9
@@ -42,93 +60,187 @@ pub fn Fit.cutoff(self, line: Line) -> Estimate {
   }
 }
 
-// The weight that has gathered on each value of each unknown.
-data Tally {
-  export: List<F64> = List.filled(2 * cutoff_reach + 1, 0.0),
-  local: List<F64> = List.filled(2 * cutoff_reach + 1, 0.0),
-  widths: List<F64> = List.filled(width_count, 0.0),
-  shifts: List<F64> = List.filled(2 * shift_reach + 1, 0.0),
+// Where she most likely draws a line for just one pattern. Her cutoff is half way between the two.
+pub fn Fit.cutoff_in_pattern(self, line: Line, is_scattered: Bool) -> F64 {
+  scatter = if line == :export { @export_scatter } else { @local_scatter }
+  F64(@cutoff(line).best) * (F64(scatter.best) / 100.0).pow(if is_scattered { 0.5 } else { -0.5 })
 }
 
 pub fn fit(evidence: Evidence) -> Fit {
-  var tally = Tally {}
-  for width in 0..width_count { tally.weigh_width(evidence, width) }
+  reach = shift_reach(evidence)
+  var export = Tally(evidence, :export, reach), local = Tally(evidence, :local, reach)
+  var widths = List<F64>()
 
-  limits = evidence.limits.allowance(evidence.defect)
+  // Her two cutoffs share a width. Once that's fixed, only their shifts tie one to the other.
+  for width in 0..width_count {
+    prior = bell(width - width_count / 2, 3.5)
+    at_export = export.weigh(evidence, curve_width(F64(width)))
+    at_local = local.weigh(evidence, curve_width(F64(width)))
+    widths.push(export.add(at_export, at_local, prior))
+    _ = local.add(at_local, at_export, prior)
+  }
+
+  (export_scatter, local_scatter) = (export.scatter(), local.scatter())
   Fit {
-    export: summarize(tally.export, at => F64(limits.export) * cutoff_ratio(at)),
-    local: summarize(tally.local, at => F64(limits.local) * cutoff_ratio(at)),
-    wobble: summarize(tally.widths, at => 100.0 * (3.0.pow(curve_width(at)) - 1.0)),
-    scatter: summarize(tally.shifts, at => 100.0 * (2.0 * step * (at - shift_reach)).exp()),
+    export: export.cutoff(),
+    local: local.cutoff(),
+    wobble: summarize(widths, at => 100.0 * (3.0.pow(curve_width(at)) - 1.0)),
+    export_scatter,
+    local_scatter,
+    scatter: half_way(export_scatter, local_scatter),
   }
 }
-
-fn cutoff_ratio(position: F64) -> F64 { (step * (position - cutoff_reach)).exp() }
 
 fn curve_width(position: F64) -> F64 { narrowest_width * (position / 2.0).exp2() }
 
-// Her two cutoffs share a width and a shift. Once those are fixed, each can be weighed by itself.
-fn Tally.weigh_width(edit self, evidence: Evidence, width: Int) {
-  export_curves = Curves(evidence, :export, curve_width(F64(width)))
-  local_curves = Curves(evidence, :local, curve_width(F64(width)))
-  reach = if evidence.defect.can_scatter { shift_reach } else { 0 }
+// The largest shift to try: the usual, on top of the most that any two of her choices call for.
+// A larger one would only let a guess about one pattern drag her line away from the other.
+fn shift_reach(evidence: Evidence) -> Int {
+  (judgements, defect) = (evidence.judgements, evidence.defect)
+  spot_count = judgements.count(it => it.fruit.is_scattered)
+  if not defect.can_scatter or spot_count == 0 or spot_count == judgements.size { return 0 }
 
-  for shift in -reach..=reach {
-    prior = bell(width - width_count / 2, 3.5) * bell(shift, 3.5)
-    (export, local) = (export_curves.weights(shift), local_curves.weights(shift))
-    (export_total, local_total) = (export.sum(), local.sum())
-    for at in 0..export.size {
-      @export[at] += prior * export[at] * local_total
-      @local[at] += prior * local[at] * export_total
+  var ratio = 1.0
+  for better in judgements {
+    for worse in judgements {
+      if worse.chosen.rank > better.chosen.rank
+          and worse.fruit.is_scattered != better.fruit.is_scattered {
+        ratio = max(ratio, F64(better.fruit.amount(defect)) / F64(worse.fruit.amount(defect)))
+      }
     }
-
-    @widths[width] += prior * export_total * local_total
-    @shifts[shift + shift_reach] += prior * export_total * local_total
   }
+
+  usual_shift + steps_in(ratio) / 2
 }
 
-// How likely her choices at one line are, for each step at which the curve's middle might be.
-data Curves { patches: List<F64>, spots: List<F64> }
+fn steps_in(ratio: F64) -> Int { (ratio.ln() / step).round().to_int_clamped() }
 
-const curve_reach = cutoff_reach + shift_reach
+// The grid for one line, and the weight that has gathered on each of its cutoffs and shifts.
+data Tally {
+  line: Line,
+  lowest: F64,  // The first cutoff on the grid.
+  reach: Int,
+  cutoff_prior: List<F64>,
+  shift_prior: List<F64>,
+  cutoffs: List<F64>,
+  shifts: List<F64>,
+}
 
-fn Curves.new(evidence: Evidence, line: Line, width: F64) -> Curves {
+fn Tally.new(evidence: Evidence, line: Line, reach: Int) -> Tally {
   limit = F64(evidence.limits.at(evidence.defect, line))
-  var patches = List.filled(2 * curve_reach + 1, 1.0), spots = List.filled(2 * curve_reach + 1, 1.0)
+  below = steps_in(limit / F64(evidence.limits.largest_trace(evidence.defect) + 1)) + margin + reach
+  above = steps_in(F64(max_amount) / limit) + margin + reach
 
-  for judgement in evidence.judgements {
-    size = (F64(judgement.fruit.amount(evidence.defect)) / limit).ln()
-    direction = if line.keeps(judgement.chosen) { -1.0 } else { 1.0 }
-    edit curve = if judgement.fruit.is_scattered { spots } else { patches }
-    for at in 0..curve.size {
-      curve[at] *= chance(direction * (size - step * F64(at - curve_reach)) / width)
-    }
+  near = shares(List.filled_by(below + 1 + above, at => bell(at - below, 9.0)))
+  var cutoff_prior = List.filled_by(near.size, at => {
+    far = far_chance / F64(if at < below { below } else { above + 1 })
+    far + (1.0 - 2.0 * (far_chance + never_chance)) * near[at]
+  })
+
+  cutoff_prior[0] += never_chance
+  cutoff_prior[near.size - 1] += never_chance
+
+  Tally {
+    line,
+    lowest: limit / (step * F64(below)).exp(),
+    reach,
+    cutoff_prior,
+    shift_prior: shares(
+      List.filled_by(2 * reach + 1, at => bell(at - reach, 3.5) + far_shift_weight)
+    ),
+    cutoffs: List.filled(near.size, 0.0),
+    shifts: List.filled(2 * reach + 1, 0.0),
   }
-
-  Curves { patches, spots }
 }
 
-// The weight of each cutoff. Before any evidence, those near the limit are thought likeliest.
-fn Curves.weights(self, shift: Int) -> List<F64> {
-  List.filled_by(2 * cutoff_reach + 1, at => {
-    middle = at + shift_reach
-    bell(at - cutoff_reach, 9.0) * @patches[middle - shift] * @spots[middle + shift]
+// How well each cutoff explains her choices at one line, for one width and one shift.
+data Row { weights: List<F64>, total: F64 }
+
+// Gives a row for each shift.
+fn Tally.weigh(self, evidence: Evidence, width: F64) -> List<Row> {
+  (patches, spots) = (@curve(evidence, width, false), @curve(evidence, width, true))
+  List.filled_by(@shifts.size, shift => {
+    weights = List.filled_by(
+      @cutoffs.size,
+      at => @cutoff_prior[at] * patches[at + 2 * @reach - shift] * spots[at + shift],
+    )
+    Row { weights, total: weights.sum() }
   })
 }
 
-fn chance(widths_past_cutoff: F64) -> F64 {
-  slip_chance + (1.0 - 2.0 * slip_chance) / (1.0 + (-widths_past_cutoff).exp())
+// How likely her choices in one pattern are, for each step at which the curve's middle might be.
+// It runs past each end of the grid by as far as a shift can reach.
+fn Tally.curve(self, evidence: Evidence, width: F64, is_scattered: Bool) -> List<F64> {
+  var all_down = 1.0, all_kept = 1.0, between = List.filled(@cutoffs.size - 2 * @reach - 2, 1.0)
+  for judgement in evidence.judgements {
+    if judgement.fruit.is_scattered != is_scattered { continue }
+    is_kept = @line.keeps(judgement.chosen)
+    all_down *= if is_kept { slip_chance } else { 1.0 - slip_chance }
+    all_kept *= if is_kept { 1.0 - slip_chance } else { slip_chance }
+
+    // The odds against her choice change by the same factor at each step, which saves an `exp`.
+    slope = if is_kept { -1.0 / width } else { 1.0 / width }
+    size = (F64(judgement.fruit.amount(evidence.defect)) / @lowest).ln()
+    factor = (slope * step).exp()
+    var odds = (slope * (step * F64(@reach) - size)).exp()
+    for edit likelihood in between {
+      odds *= factor
+      likelihood *= slip_chance + (1.0 - 2.0 * slip_chance) / (1.0 + odds)
+    }
+  }
+
+  List.filled(2 * @reach + 1, all_down) + between + List.filled(2 * @reach + 1, all_kept)
+}
+
+// Adds this line's rows for one width, each counting for as much as the other line bears it out.
+// Returns the weight that was added, which is the same for both lines.
+fn Tally.add(edit self, rows: [Row], other_rows: [Row], width_prior: F64) -> F64 {
+  var at_any_shift = 0.0, added = 0.0
+  for shift, other in other_rows { at_any_shift += @shift_prior[shift] * other.total }
+
+  for shift, row in rows {
+    support =
+      (1.0 - unlike_shifts_chance) * other_rows[shift].total + unlike_shifts_chance * at_any_shift
+    factor = width_prior * @shift_prior[shift] * support
+    for at, weight in row.weights { @cutoffs[at] += factor * weight }
+    @shifts[shift] += factor * row.total
+    added += factor * row.total
+  }
+
+  added
+}
+
+fn Tally.cutoff(self) -> Estimate { summarize(@cutoffs, at => @lowest * (step * at).exp()) }
+
+fn Tally.scatter(self) -> Estimate {
+  summarize(@shifts, at => 100.0 * (2.0 * step * (at - F64(@reach))).exp())
+}
+
+fn half_way(a: Estimate, b: Estimate) -> Estimate {
+  Estimate {
+    low: to_figure(F64(a.low * b.low).sqrt()),
+    best: to_figure(F64(a.best * b.best).sqrt()),
+    high: to_figure(F64(a.high * b.high).sqrt()),
+  }
 }
 
 fn bell(distance: Int, spread: F64) -> F64 { (-0.5 * (F64(distance) / spread).powi(2)).exp() }
 
+fn shares(weights: [F64]) -> List<F64> {
+  total = weights.sum()
+  weights.map(weight => weight / total)
+}
+
 // `value_at` turns a position on the grid into a figure. It may rise or fall along the grid.
 fn summarize(weights: [F64], value_at: fn(F64) -> F64) -> Estimate {
-  first = value_at(position_of(0.05, weights)).round().to_int_clamped()
-  best = value_at(position_of(0.5, weights)).round().to_int_clamped()
-  last = value_at(position_of(0.95, weights)).round().to_int_clamped()
+  first = to_figure(value_at(position_of(0.05, weights)))
+  best = to_figure(value_at(position_of(0.5, weights)))
+  last = to_figure(value_at(position_of(0.95, weights)))
   Estimate { low: min(first, last), best, high: max(first, last) }
 }
+
+// Figures are compared by their ratios, so none is rounded down to nothing.
+fn to_figure(value: F64) -> Int { value.round().to_int_clamped(low: 1) }
 
 // The position that has this share of the weight below it. Each weight is spread over its cell.
 fn position_of(share: F64, weights: [F64]) -> F64 {

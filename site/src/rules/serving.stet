@@ -98,10 +98,9 @@ fn size_on_short_side(evidence: Evidence, line: Line, is_scattered: Bool, edit r
 // Oranges right at her cutoff would say nothing about her wobble, so they're spread across it.
 fn size_near_cutoff(evidence: Evidence, line: Line, is_scattered: Bool, edit rng: Rng) -> F64 {
   found = fit(evidence)
-  pattern = (F64(found.scatter.best) / 100.0).pow(if is_scattered { 0.5 } else { -0.5 })
   wobble = (F64(found.wobble.best) / 100.0).log1p().clamp(0.1, 0.4)
   offset = any_sign(edit rng) * wobble * between(0.6, 2.4, edit rng)
-  F64(found.cutoff(line).best) * pattern * offset.exp()
+  found.cutoff_in_pattern(line, is_scattered) * offset.exp()
 }
 
 fn any_sign(edit rng: Rng) -> F64 {
