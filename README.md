@@ -37,7 +37,9 @@ These are proved of the code in site/src/rules. That the page draws what that co
 4. The report only calls her strict or lenient if the estimate's whole range is on that side of the
    limit, and inconsistent if her wobble's whole range is over 20%. Whether those ranges are right is
    only tested.
-5. References are only due after a wrong answer. One is exactly at the limit, and the other two are
+5. **She's never called inconsistent unless two of her choices disagree:** of two oranges that count,
+   with the same pattern if the defect has one, the one with no more of it went in a worse bin.
+6. References are only due after a wrong answer. One is exactly at the limit, and the other two are
    on either side of it. That a real drift does bring them is only tested.
 
 These are only tested.

@@ -109,6 +109,11 @@ pub proof fn ignores_other_fruit(
     assess(before + [other] + after, limits, defect),
     assess(before + after, limits, defect),
   )
+
+  prove identical(
+    Evidence(before + [other] + after, limits, defect),
+    Evidence(before + after, limits, defect),
+  )
 }
 
 spec fn has_judged_both_sides(
@@ -130,7 +135,7 @@ fn assess_evidence(evidence: Evidence) -> Assessment {
   has_a_line = export.cutoff is not none or local.cutoff is not none
   can_compare = evidence.defect.can_scatter
     and (has_judged_both_patterns(evidence, :export) or has_judged_both_patterns(evidence, :local))
-  wobble = Finding { estimate: found.wobble, verdict: steadiness(found.wobble) }
+  wobble = report_wobble(evidence, found.wobble)
 
   Assessment {
     evidence,
@@ -145,6 +150,19 @@ fn report_line(evidence: Evidence, line: Line, estimate: Estimate) -> LineReport
   (limit, sides) = (evidence.limits.at(evidence.defect, line), evidence.sides(line))
   if not sides.are_both_judged() { return LineReport { line, limit, sides, cutoff: none } }
   LineReport { line, limit, sides, cutoff: compare(estimate, limit) }
+}
+
+// Choices that never disagree could have come from a perfectly steady eye, so however they were
+// weighed, her range has to reach as far as steady.
+fn report_wobble(evidence: Evidence, weighed: Estimate) -> Finding<Steadiness> {
+  low = if evidence.has_disagreement() {
+    weighed.low
+  } else {
+    min(weighed.low, widest_steady_wobble)
+  }
+
+  estimate = Estimate { ..weighed, low }
+  Finding { estimate, verdict: steadiness(estimate) }
 }
 
 // Spots can only be compared with patches once she has judged both sides of a line in each.

@@ -65,3 +65,14 @@ pub fn Evidence.sides(self, line: Line) -> Sides {
 pub fn Sides.are_both_judged(self) -> Bool {
   @within >= needed_per_side and @over >= needed_per_side and @kept > 0 and @sent_down > 0
 }
+
+// Whether she put one orange in a worse bin than another of its pattern that had at least as much.
+pub fn Evidence.has_disagreement(self) -> Bool {
+  @judgements.any(
+    one => @judgements.any(
+      other => one.chosen.rank > other.chosen.rank
+        and one.fruit.amount(@defect) <= other.fruit.amount(@defect)
+        and (one.fruit.is_scattered == other.fruit.is_scattered or not @defect.can_scatter)
+    )
+  )
+}

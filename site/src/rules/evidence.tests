@@ -24,3 +24,15 @@ test "each line has its own sides, and an orange at the limit is within it" {
   expect evidence.sides(:local) == Sides { within: 6, over: 0, kept: 5, sent_down: 1 }
   expect evidence.sides(:export).are_both_judged() and not evidence.sides(:local).are_both_judged()
 }
+
+test "two choices disagree if the smaller or equal went in a worse bin, in the same pattern" {
+  (defect, amount, is_scattered, disagrees) = each(
+    (Defect.scar, 41, false, false),
+    (Defect.scar, 40, false, true),
+    (Defect.scar, 39, true, false),
+    (Defect.shape, 39, true, true),
+  )
+  history =
+    judged(defect, [40], :local) + judged(defect, [amount], :juice, is_scattered: is_scattered)
+  expect Evidence(history, usual_limits, defect).has_disagreement() == disagrees
+}

@@ -95,7 +95,7 @@ fn curve_width(position: F64) -> F64 { narrowest_width * (position / 2.0).exp2()
 
 // The largest shift to try: the usual, on top of the most that any two of her choices call for.
 // A larger one would only let a guess about one pattern drag her line away from the other.
-fn shift_reach(evidence: Evidence) -> Int {
+fn shift_reach(evidence: Evidence) -> Size {
   (judgements, defect) = (evidence.judgements, evidence.defect)
   spot_count = judgements.count(it => it.fruit.is_scattered)
   if not defect.can_scatter or spot_count == 0 or spot_count == judgements.size { return 0 }
@@ -113,20 +113,23 @@ fn shift_reach(evidence: Evidence) -> Int {
   usual_shift + steps_in(ratio) / 2
 }
 
-fn steps_in(ratio: F64) -> Int { (ratio.ln() / step).round().to_int_clamped() }
+// The ratio is of a larger amount to a smaller. No two are more than 151 steps apart.
+fn steps_in(ratio: F64) -> Int { (ratio.ln() / step).round().to_int_clamped(0, 151) }
 
 // The grid for one line, and the weight that has gathered on each of its cutoffs and shifts.
-data Tally {
+type Tally {
   line: Line,
   lowest: F64,  // The first cutoff on the grid.
-  reach: Int,
+  reach: Size,
   cutoff_prior: List<F64>,
   shift_prior: List<F64>,
   cutoffs: List<F64>,
   shifts: List<F64>,
 }
+  claim @cutoffs.size == @cutoff_prior.size and @cutoffs.size >= 2 * @reach + 2
+  claim @shifts.size == @shift_prior.size and @shifts.size == 2 * @reach + 1
 
-fn Tally.new(evidence: Evidence, line: Line, reach: Int) -> Tally {
+fn Tally.new(evidence: Evidence, line: Line, reach: Size) -> Tally {
   limit = F64(evidence.limits.at(evidence.defect, line))
   below = steps_in(limit / F64(evidence.limits.largest_trace(evidence.defect) + 1)) + margin + reach
   above = steps_in(F64(max_amount) / limit) + margin + reach
@@ -218,9 +221,9 @@ fn Tally.scatter(self) -> Estimate {
 
 fn half_way(a: Estimate, b: Estimate) -> Estimate {
   Estimate {
-    low: to_figure(F64(a.low * b.low).sqrt()),
-    best: to_figure(F64(a.best * b.best).sqrt()),
-    high: to_figure(F64(a.high * b.high).sqrt()),
+    low: to_figure((F64(a.low) * F64(b.low)).sqrt()),
+    best: to_figure((F64(a.best) * F64(b.best)).sqrt()),
+    high: to_figure((F64(a.high) * F64(b.high)).sqrt()),
   }
 }
 
