@@ -103,3 +103,9 @@ test "choices that never disagree aren't inconsistent, however crowded round her
   found = assess_scars(patches.judged_as(false) + spots.judged_as(true))
   expect found.wobble is some(wobble) and wobble.verdict == :unclear and wobble.estimate.low <= 20
 }
+
+test "a far line isn't drawn toward the limit, even if only one size of orange shows it" {
+  found =
+    assess_scars(Bins { export: [10, 20, 25, 400], juice: [450, 500, 550] }.in_both_patterns())
+  expect Line.all.all(line => 400 <= (found.at(line).cutoff?.estimate.best else 0) <= 450)
+}

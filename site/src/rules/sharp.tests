@@ -126,3 +126,33 @@ test "a bin that she never uses doesn't hide her steadiness, her other line or w
       <= 110.0 * F64(spots + 1) / F64(patch) + 1.0
   }
 }
+
+// The most that she kept and the least that she sent down, in one pattern.
+fn gap(judgements: [Judgement], defect: Defect, line: Line, is_scattered: Bool) -> (F64, F64) {
+  alike = judgements.filter(it => it.fruit.is_scattered == is_scattered)
+  kept = alike.filter(it => line.keeps(it.chosen)).map(it => it.fruit.amount(defect))
+  sent = alike.filter(it => not line.keeps(it.chosen)).map(it => it.fruit.amount(defect))
+  (F64(kept.max() else 0), sent.min().map(it => F64(it)) else F64.infinity())
+}
+
+test "however few oranges are near her line, its figure never goes against her choices" (
+  drill: Drill,
+  seed: u32,
+) {
+  var rng = random.new(seed), history = List<Judgement>()
+  patches = drill.any_lines(edit rng)
+  spots = if drill.defect.can_scatter { drill.any_lines(edit rng) } else { patches }
+  for (lines, is_scattered) in [(patches, false), (spots, true)] {
+    all = drill.choices(lines, is_scattered)
+    history += all[..6] + rng.sample(all[6..], 4)
+  }
+
+  found = assess(history, drill.limits, drill.defect)
+  for line in Line.all {
+    cutoff = found.at(line).cutoff?.estimate else continue
+    (patch, spot) =
+      (gap(history, drill.defect, line, false), gap(history, drill.defect, line, true))
+    expect (patch.0 * spot.0).sqrt().floor() <= F64(cutoff.best) <= (patch.1 * spot.1).sqrt().ceil()
+    expect cutoff.low <= cutoff.best <= cutoff.high
+  }
+}
