@@ -80,10 +80,11 @@ pub fn fit(evidence: Evidence) -> Fit {
     _ = local.add(at_local, at_export, prior)
   }
 
-  (export_scatter, local_scatter) = (export.scatter(), local.scatter())
+  (export_cutoff, export_scatter) = export.cutoff_and_scatter(evidence)
+  (local_cutoff, local_scatter) = local.cutoff_and_scatter(evidence)
   Fit {
-    export: export.cutoff(),
-    local: local.cutoff(),
+    export: export_cutoff,
+    local: local_cutoff,
     wobble: summarize(widths, at => 100.0 * (3.0.pow(curve_width(at)) - 1.0)),
     export_scatter,
     local_scatter,
@@ -213,10 +214,41 @@ fn Tally.add(edit self, rows: [Row], other_rows: [Row], width_prior: F64) -> F64
   added
 }
 
-fn Tally.cutoff(self) -> Estimate { summarize(@cutoffs, at => @lowest * (step * at).exp()) }
+// With few oranges near her line, the priors could still put a figure where her choices say that it
+// isn't. The range is left as wide as it was, since any one of those might have been a slip.
+fn Tally.cutoff_and_scatter(self, evidence: Evidence) -> (Estimate, Estimate) {
+  (patches, spots) = (@gap(evidence, false), @gap(evidence, true))
+  cutoff = summarize(@cutoffs, at => @lowest * (step * at).exp())
+  scatter = summarize(@shifts, at => 100.0 * (2.0 * step * (at - F64(@reach))).exp())
+  (
+    cutoff.within((patches.kept * spots.kept).sqrt(), (patches.sent * spots.sent).sqrt()),
+    scatter.within(100.0 * spots.kept / patches.sent, 100.0 * spots.sent / patches.kept),
+  )
+}
 
-fn Tally.scatter(self) -> Estimate {
-  summarize(@shifts, at => 100.0 * (2.0 * step * (at - F64(@reach))).exp())
+// The room that her choices leave for a line: from the most that she kept to the least that she
+// sent down. If those overlap, it could be anywhere.
+data Gap { kept: F64 = 0.0, sent: F64 = F64.infinity() }
+
+// Where no shift is tried, spots and patches share one line.
+fn Tally.gap(self, evidence: Evidence, is_scattered: Bool) -> Gap {
+  var gap = Gap {}
+  for judgement in evidence.judgements {
+    if @reach > 0 and judgement.fruit.is_scattered != is_scattered { continue }
+    amount = F64(judgement.fruit.amount(evidence.defect))
+    if @line.keeps(judgement.chosen) {
+      gap.kept = max(gap.kept, amount)
+    } else {
+      gap.sent = min(gap.sent, amount)
+    }
+  }
+
+  if gap.kept < gap.sent { gap } else { Gap {} }
+}
+
+fn Estimate.within(self, least: F64, most: F64) -> Estimate {
+  best = to_figure(min(max(F64(@best), least), most))
+  Estimate { low: min(@low, best), best, high: max(@high, best) }
 }
 
 fn half_way(a: Estimate, b: Estimate) -> Estimate {
