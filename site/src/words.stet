@@ -2,7 +2,8 @@
 import ./rules/assessment { Finding, Leaning, LineReport, Steadiness }
 import ./rules/drift { Drift }
 import ./rules/evidence { Sides, needed_per_side }
-import ./rules/grading { Defect }
+import ./rules/fit { Estimate }
+import ./rules/grading { Defect, max_amount }
 
 pub type Tone = waiting | unsure | good | leaning | wobbling
 
@@ -42,9 +43,23 @@ pub fn scatter(finding: Finding<Leaning>?) -> Verdict {
 }
 
 pub fn line_sentence(report: LineReport) -> Text {
-  cutoff = report.cutoff?.estimate else return still_needed(report.sides)
-  "You draw it at about {percent(cutoff.best)}, and probably between {percent(cutoff.low)} and "
-    + "{percent(cutoff.high)}. The limit is {percent(report.limit)}."
+  if report.cutoff is none { return still_needed(report.sides) }
+  place = match report.figure() {
+    some(cutoff) => "at about {percent(cutoff.best)}, {likely_range(cutoff, report.least)}"
+    none => "too far out to measure, since only oranges from {percent(report.least)} to {percent(max_amount)} count"
+  }
+
+  "You draw it {place}. The limit is {percent(report.limit)}."
+}
+
+// An end of the range that's too far out to measure is left open.
+fn likely_range(cutoff: Estimate, least: Int) -> Text {
+  match (cutoff.low >= least, cutoff.high <= max_amount) {
+    (true, true) => "and probably between {percent(cutoff.low)} and {percent(cutoff.high)}"
+    (true, false) => "and probably at {percent(cutoff.low)} or more"
+    (false, true) => "and probably at {percent(cutoff.high)} or less"
+    (false, false) => "though it could be anywhere"
+  }
 }
 
 fn still_needed(sides: Sides) -> Text {
@@ -75,7 +90,10 @@ pub fn scatter_sentence(finding: Finding<Leaning>?) -> Text {
   found =
     finding else return "This waits until you've judged spots and patches on both sides of a line."
   versus = "in spots than in one patch. The lines shown are between the two."
+  too_far = "in spots than in one patch, but the difference is too far out to measure."
   match found.verdict {
+    :lenient if found.is_too_far => "You allow more {too_far}"
+    :strict if found.is_too_far => "You allow less {too_far}"
     :lenient => "You allow about {found.estimate.best - 100}% more {versus}"
     :strict => "You allow about {100 - found.estimate.best}% less {versus}"
     :on_the_line => "You allow about as much in spots as in one patch."

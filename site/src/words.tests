@@ -1,5 +1,3 @@
-import ./rules/fit { Estimate }
-
 test percent {
   0   => "0.0%"
   7   => "0.7%"
@@ -24,4 +22,20 @@ test "a wobble is given with its range" {
 test "someone who has sent everything down is told why there's no line" {
   sides = Sides { within: 3, over: 3, kept: 0, sent_down: 6 }
   expect still_needed(sides).starts_with("You've sent every one down past this line")
+}
+
+fn range_of(low: Int, high: Int) -> Text { likely_range(Estimate { low, best: 100, high }, 8) }
+
+test range_of {
+  8, 750 => "and probably between 0.8% and 75.0%"
+  8, 751 => "and probably at 0.8% or more"
+  7, 750 => "and probably at 75.0% or less"
+  7, 751 => "though it could be anywhere"
+}
+
+test "an effect of spots that's too far out to measure has no figure" {
+  (verdict, word) = each((Leaning.lenient, "more"), (Leaning.strict, "less"))
+  estimate = Estimate { low: 1, best: 2, high: 3 }
+  expect scatter_sentence(Finding { estimate, verdict, is_too_far: true })
+    == "You allow {word} in spots than in one patch, but the difference is too far out to measure."
 }

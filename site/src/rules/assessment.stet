@@ -1,7 +1,7 @@
 // What the page may say about a sorter, and when it has to hold its tongue.
 import ./evidence { Evidence, Judgement, Sides, count_sides }
-import ./fit { Estimate, fit }
-import ./grading { Defect, Limits, Line }
+import ./fit { Estimate, Fit, fit }
+import ./grading { Defect, Limits, Line, max_amount }
 
 // A cutoff that's off by less than this percentage of the limit isn't worth correcting.
 pub const tolerance = 10
@@ -15,9 +15,22 @@ pub const widest_steady_wobble = 20
 pub type Leaning = strict | lenient | on_the_line | unclear
 pub type Steadiness = steady | inconsistent | unclear
 
-pub data Finding<Verdict> { estimate: Estimate, verdict: Verdict }
+// If it's too far out to measure, the estimate shows which way she leans, but not by how much.
+pub data Finding<Verdict> { estimate: Estimate, verdict: Verdict, is_too_far: Bool = false }
 
-pub data LineReport { line: Line, limit: Int, sides: Sides, cutoff: Finding<Leaning>? }
+pub data LineReport {
+  line: Line,
+  limit: Int,
+  least: Int,  // A line can be measured from this amount up to `max_amount`.
+  sides: Sides,
+  cutoff: Finding<Leaning>?,
+}
+
+// Where she draws the line, if there's a figure to show for that.
+pub fn LineReport.figure(self) -> Estimate? {
+  found = try @cutoff
+  if found.is_too_far { none } else { found.estimate }
+}
 
 // A finding is none until she has judged enough to have one. The views draw only from this.
 pub type Assessment {
@@ -65,6 +78,13 @@ pub fn assess(history: [Judgement], limits: Limits, defect: Defect) -> Assessmen
       and if result.at(line).cutoff is some(found) {
         found.estimate == fit(result.evidence).cutoff(line)
       }
+  }
+
+  // A figure is only given for a line where an orange can be drawn and counted.
+  claim every line: Line {
+    if result.at(line).figure() is some(figure) {
+      4 * figure.best > limits.at(defect, :export) and figure.best <= 750
+    }
   }
 
   // She isn't accused of a fault while her range leaves room for doubt.
@@ -130,11 +150,9 @@ spec fn has_judged_both_sides(
 
 fn assess_evidence(evidence: Evidence) -> Assessment {
   found = fit(evidence)
-  export = report_line(evidence, :export, found.export)
-  local = report_line(evidence, :local, found.local)
+  export = report_line(evidence, :export, found)
+  local = report_line(evidence, :local, found)
   has_a_line = export.cutoff is not none or local.cutoff is not none
-  can_compare = evidence.defect.can_scatter
-    and (has_judged_both_patterns(evidence, :export) or has_judged_both_patterns(evidence, :local))
   wobble = report_wobble(evidence, found.wobble)
 
   Assessment {
@@ -142,14 +160,33 @@ fn assess_evidence(evidence: Evidence) -> Assessment {
     export,
     local,
     wobble: if has_a_line { wobble } else { none },
-    scatter: if can_compare { compare(found.scatter, 100) } else { none },
+    scatter: report_scatter(evidence, found),
   }
 }
 
-fn report_line(evidence: Evidence, line: Line, estimate: Estimate) -> LineReport {
+fn report_line(evidence: Evidence, line: Line, found: Fit) -> LineReport {
   (limit, sides) = (evidence.limits.at(evidence.defect, line), evidence.sides(line))
-  if not sides.are_both_judged() { return LineReport { line, limit, sides, cutoff: none } }
-  LineReport { line, limit, sides, cutoff: compare(estimate, limit) }
+  cutoff = compare(found.cutoff(line), limit, can_measure(evidence, line, found))
+  LineReport {
+    line,
+    limit,
+    least: evidence.least_amount(),
+    sides,
+    cutoff: if sides.are_both_judged() { cutoff } else { none },
+  }
+}
+
+// Her line is half way between those for spots and for patches, so both have to be among the
+// oranges that can count.
+fn can_measure(evidence: Evidence, line: Line, found: Fit) -> Bool {
+  in_patterns = [false, true].map(it => found.cutoff_in_pattern(line, it).round().to_int_clamped())
+  (in_patterns + [found.cutoff(line).best]).all(it => evidence.least_amount() <= it <= max_amount)
+}
+
+fn report_scatter(evidence: Evidence, found: Fit) -> Finding<Leaning>? {
+  lines = Line.all.filter(line => has_judged_both_patterns(evidence, line))
+  if not evidence.defect.can_scatter or lines.is_empty() { return none }
+  compare(found.scatter, 100, lines.any(line => can_measure(evidence, line, found)))
 }
 
 // Choices that never disagree could have come from a perfectly steady eye, so however they were
@@ -173,8 +210,15 @@ fn has_judged_both_patterns(evidence: Evidence, line: Line) -> Bool {
     and count_sides(patches, evidence.limits, evidence.defect, line).are_both_judged()
 }
 
-fn compare(estimate: Estimate, target: Int) -> Finding<Leaning> {
-  Finding { estimate, verdict: leaning(estimate, target) }
+// What can't be measured can't be said to match.
+fn compare(estimate: Estimate, target: Int, is_measured: Bool) -> Finding<Leaning> {
+  verdict = leaning(estimate, target)
+  if is_measured { return Finding { estimate, verdict } }
+  Finding {
+    estimate,
+    verdict: if verdict == :on_the_line { :unclear } else { verdict },
+    is_too_far: true,
+  }
 }
 
 fn leaning(estimate: Estimate, target: Int) -> Leaning {

@@ -109,3 +109,45 @@ test "a far line isn't drawn toward the limit, even if only one size of orange s
     assess_scars(Bins { export: [10, 20, 25, 400], juice: [450, 500, 550] }.in_both_patterns())
   expect Line.all.all(line => 400 <= (found.at(line).cutoff?.estimate.best else 0) <= 450)
 }
+
+test "a line beyond the oranges that count has a leaning but no figure" {
+  lenient = assess_scars(samples.juices_once)
+  expect lenient.local.cutoff?.verdict == :lenient and lenient.local.figure() is none
+  expect lenient.export.figure()?.best == 30 and lenient.wobble?.verdict == :steady
+
+  exports_nothing = Bins {
+    export: [],
+    local: [8, 8, 8, 9, 12, 40, 80, 90, 95],
+    juice: [105, 110, 120],
+  }
+
+  strict = assess_scars(exports_nothing.in_both_patterns() + judged(:scar, [25], :export))
+  expect strict.export.cutoff?.verdict == :strict and strict.export.figure() is none
+  expect strict.local.figure() is not none
+}
+
+test "a line among the very largest or smallest oranges still has its figure" {
+  found = assess_scars(
+    Bins {
+      export: [8, 8, 8],
+      local: [9, 10, 12, 700, 720, 740],
+      juice: [750, 750],
+    }.in_both_patterns()
+  )
+  expect 8 <= (found.export.figure()?.best else 0) <= 9
+  expect 740 <= (found.local.figure()?.best else 0) <= 750
+}
+
+test "if her line for spots is out of reach, so is half way to it, and so is the difference" {
+  patches = Bins { export: [22, 24, 28], local: [32, 35, 40, 80, 90, 95], juice: [105, 110, 120] }
+  spots = Bins { export: [20, 25, 28, 200, 400, 600, 700, 750, 750, 750], local: [150] }
+  found = assess_scars(patches.judged_as(false) + spots.judged_as(true))
+  expect Line.all.all(line => found.at(line).cutoff?.is_too_far == true)
+  expect found.scatter?.verdict == :lenient and found.scatter?.is_too_far == true
+}
+
+test "what's too far out to measure is never called a match" {
+  estimate = Estimate { low: 95, best: 100, high: 105 }
+  expect compare(estimate, 100, true).verdict == :on_the_line
+  expect compare(estimate, 100, false).verdict == :unclear
+}

@@ -38,6 +38,9 @@ pub fn Evidence.new(history: [Judgement], limits: Limits, defect: Defect) -> Evi
   Evidence { limits, defect, judgements: usable[max(0, usable.size - remembered)..] }
 }
 
+// The least of the defect that an orange can have, and still count.
+pub fn Evidence.least_amount(self) -> Int { @limits.largest_trace(@defect) + 1 }
+
 // How some oranges fall about a line, by the supervisor's limit and by the sorter's own choices.
 pub data Sides { within: Size, over: Size, kept: Size, sent_down: Size }
 

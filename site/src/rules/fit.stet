@@ -132,7 +132,7 @@ type Tally {
 
 fn Tally.new(evidence: Evidence, line: Line, reach: Size) -> Tally {
   limit = F64(evidence.limits.at(evidence.defect, line))
-  below = steps_in(limit / F64(evidence.limits.largest_trace(evidence.defect) + 1)) + margin + reach
+  below = steps_in(limit / F64(evidence.least_amount())) + margin + reach
   above = steps_in(F64(max_amount) / limit) + margin + reach
 
   near = shares(List.filled_by(below + 1 + above, at => bell(at - below, 9.0)))

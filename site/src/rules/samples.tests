@@ -57,3 +57,8 @@ pub const badly_fooled = Bins {
     local: [62, 65, 70, 150, 160, 170, 190],
     juice: [210, 220, 240],
   }.judged_as(true)
+
+// She juices nothing, up to the largest scar that can be drawn, but for one slip of the finger.
+pub const juices_once = never_juices
+  + Bins { export: [], local: [700, 750, 750] }.in_both_patterns()
+  + judged(:scar, [300], :juice)

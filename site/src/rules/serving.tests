@@ -138,3 +138,10 @@ test "a line that's right is called strict or lenient no more than one time in t
   expect verdicts.size >= 1000
   expect 10 * verdicts.count(it => it is :strict | :lenient) <= verdicts.size
 }
+
+test "for lines that are out of reach, the belt brings the nearest oranges that count" {
+  (cutoff, nearest) = each((0.05, 8), (40.0, 750))
+  history = drilled(Eye { scar: Habit { cutoff } }, 220, 1)
+  latest = Evidence(history, usual_limits, :scar).judgements[30..]
+  expect latest.count(it => it.fruit.scar == nearest) >= 12
+}

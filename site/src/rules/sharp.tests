@@ -81,7 +81,7 @@ test "she's steady, and her lines are given where she draws them" (drill: Drill,
   expect found.wobble?.verdict == :steady
   for line in Line.all {
     half_way = (exactly(patches.at(line)) * exactly(spots.at(line))).sqrt()
-    expect is_about(found.at(line).cutoff?.estimate.best, half_way)
+    expect is_about(found.at(line).figure()?.best, half_way)
   }
 }
 
@@ -96,7 +96,7 @@ test "one pattern is enough to put her lines where she draws them" (
 
   expect found.wobble?.verdict != :inconsistent
   for line in Line.all {
-    expect is_about(found.at(line).cutoff?.estimate.best, exactly(lines.at(line)))
+    expect is_about(found.at(line).figure()?.best, exactly(lines.at(line)))
   }
 }
 
@@ -117,7 +117,7 @@ test "a bin that she never uses doesn't hide her steadiness, her other line or w
   }
 
   expect found.wobble?.verdict == :steady and found.lines_found() == 1
-  expect is_about(found.at(used).cutoff?.estimate.best, (exactly(patch) * exactly(spots)).sqrt())
+  expect is_about(found.at(used).figure()?.best, (exactly(patch) * exactly(spots)).sqrt())
   if drill.defect.can_scatter {
     // Her line could be anywhere between two whole amounts, in each pattern.
     scatter = F64(found.scatter?.estimate.best else 0)

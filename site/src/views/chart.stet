@@ -20,7 +20,7 @@ fn Scale.new(found: Assessment) -> Scale {
   for line in Line.all {
     report = found.at(line)
     amounts += [F64(report.limit) / 1.6, F64(report.limit) * 1.6]
-    if report.cutoff is some(cutoff) { amounts.push(F64(cutoff.estimate.best)) }
+    if report.figure() is some(cutoff) { amounts.push(F64(cutoff.best)) }
   }
 
   amounts.sort()
@@ -90,11 +90,11 @@ fn dot_y(judgement: Judgement, position: Int) -> Int {
   row_top(judgement.chosen) + 8 + position * 7 % 25
 }
 
-// The supervisor's limit, and her own line if it has been found.
+// The supervisor's limit, and her own line if it has been measured.
 view Lines(found: Assessment, line: Line, scale: Scale) {
   (report, other) = (found.at(line), if line == :export { found.local } else { found.export })
   (limit, other_limit) = (scale.x(F64(report.limit)), scale.x(F64(other.limit)))
-  other_own = other.cutoff.map(cutoff => scale.x(F64(cutoff.estimate.best)))
+  other_own = other.figure().map(cutoff => scale.x(F64(cutoff.best)))
 
   <line class="limit" x1="{limit}%" x2="{limit}%" y1={top} y2={bottom + 6}/>
   <text
@@ -106,8 +106,8 @@ view Lines(found: Assessment, line: Line, scale: Scale) {
     "Limit {percent(report.limit)}"
   </text>
 
-  if report.cutoff is some(cutoff) and found.wobble is some(wobble) {
-    (own, reach) = (F64(cutoff.estimate.best), 1.0 + F64(wobble.estimate.best) / 100.0)
+  if report.figure() is some(cutoff) and found.wobble is some(wobble) {
+    (own, reach) = (F64(cutoff.best), 1.0 + F64(wobble.estimate.best) / 100.0)
     (left, middle, right) = (scale.x(own / reach), scale.x(own), scale.x(own * reach))
     <rect class="zone" x="{left}%" y={top - 11} width="{right - left}%" height="7" rx="3.5"/>
     <line class="own" x1="{middle}%" x2="{middle}%" y1={top - 14} y2={bottom}/>
@@ -117,7 +117,7 @@ view Lines(found: Assessment, line: Line, scale: Scale) {
       x="{middle}%"
       y={top - 19}
     >
-      "You {percent(cutoff.estimate.best)}"
+      "You {percent(cutoff.best)}"
     </text>
   }
 }

@@ -1,6 +1,6 @@
 // The part of the report that's about one defect.
 import ../rules/assessment { Assessment, LineReport }
-import ../rules/grading { Defect, Line, max_amount }
+import ../rules/grading { Defect, Line }
 import ../words { Verdict }
 import ./chart { Chart }
 import ./specimen { Specimen }
@@ -56,14 +56,10 @@ view Part(title: Str, verdict: Verdict, text: Str, children: view() = view() {})
 
 // An orange at her own line, beside one at the limit.
 view SideBySide(defect: Defect, report: LineReport) {
-  cutoff = report.cutoff else return
+  cutoff = report.figure() else return
 
   <div class="pair">
-    <Specimen
-      fruit={grading.specimen(defect, min(cutoff.estimate.best, max_amount))}
-      defect={defect}
-      title="Your line"
-    />
+    <Specimen fruit={grading.specimen(defect, cutoff.best)} defect={defect} title="Your line"/>
     <Specimen fruit={grading.specimen(defect, report.limit)} defect={defect} title="The limit"/>
   </div>
 }

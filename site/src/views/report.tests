@@ -96,3 +96,33 @@ test "the chart puts each orange in its chosen row, and her lines between the ri
   zone = tab.bounding_boxes(css("#findings-scar .zone"))[0]
   expect (zone.width / tint.width).is_near(2.0 * 1.05.ln() / (10.0 / 3.0).ln(), 0.003)
 }
+
+test "far lines are shown where she draws them, in words, on the chart and as oranges" {
+  tab = open_report(samples.very_lenient)
+  expect tab.texts(css("#findings-scar .tag"))
+    == ["Too lenient", "Too lenient", "Steady", "Not fooled"]
+  expect tab.texts(css("#findings-scar .part p"))[0]
+    == "You draw it at about 15.1%, and probably between 14.3% and 16.1%. The limit is 3.0%."
+  expect tab.texts(css("#findings-scar .own-label")) == ["You 15.1%", "You 19.6%"]
+  expect tab.texts(css("#findings-scar .specimen figcaption"))[0]
+    == "Your line 15.1% of the peel scarred"
+
+  // She exported twenty, and juiced the last eight.
+  dots = middles(tab, "circle")
+  expect middles(tab, ".own").map(line => dots.count(dot => dot.0 < line.0)) == [20, 28]
+}
+
+test "a large effect of spots is given in full" {
+  expect open_report(samples.badly_fooled)
+    .texts(css("#findings-scar .part p"))[3]
+    .starts_with("You allow about 304% more in spots than in one patch.")
+}
+
+test "a line that's too far out to measure says so, and has no figure or orange" {
+  tab = open_report(samples.juices_once)
+  expect tab.texts(css("#findings-scar .tag"))[..3] == ["On the line", "Too lenient", "Steady"]
+  expect tab.texts(css("#findings-scar .part p"))[1]
+    == "You draw it too far out to measure, since only oranges from 0.8% to 75.0% count. The limit is 10.0%."
+  expect tab.texts(css("#findings-scar .own-label")) == ["You 3.0%"]
+  expect tab.count(css("#findings-scar .specimen")) == 2
+}
