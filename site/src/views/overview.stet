@@ -35,9 +35,22 @@ pub view Overview(assessments: [Assessment]) {
   </div>
 }
 
-// The map runs from a cutoff of half the limit to twice it, and from a wobble of 4% to 100%. These
-// give percentages of its width and height. Anything further out is drawn at the edge.
-fn across(ratio: F64) -> F64 { 50.0 + 44.0 * ratio.log2().clamp(-1.0, 1.0) }
+// How many times the limit is doubled, or halved, to reach every line that has been measured.
+fn doublings(assessments: [Assessment]) -> F64 {
+  var most = 1.0
+  for found in assessments {
+    for line in Line.all {
+      cutoff = found.at(line).figure() else continue
+      most = max(most, (F64(cutoff.best) / F64(found.at(line).limit)).log2().abs())
+    }
+  }
+
+  most.ceil()
+}
+
+// The map runs for `reach` doublings on each side of the limit, and from a wobble of 4% to 100%.
+// These give percentages of its width and height. Anything further out is drawn at the edge.
+fn across(ratio: F64, reach: F64) -> F64 { 50.0 + 44.0 * (ratio.log2() / reach).clamp(-1.0, 1.0) }
 
 fn down(wobble: Int) -> F64 {
   86.0 - 72.0 * ((F64(wobble) / 4.0).ln() / 25.0.ln()).clamp(0.0, 1.0)
@@ -50,7 +63,9 @@ table initials(defect: Defect) -> Str {
 }
 
 view EyeMap(assessments: [Assessment]) {
-  (left, right) = (across(1.0 - F64(tolerance) / 100.0), across(1.0 + F64(tolerance) / 100.0))
+  reach = doublings(assessments)
+  left = across(1.0 - F64(tolerance) / 100.0, reach)
+  right = across(1.0 + F64(tolerance) / 100.0, reach)
   steady = down(widest_steady_wobble)
 
   <svg
@@ -72,31 +87,34 @@ view EyeMap(assessments: [Assessment]) {
     <text class="lean-label" x="2%" y="97%">"← Too strict"</text>
     <text class="lean-label" x="98%" y="97%" text-anchor="end">"Too lenient →"</text>
     for found in assessments key found.evidence.defect {
-      for line in Line.all { <Marker found={found} line={line}/> }
+      for line in Line.all { <Marker found={found} line={line} reach={reach}/> }
     }
   </svg>
   <p class="muted key">
     "Sc is scars, Gr green and Sh shape. A solid marker is the export line and a hollow one the "
-    "local line. Each bar shows where that line probably is. Aim for the green box."
+    "local line. Each bar shows where that line probably is. Aim for the green box. "
+    "The map runs from 1/{reach.exp2().to_fixed(0)} of the limit to {reach.exp2().to_fixed(0)} times it."
   </p>
 }
 
-view Marker(found: Assessment, line: Line) {
+view Marker(found: Assessment, line: Line, reach: F64) {
   (defect, report) = (found.evidence.defect, found.at(line))
   cutoff = report.cutoff?.estimate else return
   wobble = found.wobble?.estimate else return
   limit = F64(report.limit)
-  (x, y) = (across(F64(cutoff.best) / limit), down(wobble.best))
+  (x, y) = (across(F64(cutoff.best) / limit, reach), down(wobble.best))
 
   // A defect's two lines share a wobble, so they're set a little apart to keep both in view.
   <g class="marker {defect.name} {line.name}" transform="translate(0 {22 * Int(line) - 11})">
     <title>"{defect.label}, {line.name} line: {words.leaning(report).label}"</title>
-    <line
-      x1="{across(F64(cutoff.low) / limit)}%"
-      x2="{across(F64(cutoff.high) / limit)}%"
-      y1="{y}%"
-      y2="{y}%"
-    />
+    if report.figure() is not none {
+      <line
+        x1="{across(F64(cutoff.low) / limit, reach)}%"
+        x2="{across(F64(cutoff.high) / limit, reach)}%"
+        y1="{y}%"
+        y2="{y}%"
+      />
+    }
     <circle cx="{x}%" cy="{y}%" r="11"/>
     <text x="{x}%" y="{y}%" dy="4" text-anchor="middle">{initials(defect)}</text>
   </g>

@@ -60,3 +60,20 @@ test "someone with no fault is told how many lines that rests on" {
   tab = open_report(judged(:scar, [20, 24, 28], :export) + judged(:scar, [33, 38, 44], :local))
   expect tab.has_text(css(".overview"), "Nothing stands out so far, with 1 of your 6 lines found.")
 }
+
+test "the map widens to hold far lines, and a steady sorter is only told to move them" {
+  tab = open_report(samples.juices_over_two_percent)
+  expect tab.texts(css(".advice strong"))
+    == ["Too strict on scars, at the export line", "Too strict on scars, at the local line"]
+  expect tab.has_text(css(".overview .key"), "The map runs from 1/8 of the limit to 8 times it.")
+
+  // Both lines are at 1.9%, and each doubling is now a third of 44% of the map.
+  expect place(tab, ".export").0.is_near(0.5 + 0.44 / 3.0 * (1.9 / 3.0).log2(), 0.005)
+  expect place(tab, ".local").0.is_near(0.5 + 0.44 / 3.0 * (1.9 / 10.0).log2(), 0.005)
+}
+
+test "a line that's too far out to measure is at the map's edge, with no bar" {
+  tab = open_report(samples.juices_once)
+  expect place(tab, ".local").0.is_near(0.94, 0.005) and tab.count(css(".marker.local line")) == 0
+  expect place(tab, ".export").0.is_near(0.5, 0.005) and tab.count(css(".marker.export line")) == 1
+}
