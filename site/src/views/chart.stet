@@ -11,6 +11,9 @@ const top = 32
 const row_height = 40
 const bottom = top + 3 * row_height
 
+// How much of the chart's width a label takes on a phone, in percent.
+const label_width = 28.0
+
 // The eye judges by ratios, so the scale is logarithmic.
 data Scale { least: F64, most: F64 }
 
@@ -24,7 +27,13 @@ fn Scale.new(found: Assessment) -> Scale {
   }
 
   amounts.sort()
-  Scale { least: amounts[0] / 1.12, most: amounts[amounts.size - 1] * 1.12 }
+  scale = Scale { least: amounts[0] / 1.12, most: amounts[amounts.size - 1] * 1.12 }
+
+  // If her lines are close together, the second's label goes to its right, and needs room there.
+  (some(export), some(local)) = (found.export.figure(), found.local.figure()) else return scale
+  if (scale.x(F64(export.best)) - scale.x(F64(local.best))).abs() > label_width { return scale }
+  span = (F64(max(export.best, local.best)) / scale.least).pow(100.0 / (100.0 - label_width))
+  Scale { ..scale, most: max(scale.most, scale.least * span) }
 }
 
 // How far across an amount is, in percent.
@@ -109,11 +118,13 @@ view Lines(found: Assessment, line: Line, scale: Scale) {
   if report.figure() is some(cutoff) and found.wobble is some(wobble) {
     (own, reach) = (F64(cutoff.best), 1.0 + F64(wobble.estimate.best) / 100.0)
     (left, middle, right) = (scale.x(own / reach), scale.x(own), scale.x(own * reach))
+    side = anchor(line, middle, other_own)
     <rect class="zone" x="{left}%" y={top - 11} width="{right - left}%" height="7" rx="3.5"/>
     <line class="own" x1="{middle}%" x2="{middle}%" y1={top - 14} y2={bottom}/>
     <text
       class="own-label"
-      text-anchor={anchor(line, middle, other_own)}
+      text-anchor={side}
+      dx={if side == "start" { 4 } else if side == "end" { -4 } else { 0 }}
       x="{middle}%"
       y={top - 19}
     >
@@ -125,6 +136,6 @@ view Lines(found: Assessment, line: Line, scale: Scale) {
 // A label is centered on its line, unless that would run it into the other line's.
 fn anchor(line: Line, x: F64, other_x: F64?) -> Literal {
   other = other_x else return "middle"
-  if (x - other).abs() > 28.0 { return "middle" }
+  if (x - other).abs() > label_width { return "middle" }
   if x < other or (x == other and line == :export) { "end" } else { "start" }
 }

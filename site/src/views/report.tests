@@ -126,3 +126,19 @@ test "a line that's too far out to measure says so, and has no figure or orange"
   expect tab.texts(css("#findings-scar .own-label")) == ["You 3.0%"]
   expect tab.count(css("#findings-scar .specimen")) == 2
 }
+
+test "the labels of two lines that are close together are apart, and fit a phone" {
+  at_the_edge = samples.Bins {
+    export: [10, 20, 25, 640, 660],
+    local: [680, 700],
+    juice: [720, 740],
+  }
+
+  tab = open_report(
+    if each(false, true) { at_the_edge.in_both_patterns() } else { samples.juices_over_two_percent }
+  )
+  tab.resize(360, 640)
+  [left, right] =
+    tab.bounding_boxes(css("#findings-scar .own-label")) else panic("she has two lines")
+  expect left.x >= 0.0 and left.x + left.width + 6.0 < right.x and right.x + right.width <= 360.0
+}
