@@ -31,6 +31,10 @@ pub data Fit {
 const step = 0.044
 const margin = 12
 
+// No two amounts are further apart than this.
+const max_steps = 151
+type Steps = Int where 0 <= it <= max_steps
+
 // Before any evidence, a cutoff is thought likeliest near the limit. But on each side of it, these
 // chances go to one that could be anywhere, and to her never crossing the line at all.
 const far_chance = 0.2
@@ -96,7 +100,7 @@ fn curve_width(position: F64) -> F64 { narrowest_width * (position / 2.0).exp2()
 
 // The largest shift to try: the usual, on top of the most that any two of her choices call for.
 // A larger one would only let a guess about one pattern drag her line away from the other.
-fn shift_reach(evidence: Evidence) -> Size {
+fn shift_reach(evidence: Evidence) -> Steps {
   (judgements, defect) = (evidence.judgements, evidence.defect)
   spot_count = judgements.count(it => it.fruit.is_scattered)
   if not defect.can_scatter or spot_count == 0 or spot_count == judgements.size { return 0 }
@@ -114,14 +118,14 @@ fn shift_reach(evidence: Evidence) -> Size {
   usual_shift + steps_in(ratio) / 2
 }
 
-// The ratio is of a larger amount to a smaller. No two are more than 151 steps apart.
-fn steps_in(ratio: F64) -> Int { (ratio.ln() / step).round().to_int_clamped(0, 151) }
+// The ratio is of a larger amount to a smaller.
+fn steps_in(ratio: F64) -> Steps { (ratio.ln() / step).round().to_int_clamped(0, max_steps) }
 
 // The grid for one line, and the weight that has gathered on each of its cutoffs and shifts.
 type Tally {
   line: Line,
   lowest: F64,  // The first cutoff on the grid.
-  reach: Size,
+  reach: Steps,
   cutoff_prior: List<F64>,
   shift_prior: List<F64>,
   cutoffs: List<F64>,
@@ -130,7 +134,7 @@ type Tally {
   claim @cutoffs.size == @cutoff_prior.size and @cutoffs.size >= 2 * @reach + 2
   claim @shifts.size == @shift_prior.size and @shifts.size == 2 * @reach + 1
 
-fn Tally.new(evidence: Evidence, line: Line, reach: Size) -> Tally {
+fn Tally.new(evidence: Evidence, line: Line, reach: Steps) -> Tally {
   limit = F64(evidence.limits.at(evidence.defect, line))
   below = steps_in(limit / F64(evidence.least_amount())) + margin + reach
   above = steps_in(F64(max_amount) / limit) + margin + reach
@@ -157,19 +161,20 @@ fn Tally.new(evidence: Evidence, line: Line, reach: Size) -> Tally {
   }
 }
 
-// How well each cutoff explains her choices at one line, for one width and one shift.
-data Row { weights: List<F64>, total: F64 }
+// How likely her choices at one line are, for one width. `totals` has that for each shift, over all
+// the cutoffs.
+data Curves { patches: List<F64>, spots: List<F64>, totals: List<F64> }
 
-// Gives a row for each shift.
-fn Tally.weigh(self, evidence: Evidence, width: F64) -> List<Row> {
+fn Tally.weigh(self, evidence: Evidence, width: F64) -> Curves {
   (patches, spots) = (@curve(evidence, width, false), @curve(evidence, width, true))
-  List.filled_by(@shifts.size, shift => {
-    weights = List.filled_by(
-      @cutoffs.size,
-      at => @cutoff_prior[at] * patches[at + 2 * @reach - shift] * spots[at + shift],
-    )
-    Row { weights, total: weights.sum() }
+  totals = List.filled_by(@shifts.size, shift => {
+    var total = 0.0
+    opposite = 2 * @reach - shift
+    for at, prior in @cutoff_prior { total += prior * patches[at + opposite] * spots[at + shift] }
+    total
   })
+
+  Curves { patches, spots, totals }
 }
 
 // How likely her choices in one pattern are, for each step at which the curve's middle might be.
@@ -196,19 +201,27 @@ fn Tally.curve(self, evidence: Evidence, width: F64, is_scattered: Bool) -> List
   List.filled(2 * @reach + 1, all_down) + between + List.filled(2 * @reach + 1, all_kept)
 }
 
-// Adds this line's rows for one width, each counting for as much as the other line bears it out.
-// Returns the weight that was added, which is the same for both lines.
-fn Tally.add(edit self, rows: [Row], other_rows: [Row], width_prior: F64) -> F64 {
-  var at_any_shift = 0.0, added = 0.0
-  for shift, other in other_rows { at_any_shift += @shift_prior[shift] * other.total }
-
-  for shift, row in rows {
+// Adds this line's weights for one width, each shift counting for as much as the other line bears
+// it out. Returns the weight that was added, which is the same for both lines.
+fn Tally.add(edit self, own: Curves, other: Curves, width_prior: F64) -> F64 {
+  at_any_shift = dot(@shift_prior, other.totals)
+  factors = List.filled_by(@shifts.size, shift => {
     support =
-      (1.0 - unlike_shifts_chance) * other_rows[shift].total + unlike_shifts_chance * at_any_shift
-    factor = width_prior * @shift_prior[shift] * support
-    for at, weight in row.weights { @cutoffs[at] += factor * weight }
-    @shifts[shift] += factor * row.total
-    added += factor * row.total
+      (1.0 - unlike_shifts_chance) * other.totals[shift] + unlike_shifts_chance * at_any_shift
+    width_prior * @shift_prior[shift] * support
+  })
+
+  (added, patches, spots) = (dot(factors, own.totals), own.patches, own.spots)
+  for shift, factor in factors {
+    weight = factor * own.totals[shift]
+    @shifts[shift] += weight
+
+    // Most shifts have too little weight to move a figure, and leaving them out saves time.
+    if weight < 0.00001 * added { continue }
+    opposite = 2 * @reach - shift
+    for at, prior in @cutoff_prior {
+      @cutoffs[at] += factor * prior * patches[at + opposite] * spots[at + shift]
+    }
   }
 
   added
@@ -260,6 +273,12 @@ fn half_way(a: Estimate, b: Estimate) -> Estimate {
 }
 
 fn bell(distance: Int, spread: F64) -> F64 { (-0.5 * (F64(distance) / spread).powi(2)).exp() }
+
+fn dot(a: [F64], b: [F64]) -> F64 {
+  var total = 0.0
+  for at, value in a { total += value * b[at] }
+  total
+}
 
 fn shares(weights: [F64]) -> List<F64> {
   total = weights.sum()
