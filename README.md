@@ -39,7 +39,9 @@ These are proved of the code in site/src/rules. That the page draws what that co
    only tested.
 5. **She's never called inconsistent unless two of her choices disagree:** of two oranges that count,
    with the same pattern if the defect has one, the one with no more of it went in a worse bin.
-6. References are only due after a wrong answer. One is exactly at the limit, and the other two are
+6. A figure is only given for a line among the amounts that can count: more than a trace, and up to
+   75%. That every line there gets its figure is only tested.
+7. References are only due after a wrong answer. One is exactly at the limit, and the other two are
    on either side of it. That a real drift does bring them is only tested.
 
 These are only tested.
@@ -47,7 +49,11 @@ These are only tested.
 - **The estimates.** Pretend sorters with known habits take the whole drill, and it has to find those
   habits. It hasn't been tried on real sorters. The ranges are 90% ones, so a line that's right is
   called strict or lenient up to about one time in ten.
-- **The serving:** that oranges gather round her cutoffs, and keep coming on both sides of each limit.
+- **Far lines.** Sorters who never make an exception are drawn with any defect, any limits, and their
+  lines anywhere, even with a bin unused or with spots fooling them differently at each line. They have
+  to be found steady, with their lines where they put them.
+- **The serving:** that oranges gather round her cutoffs, however far out those are, and keep coming
+  on both sides of each limit.
 - **The pictures.** Tests turn an orange all the way round and count its pixels. The shares of scar
   and green agree with the graded ones to within about 8% of their size, and its outline agrees too.
 - **The page:** its figures, charts and tables, double clicks, held keys, two tabs, damaged or full
@@ -68,7 +74,13 @@ These are only tested.
   are made up for the drill, not taken from a trade standard.
 - The estimates use her latest 60 oranges for each defect, out of the 300 that are kept. A line that's
   within 10% of its limit isn't called a leaning. If spots fool her, her line is given as half way
-  between where she draws it for spots and for patches.
+  between where she draws it for spots and for patches. If they fool her more at one line than at the
+  other, the difference that's given is half way between the two.
+- **A line is too far out to measure** if she draws it, for spots or for patches, within a trace or
+  over 75%, which is the most that can be drawn. With the usual limits, that leaves 0.8% to 75% for
+  scars, 1.6% to 75% for green and 2.6% to 75% for shape. The report still says which way she leans,
+  where that's clear, but gives no figure or orange, and the belt brings the nearest that count. The
+  difference between spots and patches has no figure unless a line that compares them has one.
 - New limits mark everyone's past choices again. A press within 0.3 s of a new orange is ignored.
 
 ## The code
