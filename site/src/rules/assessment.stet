@@ -52,6 +52,7 @@ pub fn Assessment.lines_found(self) -> Size { Line.all.count(line => @at(line).c
 
 pub fn assess(history: [Judgement], limits: Limits, defect: Defect) -> Assessment {
   spec judged = result.evidence.judgements
+  spec fitted = fit(result.evidence)
   claim result.evidence == Evidence(history, limits, defect)
 
   // No leaning is reported until she has judged both sides, and one always is from then on.
@@ -60,30 +61,60 @@ pub fn assess(history: [Judgement], limits: Limits, defect: Defect) -> Assessmen
   }
 
   claim (result.wobble is none) == (result.export.cutoff is none and result.local.cutoff is none)
-  claim if result.scatter is not none {
-    defect.can_scatter and any line: Line {
-      has_judged_both_sides(judged.filter(it => it.fruit.is_scattered), limits, defect, line)
-        and has_judged_both_sides(
-          judged.filter(it => not it.fruit.is_scattered),
-          limits,
-          defect,
-          line,
-        )
-    }
-  }
+
+  // The finding about spots waits for both sides of a line in each pattern, and then always comes.
+  claim (result.scatter is not none)
+    == (defect.can_scatter and any line: Line { compares_patterns(judged, limits, defect, line) })
 
   // Each line is reported with its own limit and its own estimate.
   claim every line: Line {
-    result.at(line).limit == limits.at(defect, line)
-      and if result.at(line).cutoff is some(found) {
-        found.estimate == fit(result.evidence).cutoff(line)
+    result.at(line).line == line
+      and result.at(line).limit == limits.at(defect, line)
+      and result.at(line).sides == result.evidence.sides(line)
+      and if result.at(line).cutoff is some(found) { found.estimate == fitted.cutoff(line) }
+  }
+
+  // So are spots and wobble. Only the low end of the wobble's range is ever moved, down to steady,
+  // and only if no two of her choices disagree.
+  claim if result.scatter is some(found) { found.estimate == fitted.scatter }
+  claim if result.wobble is some(found) {
+    found.estimate
+      == if disagree(judged, defect) {
+        fitted.wobble
+      } else {
+        Estimate { ..fitted.wobble, low: min(fitted.wobble.low, 20) }
       }
+  }
+
+  // Each verdict is given exactly when its estimate calls for it.
+  claim every line: Line {
+    if result.at(line).cutoff is some(found) { follows_from_range(found, limits.at(defect, line)) }
+  }
+
+  claim if result.scatter is some(found) { follows_from_range(found, 100) }
+  claim if result.wobble is some(found) {
+    (found.verdict == :inconsistent) == (found.estimate.low > 20)
+      and (found.verdict == :steady) == (found.estimate.high <= 20)
   }
 
   // A figure is only given for a line where an orange can be drawn and counted.
   claim every line: Line {
     if result.at(line).figure() is some(figure) {
       4 * figure.best > limits.at(defect, :export) and figure.best <= 750
+    }
+  }
+
+  // Nothing else is too far out to measure, and nor are spots while a line that compares them
+  // isn't.
+  claim every line: Line {
+    if result.at(line).cutoff is some(found) {
+      found.is_too_far == not is_in_reach(fitted, limits, defect, line)
+    }
+  }
+
+  claim if result.scatter is some(found) {
+    found.is_too_far == not any line: Line {
+      compares_patterns(judged, limits, defect, line) and is_in_reach(fitted, limits, defect, line)
     }
   }
 
@@ -99,17 +130,8 @@ pub fn assess(history: [Judgement], limits: Limits, defect: Defect) -> Assessmen
     found.verdict != :inconsistent or found.estimate.low > 20
   }
 
-  // Whatever the estimate says, she's only inconsistent if two of her own choices disagree: of two
-  // oranges with the same pattern, the one with no more of the defect went in a worse bin.
-  claim if result.wobble?.verdict == :inconsistent {
-    any one in judged {
-      any other in judged {
-        (one.fruit.is_scattered == other.fruit.is_scattered or not defect.can_scatter)
-          and one.fruit.amount(defect) <= other.fruit.amount(defect)
-          and one.chosen.rank > other.chosen.rank
-      }
-    }
-  }
+  // Whatever the estimate says, she's only inconsistent if two of her own choices disagree.
+  claim if result.wobble?.verdict == :inconsistent { disagree(judged, defect) }
 
   assess_evidence(Evidence(history, limits, defect))
 }
@@ -146,6 +168,42 @@ spec fn has_judged_both_sides(
     and judged.count(it => it.fruit.amount(defect) > limits.at(defect, line)) >= 3
     and judged.count(it => line.keeps(it.chosen)) >= 1
     and judged.count(it => not line.keeps(it.chosen)) >= 1
+}
+
+spec fn compares_patterns(judged: [Judgement], limits: Limits, defect: Defect, line: Line) -> Bool {
+  has_judged_both_sides(judged.filter(it => it.fruit.is_scattered), limits, defect, line)
+    and has_judged_both_sides(judged.filter(it => not it.fruit.is_scattered), limits, defect, line)
+}
+
+// Her line, and her lines for spots and for patches, are all over a trace and no more than 75%.
+spec fn is_in_reach(fitted: Fit, limits: Limits, defect: Defect, line: Line) -> Bool {
+  spots = fitted.cutoff_in_pattern(line, true).round().to_int_clamped()
+  patches = fitted.cutoff_in_pattern(line, false).round().to_int_clamped()
+  every amount in [fitted.cutoff(line).best, spots, patches] {
+    4 * amount > limits.at(defect, :export) and amount <= 750
+  }
+}
+
+// Of two oranges with the same pattern, the one with no more of the defect went in a worse bin.
+spec fn disagree(judged: [Judgement], defect: Defect) -> Bool {
+  any one in judged {
+    any other in judged {
+      (one.fruit.is_scattered == other.fruit.is_scattered or not defect.can_scatter)
+        and one.fruit.amount(defect) <= other.fruit.amount(defect)
+        and one.chosen.rank > other.chosen.rank
+    }
+  }
+}
+
+// A leaning is a figure that's at least 10% off, with its whole range on that side. A match is a
+// measured figure that's less than 10% off, with its whole range within 25%.
+spec fn follows_from_range(found: Finding<Leaning>, target: Int) -> Bool {
+  (low, best, high) = (found.estimate.low, found.estimate.best, found.estimate.high)
+  is_close = 9 * target < 10 * best < 11 * target
+  is_narrow = 3 * target <= 4 * low and 4 * high <= 5 * target
+  (found.verdict == :strict) == (10 * best <= 9 * target and high < target)
+    and (found.verdict == :lenient) == (10 * best >= 11 * target and low > target)
+    and (found.verdict == :on_the_line) == (is_close and is_narrow and not found.is_too_far)
 }
 
 fn assess_evidence(evidence: Evidence) -> Assessment {

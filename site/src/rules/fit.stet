@@ -12,7 +12,7 @@ import ./evidence { Evidence }
 import ./grading { Line, max_amount }
 
 // A figure, with a range that has a 90% chance of holding the truth.
-pub data Estimate { low: Int, best: Int, high: Int }
+pub data Estimate { low: Int, best: Int, high: Int } where low <= best <= high
 
 pub data Fit {
   export: Estimate,  // Her cutoffs, in tenths of a percent.
@@ -260,16 +260,24 @@ fn Tally.gap(self, evidence: Evidence, is_scattered: Bool) -> Gap {
 }
 
 fn Estimate.within(self, least: F64, most: F64) -> Estimate {
-  best = to_figure(min(max(F64(@best), least), most))
-  Estimate { low: min(@low, best), best, high: max(@high, best) }
+  spanning(to_figure(min(max(F64(@best), least), most)), @low, @high)
+}
+
+// A figure, with the shortest range that holds it and both ends.
+fn spanning(best: Int, one_end: Int, other_end: Int) -> Estimate {
+  Estimate {
+    low: min(best, min(one_end, other_end)),
+    best,
+    high: max(best, max(one_end, other_end)),
+  }
 }
 
 fn half_way(a: Estimate, b: Estimate) -> Estimate {
-  Estimate {
-    low: to_figure((F64(a.low) * F64(b.low)).sqrt()),
-    best: to_figure((F64(a.best) * F64(b.best)).sqrt()),
-    high: to_figure((F64(a.high) * F64(b.high)).sqrt()),
-  }
+  spanning(
+    to_figure((F64(a.best) * F64(b.best)).sqrt()),
+    to_figure((F64(a.low) * F64(b.low)).sqrt()),
+    to_figure((F64(a.high) * F64(b.high)).sqrt()),
+  )
 }
 
 fn bell(distance: Int, spread: F64) -> F64 { (-0.5 * (F64(distance) / spread).powi(2)).exp() }
@@ -290,7 +298,7 @@ fn summarize(weights: [F64], value_at: fn(F64) -> F64) -> Estimate {
   first = to_figure(value_at(position_of(0.05, weights)))
   best = to_figure(value_at(position_of(0.5, weights)))
   last = to_figure(value_at(position_of(0.95, weights)))
-  Estimate { low: min(first, last), best, high: max(first, last) }
+  spanning(best, first, last)
 }
 
 // Figures are compared by their ratios, so none is rounded down to nothing.
