@@ -6,6 +6,13 @@ import ./words { Tone, noun }
 pub data Advice { key title: Text, cure: Text, tone: Tone }
 
 pub fn advise(found: Assessment) -> List<Advice> {
+  // There's one piece of advice for each fault that was found, and no other.
+  spec faults = [found.export.cutoff?.verdict, found.local.cutoff?.verdict, found.scatter?.verdict]
+  claim result.count(it => it.tone == :leaning)
+    == faults.count(it => it == :strict or it == :lenient)
+  claim result.count(it => it.tone != :leaning)
+    == if found.wobble?.verdict == :inconsistent { 1 } else { 0 }
+
   defect = found.evidence.defect
   var advice = Line.all.filter_map(line => on_leaning(defect, found.at(line)))
   if found.wobble?.verdict == :inconsistent {

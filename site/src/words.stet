@@ -14,6 +14,9 @@ const not_sure = Verdict { label: "Not sure yet", tone: :unsure }
 
 pub fn leaning(report: LineReport) -> Verdict {
   claim (result.tone == :waiting) == (report.cutoff is none)
+  claim (result.label == "Too strict") == (report.cutoff?.verdict == :strict)
+  claim (result.label == "Too lenient") == (report.cutoff?.verdict == :lenient)
+  claim (result.label == "On the line") == (report.cutoff?.verdict == :on_the_line)
 
   found = report.cutoff else return too_early
   match found.verdict {
@@ -25,6 +28,10 @@ pub fn leaning(report: LineReport) -> Verdict {
 }
 
 pub fn steadiness(wobble: Finding<Steadiness>?) -> Verdict {
+  claim (result.tone == :waiting) == (wobble is none)
+  claim (result.label == "Steady") == (wobble?.verdict == :steady)
+  claim (result.label == "Inconsistent") == (wobble?.verdict == :inconsistent)
+
   found = wobble else return too_early
   match found.verdict {
     :steady => Verdict { label: "Steady", tone: :good }
@@ -34,6 +41,10 @@ pub fn steadiness(wobble: Finding<Steadiness>?) -> Verdict {
 }
 
 pub fn scatter(finding: Finding<Leaning>?) -> Verdict {
+  claim (result.tone == :waiting) == (finding is none)
+  claim (result.label == "Fooled") == (finding?.verdict == :strict or finding?.verdict == :lenient)
+  claim (result.label == "Not fooled") == (finding?.verdict == :on_the_line)
+
   found = finding else return too_early
   match found.verdict {
     :strict | :lenient => Verdict { label: "Fooled", tone: :leaning }
