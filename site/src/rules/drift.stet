@@ -30,10 +30,59 @@ pub fn find_drift(history: [Judgement], limits: Limits) -> Drift? {
       and limits.sole_defect(last.fruit) == drift.defect
   }
 
+  // What she's told of a drift is true, and whenever there's one to tell of, she's stopped.
+  claim if result is some(drift) { has_drifted(history, limits, drift) }
+  claim if result is none {
+    every drift: Drift { not has_drifted(history, limits, drift) }
+  }
+
   last = try history.last()
   if last.led_to_references { return none }
   evidence = Evidence(history, limits, try limits.sole_defect(last.fruit))
   drift_at(evidence, :export, last) else drift_at(evidence, :local, last)
+}
+
+// A drift is set off by her latest orange, if it has one defect and no references have followed it.
+spec fn has_drifted(history: [Judgement], limits: Limits, drift: Drift) -> Bool {
+  history.last() is some(last)
+    and not last.led_to_references
+    and limits.sole_defect(last.fruit) == drift.defect
+    and bears_out(Evidence(history, limits, drift.defect), last, drift)
+}
+
+// That orange was a miss in the drift's direction, and makes three more that way than the other.
+spec fn bears_out(evidence: Evidence, last: Judgement, drift: Drift) -> Bool {
+  if not is_recent_count(evidence.judgements, drift.out_of) { return false }
+
+  (limits, defect, line) = (evidence.limits, evidence.defect, drift.line)
+  latest = evidence.judgements[evidence.judgements.size - drift.out_of..]
+  strict = latest.count(it => was_too_strict(it, limits, defect, line))
+  lenient = latest.count(it => was_too_lenient(it, limits, defect, line))
+  evidence.sides(line).are_both_judged() and match drift.direction {
+    :strict => was_too_strict(last, limits, defect, line)
+      and drift.misses == strict
+      and strict >= lenient + 3
+    :lenient => was_too_lenient(last, limits, defect, line)
+      and drift.misses == lenient
+      and lenient >= strict + 3
+  }
+}
+
+// Whether counting back this far takes in her last twelve, or else all since the last references.
+spec fn is_recent_count(judged: [Judgement], count: Int) -> Bool {
+  start = judged.size - count
+  0 <= count <= 12
+    and start >= 0
+    and (count == 12 or start == 0 or judged[start - 1].led_to_references)
+    and every at in start..judged.size { not judged[at].led_to_references }
+}
+
+spec fn was_too_strict(choice: Judgement, limits: Limits, defect: Defect, line: Line) -> Bool {
+  choice.fruit.amount(defect) <= limits.at(defect, line) and not line.keeps(choice.chosen)
+}
+
+spec fn was_too_lenient(choice: Judgement, limits: Limits, defect: Defect, line: Line) -> Bool {
+  choice.fruit.amount(defect) > limits.at(defect, line) and line.keeps(choice.chosen)
 }
 
 pub data References { within: Fruit, at_limit: Fruit, over: Fruit }
@@ -53,6 +102,14 @@ pub fn Drift.references(self, limits: Limits, is_scattered: Bool) -> References 
 }
 
 fn drift_at(evidence: Evidence, line: Line, last: Judgement) -> Drift? {
+  claim if result is some(drift) {
+    drift.defect == evidence.defect and drift.line == line and bears_out(evidence, last, drift)
+  }
+
+  claim if result is none {
+    every drift: Drift { drift.line != line or not bears_out(evidence, last, drift) }
+  }
+
   if not evidence.sides(line).are_both_judged() { return none }
   direction = try miss(evidence, line, last)
   latest = since_references(evidence.judgements)
@@ -64,6 +121,9 @@ fn drift_at(evidence: Evidence, line: Line, last: Judgement) -> Drift? {
 
 // Misses that she has already been shown references for aren't held against her again.
 fn since_references(judgements: [Judgement]) -> [Judgement] {
+  claim every count: Int { is_recent_count(judgements, count) == (count == result.size) }
+  claim result == judgements[judgements.size - result.size..]
+
   shown_at = judgements.find_last_where(it => it.led_to_references) else -1
   judgements[max(shown_at + 1, judgements.size - recent)..]
 }

@@ -103,7 +103,11 @@ pub fn Limits.grade_by(self, defect: Defect, fruit: Fruit) -> Grade {
 }
 
 // Whether a grade is on the better side of this line.
-pub fn Line.keeps(self, grade: Grade) -> Bool { grade.rank <= @better.rank }
+pub fn Line.keeps(self, grade: Grade) -> Bool {
+  claim result == if self == :export { grade == :export } else { grade != :juice }
+
+  grade.rank <= @better.rank
+}
 
 // An orange's true grade is the worst that any one defect gives it.
 pub fn Limits.grade(self, fruit: Fruit) -> Grade {
