@@ -45,13 +45,13 @@ pub fn grade(chosen: Grade) {
   if not @is_belt_in_view or looked_for < shortest_look { return }
   judgement = Judgement { fruit: @on_belt, chosen, took_ms: u32(min(looked_for, 1h).ms()) }
   (id, seed) = (@sorter.id, new_seed())
-  @store.change(house => house.change_sorter(id, it => it.record(judgement, seed)))
+  @store.change(house => house.record(id, judgement, seed))
 }
 
 pub fn leave_references() {
   if Clock.monotonic() - @shown_at < shortest_look { return }
   id = @sorter.id
-  @store.change(house => house.change_sorter(id, it => it.note_references_seen()))
+  @store.change(house => house.note_references_seen(id))
 }
 
 pub fn show(chosen: Screen) { @screen = chosen }

@@ -11,7 +11,7 @@ pub fn open_after(history: [Judgement]) -> BrowserTab {
   var house = Packhouse()
   for judgement in history {
     fruit = Fruit { ..judgement.fruit, seed: house.current().next_seed }
-    house.change_sorter(1, it => it.record(Judgement { ..judgement, fruit }, fruit.seed + 1))
+    house.record(1, Judgement { ..judgement, fruit }, fruit.seed + 1)
   }
 
   tab = open_blank_tab()

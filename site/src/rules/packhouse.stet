@@ -1,6 +1,7 @@
 // Everything that's saved: the supervisor's limits, and the sorters who share this device.
 import json { Json }
 import unicode
+import ./evidence { Judgement }
 import ./grading { Limits, usual_limits }
 import ./sorter { Name, Sorter }
 
@@ -16,6 +17,21 @@ pub type Packhouse {
 }
   // There's always somebody at the belt.
   claim 0 <= @at_belt < @sorters.size
+  // An id names just one person, and is never given to another.
+  // allow(slow-guard): a crew is only the few people who share one device.
+  claim every later in 0..@sorters.size {
+    @sorters[later].id < @next_id
+      and every earlier in 0..later { @sorters[earlier].id != @sorters[later].id }
+  }
+  claim every method { @next_id >= old @next_id }
+  // No change, even one that's added later, alters or loses the records of two people.
+  claim every method {
+    every one in old @sorters {
+      every other in old @sorters {
+        one.id == other.id or @sorters.has(one) or @sorters.has(other)
+      }
+    }
+  }
 
 pub Packhouse is Json
 
@@ -33,31 +49,92 @@ pub fn Packhouse.new() -> Packhouse {
 
 pub fn Packhouse.current(self) -> read Sorter { @sorters[@at_belt] }
 
-// Sorters are named by id here and below, and one that another tab has removed is left alone.
-pub fn Packhouse.change_sorter(edit self, id: Int, change: fn(edit Sorter)) {
-  position = @position_of(id) else return
-  change(edit @sorters[position])
+// Whether everything is as it was, but for the sorter with this id.
+spec fn Packhouse.differs_only_in(self, id: Int, before: Packhouse) -> Bool {
+  identical(self, Packhouse { ..before, sorters: @sorters })
+    and @sorters.size == before.sorters.size
+    and every at, was in before.sorters {
+      @sorters[at].id == was.id and (was.id == id or identical(@sorters[at], was))
+    }
 }
 
-pub fn Packhouse.switch_to(edit self, id: Int) { @at_belt = @position_of(id) else return }
+// Sorters are named by id here and below, and one that another tab has removed is left alone.
+pub fn Packhouse.record(edit self, id: Int, judgement: Judgement, next_seed: u32) {
+  claim @differs_only_in(id, old self)
+  claim every at, was in old @sorters {
+    if was.id == id { @sorters[at].follows_choice(was, judgement, next_seed) }
+  }
+
+  position = @position_of(id) else return
+  @sorters[position].record(judgement, next_seed)
+}
+
+pub fn Packhouse.note_references_seen(edit self, id: Int) {
+  claim @differs_only_in(id, old self)
+
+  position = @position_of(id) else return
+  @sorters[position].note_references_seen()
+}
+
+pub fn Packhouse.switch_to(edit self, id: Int) {
+  claim identical(self, Packhouse { ..old self, at_belt: @at_belt })
+  claim if @sorters.any(it => it.id == id) { @current().id == id } else { @at_belt == old @at_belt }
+
+  @at_belt = @position_of(id) else return
+}
 
 pub fn Packhouse.add(edit self, typed: Str, seed: u32) {
+  claim if fails { identical(self, old self) }
+  claim if succeeds {
+    @sorters.last() is some(added)
+      and @sorters == old @sorters + [added]
+      and added.id == old @next_id
+      and added.graded == 0
+  }
+
+  claim @limits == old @limits and @at_belt == old @at_belt
+
   name = @check_name(typed, none)
   @sorters.push(Sorter(@next_id, name, seed))
   @next_id += 1
 }
 
 pub fn Packhouse.rename(edit self, id: Int, typed: Str) {
+  claim @differs_only_in(id, old self)
+  claim if fails { identical(self, old self) }
+
+  // She keeps her own record too, and the orange that she was about to grade.
+  claim every at, was in old @sorters {
+    now = @sorters[at]
+    (now.history, now.graded, now.next_seed) == (was.history, was.graded, was.next_seed)
+  }
+
   name = @check_name(typed, id)
-  @change_sorter(id, sorter => sorter.name = copy name)
+  position = @position_of(id) else return
+  @sorters[position].name = name
 }
 
 pub fn Packhouse.clear_record(edit self, id: Int, seed: u32) {
-  @change_sorter(id, sorter => sorter = Sorter(id, sorter.name, seed))
+  claim @differs_only_in(id, old self)
+  claim every at, was in old @sorters {
+    now = @sorters[at]
+    now.name == was.name and if was.id == id { now.history.is_empty() and now.graded == 0 }
+  }
+
+  position = @position_of(id) else return
+  @sorters[position] = Sorter(id, @sorters[position].name, seed)
 }
 
 // The last sorter can't be removed.
 pub fn Packhouse.remove(edit self, id: Int) {
+  claim if old @sorters.size == 1 {
+    identical(self, old self)
+  } else {
+    @sorters == (old @sorters).filter(it => it.id != id)
+  }
+
+  claim @limits == old @limits and @next_id == old @next_id
+
   // Removing somebody else doesn't hand the belt to another person.
   claim if old @current().id != id { @current() == old @current() }
 

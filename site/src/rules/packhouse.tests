@@ -43,4 +43,6 @@ test "saved text reads back, unless it breaks a rule" {
   expect json.try_decode<Packhouse>(text) == with_crew()
   expect json.try_decode<Packhouse>(text.replace(`"at_belt":0`, `"at_belt":3`)) is none
   expect json.try_decode<Packhouse>(text.replace(`"export":30`, `"export":101`)) is none
+  expect json.try_decode<Packhouse>(text.replace(`"id":3`, `"id":2`)) is none
+  expect json.try_decode<Packhouse>(text.replace(`"next_id":4`, `"next_id":3`)) is none
 }

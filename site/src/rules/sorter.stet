@@ -33,13 +33,7 @@ pub fn Sorter.on_belt(self, limits: Limits) -> Fruit { serving.serve(@history, l
 // Records her choice for the orange on the belt. One that has already been graded, as it may have
 // been in another tab, isn't counted twice.
 pub fn Sorter.record(edit self, judgement: Judgement, next_seed: u32) {
-  spec is_on_belt = judgement.fruit.seed == old @next_seed
-  claim if not is_on_belt { identical(self, old self) }
-  claim if is_on_belt {
-    @graded == old @graded + 1
-      and @next_seed == next_seed
-      and @history == (old @history)[max(0, old @history.size + 1 - history_size)..] + [judgement]
-  }
+  claim @follows_choice(old self, judgement, next_seed)
 
   if judgement.fruit.seed != @next_seed { return }
   if @history.size == history_size { @history.remove(0) }
@@ -47,7 +41,29 @@ pub fn Sorter.record(edit self, judgement: Judgement, next_seed: u32) {
   (@graded, @next_seed) = (@graded + 1, next_seed)
 }
 
+// Whether this is what her record should be, after that choice.
+pub spec fn Sorter.follows_choice(
+  self,
+  before: Sorter,
+  judgement: Judgement,
+  next_seed: u32,
+) -> Bool {
+  if judgement.fruit.seed != before.next_seed { return identical(self, before) }
+  (@id, @name) == (before.id, before.name)
+    and @graded == before.graded + 1
+    and @next_seed == next_seed
+    and @history == before.history[max(0, before.history.size + 1 - history_size)..] + [judgement]
+}
+
 pub fn Sorter.note_references_seen(edit self) {
+  // It marks her latest choice, and changes nothing else.
+  claim identical(self, Sorter { ..old self, history: @history })
+  claim @history.size == old @history.size
+  claim every at, was in old @history {
+    @history[at]
+      == if at == @history.size - 1 { Judgement { ..was, led_to_references: true } } else { was }
+  }
+
   if not @history.is_empty() { @history[@history.size - 1].led_to_references = true }
 }
 

@@ -78,6 +78,32 @@ test "starting over and removing both ask first, and the last sorter stays" {
   expect tab.is_disabled("Remove")
 }
 
+test "what's done to someone who isn't at the belt leaves the one who is alone" {
+  tab = open_crew()
+  tab.click("Drill Ana")
+  put_in(tab, "Juice")
+  tab.click("Crew")
+  tab.click("Drill Guest")
+  tab.click("Crew")
+  guest = saved(tab).current()
+
+  tab.click("More for Ana")
+  tab.click("Rename")
+  tab.type("Name", "Bo")
+  tab.click("Save")
+  expect counts(tab) == ["Guest 30", "Bo 1"]
+
+  tab.click("More for Bo")
+  tab.click("Start over")
+  tab.click("Erase the record")
+  expect counts(tab) == ["Guest 30", "Bo 0"]
+
+  tab.click("More for Bo")
+  tab.click("Remove")
+  tab.click("Remove the sorter")
+  expect saved(tab).sorters == [guest]
+}
+
 test "if two tabs remove the same sorter, nobody else goes" {
   one = open_crew()
   other = open_tab("/")
