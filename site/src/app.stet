@@ -12,6 +12,10 @@ import ./views/report { ReportScreen }
 
 const config = site.Config { base: "./" }
 
+// A record is only erased once somebody has said yes to that.
+claim before bench.clear_record(_) { dialog.confirm returned true }
+claim before bench.remove_sorter(_) { dialog.confirm returned true }
+
 view Page() {
   var keys = shortcuts.Listener()
 

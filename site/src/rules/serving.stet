@@ -12,6 +12,9 @@ const early_count = 16
 
 // The same history and seed always give the same orange.
 pub fn serve(history: [Judgement], limits: Limits, seed: u32) -> Fruit {
+  // Her choice is only recorded for an orange with the seed that she was waiting for.
+  claim result.seed == seed
+
   var rng = random.new(seed)
   all_evidence = Defect.all.map(defect => Evidence(history, limits, defect))
   evidence = all_evidence[least_known(all_evidence, edit rng)]

@@ -41,6 +41,22 @@ pub fn Sorter.record(edit self, judgement: Judgement, next_seed: u32) {
   (@graded, @next_seed) = (@graded + 1, next_seed)
 }
 
+// Her choice for the orange that's served always counts, and a second for the same orange doesn't.
+pub proof fn counts_once(
+  before: Sorter,
+  once: Sorter,
+  twice: Sorter,
+  limits: Limits,
+  choice: Judgement,
+  seeds: (u32, u32),
+) {
+  require choice.fruit == before.on_belt(limits) and seeds.0 != before.next_seed
+  require once.follows_choice(before, choice, seeds.0)
+    and twice.follows_choice(once, choice, seeds.1)
+  claim once.graded == before.graded + 1 and once.history.last() == choice
+  claim identical(twice, once)
+}
+
 // Whether this is what her record should be, after that choice.
 pub spec fn Sorter.follows_choice(
   self,
