@@ -136,6 +136,58 @@ pub fn assess(history: [Judgement], limits: Limits, defect: Defect) -> Assessmen
   assess_evidence(Evidence(history, limits, defect))
 }
 
+// She's only told that good fruit is being sent down, or bad fruit let through, if some was.
+pub proof fn blames_real_misses(history: [Judgement], limits: Limits, defect: Defect, line: Line) {
+  spec found = assess(history, limits, defect)
+  spec judged = found.evidence.judgements
+  claim if found.at(line).cutoff?.verdict == :strict {
+    any it in judged {
+      line.keeps(limits.grade(it.fruit)) and not line.keeps(it.chosen)
+    }
+  }
+
+  claim if found.at(line).cutoff?.verdict == :lenient {
+    any it in judged {
+      not line.keeps(limits.grade(it.fruit)) and line.keeps(it.chosen)
+    }
+  }
+
+  spec evidence = found.evidence
+  prove evidence.limits == limits and evidence.defect == defect
+  prove if found.at(line).cutoff?.verdict == :strict {
+    fit(evidence).cutoff(line).high < limits.at(defect, line) and evidence.has_strict_miss(line)
+  }
+
+  prove if found.at(line).cutoff?.verdict == :lenient {
+    fit(evidence).cutoff(line).low > limits.at(defect, line) and evidence.has_lenient_miss(line)
+  }
+
+  prove every it in judged {
+    line.keeps(limits.grade(it.fruit)) == (it.fruit.amount(defect) <= limits.at(defect, line))
+  }
+}
+
+// Someone who has graded every orange that counts rightly is never told of any fault.
+pub proof fn spares_the_faultless(history: [Judgement], limits: Limits, defect: Defect) {
+  spec found = assess(history, limits, defect)
+
+  require found.evidence.judgements.all(it => it.chosen == limits.grade(it.fruit))
+
+  claim found.wobble?.verdict != :inconsistent
+  claim found.scatter?.verdict != :strict and found.scatter?.verdict != :lenient
+  claim every line: Line {
+    found.at(line).cutoff?.verdict != :strict and found.at(line).cutoff?.verdict != :lenient
+  }
+
+  blames_real_misses(history, limits, defect, :export)
+  blames_real_misses(history, limits, defect, :local)
+  prove every one in found.evidence.judgements {
+    every other in found.evidence.judgements {
+      one.fruit.amount(defect) > other.fruit.amount(defect) or one.chosen.rank <= other.chosen.rank
+    }
+  }
+}
+
 // An orange that this defect didn't decide alone changes nothing that's said about the defect,
 // wherever it comes in her history and whichever bin she put it in.
 pub proof fn ignores_other_fruit(

@@ -146,6 +146,24 @@ test "if her line for spots is out of reach, so is half way to it, and so is the
   expect found.scatter?.verdict == :lenient and found.scatter?.is_too_far == true
 }
 
+test "someone who has never made a mistake isn't strict or lenient, wherever her oranges fell" {
+  bins = each(
+    Bins { export: [10, 12, 14], local: List.filled(20, 31) },
+    Bins { export: List.filled(20, 30), local: [70, 80, 90] },
+  )
+  found = assess_scars(bins.in_both_patterns())
+  expect found.export.cutoff is some(cutoff)
+    and cutoff.verdict == :unclear
+    and cutoff.estimate.low <= 30 <= cutoff.estimate.high
+}
+
+test "nor is she fooled, if spots and patches only happened to fall on different sides" {
+  is_scattered = each(false, true)
+  lower = Bins { export: [10, 12, 14], local: List.filled(20, 31) }.judged_as(is_scattered)
+  higher = Bins { export: List.filled(20, 30), local: [70, 80, 90] }.judged_as(not is_scattered)
+  expect assess_scars(lower + higher).scatter?.verdict == :unclear
+}
+
 test "what's too far out to measure is never called a match" {
   estimate = Estimate { low: 95, best: 100, high: 105 }
   expect compare(estimate, 100, true).verdict == :on_the_line

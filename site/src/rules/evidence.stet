@@ -79,3 +79,27 @@ pub fn Evidence.has_disagreement(self) -> Bool {
     )
   )
 }
+
+// Whether she has sent down an orange that was within this limit.
+pub fn Evidence.has_strict_miss(self, line: Line) -> Bool {
+  limit = @limits.at(@defect, line)
+  @judgements.any(it => it.fruit.amount(@defect) <= limit and not line.keeps(it.chosen))
+}
+
+// Whether she has kept an orange that was over this limit.
+pub fn Evidence.has_lenient_miss(self, line: Line) -> Bool {
+  limit = @limits.at(@defect, line)
+  @judgements.any(it => it.fruit.amount(@defect) > limit and line.keeps(it.chosen))
+}
+
+// Whether an orange of this pattern went in a better bin than one of the other that had no more.
+pub fn Evidence.has_favored(self, is_scattered: Bool) -> Bool {
+  @judgements.any(
+    one => one.fruit.is_scattered == is_scattered
+      and @judgements.any(
+        other => other.fruit.is_scattered != is_scattered
+          and one.chosen.rank < other.chosen.rank
+          and one.fruit.amount(@defect) >= other.fruit.amount(@defect)
+      )
+  )
+}

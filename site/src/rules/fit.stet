@@ -71,6 +71,17 @@ pub fn Fit.cutoff_in_pattern(self, line: Line, is_scattered: Bool) -> F64 {
 }
 
 pub fn fit(evidence: Evidence) -> Fit {
+  // However her choices were weighed, a range only leaves out the right answer on a side where
+  // she has really erred.
+  claim every line: Line {
+    limit = evidence.limits.at(evidence.defect, line)
+    (result.cutoff(line).high >= limit or evidence.has_strict_miss(line))
+      and (result.cutoff(line).low <= limit or evidence.has_lenient_miss(line))
+  }
+
+  claim result.scatter.high >= 100 or evidence.has_favored(false)
+  claim result.scatter.low <= 100 or evidence.has_favored(true)
+
   reach = shift_reach(evidence)
   var export = Tally(evidence, :export, reach), local = Tally(evidence, :local, reach)
   var widths = List<F64>()
@@ -87,12 +98,12 @@ pub fn fit(evidence: Evidence) -> Fit {
   (export_cutoff, export_scatter) = export.cutoff_and_scatter(evidence)
   (local_cutoff, local_scatter) = local.cutoff_and_scatter(evidence)
   Fit {
-    export: export_cutoff,
-    local: local_cutoff,
+    export: export_cutoff.fair_to_line(evidence, :export),
+    local: local_cutoff.fair_to_line(evidence, :local),
     wobble: summarize(widths, at => 100.0 * (3.0.pow(curve_width(at)) - 1.0)),
     export_scatter,
     local_scatter,
-    scatter: half_way(export_scatter, local_scatter),
+    scatter: half_way(export_scatter, local_scatter).fair_to_spots(evidence),
   }
 }
 
@@ -261,6 +272,24 @@ fn Tally.gap(self, evidence: Evidence, is_scattered: Bool) -> Gap {
 
 fn Estimate.within(self, least: F64, most: F64) -> Estimate {
   spanning(to_figure(min(max(F64(@best), least), most)), @low, @high)
+}
+
+// Until she has missed one way, her line could be right, so its range has to reach the limit.
+fn Estimate.fair_to_line(self, evidence: Evidence, line: Line) -> Estimate {
+  limit = evidence.limits.at(evidence.defect, line)
+  if @high < limit and not evidence.has_strict_miss(line) {
+    return Estimate { ..self, high: limit }
+  }
+
+  if @low > limit and not evidence.has_lenient_miss(line) { return Estimate { ..self, low: limit } }
+  self
+}
+
+// In the same way, spots may make no difference to her until she has favored one pattern.
+fn Estimate.fair_to_spots(self, evidence: Evidence) -> Estimate {
+  if @high < 100 and not evidence.has_favored(false) { return Estimate { ..self, high: 100 } }
+  if @low > 100 and not evidence.has_favored(true) { return Estimate { ..self, low: 100 } }
+  self
 }
 
 // A figure, with the shortest range that holds it and both ends.
