@@ -26,6 +26,9 @@ pub data Fit {
   scatter: Estimate,
 }
 
+// The share of the weight that's left out at each end of a range.
+const usual_tail = 0.05
+
 // Cutoffs are tried in steps of about 4.5%, past every orange that can count and this many steps
 // more. One that's further out keeps every orange, or sends them all down.
 const step = 0.044
@@ -95,12 +98,13 @@ pub fn fit(evidence: Evidence) -> Fit {
     _ = local.add(at_local, at_export, prior)
   }
 
-  (export_cutoff, export_scatter) = export.cutoff_and_scatter(evidence)
-  (local_cutoff, local_scatter) = local.cutoff_and_scatter(evidence)
+  tail = tail_for(export.middle() / local.middle(), curve_width(position_of(0.5, widths)))
+  (export_cutoff, export_scatter) = export.cutoff_and_scatter(evidence, tail)
+  (local_cutoff, local_scatter) = local.cutoff_and_scatter(evidence, tail)
   Fit {
     export: export_cutoff.fair_to_line(evidence, :export),
     local: local_cutoff.fair_to_line(evidence, :local),
-    wobble: summarize(widths, at => 100.0 * (3.0.pow(curve_width(at)) - 1.0)),
+    wobble: summarize(widths, usual_tail, at => 100.0 * (3.0.pow(curve_width(at)) - 1.0)),
     export_scatter,
     local_scatter,
     scatter: half_way(export_scatter, local_scatter).fair_to_spots(evidence),
@@ -108,6 +112,15 @@ pub fn fit(evidence: Evidence) -> Fit {
 }
 
 fn curve_width(position: F64) -> F64 { narrowest_width * (position / 2.0).exp2() }
+
+// Each choice is weighed once at each line, as if she had looked twice. When her lines are within a
+// wobble of each other, that counts one look twice, and the weights come out too sure of
+// themselves. So the ranges take in more of them. For two lines in one place, a quarter of the
+// usual tail makes a range about √2 times as wide, which undoes the doubling.
+fn tail_for(ratio_of_lines: F64, width: F64) -> F64 {
+  overlap = (-ratio_of_lines.ln().abs() / width).exp()
+  usual_tail / (1.0 + 3.0 * overlap)
+}
 
 // The largest shift to try: the usual, on top of the most that any two of her choices call for.
 // A larger one would only let a guess about one pattern drag her line away from the other.
@@ -238,12 +251,16 @@ fn Tally.add(edit self, own: Curves, other: Curves, width_prior: F64) -> F64 {
   added
 }
 
+fn Tally.cutoff_at(self, position: F64) -> F64 { @lowest * (step * position).exp() }
+
+fn Tally.middle(self) -> F64 { @cutoff_at(position_of(0.5, @cutoffs)) }
+
 // With few oranges near her line, the priors could still put a figure where her choices say that it
 // isn't. The range is left as wide as it was, since any one of those might have been a slip.
-fn Tally.cutoff_and_scatter(self, evidence: Evidence) -> (Estimate, Estimate) {
+fn Tally.cutoff_and_scatter(self, evidence: Evidence, tail: F64) -> (Estimate, Estimate) {
   (patches, spots) = (@gap(evidence, false), @gap(evidence, true))
-  cutoff = summarize(@cutoffs, at => @lowest * (step * at).exp())
-  scatter = summarize(@shifts, at => 100.0 * (2.0 * step * (at - F64(@reach))).exp())
+  cutoff = summarize(@cutoffs, tail, at => @cutoff_at(at))
+  scatter = summarize(@shifts, tail, at => 100.0 * (2.0 * step * (at - F64(@reach))).exp())
   (
     cutoff.within((patches.kept * spots.kept).sqrt(), (patches.sent * spots.sent).sqrt()),
     scatter.within(100.0 * spots.kept / patches.sent, 100.0 * spots.sent / patches.kept),
@@ -323,10 +340,10 @@ fn shares(weights: [F64]) -> List<F64> {
 }
 
 // `value_at` turns a position on the grid into a figure. It may rise or fall along the grid.
-fn summarize(weights: [F64], value_at: fn(F64) -> F64) -> Estimate {
-  first = to_figure(value_at(position_of(0.05, weights)))
+fn summarize(weights: [F64], tail: F64, value_at: fn(F64) -> F64) -> Estimate {
+  first = to_figure(value_at(position_of(tail, weights)))
   best = to_figure(value_at(position_of(0.5, weights)))
-  last = to_figure(value_at(position_of(0.95, weights)))
+  last = to_figure(value_at(position_of(1.0 - tail, weights)))
   spanning(best, first, last)
 }
 

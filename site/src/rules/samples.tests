@@ -1,6 +1,12 @@
 // Short ways to write a sorter's history in a test.
 import ./evidence { Judgement }
-import ./grading { Amount, Defect, Fruit, Grade }
+import ./grading { Allowance, Amount, Defect, Fruit, Grade, Limit, Limits }
+
+// Limits that are the same for every defect.
+pub fn limits_of(export: Limit, local: Limit) -> Limits {
+  allowance = Allowance { export, local }
+  Limits { scar: allowance, green: allowance, shape: allowance }
+}
 
 // She gave one grade to some oranges that each had just this defect.
 pub fn judged(

@@ -1,7 +1,8 @@
 // These run the whole drill on pretend sorters, to see whether it finds the habits that they have.
-import ./assessment { Assessment, assess }
-import ./grading { Allowance, usual_limits }
+import ./assessment { Assessment, Leaning, assess }
+import ./grading { usual_limits }
 import ./pretend { Eye, Habit }
+import ./samples { limits_of }
 
 fn drilled(eye: Eye, count: Size, seed: Int) -> List<Judgement> {
   var rng = random.new(seed), history = List<Judgement>()
@@ -80,8 +81,7 @@ test "an orange can be served for any limits and history, and its marks fit on i
 test "someone who always picks the same bin can be served under the most extreme limits" {
   limit = each(10, 250)
   chosen = each(grading.Grade.export, grading.Grade.juice)
-  allowance = Allowance { export: limit, local: limit }
-  limits = Limits { scar: allowance, green: allowance, shape: allowance }
+  limits = limits_of(limit, limit)
   var history = List<Judgement>()
   for seed in 0..80 {
     history.push(Judgement { fruit: serve(history, limits, u32(seed)), chosen })
@@ -122,7 +122,7 @@ test "someone who wavers is inconsistent, even if she's far off and seldom uses 
 
 test "a line that's right is called strict or lenient no more than one time in ten" {
   set_time_limit(120s)
-  var verdicts = List<assessment.Leaning>()
+  var verdicts = List<Leaning>()
   for seed in 0..200 {
     history = drilled(
       Eye { scar: Habit { noise: 0.8 }, green: Habit { noise: 0.3 }, shape: Habit { noise: 0.5 } },
@@ -137,6 +137,42 @@ test "a line that's right is called strict or lenient no more than one time in t
 
   expect verdicts.size >= 1000
   expect 10 * verdicts.count(it => it is :strict | :lenient) <= verdicts.size
+}
+
+// What's said of 200 noisy sorters whose lines are right, and whom spots don't fool.
+fn verdicts_on_the_innocent(limits: Limits, count: Size) -> (List<Leaning>, List<Leaning>) {
+  eye = Eye { scar: Habit { noise: 0.8 }, green: Habit { noise: 0.4 }, shape: Habit { noise: 1.2 } }
+  var on_lines = List<Leaning>(), on_spots = List<Leaning>()
+  for seed in 0..200 {
+    var rng = random.new(seed), history = List<Judgement>()
+    eye.drill(edit history, count, limits, edit rng)
+    for defect in Defect.all {
+      found = assess(history, limits, defect)
+      on_lines += Line.all.filter_map(line => found.at(line).cutoff?.verdict)
+      if found.scatter is some(scatter) { on_spots.push(scatter.verdict) }
+    }
+  }
+
+  (on_lines, on_spots)
+}
+
+fn percent_blamed(verdicts: [Leaning]) -> F64 {
+  100.0 * F64(verdicts.count(it => it is :strict | :lenient)) / F64(verdicts.size)
+}
+
+// The first verdicts on a line are the likeliest to be wrong.
+test "one time in ten holds for limits that are the same, close together or far apart" {
+  set_time_limit(120s)
+  limits = each(limits_of(10, 10), limits_of(250, 250), limits_of(50, 60), limits_of(10, 250))
+  (on_lines, _) = verdicts_on_the_innocent(limits, 45)
+  expect on_lines.size >= 1000 and percent_blamed(on_lines) <= 10.0
+}
+
+test "with both limits the same, spots are wrongly blamed no more than one time in ten" {
+  set_time_limit(120s)
+  (on_lines, on_spots) = verdicts_on_the_innocent(limits_of(50, 50), 90)
+  expect on_spots.size >= 350 and percent_blamed(on_spots) <= 10.0
+  expect on_lines.size >= 1000 and percent_blamed(on_lines) <= 10.0
 }
 
 test "for lines that are out of reach, the belt brings the nearest oranges that count" {
