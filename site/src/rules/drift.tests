@@ -1,7 +1,7 @@
 import random
 import ./grading { Fruit, usual_limits }
 import ./pretend { Eye, Habit }
-import ./samples { judged }
+import ./samples { eye_with, judged, varied_limits }
 
 // Both sides of both of the lines for scars, all graded rightly.
 const grounding = judged(:scar, [12, 15, 18], :export)
@@ -53,11 +53,12 @@ fn drifts_in(
   edit history: List<Judgement>,
   count: Size,
   edit rng: random.Rng,
+  limits: Limits = usual_limits,
 ) -> List<Drift> {
   var drifts = List<Drift>()
   for _ in 0..count {
-    eye.drill(edit history, 1, usual_limits, edit rng)
-    if find_drift(history, usual_limits) is some(drift) {
+    eye.drill(edit history, 1, limits, edit rng)
+    if find_drift(history, limits) is some(drift) {
       drifts.push(drift)
       history[history.size - 1].led_to_references = true
     }
@@ -73,4 +74,17 @@ test "a good sorter is seldom stopped, and is caught when she turns strict on gr
 
   later = drifts_in(Eye { green: Habit { cutoff: 0.65 } }, edit history, 70, edit rng)
   expect later.any(drift => drift.defect == :green and drift.direction == :strict)
+}
+
+test "a turn either way is caught, on any defect and under varied limits" {
+  set_time_limit(120s)
+  limits = varied_limits[each(0..varied_limits.size)]
+  defect = each(Defect.scar, Defect.green, Defect.shape)
+  (cutoff, direction) = each((0.65, Direction.strict), (1.5, Direction.lenient))
+  var rng = random.new(each(0..3)), history = List<Judgement>()
+  _ = drifts_in(Eye {}, edit history, 100, edit rng, limits: limits)
+
+  later = drifts_in(eye_with(Habit { cutoff }, defect), edit history, 70, edit rng, limits: limits)
+  expect later.any(drift => drift.defect == defect and drift.direction == direction)
+  expect not later.any(drift => drift.defect == defect and drift.direction != direction)
 }

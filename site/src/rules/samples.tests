@@ -1,11 +1,35 @@
 // Short ways to write a sorter's history in a test.
 import ./evidence { Judgement }
-import ./grading { Allowance, Amount, Defect, Fruit, Grade, Limit, Limits }
+import ./grading { Allowance, Amount, Defect, Fruit, Grade, Limit, Limits, usual_limits }
+import ./pretend { Eye, Habit }
 
 // Limits that are the same for every defect.
 pub fn limits_of(export: Limit, local: Limit) -> Limits {
   allowance = Allowance { export, local }
   Limits { scar: allowance, green: allowance, shape: allowance }
+}
+
+// The usual limits, the least and the most that can be set, far apart, close together, and mixed.
+pub const varied_limits = [
+  usual_limits,
+  limits_of(10, 10),
+  limits_of(250, 250),
+  limits_of(10, 250),
+  limits_of(50, 60),
+  Limits {
+    scar: Allowance { export: 150, local: 250 },
+    green: Allowance { export: 10, local: 40 },
+    shape: Allowance { export: 40, local: 50 },
+  },
+]
+
+// She has this habit on one defect, and a good eye for the other two.
+pub fn eye_with(habit: Habit, defect: Defect) -> Eye {
+  match defect {
+    :scar => Eye { scar: habit }
+    :green => Eye { green: habit }
+    :shape => Eye { shape: habit }
+  }
 }
 
 // She gave one grade to some oranges that each had just this defect.
