@@ -24,8 +24,8 @@ fn face(middle: Vector, across: Vector) -> Face {
 }
 
 // A point of the grid. `u` and `v` run from 0 to 1 over its face, and `area` is in proportion to
-// the part of the sphere that's nearest to it.
-pub data Node { direction: Vector, u: F64, v: F64, area: F64 }
+// the part of the sphere that's nearest to it. `cell_area` is that of a whole cell there.
+pub data Node { direction: Vector, u: F64, v: F64, area: F64, cell_area: F64 }
 
 // A grid of `cells` by `cells` on each face. Its nodes are listed by face, then row, then column.
 pub fn grid(cells: Size) -> List<Node> {
@@ -45,6 +45,7 @@ pub fn grid(cells: Size) -> List<Node> {
           u: F64(column) / F64(cells),
           v: F64(row) / F64(cells),
           area: stretch * shares[row] * shares[column],
+          cell_area: stretch,
         })
       }
     }

@@ -2,7 +2,8 @@
 // graded by.
 //
 // Each node of a grid is given its distance from the nearest mark's middle. The marks then grow
-// outward together, until they have the area that they should.
+// outward together, until they have the area that they should. That's measured between the nodes,
+// as it will be painted, since a spot that's only a few cells wide comes out smaller there.
 import math { tau }
 import random { Rng }
 import ../rules/grading { Amount, Fruit }
@@ -13,6 +14,13 @@ import ./globe { Node, Vector, stem }
 pub const stem_radius = 0.085
 
 const spot_count = 18
+
+// A cell that's within this many radians of a mark's edge is measured at these places, each way.
+const edge_width = 0.04
+const places_in_cell = [1.0 / 6.0, 0.5, 5.0 / 6.0]
+
+// A mark that's smaller than this is made as deep, or its soft and ragged edge would be most of it.
+const small_mark_radius = 0.1
 
 // `scar` and `green` say how far inside such a mark a point is, in radians, and are negative
 // outside it. `tone` is a harmless mottling, from about -1 to 1.
@@ -43,20 +51,20 @@ pub fn Peel.new(fruit: Fruit, nodes: [Node], cells: Size) -> Peel {
   scar_marks = places[..count].map(place => Mark(place, 0.85, edit rng))
   green_marks = places[spot_count..spot_count + count].map(place => Mark(place, 0.5, edit rng))
 
-  var free = nodes.map(node => node.area * body.radius(node.direction).powi(2))
-  whole = free.sum()
+  var free = nodes.map(node => node.cell_area * body.radius(node.direction).powi(2))
+  whole = at_middles(free, cells).sum()
 
   // The stem hides what's under it, and a scar hides green, so neither counts toward a mark's area.
   for i, node in nodes {
     if node.direction.dot(stem) > stem_radius.cos() { free[i] = 0.0 }
   }
 
-  scar = grow(scar_marks, fruit.scar, pushed, free, whole)
+  scar = grow(scar_marks, fruit.scar, pushed, free, whole, cells)
   for i, depth in scar {
     if depth > 0.0 { free[i] = 0.0 }
   }
 
-  green = grow(green_marks, fruit.green, pushed, free, whole)
+  green = grow(green_marks, fruit.green, pushed, free, whole, cells)
   marked_side = if fruit.scar >= fruit.green { scar_marks[0].middle } else { green_marks[0].middle }
   Peel { marked_side, cells, scar, green, tone }
 }
@@ -79,6 +87,25 @@ fn blend(values: [F64], upper: Int, lower: Int, right: F64, down: F64) -> F64 {
   above = values[upper] + (values[upper + 1] - values[upper]) * right
   below = values[lower] + (values[lower + 1] - values[lower]) * right
   above + (below - above) * down
+}
+
+// The node at the top left of a cell. Cells are listed as nodes are, by face, row and column.
+fn corner_of(cell: Int, cells: Size) -> Int {
+  rows = cell / cells
+  cell + rows + rows / cells * (cells + 1)
+}
+
+// The value at the middle of each cell, given those at the nodes.
+fn at_middles(values: [F64], cells: Size) -> List<F64> {
+  var middles = List.filled(globe.faces.size * cells * cells, 0.0)
+  for first in 0..middles.size by cells {
+    upper = corner_of(first, cells)
+    for column in 0..cells {
+      middles[first + column] = blend(values, upper + column, upper + column + cells + 1, 0.5, 0.5)
+    }
+  }
+
+  middles
 }
 
 data Ripple { wave: Vector, phase: F64, push: Vector }
@@ -126,19 +153,56 @@ fn distance_to_nearest(marks: [Mark], point: Vector) -> F64 {
 }
 
 // Returns how deep each point is in the marks, once they cover this much of the `whole` peel.
-fn grow(marks: [Mark], amount: Amount, points: [Vector], free: [F64], whole: F64) -> List<F64> {
+fn grow(
+  marks: [Mark],
+  amount: Amount,
+  points: [Vector],
+  free: [F64],
+  whole: F64,
+  cells: Size,
+) -> List<F64> {
   if amount == 0 { return List.filled(points.size, -1.0) }
   distances = points.map(point => distance_to_nearest(marks, point))
-  var too_small = 0.0, too_large = 3.0
-  for _ in 0..16 {
-    reach = (too_small + too_large) / 2.0
-    var covered = 0.0
-    for i, distance in distances {
-      if distance < reach { covered += free[i] }
-    }
+  rough = Pieces { distances: at_middles(distances, cells), areas: at_middles(free, cells) }
+  var wanted = whole * F64(amount) / 1000.0
+  edge = rough.reach_covering(wanted, 0.0, 3.0)
 
-    if covered < whole * F64(amount) / 1000.0 { too_small = reach } else { too_large = reach }
+  // The cells along the edge are then measured again, in finer pieces.
+  var fine = Pieces { distances: [], areas: [] }
+  for cell, distance in rough.distances {
+    if distance < edge - edge_width {
+      wanted -= rough.areas[cell]
+    } else if distance < edge + edge_width {
+      upper = corner_of(cell, cells)
+      for down in places_in_cell {
+        for right in places_in_cell {
+          fine.distances.push(blend(distances, upper, upper + cells + 1, right, down))
+          fine.areas.push(rough.areas[cell] / F64(places_in_cell.size * places_in_cell.size))
+        }
+      }
+    }
   }
 
-  distances.map(distance => too_large - distance)
+  reach = fine.reach_covering(wanted, edge - edge_width, edge + edge_width)
+  steepness = max(1.0, small_mark_radius / reach)
+  distances.map(distance => steepness * (reach - distance))
+}
+
+// Pieces of peel, each with its distance from the nearest mark.
+data Pieces { distances: List<F64>, areas: List<F64> }
+
+// How far the marks have to reach to cover this area, to a thousandth of the span that's searched.
+fn Pieces.reach_covering(self, area: F64, least: F64, most: F64) -> F64 {
+  var too_small = least, too_large = most
+  for _ in 0..9 {
+    reach = (too_small + too_large) / 2.0
+    var covered = 0.0
+    for i, distance in @distances {
+      if distance < reach { covered += @areas[i] }
+    }
+
+    if covered < area { too_small = reach } else { too_large = reach }
+  }
+
+  (too_small + too_large) / 2.0
 }
