@@ -55,6 +55,9 @@ pub fn assess(history: [Judgement], limits: Limits, defect: Defect) -> Assessmen
   spec fitted = fit(result.evidence)
   claim result.evidence == Evidence(history, limits, defect)
 
+  // The history is only ever seen through that evidence.
+  claim identical(result, assess_evidence(Evidence(history, limits, defect)))
+
   // No leaning is reported until she has judged both sides, and one always is from then on.
   claim every line: Line {
     (result.at(line).cutoff is not none) == has_judged_both_sides(judged, limits, defect, line)
