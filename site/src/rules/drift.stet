@@ -90,6 +90,7 @@ pub data References { within: Fruit, at_limit: Fruit, over: Fruit }
 // The oranges that put her right: one at the limit, and one a little to each side of it.
 pub fn Drift.references(self, limits: Limits, is_scattered: Bool) -> References {
   claim result.at_limit.amount(@defect) == limits.at(@defect, @line)
+  claim result.within.amount(@defect) < limits.at(@defect, @line) < result.over.amount(@defect)
   claim @line.keeps(limits.grade(result.within)) and @line.keeps(limits.grade(result.at_limit))
   claim not @line.keeps(limits.grade(result.over))
 
