@@ -202,10 +202,9 @@ pub proof fn ignores_other_fruit(
 ) {
   require limits.sole_defect(other.fruit) != defect
   require before.size + after.size < Size.max_items()
-  claim identical(
-    assess(before + [other] + after, limits, defect),
-    assess(before + after, limits, defect),
-  )
+  claim if assess(before + [other] + after, limits, defect) returns with_it {
+    if assess(before + after, limits, defect) returns without_it { identical(with_it, without_it) }
+  }
 
   prove identical(
     Evidence(before + [other] + after, limits, defect),
@@ -292,11 +291,20 @@ fn report_line(evidence: Evidence, line: Line, found: Fit) -> LineReport {
 // Her line is half way between those for spots and for patches, so both have to be among the
 // oranges that can count.
 fn can_measure(evidence: Evidence, line: Line, found: Fit) -> Bool {
+  claim result == is_in_reach(found, evidence.limits, evidence.defect, line)
+
   in_patterns = [false, true].map(it => found.cutoff_in_pattern(line, it).round().to_int_clamped())
   (in_patterns + [found.cutoff(line).best]).all(it => evidence.least_amount() <= it <= max_amount)
 }
 
 fn report_scatter(evidence: Evidence, found: Fit) -> Finding<Leaning>? {
+  claim if result is some(finding) {
+    finding.is_too_far == not any line: Line {
+      compares_patterns(evidence.judgements, evidence.limits, evidence.defect, line)
+        and is_in_reach(found, evidence.limits, evidence.defect, line)
+    }
+  }
+
   lines = Line.all.filter(line => has_judged_both_patterns(evidence, line))
   if not evidence.defect.can_scatter or lines.is_empty() { return none }
   compare(found.scatter, 100, lines.any(line => can_measure(evidence, line, found)))
@@ -317,6 +325,8 @@ fn report_wobble(evidence: Evidence, weighed: Estimate) -> Finding<Steadiness> {
 
 // Spots can only be compared with patches once she has judged both sides of a line in each.
 fn has_judged_both_patterns(evidence: Evidence, line: Line) -> Bool {
+  claim result == compares_patterns(evidence.judgements, evidence.limits, evidence.defect, line)
+
   spots = evidence.judgements.filter(it => it.fruit.is_scattered)
   patches = evidence.judgements.filter(it => not it.fruit.is_scattered)
   count_sides(spots, evidence.limits, evidence.defect, line).are_both_judged()
