@@ -25,37 +25,66 @@ only been tried in Chromium.
 
 ## The rules it keeps
 
-These are proved of the code in site/src/rules. That the page draws what that code gives is only tested.
+These are proved of the code in site/src/rules, for any call that returns. The proofs take the
+estimator's figures as given: whether those are right is only tested. So is that the page passes this
+code the right sorter and limits, and draws what it gives.
 
 1. **An orange's true grade is the worst that any one defect gives it.** Nothing over an export limit
    is graded Export, and nothing within all the local limits is graded Juice.
 2. **Only oranges that a single defect decides are used to estimate its cutoffs.** Any other orange,
    in any bin and at any point in her history, changes nothing in that defect's assessment.
 3. **No leaning is reported until she has judged both sides of that line,** and an estimate always is
-   while her latest oranges include both. A warning of drift waits in the same way. So does the
-   finding about spots, for both sides in spots and in patches.
-4. The report only calls her strict or lenient if the estimate's whole range is on that side of the
-   limit, and inconsistent if her wobble's whole range is over 20%. Whether those ranges are right is
-   only tested.
+   while her latest oranges include both. A warning of drift waits in the same way. The finding about
+   spots is given exactly when she has judged both sides of one line in spots and in patches.
+4. **Each verdict is given exactly when its own estimate calls for it,** and gets its own label.
+   - Too strict or Too lenient: her figure is at least 10% from the limit, and its whole range is on
+     that side. Fooled is the same, for spots against patches.
+   - On the line or Not fooled: her figure can be measured and is less than 10% off, and its whole
+     range is within 25%.
+   - Inconsistent: her wobble's whole range is over 20%. Steady: all of it is 20% or less.
+
+   There's one piece of advice for each fault. Its wording, and the sentences that give the figures,
+   are only tested.
 5. **She's never called inconsistent unless two of her choices disagree:** of two oranges that count,
    with the same pattern if the defect has one, the one with no more of it went in a worse bin.
-6. A figure is only given for a line among the amounts that can count: more than a trace, and up to
-   75%. That every line there gets its figure is only tested.
-7. References are only due after a wrong answer. One is exactly at the limit, and the other two are
-   on either side of it. That a real drift does bring them is only tested.
+6. A figure is given for a line exactly when it's estimated to be among the amounts that can count,
+   for spots and for patches: more than a trace, and up to 75%. That a line which she really draws
+   there is estimated to be there is only tested.
+7. **References are due exactly when her latest orange makes a drift,** as that's defined below, and so
+   only after a wrong answer. The direction and the counts that are given for it are true. One
+   reference is exactly at the limit, and the other two are on either side of it.
+8. **She's only called strict if she has sent down an orange that was within that limit,** and lenient
+   if she has kept one that was over it. Someone who has rightly graded every orange that counts for a
+   defect is never called strict, lenient, inconsistent or fooled on it.
+9. **One sorter's choice, renaming, clearing or removal leaves the others' records alone,** and so does
+   adding a sorter or handing over the belt. Renaming keeps her own record too.
+10. Her choice for the orange that's served is always recorded, and a second for the same orange isn't,
+    unless the next orange happens to draw the same seed out of four billion.
+
+It's also proved that the page only starts a sorter over, or removes her, after a yes in a dialog. That
+proof rests on Stet's experimental model of a page.
+
+Saved records are checked as they're read, for such things as limits in range and two sorters with one
+id. If they fail, they're set aside and she's told.
 
 These are only tested.
 
 - **The estimates.** Pretend sorters with known habits take the whole drill, and it has to find those
-  habits. It hasn't been tried on real sorters. The ranges are 90% ones, so a line that's right is
-  called strict or lenient up to about one time in ten.
+  habits, clear a good sorter and catch a drift. That's tried on each defect, under six sets of limits
+  that include the least, the most, and two that are close together. It hasn't been tried on real
+  sorters.
+- **False alarms.** The ranges are 90% ones, and wider where her two lines are close together. So a line
+  that's right is called strict or lenient up to about one time in ten, whether the limits are usual,
+  the same, close or far apart. With both limits the same, which is the worst case that was found, a
+  sorter is wrongly called fooled no more often than that.
 - **Far lines.** Sorters who never make an exception are drawn with any defect, any limits, and their
   lines anywhere, even with a bin unused or with spots fooling them differently at each line. They have
   to be found steady, with their lines where they put them.
 - **The serving:** that oranges gather round her cutoffs, however far out those are, and keep coming
   on both sides of each limit.
 - **The pictures.** Tests turn an orange all the way round and count its pixels. The shares of scar
-  and green agree with the graded ones to within about 8% of their size, and its outline agrees too.
+  and green agree with the graded ones to within about 8% of their size, from 1% of the peel to 75%,
+  in spots or in a patch. At 0.3%, the least that can ever count, it's about 10%. Its outline agrees too.
 - **The page:** its figures, charts and tables, double clicks, held keys, two tabs, damaged or full
   storage, and a phone's screen.
 
@@ -68,7 +97,7 @@ These are only tested.
 - **"Both sides"** means three oranges within the limit and three over it, and also that she has kept
   at least one and sent at least one down.
 - **A drift** is three more misses one way than the other at one line, among her last twelve oranges
-  with that defect since its last references.
+  with that defect since its last references. Her latest orange has to be one of those misses.
 - Scars and green are shares of the whole peel, and shape is how far the longest diameter exceeds the
   shortest. An orange that's exactly at a limit passes. Limits run from 1% to 25%, and the usual ones
   are made up for the drill, not taken from a trade standard.

@@ -11,7 +11,7 @@
 import ./evidence { Evidence }
 import ./grading { Line, max_amount }
 
-// A figure, with a range that has a 90% chance of holding the truth.
+// A figure, with a range that has about a 90% chance of holding the truth, or better.
 pub data Estimate { low: Int, best: Int, high: Int } where low <= best <= high
 
 pub data Fit {
