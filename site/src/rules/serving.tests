@@ -181,3 +181,17 @@ test "for lines that are out of reach, the belt brings the nearest oranges that 
   latest = Evidence(history, usual_limits, :scar).judgements[30..]
   expect latest.count(it => it.fruit.scar == nearest) >= 12
 }
+
+test "someone who won't export any green at all isn't blamed for it on scars or shape" {
+  set_time_limit(120s)
+  eye = Eye { green: Habit { cutoff: 0.05 } }
+  var found = List<Assessment>()
+  for seed in 0..20 {
+    history = drilled(eye, 220, seed)
+    found += [Defect.scar, Defect.shape].map(defect => assess(history, usual_limits, defect))
+  }
+
+  verdicts = found.flat_map(it => Line.all.filter_map(line => it.at(line).cutoff?.verdict))
+  expect verdicts.size == 80 and percent_blamed(verdicts) <= 10.0
+  expect found.all(it => it.wobble?.verdict != :inconsistent)
+}
