@@ -15,6 +15,12 @@ pub fn serve(history: [Judgement], limits: Limits, seed: u32) -> Fruit {
   // Her choice is only recorded for an orange with the seed that she was waiting for.
   claim result.seed == seed
 
+  // An orange that counts toward one defect has nothing else that she could send it down for,
+  // however strict she is on the others.
+  claim if limits.sole_defect(result) is some(defect) {
+    every other: Defect { other == defect or result.amount(other) == 0 }
+  }
+
   var rng = random.new(seed)
   all_evidence = Defect.all.map(defect => Evidence(history, limits, defect))
   evidence = all_evidence[least_known(all_evidence, edit rng)]
