@@ -35,7 +35,7 @@ pub type Packhouse {
 
 pub Packhouse is Json
 
-// The first orange that anybody sees is a good one to start on: well scarred, and a little green.
+// The first orange that anybody sees is a good one to start on: well scarred, in spots.
 const first_seed = 21
 
 pub fn Packhouse.new() -> Packhouse {

@@ -33,21 +33,19 @@ pub fn serve(history: [Judgement], limits: Limits, seed: u32) -> Fruit {
   is_scattered = evidence.defect.can_scatter and rng.chance(0.5)
   size = size_on_short_side(evidence, line, is_scattered, edit rng)
     else size_near_cutoff(evidence, line, is_scattered, edit rng)
-  single_defect_fruit(Fruit { ..sound, is_scattered }, limits, evidence.defect, to_amount(size))
+  single_defect_fruit(Fruit { ..sound, is_scattered }, limits, evidence.defect, size)
 }
 
-// Gives an orange one defect that decides it, and leaves it no more than a trace of the others.
-fn single_defect_fruit(base: Fruit, limits: Limits, defect: Defect, amount: Amount) -> Fruit {
+// Gives an orange one defect that decides it, and leaves it not even a trace of the others.
+fn single_defect_fruit(base: Fruit, limits: Limits, defect: Defect, size: F64) -> Fruit {
   claim limits.sole_defect(result) == defect
 
-  traces = Fruit {
-    ..base,
-    scar: min(base.scar, limits.largest_trace(:scar)),
-    green: min(base.green, limits.largest_trace(:green)),
-    shape: min(base.shape, limits.largest_trace(:shape)),
-  }
+  with_defect(Fruit { ..base, scar: 0, green: 0, shape: 0 }, limits, defect, size)
+}
 
-  traces.having(defect, max(amount, limits.largest_trace(defect) + 1))
+// Gives an orange about this much of a defect, and always more than a trace.
+fn with_defect(base: Fruit, limits: Limits, defect: Defect, size: F64) -> Fruit {
+  base.having(defect, size.round().to_int_clamped(limits.largest_trace(defect) + 1, max_amount))
 }
 
 // Defects that lag behind come up more often, though never so surely that she could guess.
@@ -61,7 +59,7 @@ fn any_line(edit rng: Rng) -> Line {
   if rng.chance(0.5) { :export } else { :local }
 }
 
-// Real fruit is seldom perfect, so any mark at all mustn't be a sign of what's being tested.
+// Real fruit is seldom perfect, so one that's only for practice may have a trace of anything.
 fn sound_fruit(limits: Limits, seed: u32, edit rng: Rng) -> Fruit {
   var fruit = Fruit { seed }
   for defect in Defect.all {
@@ -74,16 +72,15 @@ fn sound_fruit(limits: Limits, seed: u32, edit rng: Rng) -> Fruit {
 }
 
 fn mixed_fruit(sound: Fruit, limits: Limits, edit rng: Rng) -> Fruit {
-  var fruit = Fruit { ..sound, is_scattered: rng.chance(0.5) }
-  for defect in rng.sample(Defect.all, 2) {
-    limit = F64(limits.at(defect, any_line(edit rng)))
-    fruit = fruit.having(
-      defect,
-      to_amount(limit * (any_sign(edit rng) * between(0.2, 0.4, edit rng)).exp()),
-    )
-  }
+  base = Fruit { ..sound, is_scattered: rng.chance(0.5) }
+  [one, other] = rng.sample(Defect.all, 2) else panic("there are three defects")
+  with_one = with_defect(base, limits, one, size_near_limit(limits, one, edit rng))
+  with_defect(with_one, limits, other, size_near_limit(limits, other, edit rng))
+}
 
-  fruit
+fn size_near_limit(limits: Limits, defect: Defect, edit rng: Rng) -> F64 {
+  limit = F64(limits.at(defect, any_line(edit rng)))
+  limit * (any_sign(edit rng) * between(0.2, 0.4, edit rng)).exp()
 }
 
 // If her cutoff is far from the limit, oranges near it all fall on one side of the limit. So the
@@ -117,5 +114,3 @@ fn any_sign(edit rng: Rng) -> F64 {
 }
 
 fn between(low: F64, high: F64, edit rng: Rng) -> F64 { low + (high - low) * rng.float() }
-
-fn to_amount(size: F64) -> Amount { size.round().to_int_clamped(0, max_amount) }
