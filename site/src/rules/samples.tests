@@ -92,3 +92,16 @@ pub const badly_fooled = Bins {
 pub const juices_once = never_juices
   + Bins { export: [], local: [700, 750, 750] }.in_both_patterns()
   + judged(:scar, [300], :juice)
+
+// In spots she allows twice as much as in a patch at her export line, and half as much at the
+// other.
+pub const fooled_both_ways = Bins {
+  export: [16, 18, 20],
+  local: [22, 24, 26, 32, 35, 38, 120, 130, 138],
+  juice: [145, 150, 160],
+}.judged_as(false)
+  + Bins {
+    export: [20, 24, 28, 36, 38, 40],
+    local: [44, 46, 50, 62, 66, 70],
+    juice: [74, 78, 84, 110, 120, 130],
+  }.judged_as(true)

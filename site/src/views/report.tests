@@ -118,6 +118,12 @@ test "a large effect of spots is given in full" {
     .starts_with("You allow about 304% more in spots than in one patch.")
 }
 
+test "spots that fool her one way at each line don't cancel out" {
+  tab = open_report(samples.fooled_both_ways)
+  expect tab.texts(css("#findings-scar .tag"))[3] == "Fooled"
+  expect tab.texts(css(".advice strong")) == ["Fooled by scattered scars"]
+}
+
 test "a line that's too far out to measure says so, and has no figure or orange" {
   tab = open_report(samples.juices_once)
   expect tab.texts(css("#findings-scar .tag"))[..3] == ["On the line", "Too lenient", "Steady"]
