@@ -100,6 +100,15 @@ pub fn assess(history: [Judgement], limits: Limits, defect: Defect) -> Assessmen
       and (found.verdict == :steady) == (found.estimate.high <= 20)
   }
 
+  // What spots do at one line is never hidden by the other. She's told if they fool her at either,
+  // and only cleared if they match patches at both.
+  claim every line: Line {
+    if result.scatter is some(found) and compares_patterns(judged, limits, defect, line) {
+      (not leans(fitted.scatter_at(line), 100) or found.verdict is :strict | :lenient)
+        and (found.verdict != :on_the_line or matches(fitted.scatter_at(line), 100))
+    }
+  }
+
   // A figure is only given for a line where an orange can be drawn and counted.
   claim every line: Line {
     if result.at(line).figure() is some(figure) {
@@ -258,6 +267,17 @@ spec fn follows_from_range(found: Finding<Leaning>, target: Int) -> Bool {
   (found.verdict == :strict) == (10 * best <= 9 * target and high < target)
     and (found.verdict == :lenient) == (10 * best >= 11 * target and low > target)
     and (found.verdict == :on_the_line) == (is_close and is_narrow and not found.is_too_far)
+}
+
+spec fn leans(estimate: Estimate, target: Int) -> Bool {
+  (10 * estimate.best <= 9 * target and estimate.high < target)
+    or (10 * estimate.best >= 11 * target and estimate.low > target)
+}
+
+spec fn matches(estimate: Estimate, target: Int) -> Bool {
+  9 * target < 10 * estimate.best < 11 * target
+    and 3 * target <= 4 * estimate.low
+    and 4 * estimate.high <= 5 * target
 }
 
 fn assess_evidence(evidence: Evidence) -> Assessment {

@@ -67,9 +67,16 @@ pub fn Fit.cutoff(self, line: Line) -> Estimate {
   }
 }
 
+pub fn Fit.scatter_at(self, line: Line) -> Estimate {
+  match line {
+    :export => @export_scatter
+    :local => @local_scatter
+  }
+}
+
 // Where she most likely draws a line for just one pattern. Her cutoff is half way between the two.
 pub fn Fit.cutoff_in_pattern(self, line: Line, is_scattered: Bool) -> F64 {
-  scatter = if line == :export { @export_scatter } else { @local_scatter }
+  scatter = @scatter_at(line)
   F64(@cutoff(line).best) * (F64(scatter.best) / 100.0).pow(if is_scattered { 0.5 } else { -0.5 })
 }
 

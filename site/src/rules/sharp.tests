@@ -127,6 +127,31 @@ test "a bin that she never uses doesn't hide her steadiness, her other line or w
   }
 }
 
+test "she's called fooled if spots plainly move one of her lines, whatever they do to the other" (
+  drill: Drill,
+  seed: u32,
+  moved: Line,
+) {
+  if not drill.defect.can_scatter { return }
+  var rng = random.new(seed)
+
+  // In one pattern her lines are at the limits. In the other, one is well off, and one anywhere.
+  (export, local) = (drill.limits.at(drill.defect, :export), drill.limits.at(drill.defect, :local))
+  other_ratio = 0.5 * 4.0.pow(rng.float())
+  ratios = if moved == :export { (0.6, other_ratio) } else { (other_ratio, 1.6) }
+  (one, other) = (
+    Lines { export, local },
+    Lines {
+      export: (F64(export) * ratios.0).to_int_clamped(),
+      local: (F64(local) * ratios.1).to_int_clamped(),
+    },
+  )
+
+  if other.export > other.local { return }
+  found = if rng.chance(0.5) { drill.assessed(one, other) } else { drill.assessed(other, one) }
+  expect found.scatter?.verdict is some(:strict | :lenient)
+}
+
 // The most that she kept and the least that she sent down, in one pattern.
 fn gap(judgements: [Judgement], defect: Defect, line: Line, is_scattered: Bool) -> (F64, F64) {
   alike = judgements.filter(it => it.fruit.is_scattered == is_scattered)
