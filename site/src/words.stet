@@ -100,8 +100,9 @@ pub fn wobble_sentence(finding: Finding<Steadiness>?) -> Text {
 pub fn scatter_sentence(finding: Finding<Leaning>?) -> Text {
   found =
     finding else return "This waits until you've judged spots and patches on both sides of a line."
-  versus = "in spots than in one patch. The lines shown are between the two."
-  too_far = "in spots than in one patch, but the difference is too far out to measure."
+  place = if found.only_at is some(line) { " at the {line.name} line" } else { "" }
+  versus = "in spots than in one patch{place}. The lines shown are between the two."
+  too_far = "in spots than in one patch{place}, but the difference is too far out to measure."
   match found.verdict {
     :lenient if found.is_too_far => "You allow more {too_far}"
     :strict if found.is_too_far => "You allow less {too_far}"

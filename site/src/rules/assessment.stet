@@ -16,7 +16,12 @@ pub type Leaning = strict | lenient | on_the_line | unclear
 pub type Steadiness = steady | inconsistent | unclear
 
 // If it's too far out to measure, the estimate shows which way she leans, but not by how much.
-pub data Finding<Verdict> { estimate: Estimate, verdict: Verdict, is_too_far: Bool = false }
+pub data Finding<Verdict> {
+  estimate: Estimate,
+  verdict: Verdict,
+  is_too_far: Bool = false,
+  only_at: Line? = none,  // A finding about spots is for both lines together, unless it names one.
+}
 
 pub data LineReport {
   line: Line,
@@ -79,7 +84,14 @@ pub fn assess(history: [Judgement], limits: Limits, defect: Defect) -> Assessmen
 
   // So are spots and wobble. Only the low end of the wobble's range is ever moved, down to steady,
   // and only if no two of her choices disagree.
-  claim if result.scatter is some(found) { found.estimate == fitted.scatter }
+  claim if result.scatter is some(found) {
+    if found.only_at is some(line) {
+      found.estimate == fitted.scatter_at(line) and compares_patterns(judged, limits, defect, line)
+    } else {
+      found.estimate == fitted.scatter
+    }
+  }
+
   claim if result.wobble is some(found) {
     found.estimate
       == if disagree(judged, defect) {
@@ -100,14 +112,15 @@ pub fn assess(history: [Judgement], limits: Limits, defect: Defect) -> Assessmen
       and (found.verdict == :steady) == (found.estimate.high <= 20)
   }
 
-  // What spots do at one line is never hidden by the other. She's told if they fool her at either,
-  // and only cleared if they match patches at both.
+  // What spots do at one line is never hidden by the other.
   claim every line: Line {
     if result.scatter is some(found) and compares_patterns(judged, limits, defect, line) {
-      (not leans(fitted.scatter_at(line), 100) or found.verdict is :strict | :lenient)
-        and (found.verdict != :on_the_line or matches(fitted.scatter_at(line), 100))
+      allows_for(found, fitted.scatter_at(line))
     }
   }
+
+  // Nor does one line hide what they do at the two together.
+  claim if result.scatter is some(found) and leans(fitted.scatter, 100) { found.only_at is none }
 
   // A figure is only given for a line where an orange can be drawn and counted.
   claim every line: Line {
@@ -126,7 +139,9 @@ pub fn assess(history: [Judgement], limits: Limits, defect: Defect) -> Assessmen
 
   claim if result.scatter is some(found) {
     found.is_too_far == not any line: Line {
-      compares_patterns(judged, limits, defect, line) and is_in_reach(fitted, limits, defect, line)
+      (found.only_at else line) == line
+        and compares_patterns(judged, limits, defect, line)
+        and is_in_reach(fitted, limits, defect, line)
     }
   }
 
@@ -269,15 +284,16 @@ spec fn follows_from_range(found: Finding<Leaning>, target: Int) -> Bool {
     and (found.verdict == :on_the_line) == (is_close and is_narrow and not found.is_too_far)
 }
 
+// She's told if spots fool her at one line, and only cleared if they make less than 10% of a
+// difference there.
+spec fn allows_for(found: Finding<Leaning>, at_line: Estimate) -> Bool {
+  (not leans(at_line, 100) or found.verdict is :strict | :lenient)
+    and (found.verdict != :on_the_line or 90 < at_line.best < 110)
+}
+
 spec fn leans(estimate: Estimate, target: Int) -> Bool {
   (10 * estimate.best <= 9 * target and estimate.high < target)
     or (10 * estimate.best >= 11 * target and estimate.low > target)
-}
-
-spec fn matches(estimate: Estimate, target: Int) -> Bool {
-  9 * target < 10 * estimate.best < 11 * target
-    and 3 * target <= 4 * estimate.low
-    and 4 * estimate.high <= 5 * target
 }
 
 fn assess_evidence(evidence: Evidence) -> Assessment {
@@ -320,14 +336,32 @@ fn can_measure(evidence: Evidence, line: Line, found: Fit) -> Bool {
 fn report_scatter(evidence: Evidence, found: Fit) -> Finding<Leaning>? {
   claim if result is some(finding) {
     finding.is_too_far == not any line: Line {
-      compares_patterns(evidence.judgements, evidence.limits, evidence.defect, line)
+      (finding.only_at else line) == line
+        and compares_patterns(evidence.judgements, evidence.limits, evidence.defect, line)
         and is_in_reach(found, evidence.limits, evidence.defect, line)
+    }
+  }
+
+  claim every line: Line {
+    if result is some(finding)
+        and compares_patterns(evidence.judgements, evidence.limits, evidence.defect, line) {
+      allows_for(finding, found.scatter_at(line))
     }
   }
 
   lines = Line.all.filter(line => has_judged_both_patterns(evidence, line))
   if not evidence.defect.can_scatter or lines.is_empty() { return none }
-  compare(found.scatter, 100, lines.any(line => can_measure(evidence, line, found)))
+  together = compare(found.scatter, 100, lines.any(line => can_measure(evidence, line, found)))
+  if together.verdict is :strict | :lenient { return together }
+
+  // That's half way between her lines, so it can water down or cancel what spots do at each.
+  line = lines.first_where(it => leaning(found.scatter_at(it), 100) is :strict | :lenient)
+    else lines.first_where(it => is_off(found.scatter_at(it), 100))
+    else return together
+  Finding {
+    ..compare(found.scatter_at(line), 100, can_measure(evidence, line, found)),
+    only_at: line,
+  }
 }
 
 // Choices that never disagree could have come from a perfectly steady eye, so however they were
@@ -364,8 +398,12 @@ fn compare(estimate: Estimate, target: Int, is_measured: Bool) -> Finding<Leanin
   }
 }
 
+fn is_off(estimate: Estimate, target: Int) -> Bool {
+  100 * (estimate.best - target).abs() >= tolerance * target
+}
+
 fn leaning(estimate: Estimate, target: Int) -> Leaning {
-  if 100 * (estimate.best - target).abs() >= tolerance * target {
+  if is_off(estimate, target) {
     if estimate.high < target { return :strict }
     return if estimate.low > target { :lenient } else { :unclear }
   }

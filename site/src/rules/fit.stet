@@ -89,8 +89,10 @@ pub fn fit(evidence: Evidence) -> Fit {
       and (result.cutoff(line).low <= limit or evidence.has_lenient_miss(line))
   }
 
-  claim result.scatter.high >= 100 or evidence.has_favored(false)
-  claim result.scatter.low <= 100 or evidence.has_favored(true)
+  claim every scatter in [result.scatter, result.export_scatter, result.local_scatter] {
+    (scatter.high >= 100 or evidence.has_favored(false))
+      and (scatter.low <= 100 or evidence.has_favored(true))
+  }
 
   reach = shift_reach(evidence)
   var export = Tally(evidence, :export, reach), local = Tally(evidence, :local, reach)
@@ -112,8 +114,8 @@ pub fn fit(evidence: Evidence) -> Fit {
     export: export_cutoff.fair_to_line(evidence, :export),
     local: local_cutoff.fair_to_line(evidence, :local),
     wobble: summarize(widths, usual_tail, at => 100.0 * (3.0.pow(curve_width(at)) - 1.0)),
-    export_scatter,
-    local_scatter,
+    export_scatter: export_scatter.fair_to_spots(evidence),
+    local_scatter: local_scatter.fair_to_spots(evidence),
     scatter: half_way(export_scatter, local_scatter).fair_to_spots(evidence),
   }
 }

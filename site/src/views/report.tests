@@ -122,6 +122,8 @@ test "spots that fool her one way at each line don't cancel out" {
   tab = open_report(samples.fooled_both_ways)
   expect tab.texts(css("#findings-scar .tag"))[3] == "Fooled"
   expect tab.texts(css(".advice strong")) == ["Fooled by scattered scars"]
+  expect tab.texts(css("#findings-scar .part p"))[3]
+    .starts_with("You allow about 89% more in spots than in one patch at the export line.")
 }
 
 test "a line that's too far out to measure says so, and has no figure or orange" {
