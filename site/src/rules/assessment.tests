@@ -169,3 +169,12 @@ test "what's too far out to measure is never called a match" {
   expect compare(estimate, 100, true).verdict == :on_the_line
   expect compare(estimate, 100, false).verdict == :unclear
 }
+
+test "with nothing in Local, her export line isn't put above her local line" {
+  history = Bins { export: [35, 38, 45, 53, 92] }.judged_as(false)
+    + Bins { export: [76], juice: [662] }.judged_as(true)
+  found = assess(history, samples.limits_of(50, 60), :scar)
+  expect found.export.figure() is some(export)
+    and found.local.figure() is some(local)
+    and export.best <= local.best
+}
