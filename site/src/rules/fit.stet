@@ -81,6 +81,9 @@ pub fn Fit.cutoff_in_pattern(self, line: Line, is_scattered: Bool) -> F64 {
 }
 
 pub fn fit(evidence: Evidence) -> Fit {
+  // What she'd export she wouldn't juice, so her lines are never the other way round.
+  claim result.export.best <= result.local.best
+
   // However her choices were weighed, a range only leaves out the right answer on a side where
   // she has really erred.
   claim every line: Line {
