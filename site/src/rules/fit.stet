@@ -113,9 +113,10 @@ pub fn fit(evidence: Evidence) -> Fit {
   tail = tail_for(export.middle() / local.middle(), curve_width(position_of(0.5, widths)))
   (export_cutoff, export_scatter) = export.cutoff_and_scatter(evidence, tail)
   (local_cutoff, local_scatter) = local.cutoff_and_scatter(evidence, tail)
+  (export_line, local_line) = in_order(export_cutoff, local_cutoff)
   Fit {
-    export: export_cutoff.fair_to_line(evidence, :export),
-    local: local_cutoff.fair_to_line(evidence, :local),
+    export: export_line.fair_to_line(evidence, :export),
+    local: local_line.fair_to_line(evidence, :local),
     wobble: summarize(widths, usual_tail, at => 100.0 * (3.0.pow(curve_width(at)) - 1.0)),
     export_scatter: export_scatter.fair_to_spots(evidence),
     local_scatter: local_scatter.fair_to_spots(evidence),
@@ -301,6 +302,14 @@ fn Tally.gap(self, evidence: Evidence, is_scattered: Bool) -> Gap {
 
 fn Estimate.within(self, least: F64, most: F64) -> Estimate {
   spanning(to_figure(min(max(F64(@best), least), most)), @low, @high)
+}
+
+// With no orange between her lines, their priors can carry one past the other. They then meet in
+// the middle, which her choices leave room for at both.
+fn in_order(export: Estimate, local: Estimate) -> (Estimate, Estimate) {
+  if export.best <= local.best { return (export, local) }
+  middle = to_figure((F64(export.best) * F64(local.best)).sqrt())
+  (spanning(middle, export.low, export.high), spanning(middle, local.low, local.high))
 }
 
 // Until she has missed one way, her line could be right, so its range has to reach the limit.
