@@ -98,9 +98,7 @@ test "a steady sorter can be strict at one line and lenient at the other" {
 }
 
 test "choices that never disagree aren't inconsistent, however crowded round her lines" {
-  patches = Bins { export: [10, 20, 25, 59, 60], local: [61, 62, 119, 120], juice: [121, 122] }
-  spots = Bins { export: [29, 30], local: [31, 32, 399, 400], juice: [401, 402] }
-  found = assess_scars(patches.judged_as(false) + spots.judged_as(true))
+  found = assess_scars(samples.crowded)
   expect found.wobble is some(wobble) and wobble.verdict == :unclear and wobble.estimate.low <= 20
 }
 

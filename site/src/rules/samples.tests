@@ -105,3 +105,11 @@ pub const fooled_both_ways = Bins {
     local: [44, 46, 50, 62, 66, 70],
     juice: [74, 78, 84, 110, 120, 130],
   }.judged_as(true)
+
+// She never makes an exception, but all her oranges are crowded right up against her lines.
+pub const crowded = Bins {
+  export: [10, 20, 25, 59, 60],
+  local: [61, 62, 119, 120],
+  juice: [121, 122],
+}.judged_as(false)
+  + Bins { export: [29, 30], local: [31, 32, 399, 400], juice: [401, 402] }.judged_as(true)

@@ -77,3 +77,12 @@ test "a line that's too far out to measure is at the map's edge, with no bar" {
   expect place(tab, ".local").0.is_near(0.94, 0.005) and tab.count(css(".marker.local line")) == 0
   expect place(tab, ".export").0.is_near(0.5, 0.005) and tab.count(css(".marker.export line")) == 1
 }
+
+test "someone whose choices never disagree isn't mapped among the inconsistent" {
+  tab = open_report(samples.crowded)
+  (map, wobbly) = (tab.bounding_box(css(".map")), tab.bounding_box(css(".map .wobbly")))
+
+  // A defect's two markers are on either side of its wobble.
+  height = (place(tab, ".export").1 + place(tab, ".local").1) / 2.0
+  expect height >= wobbly.height / map.height - 0.005
+}
