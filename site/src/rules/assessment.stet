@@ -160,6 +160,9 @@ pub fn assess(history: [Judgement], limits: Limits, defect: Defect) -> Assessmen
   // Whatever the estimate says, she's only inconsistent if two of her own choices disagree.
   claim if result.wobble?.verdict == :inconsistent { disagree(judged, defect) }
 
+  // The same goes for being given a figure that's over steady, which is what the map shows.
+  claim if result.wobble is some(found) and found.estimate.best > 20 { disagree(judged, defect) }
+
   assess_evidence(Evidence(history, limits, defect))
 }
 
