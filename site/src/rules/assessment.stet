@@ -82,8 +82,8 @@ pub fn assess(history: [Judgement], limits: Limits, defect: Defect) -> Assessmen
       and if result.at(line).cutoff is some(found) { found.estimate == fitted.cutoff(line) }
   }
 
-  // So are spots and wobble. Only the low end of the wobble's range is ever moved, down to steady,
-  // and only if no two of her choices disagree.
+  // So are spots and wobble. The wobble's figure and the low end of its range are only ever moved
+  // down to steady, and only if no two of her choices disagree.
   claim if result.scatter is some(found) {
     if found.only_at is some(line) {
       found.estimate == fitted.scatter_at(line) and compares_patterns(judged, limits, defect, line)
@@ -97,7 +97,11 @@ pub fn assess(history: [Judgement], limits: Limits, defect: Defect) -> Assessmen
       == if disagree(judged, defect) {
         fitted.wobble
       } else {
-        Estimate { ..fitted.wobble, low: min(fitted.wobble.low, 20) }
+        Estimate {
+          low: min(fitted.wobble.low, 20),
+          best: min(fitted.wobble.best, 20),
+          high: fitted.wobble.high,
+        }
       }
   }
 
@@ -337,6 +341,7 @@ fn can_measure(evidence: Evidence, line: Line, found: Fit) -> Bool {
 }
 
 fn report_scatter(evidence: Evidence, found: Fit) -> Finding<Leaning>? {
+  claim if result is some(finding) { follows_from_range(finding, 100) }
   claim if result is some(finding) {
     finding.is_too_far == not any line: Line {
       (finding.only_at else line) == line
@@ -368,15 +373,18 @@ fn report_scatter(evidence: Evidence, found: Fit) -> Finding<Leaning>? {
 }
 
 // Choices that never disagree could have come from a perfectly steady eye, so however they were
-// weighed, her range has to reach as far as steady.
+// weighed, her figure is no worse than steady. The top of the range keeps the doubt.
 fn report_wobble(evidence: Evidence, weighed: Estimate) -> Finding<Steadiness> {
-  low = if evidence.has_disagreement() {
-    weighed.low
+  estimate = if evidence.has_disagreement() {
+    weighed
   } else {
-    min(weighed.low, widest_steady_wobble)
+    Estimate {
+      low: min(weighed.low, widest_steady_wobble),
+      best: min(weighed.best, widest_steady_wobble),
+      high: weighed.high,
+    }
   }
 
-  estimate = Estimate { ..weighed, low }
   Finding { estimate, verdict: steadiness(estimate) }
 }
 
