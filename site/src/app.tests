@@ -33,6 +33,23 @@ test "a double click or a held key grades just one orange" {
   expect saved(tab).current().graded == 2
 }
 
+test "her 0.3 s and her time run from when the orange reaches the screen, however late that is" {
+  (late, other) = (open_after([]), open_tab("/"))
+
+  // A hidden tab paints nothing, like a slow one that's still building the orange.
+  late.hide()
+  put_in(other, "Export")
+  wait(5s)
+  late.show()
+  wait(200ms)
+  late.click("Juice")
+  expect saved(late).current().graded == 1
+
+  wait(800ms)
+  late.click("Juice")
+  expect saved(late).current().history.map(it => (it.took_ms + 50) / 100)[1..] == [10]
+}
+
 test "the crate shows which were right, and the next orange starts a new one" {
   tab = open_after(
     judged(:scar, List.filled(13, 20), :export) + judged(:green, List.filled(7, 200), :local)
