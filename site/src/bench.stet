@@ -41,6 +41,9 @@ task time_each_orange {
 }
 
 pub fn grade(chosen: Grade) {
+  // A busy page handles a press long after it was made, so the time now says nothing about it.
+  claim never uses Clock
+
   looked_for = Clock.monotonic() - @shown_at
   if not @is_belt_in_view or looked_for < shortest_look { return }
   judgement = Judgement { fruit: @on_belt, chosen, took_ms: u32(min(looked_for, 1h).ms()) }
@@ -49,6 +52,8 @@ pub fn grade(chosen: Grade) {
 }
 
 pub fn leave_references() {
+  claim never uses Clock
+
   if Clock.monotonic() - @shown_at < shortest_look { return }
   id = @sorter.id
   @store.change(house => house.note_references_seen(id))
