@@ -21,7 +21,9 @@ view Page() {
 
   // A key that's held down would otherwise grade a stream of oranges unseen.
   fn press(event: KeyEvent) {
-    if not event.repeat and @keys.press(event, bin_keys) is some(grade) { bench.grade(grade) }
+    if not event.repeat and @keys.press(event, bin_keys) is some(grade) {
+      bench.grade(grade, event.time_stamp)
+    }
   }
 
   <div class="page" on.keydown={press(event)}>

@@ -9,6 +9,7 @@ import ./rules/packhouse { Packhouse }
 // A press that comes sooner than this is the second half of a double click. She hasn't seen the
 // new orange yet, so it mustn't count as her opinion of it.
 const shortest_look = 300ms
+const longest_look = 1h
 
 pub table Screen | label: Str {
   drill          | "Drill"
@@ -32,29 +33,39 @@ pub live drift = find_drift(@sorter.history, @limits)
 pub var rollers_are_on = not Window.matches_media("(prefers-reduced-motion: reduce)")
 
 live is_belt_in_view = @screen == :drill and @drift is none
-var shown_at = Clock.monotonic()
+
+// When the orange, or the references, reached the screen. It's none while they're being painted.
+// Like an event's `time_stamp`, it's in milliseconds.
+var shown_at: F64? = none
 
 task time_each_orange {
   restart on @on_belt, @is_belt_in_view
 
-  @shown_at = Clock.monotonic()
+  @shown_at = none
+  @shown_at = await Window.next_frame()
 }
 
-pub fn grade(chosen: Grade) {
+// How long she looked before a press, or none if it came too soon to count.
+fn look_before(pressed_at: F64) -> Duration? {
+  looked_for = Duration.from_ms((pressed_at - try @shown_at).to_int_clamped(0, longest_look.ms()))
+  if looked_for < shortest_look { none } else { looked_for }
+}
+
+pub fn grade(chosen: Grade, pressed_at: F64) {
   // A busy page handles a press long after it was made, so the time now says nothing about it.
   claim never uses Clock
 
-  looked_for = Clock.monotonic() - @shown_at
-  if not @is_belt_in_view or looked_for < shortest_look { return }
-  judgement = Judgement { fruit: @on_belt, chosen, took_ms: u32(min(looked_for, 1h).ms()) }
+  looked_for = look_before(pressed_at) else return
+  if not @is_belt_in_view { return }
+  judgement = Judgement { fruit: @on_belt, chosen, took_ms: u32(looked_for.ms()) }
   (id, seed) = (@sorter.id, new_seed())
   @store.change(house => house.record(id, judgement, seed))
 }
 
-pub fn leave_references() {
+pub fn leave_references(pressed_at: F64) {
   claim never uses Clock
 
-  if Clock.monotonic() - @shown_at < shortest_look { return }
+  if look_before(pressed_at) is none { return }
   id = @sorter.id
   @store.change(house => house.note_references_seen(id))
 }

@@ -48,7 +48,7 @@ pub view Belt() {
         <button
           class="plain bin grade-{bin.id.name}"
           aria-label={bin.label}
-          on.click={bench.grade(bin.id)}
+          on.click={bench.grade(bin.id, event.time_stamp)}
         >
           <strong>{bin.label}</strong>
           <small>{purpose(bin.id)}</small>

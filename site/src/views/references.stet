@@ -29,7 +29,7 @@ pub view References(drift: Drift) {
     </div>
     <footer>
       if drift.defect.can_scatter { <PatternSwitch is_scattered={edit @is_scattered}/> }
-      <button class="primary" autofocus on.click={bench.leave_references()}>
+      <button class="primary" autofocus on.click={bench.leave_references(event.time_stamp)}>
         "Back to the belt"
       </button>
     </footer>
