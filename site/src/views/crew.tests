@@ -120,3 +120,10 @@ test "if two tabs remove the same sorter, nobody else goes" {
   other.click("Remove the sorter")
   expect counts(one) == ["Ana 0", "Bo 0"]
 }
+
+test "a look at Ana's report in another tab doesn't put Guest's choices on her record" {
+  (supervisor, sorter) = (open_crew(), open_tab("/"))
+  supervisor.click("Report for Ana")
+  put_in(sorter, "Juice")
+  expect counts(sorter) == ["Guest 31", "Ana 0"]
+}
