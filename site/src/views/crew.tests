@@ -127,3 +127,24 @@ test "a look at Ana's report in another tab doesn't put Guest's choices on her r
   put_in(sorter, "Juice")
   expect counts(sorter) == ["Guest 31", "Ana 0"]
 }
+
+test "just looking, at anybody or at any screen, changes nothing that's saved" {
+  tab = open_crew()
+  if each(false, true) { tab.click("Drill Ana") }
+  before = saved(tab)
+  for look in [
+    "Report for Ana",
+    "Report for Guest",
+    "More for Ana",
+    "More for Guest",
+    "Add a sorter",
+    role(:tab, "Report"),
+    role(:tab, "Limits"),
+    role(:tab, "Drill"),
+  ] {
+    tab.click(role(:tab, "Crew"))
+    tab.click(look)
+    tab.press("escape")
+    expect saved(tab) == before
+  }
+}
