@@ -30,6 +30,10 @@ pub live on_belt = @sorter.on_belt(@limits)
 pub live assessments = Defect.all.map(defect => assess(@sorter.history, @limits, defect))
 pub live drift = find_drift(@sorter.history, @limits)
 
+// The report is for the sorter at the belt, unless another was picked from the crew.
+var picked_id: Int? = none
+pub live reported = @crew.first_where(person => @picked_id == person.id) else @sorter
+
 pub var rollers_are_on = not Window.matches_media("(prefers-reduced-motion: reduce)")
 
 live is_belt_in_view = @screen == :drill and @drift is none
@@ -70,7 +74,9 @@ pub fn leave_references(pressed_at: F64) {
   @store.change(house => house.note_references_seen(id))
 }
 
-pub fn show(chosen: Screen) { @screen = chosen }
+pub fn show(chosen: Screen) { (@screen, @picked_id) = (chosen, none) }
+
+pub fn show_report(id: Int) { (@screen, @picked_id) = (:report, id) }
 
 pub fn set_limits(chosen: Limits) { @store.change(house => house.limits = chosen) }
 
@@ -88,9 +94,9 @@ pub fn clear_record(id: Int) {
   @store.change(house => house.clear_record(id, seed))
 }
 
-pub fn switch_to(id: Int, next: Screen) {
+pub fn switch_to(id: Int) {
   @store.change(house => house.switch_to(id))
-  @screen = next
+  show(:drill)
 }
 
 pub fn toggle_rollers() { @rollers_are_on = not @rollers_are_on }

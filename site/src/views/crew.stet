@@ -102,17 +102,13 @@ pub view CrewScreen() {
 
 view Actions(member: Member, on.rename) {
   <div class="actions">
-    <button
-      class="small"
-      aria-label="Drill {member.name}"
-      on.click={bench.switch_to(member.id, :drill)}
-    >
+    <button class="small" aria-label="Drill {member.name}" on.click={bench.switch_to(member.id)}>
       "Drill"
     </button>
     <button
       class="small"
       aria-label="Report for {member.name}"
-      on.click={bench.switch_to(member.id, :report)}
+      on.click={bench.show_report(member.id)}
     >
       "Report"
     </button>

@@ -148,3 +148,20 @@ test "just looking, at anybody or at any screen, changes nothing that's saved" {
     expect saved(tab) == before
   }
 }
+
+test "somebody else's report says who has the belt, and lasts until another screen is shown" {
+  tab = open_crew()
+  tab.click("Report for Ana")
+  expect tab.texts(css(".screen h2")) == ["Report for Ana"]
+  expect tab.is_visible("Guest is still at the belt.")
+  tab.click(role(:tab, "Limits"))
+  tab.click(role(:tab, "Report"))
+  expect tab.is_visible("Report for Guest") and not tab.is_visible("Guest is still at the belt.")
+
+  // Her empty report invites her to the belt, so that button does hand it over.
+  tab.click(role(:tab, "Crew"))
+  tab.click("Report for Ana")
+  tab.click("Go to the belt")
+  put_in(tab, "Juice")
+  expect counts(tab) == ["Guest 30", "Ana 1"]
+}

@@ -20,10 +20,13 @@ pub view ReportScreen() {
             "This pretend sorter was given some bad habits, and the drill was left to find them."
           </p>
         } else {
-          <h2>"Report for {bench.sorter.name}"</h2>
+          <h2>"Report for {bench.reported.name}"</h2>
           <p>
             "Where you draw each line, and how steadily. It follows your latest oranges as you learn."
           </p>
+          if bench.reported.id != bench.sorter.id {
+            <p>"{bench.sorter.name} is still at the belt."</p>
+          }
         }
       </div>
       <button on.click={@shows_example = not @shows_example}>
@@ -32,13 +35,15 @@ pub view ReportScreen() {
     </header>
     if @shows_example {
       <Report person={example_sorter(usual_limits)} limits={usual_limits}/>
-    } else if bench.sorter.graded == 0 {
+    } else if bench.reported.graded == 0 {
       <div class="panel nothing">
         <p>"You haven't graded any oranges yet, so there's nothing to report."</p>
-        <button class="primary" on.click={bench.show(:drill)}>"Go to the belt"</button>
+        <button class="primary" on.click={bench.switch_to(bench.reported.id)}>
+          "Go to the belt"
+        </button>
       </div>
     } else {
-      <Report person={bench.sorter} limits={bench.limits}/>
+      <Report person={bench.reported} limits={bench.limits}/>
     }
   </div>
 }
