@@ -4,6 +4,7 @@ import widgets/dialog
 import widgets/shortcuts
 import widgets/tabs
 import ./bench { Screen }
+import ./rules/packhouse
 import ./views/belt { bin_keys }
 import ./views/crew { CrewScreen }
 import ./views/drill { Drill }
@@ -15,6 +16,10 @@ const config = site.Config { base: "./" }
 // A record is only erased once somebody has said yes to that.
 claim before bench.clear_record(_) { dialog.confirm returned true }
 claim before bench.remove_sorter(_) { dialog.confirm returned true }
+
+// Nothing goes round those two.
+claim never uses packhouse.Packhouse.clear_record except [bench.clear_record]
+claim never uses packhouse.Packhouse.remove except [bench.remove_sorter]
 
 view Page() {
   var keys = shortcuts.Listener()

@@ -33,6 +33,9 @@ pub data LineReport {
 
 // Where she draws the line, if there's a figure to show for that.
 pub fn LineReport.figure(self) -> Estimate? {
+  claim (result is not none) == (@cutoff?.is_too_far == false)
+  claim result is none or result == @cutoff?.estimate
+
   found = try @cutoff
   if found.is_too_far { none } else { found.estimate }
 }

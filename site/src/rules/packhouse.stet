@@ -72,6 +72,15 @@ pub fn Packhouse.record(edit self, id: Int, judgement: Judgement, next_seed: u32
 pub fn Packhouse.note_references_seen(edit self, id: Int) {
   claim @differs_only_in(id, old self)
 
+  // She keeps every choice of her own too.
+  claim every at, was in old @sorters {
+    now = @sorters[at]
+    (now.graded, now.history.size) == (was.graded, was.history.size)
+      and every i, made in was.history {
+        (now.history[i].fruit, now.history[i].chosen) == (made.fruit, made.chosen)
+      }
+  }
+
   position = @position_of(id) else return
   @sorters[position].note_references_seen()
 }
