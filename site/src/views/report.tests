@@ -97,6 +97,14 @@ test "the chart puts each orange in its chosen row, and her lines between the ri
   expect (zone.width / tint.width).is_near(2.0 * 1.05.ln() / (10.0 / 3.0).ln(), 0.003)
 }
 
+test "the chart only draws an orange as spots where its key has them" {
+  defect = each(grading.Defect.scar, grading.Defect.green, grading.Defect.shape)
+  tab = open_report(judged(defect, [200], :juice, is_scattered: true))
+  part = "#findings-{defect.name}"
+  expect tab.count(css("{part} svg circle")) == 1
+  expect tab.count(css("{part} circle.spots")) == tab.count(css("{part} .key-spots"))
+}
+
 test "far lines are shown where she draws them, in words, on the chart and as oranges" {
   tab = open_report(samples.very_lenient)
   expect tab.texts(css("#findings-scar .tag"))
