@@ -72,7 +72,7 @@ pub view Chart(found: Assessment) {
       for i, judgement in found.evidence.judgements key i {
         amount = judgement.fruit.amount(defect)
         <circle
-          class.spots={judgement.fruit.is_scattered}
+          class.spots={judgement.fruit.is_scattered and defect.can_scatter}
           cx="{scale.x(F64(amount))}%"
           cy={dot_y(judgement, i)}
           r="4"
