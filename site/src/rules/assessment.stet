@@ -126,8 +126,10 @@ pub fn assess(history: [Judgement], limits: Limits, defect: Defect) -> Assessmen
     }
   }
 
-  // Nor does one line hide what they do at the two together.
-  claim if result.scatter is some(found) and leans(fitted.scatter, 100) { found.only_at is none }
+  // A line is only singled out if it's 10% off or more, and the two together show no leaning.
+  claim if result.scatter is some(found) and found.only_at is not none {
+    not (90 < found.estimate.best < 110) and not leans(fitted.scatter, 100)
+  }
 
   // A figure is only given for a line where an orange can be drawn and counted.
   claim every line: Line {
@@ -345,6 +347,10 @@ fn can_measure(evidence: Evidence, line: Line, found: Fit) -> Bool {
 
 fn report_scatter(evidence: Evidence, found: Fit) -> Finding<Leaning>? {
   claim if result is some(finding) { follows_from_range(finding, 100) }
+  claim if result is some(finding) and finding.only_at is not none {
+    not (90 < finding.estimate.best < 110) and not leans(found.scatter, 100)
+  }
+
   claim if result is some(finding) {
     finding.is_too_far == not any line: Line {
       (finding.only_at else line) == line
