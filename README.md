@@ -12,6 +12,25 @@ only been tried in Chromium.
     stet prove   # proves the claims
     stet test    # runs the tests, some of them in Chromium
 
+## Open questions for the owner
+
+1. **Should someone who never crosses a line be told?** The wait for both sides includes keeping one
+   orange and sending one down. So a sorter who exports everything is "Too early" for good, has nothing
+   to work on, and is never shown references. One who never juices can be told that nothing stands
+   out. One who exports all spotted fruit is called lenient, but never fooled. The alternative is to
+   count only the sides of the limit, and give such a leaning without a figure.
+2. **Should new limits start everyone's estimates afresh?** They mark past choices again, so someone
+   who has never made a mistake is called strict or lenient, now and then fooled, and may be told that
+   she's drifting. That can last for 150 oranges or more. The alternative is to count only what she
+   has graded since that defect's limits last changed.
+3. **If spots fool her, should each pattern have its own line?** Her line is given as half way between
+   the two. So someone who is right on patches and lenient on spots is also told to draw her line
+   sooner. One who is as far off each way is "On the line", and the panel beside the belt, which
+   leaves spots out, shows no fault. Only the report says that she's fooled.
+4. **Should each line have its own steadiness?** There's one for each defect. Someone who is sharp at
+   one line and wavers widely at the other is mostly left at "Not sure yet", and about a third of the
+   time is wrongly given a leaning at the line where she wavers.
+
 ## Using it
 
 - **Drill.** Click a bin, or press 1, 2 or 3. Drag the orange to roll it, or tab to it and use the
@@ -21,7 +40,8 @@ only been tried in Chromium.
   after about three crates of twenty, and steadiness takes six or more. "See an example" shows a
   finished report.
 - **Limits.** What each limit looks like, and where the supervisor changes them. There's no password.
-- **Crew.** Each sorter on the device has her own record, which stays in the browser.
+- **Crew.** Each sorter on the device has her own record, which stays in the browser. "Drill"
+  hands her the belt, in every tab, and "Report" leaves it with whoever has it.
 
 ## The rules it keeps
 
@@ -32,7 +52,8 @@ code the right sorter and limits, and draws what it gives.
 1. **An orange's true grade is the worst that any one defect gives it.** Nothing over an export limit
    is graded Export, and nothing within all the local limits is graded Juice.
 2. **Only oranges that a single defect decides are used to estimate its cutoffs.** Any other orange,
-   in any bin and at any point in her history, changes nothing in that defect's assessment.
+   in any bin and at any point in her history, changes nothing in that defect's assessment. One that's
+   served for a single defect hasn't even a trace of another.
 3. **No leaning is reported until she has judged both sides of that line,** and an estimate always is
    while her latest oranges include both. A warning of drift waits in the same way. The finding about
    spots is given exactly when she has judged both sides of one line in spots and in patches.
@@ -41,21 +62,26 @@ code the right sorter and limits, and draws what it gives.
      that side. Fooled is the same, for spots against patches.
    - On the line or Not fooled: her figure can be measured and is less than 10% off, and its whole
      range is within 25%.
+   - Spots are judged for her two lines together, and at each line where she has judged both patterns.
+     She's Fooled if any of those calls for it, and Not fooled only if each is less than 10% off.
    - Inconsistent: her wobble's whole range is over 20%. Steady: all of it is 20% or less.
 
    There's one piece of advice for each fault. Its wording, and the sentences that give the figures,
    are only tested.
 5. **She's never called inconsistent unless two of her choices disagree:** of two oranges that count,
    with the same pattern if the defect has one, the one with no more of it went in a worse bin.
+   Nor is she given a figure of over 20% for her wobble, though its range may go higher.
 6. A figure is given for a line exactly when it's estimated to be among the amounts that can count,
    for spots and for patches: more than a trace, and up to 75%. That a line which she really draws
-   there is estimated to be there is only tested.
+   there is estimated to be there is only tested. Her export line's figure is never above her local
+   line's.
 7. **References are due exactly when her latest orange makes a drift,** as that's defined below, and so
    only after a wrong answer. The direction and the counts that are given for it are true. One
    reference is exactly at the limit, and the other two are on either side of it.
 8. **She's only called strict if she has sent down an orange that was within that limit,** and lenient
    if she has kept one that was over it. Someone who has rightly graded every orange that counts for a
-   defect is never called strict, lenient, inconsistent or fooled on it.
+   defect is never called strict, lenient, inconsistent or fooled on it. Here and in 7, right and wrong
+   go by the limits as they are now.
 9. **One sorter's choice, renaming, clearing or removal leaves the others' records alone,** and so does
    adding a sorter or handing over the belt. Renaming keeps her own record too.
 10. Her choice for the orange that's served is always recorded, and a second for the same orange isn't,
@@ -71,12 +97,13 @@ These are only tested.
 
 - **The estimates.** Pretend sorters with known habits take the whole drill, and it has to find those
   habits, clear a good sorter and catch a drift. That's tried on each defect, under six sets of limits
-  that include the least, the most, and two that are close together. It hasn't been tried on real
-  sorters.
+  that include the least, the most, and two that are close together. Their seeds are fixed, and with
+  others a few cases miss by chance. It hasn't been tried on real sorters.
 - **False alarms.** The ranges are 90% ones, and wider where her two lines are close together. So a line
   that's right is called strict or lenient up to about one time in ten, whether the limits are usual,
-  the same, close or far apart. With both limits the same, which is the worst case that was found, a
-  sorter is wrongly called fooled no more often than that.
+  the same, close or far apart. That's for one look at a sorter who wavers alike at both her lines.
+  With both limits the same, which is the worst case that was found, a sorter is wrongly called fooled
+  no more often than that.
 - **Far lines.** Sorters who never make an exception are drawn with any defect, any limits, and their
   lines anywhere, even with a bin unused or with spots fooling them differently at each line. They have
   to be found steady, with their lines where they put them.
@@ -93,7 +120,7 @@ These are only tested.
 - **"Decided by a single defect"** means that it has more than a trace of just one, and a trace is up
   to a quarter of the export limit. That's stricter than one defect giving the worst grade, since she
   may have been looking at a second that was near its limit. About one orange in seven has two
-  defects, as practice.
+  defects, as practice. Only those are served with traces, since a very strict sorter minds even one.
 - **"Both sides"** means three oranges within the limit and three over it, and also that she has kept
   at least one and sent at least one down.
 - **A drift** is three more misses one way than the other at one line, among her last twelve oranges
@@ -104,13 +131,15 @@ These are only tested.
 - The estimates use her latest 60 oranges for each defect, out of the 300 that are kept. A line that's
   within 10% of its limit isn't called a leaning. If spots fool her, her line is given as half way
   between where she draws it for spots and for patches. If they fool her more at one line than at the
-  other, the difference that's given is half way between the two.
+  other, the difference that's given is half way between the two. Where that would hide it, it's
+  given for just one line, which is named.
 - **A line is too far out to measure** if she draws it, for spots or for patches, within a trace or
   over 75%, which is the most that can be drawn. With the usual limits, that leaves 0.8% to 75% for
   scars, 1.6% to 75% for green and 2.6% to 75% for shape. The report still says which way she leans,
   where that's clear, but gives no figure or orange, and the belt brings the nearest that count. The
   difference between spots and patches has no figure unless a line that compares them has one.
-- New limits mark everyone's past choices again. A press within 0.3 s of a new orange is ignored.
+- New limits mark everyone's past choices again.
+- A press is ignored if it's made before a new orange has been on the screen for 0.3 s.
 
 ## The code
 
