@@ -195,3 +195,18 @@ test "someone who won't export any green at all isn't blamed for it on scars or 
   expect verdicts.size == 80 and percent_blamed(verdicts) <= 10.0
   expect found.all(it => it.wobble?.verdict != :inconsistent)
 }
+
+test "someone who puts every scarred orange in one bin is told so at both lines" {
+  set_time_limit(120s)
+  (cutoff, verdict) = each((1000.0, Leaning.lenient), (0.001, Leaning.strict))
+  found = twenty_with(Habit { cutoff })
+  expect found.all(it => Line.all.all(line => it.at(line).cutoff?.verdict == verdict))
+  expect found.all(it => it.export.figure() is none and it.local.figure() is none)
+  expect found.all(it => it.wobble is none and it.scatter?.verdict == :unclear)
+}
+
+test "someone who is right on patches and exports all spotted fruit is found out" {
+  set_time_limit(120s)
+  found = twenty_with(Habit { cutoff: 100.0, spots_look: 0.0001 })
+  expect found.all(it => it.scatter?.verdict == :lenient)
+}

@@ -1,0 +1,74 @@
+import test_tabs { BrowserTab, css, role }
+import ../drills { open_after, open_report }
+import ../rules/samples { Bins, judged }
+
+with test_tabs
+
+fn scar_tags(tab: BrowserTab) -> List<Text> { tab.texts(css("#findings-scar .tag")) }
+
+fn advice(tab: BrowserTab) -> List<Text> { tab.texts(css(".advice strong")) }
+
+// A figure for a line is drawn on the chart, and as an orange.
+fn figures_drawn(tab: BrowserTab) -> Int {
+  tab.count(css(".findings .specimen, .findings .own, .findings .zone"))
+}
+
+const exports_everything = judged(:scar, [20, 24, 28, 40, 50, 60, 120, 150, 200], :export)
+
+test "someone who exports everything is too lenient, with advice and references but no figures" {
+  tab = open_after(exports_everything)
+  expect tab.has_text(css(".references"), "you let through 6 that were over the export limit")
+  tab.click(role(:tab, "Report"))
+  expect scar_tags(tab) == ["Too lenient", "Too lenient", "Too early", "Too early"]
+  expect tab.texts(css("#findings-scar .part p"))[..2] == [
+    "You've kept every one above this line, so there's no telling where you draw it. The limit is 3.0%.",
+    "You've kept every one above this line, so there's no telling where you draw it. The limit is 10.0%.",
+  ]
+  expect figures_drawn(tab) == 0 and tab.count(css(".marker")) == 0
+  expect advice(tab)
+    == ["Too lenient on scars, at the export line", "Too lenient on scars, at the local line"]
+  expect not tab.has_text(css(".overview"), "too early")
+}
+
+test "she isn't told until the third orange over the limit" {
+  tab = open_after(exports_everything[..5])
+  expect tab.count(css(".references")) == 0
+  tab.click(role(:tab, "Report"))
+  expect tab.texts(css(".findings .tag")) == List.filled(11, "Too early") and advice(tab).is_empty()
+}
+
+test "someone who juices everything is too strict, with advice but no figures" {
+  tab = open_report(judged(:scar, [12, 16, 20, 40, 50, 60, 120, 150, 200], :juice))
+  expect scar_tags(tab) == ["Too strict", "Too strict", "Too early", "Too early"]
+  expect tab.texts(css("#findings-scar .part p"))[0]
+    == "You've sent every one down past this line, so there's no telling where you draw it. The limit is 3.0%."
+  expect figures_drawn(tab) == 0
+  expect advice(tab)
+    == ["Too strict on scars, at the export line", "Too strict on scars, at the local line"]
+}
+
+test "keeping everything is only too lenient once three were a tenth over the limit" {
+  (more, verdict) = each((0, "Not sure yet"), (1, "Not sure yet"), (2, "Too lenient"))
+  tab = open_report(judged(:scar, [20, 24, 28, 31, 32] + List.filled(1 + more, 33), :export))
+  expect scar_tags(tab) == [verdict, "Too early", "Too early", "Too early"]
+  expect advice(tab).size == if more == 2 { 1 } else { 0 }
+}
+
+test "someone who never juices is told so, and keeps her figure for the other line" {
+  tab = open_report(samples.never_juices)
+  expect scar_tags(tab) == ["On the line", "Too lenient", "Steady", "Not fooled"]
+  expect advice(tab) == ["Too lenient on scars, at the local line"]
+  expect tab.texts(css("#findings-scar .own-label")) == ["You 3.0%"]
+  expect tab.count(css("#findings-scar .specimen")) == 2
+}
+
+const exports_all_spots = Bins {
+  export: [20, 24, 28],
+  local: [33, 36, 40, 80, 90, 95],
+  juice: [110, 120, 150],
+}.judged_as(false) + Bins { export: [20, 24, 28, 40, 60, 90, 120, 200, 400] }.judged_as(true)
+
+test "someone who exports all spotted fruit is fooled" {
+  tab = open_report(exports_all_spots)
+  expect scar_tags(tab)[3] == "Fooled" and advice(tab).has("Fooled by scattered scars")
+}
