@@ -71,7 +71,17 @@ pub fn assess(history: [Judgement], limits: Limits, defect: Defect) -> Assessmen
     (result.at(line).cutoff is not none) == has_judged_both_sides(judged, limits, defect, line)
   }
 
-  claim (result.wobble is none) == (result.export.cutoff is none and result.local.cutoff is none)
+  // Someone who has never crossed a line is judged there by her misses, and given no figure.
+  claim every line: Line {
+    if result.at(line).cutoff is some(found) and not has_crossed(judged, line) {
+      follows_from_misses(found.verdict, result.evidence, line) and result.at(line).figure() is none
+    }
+  }
+
+  // Steadiness waits until she has kept one and sent one down, at a line with both sides judged.
+  claim (result.wobble is not none) == any line: Line {
+    has_judged_both_sides(judged, limits, defect, line) and has_crossed(judged, line)
+  }
 
   // The finding about spots waits for both sides of a line in each pattern, and then always comes.
   claim (result.scatter is not none)
@@ -256,8 +266,26 @@ spec fn has_judged_both_sides(
 ) -> Bool {
   judged.count(it => it.fruit.amount(defect) <= limits.at(defect, line)) >= 3
     and judged.count(it => it.fruit.amount(defect) > limits.at(defect, line)) >= 3
-    and judged.count(it => line.keeps(it.chosen)) >= 1
+}
+
+spec fn has_crossed(judged: [Judgement], line: Line) -> Bool {
+  judged.count(it => line.keeps(it.chosen)) >= 1
     and judged.count(it => not line.keeps(it.chosen)) >= 1
+}
+
+// With every orange on one side of her line, a leaning is three misses that are a tenth of the
+// limit away from it, or more.
+spec fn follows_from_misses(verdict: Leaning, evidence: Evidence, line: Line) -> Bool {
+  (defect, limit) = (evidence.defect, evidence.limits.at(evidence.defect, line))
+  let_through = evidence.judgements.count(
+    it => line.keeps(it.chosen) and 10 * it.fruit.amount(defect) >= 11 * limit
+  )
+  sent_down = evidence.judgements.count(
+    it => not line.keeps(it.chosen) and 10 * it.fruit.amount(defect) <= 9 * limit
+  )
+  (verdict == :lenient) == (let_through >= 3)
+    and (verdict == :strict) == (sent_down >= 3)
+    and verdict != :on_the_line
 }
 
 spec fn compares_patterns(judged: [Judgement], limits: Limits, defect: Defect, line: Line) -> Bool {

@@ -19,7 +19,7 @@ pub data Drift { defect: Defect, line: Line, direction: Direction, misses: Size,
 pub fn find_drift(history: [Judgement], limits: Limits) -> Drift? {
   // A drift is a leaning too, so it waits until she has judged both sides.
   claim if result is some(drift) {
-    Evidence(history, limits, drift.defect).sides(drift.line).are_both_judged()
+    has_both_sides(Evidence(history, limits, drift.defect), drift.line)
   }
 
   // She's never stopped after a right answer, or twice for the same orange.
@@ -58,7 +58,7 @@ spec fn bears_out(evidence: Evidence, last: Judgement, drift: Drift) -> Bool {
   latest = evidence.judgements[evidence.judgements.size - drift.out_of..]
   strict = latest.count(it => was_too_strict(it, limits, defect, line))
   lenient = latest.count(it => was_too_lenient(it, limits, defect, line))
-  evidence.sides(line).are_both_judged() and match drift.direction {
+  has_both_sides(evidence, line) and match drift.direction {
     :strict => was_too_strict(last, limits, defect, line)
       and drift.misses == strict
       and strict >= lenient + 3
@@ -66,6 +66,10 @@ spec fn bears_out(evidence: Evidence, last: Judgement, drift: Drift) -> Bool {
       and drift.misses == lenient
       and lenient >= strict + 3
   }
+}
+
+spec fn has_both_sides(evidence: Evidence, line: Line) -> Bool {
+  evidence.sides(line).within >= 3 and evidence.sides(line).over >= 3
 }
 
 // Whether counting back this far takes in her last twelve, or else all since the last references.
