@@ -14,11 +14,6 @@ only been tried in Chromium.
 
 ## Open questions for the owner
 
-1. **Should someone who never crosses a line be told?** The wait for both sides includes keeping one
-   orange and sending one down. So a sorter who exports everything is "Too early" for good, has nothing
-   to work on, and is never shown references. One who never juices can be told that nothing stands
-   out. One who exports all spotted fruit is called lenient, but never fooled. The alternative is to
-   count only the sides of the limit, and give such a leaning without a figure.
 2. **Should new limits start everyone's estimates afresh?** They mark past choices again, so someone
    who has never made a mistake is called strict or lenient, now and then fooled, and may be told that
    she's drifting. That can last for 150 oranges or more. The alternative is to count only what she
@@ -54,14 +49,19 @@ code the right sorter and limits, and draws what it gives.
 2. **Only oranges that a single defect decides are used to estimate its cutoffs.** Any other orange,
    in any bin and at any point in her history, changes nothing in that defect's assessment. One that's
    served for a single defect hasn't even a trace of another.
-3. **No leaning is reported until she has judged both sides of that line,** and an estimate always is
-   while her latest oranges include both. A warning of drift waits in the same way. The finding about
-   spots is given exactly when she has judged both sides of one line in spots and in patches.
-4. **Each verdict is given exactly when its own estimate calls for it,** and gets its own label.
+3. **No leaning is reported until she has judged three oranges on each side of that limit,** and a
+   verdict always is while her latest oranges include those, whichever bins she chose. A warning of
+   drift waits in the same way. The finding about spots is given exactly when she has judged both sides
+   of one line in spots and in patches. Steadiness is given exactly when, at a line with both sides
+   judged, she has kept one orange and sent one down.
+4. **Each verdict is given exactly when it's called for,** and gets its own label.
    - Too strict or Too lenient: her figure is at least 10% from the limit, and its whole range is on
      that side. Fooled is the same, for spots against patches.
    - On the line or Not fooled: her figure can be measured and is less than 10% off, and its whole
      range is within 25%.
+   - If she has kept every orange at a line, or sent every one down, it has no figure. She's Too
+     lenient, or Too strict, once three of her misses there are at least a tenth of the limit away from
+     it, and Not sure yet until then.
    - Spots are judged for her two lines together, and at each line where she has judged both patterns.
      She's Fooled if any of those calls for it, and Not fooled only if each is less than 10% off.
    - Inconsistent: her wobble's whole range is over 20%. Steady: all of it is 20% or less.
@@ -71,10 +71,10 @@ code the right sorter and limits, and draws what it gives.
 5. **She's never called inconsistent unless two of her choices disagree:** of two oranges that count,
    with the same pattern if the defect has one, the one with no more of it went in a worse bin.
    Nor is she given a figure of over 20% for her wobble, though its range may go higher.
-6. A figure is given for a line exactly when it's estimated to be among the amounts that can count,
-   for spots and for patches: more than a trace, and up to 75%. That a line which she really draws
-   there is estimated to be there is only tested. Her export line's figure is never above her local
-   line's.
+6. Once she has kept one orange at a line and sent one down, its verdict has a figure exactly when it's
+   estimated to be among the amounts that can count, for spots and for patches: more than a trace, and
+   up to 75%. That a line which she really draws there is estimated to be there is only tested. Her
+   export line's figure is never above her local line's.
 7. **References are due exactly when her latest orange makes a drift,** as that's defined below, and so
    only after a wrong answer. The direction and the counts that are given for it are true. One
    reference is exactly at the limit, and the other two are on either side of it.
@@ -121,8 +121,9 @@ These are only tested.
   to a quarter of the export limit. That's stricter than one defect giving the worst grade, since she
   may have been looking at a second that was near its limit. About one orange in seven has two
   defects, as practice. Only those are served with traces, since a very strict sorter minds even one.
-- **"Both sides"** means three oranges within the limit and three over it, and also that she has kept
-  at least one and sent at least one down.
+- **"Both sides"** means three oranges within the limit and three over it. If she has kept them all, or
+  sent them all down, the report says so. That line counts as found, but has no orange of its own, and
+  isn't on the chart or the map.
 - **A drift** is three more misses one way than the other at one line, among her last twelve oranges
   with that defect since its last references. Her latest orange has to be one of those misses.
 - Scars and green are shares of the whole peel, and shape is how far the longest diameter exceeds the
@@ -137,7 +138,8 @@ These are only tested.
   over 75%, which is the most that can be drawn. With the usual limits, that leaves 0.8% to 75% for
   scars, 1.6% to 75% for green and 2.6% to 75% for shape. The report still says which way she leans,
   where that's clear, but gives no figure or orange, and the belt brings the nearest that count. The
-  difference between spots and patches has no figure unless a line that compares them has one.
+  difference between spots and patches has no figure unless a line that compares them has one, and
+  she has both kept and sent down each pattern there.
 - New limits mark everyone's past choices again.
 - A press is ignored if it's made before a new orange has been on the screen for 0.3 s.
 

@@ -55,12 +55,14 @@ pub fn scatter(finding: Finding<Leaning>?) -> Verdict {
 
 pub fn line_sentence(report: LineReport) -> Text {
   if report.cutoff is none { return still_needed(report.sides) }
+  limit = "The limit is {percent(report.limit)}."
+  if not report.sides.is_crossed() { return "{never_crossed(report.sides)} {limit}" }
   place = match report.figure() {
     some(cutoff) => "at about {percent(cutoff.best)}, {likely_range(cutoff, report.least)}"
     none => "too far out to measure, since only oranges from {percent(report.least)} to {percent(max_amount)} count"
   }
 
-  "You draw it {place}. The limit is {percent(report.limit)}."
+  "You draw it {place}. {limit}"
 }
 
 // An end of the range that's too far out to measure is left open.
@@ -83,16 +85,17 @@ fn still_needed(sides: Sides) -> Text {
     needs.push("{needed_per_side - sides.over} more over the limit")
   }
 
-  if not needs.is_empty() {
-    return "Nothing is said until you've judged {needs.join(" and ")}."
-  }
+  "Nothing is said until you've judged {needs.join(" and ")}."
+}
 
+fn never_crossed(sides: Sides) -> Text {
   habit = if sides.kept == 0 { "sent every one down past" } else { "kept every one above" }
   "You've {habit} this line, so there's no telling where you draw it."
 }
 
 pub fn wobble_sentence(finding: Finding<Steadiness>?) -> Text {
-  wobble = finding?.estimate else return "This waits until one of your lines has been found."
+  wobble = finding?.estimate
+    else return "This waits until you've judged both sides of a line, and have kept one orange there and sent one down."
   "Your calls waver until an orange is about {wobble.best}% clear of your own line (probably "
     + "{wobble.low}% to {wobble.high}%). Steady is {assessment.widest_steady_wobble}% or less."
 }

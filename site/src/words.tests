@@ -21,7 +21,7 @@ test "a wobble is given with its range" {
 
 test "someone who has sent everything down is told why there's no line" {
   sides = Sides { within: 3, over: 3, kept: 0, sent_down: 6 }
-  expect still_needed(sides).starts_with("You've sent every one down past this line")
+  expect never_crossed(sides).starts_with("You've sent every one down past this line")
 }
 
 fn range_of(low: Int, high: Int) -> Text { likely_range(Estimate { low, best: 100, high }, 8) }

@@ -9,13 +9,17 @@ pub const tolerance = 10
 // She's only said to be on the line once her whole range is within this percentage of it.
 const widest_match = 25
 
+// At a line that she has never crossed, it takes this many plain misses to show a leaning.
+const misses_to_lean = 3
+
 // A wobble of more than this percentage is inconsistent.
 pub const widest_steady_wobble = 20
 
 pub type Leaning = strict | lenient | on_the_line | unclear
 pub type Steadiness = steady | inconsistent | unclear
 
-// If it's too far out to measure, the estimate shows which way she leans, but not by how much.
+// If it's too far out to measure, or past every orange that she has judged, the verdict shows which
+// way she leans, but the estimate doesn't show by how much.
 pub data Finding<Verdict> {
   estimate: Estimate,
   verdict: Verdict,
@@ -118,9 +122,11 @@ pub fn assess(history: [Judgement], limits: Limits, defect: Defect) -> Assessmen
       }
   }
 
-  // Each verdict is given exactly when its estimate calls for it.
+  // Each other verdict is given exactly when its estimate calls for it.
   claim every line: Line {
-    if result.at(line).cutoff is some(found) { follows_from_range(found, limits.at(defect, line)) }
+    if result.at(line).cutoff is some(found) and has_crossed(judged, line) {
+      follows_from_range(found, limits.at(defect, line))
+    }
   }
 
   claim if result.scatter is some(found) { follows_from_range(found, 100) }
@@ -148,10 +154,10 @@ pub fn assess(history: [Judgement], limits: Limits, defect: Defect) -> Assessmen
     }
   }
 
-  // Nothing else is too far out to measure, and nor are spots while a line that compares them
-  // isn't.
+  // No other line that she has crossed is too far out to measure, and nor are spots, if she has
+  // crossed such a line in both patterns.
   claim every line: Line {
-    if result.at(line).cutoff is some(found) {
+    if result.at(line).cutoff is some(found) and has_crossed(judged, line) {
       found.is_too_far == not is_in_reach(fitted, limits, defect, line)
     }
   }
@@ -160,13 +166,14 @@ pub fn assess(history: [Judgement], limits: Limits, defect: Defect) -> Assessmen
     found.is_too_far == not any line: Line {
       (found.only_at else line) == line
         and compares_patterns(judged, limits, defect, line)
+        and has_crossed_in_both_patterns(judged, line)
         and is_in_reach(fitted, limits, defect, line)
     }
   }
 
-  // She isn't accused of a fault while her range leaves room for doubt.
+  // Where she has crossed a line, she isn't accused while her range leaves room for doubt.
   claim every line: Line {
-    if result.at(line).cutoff is some(found) {
+    if result.at(line).cutoff is some(found) and has_crossed(judged, line) {
       (found.verdict != :strict or found.estimate.high < limits.at(defect, line))
         and (found.verdict != :lenient or found.estimate.low > limits.at(defect, line))
     }
@@ -203,13 +210,9 @@ pub proof fn blames_real_misses(history: [Judgement], limits: Limits, defect: De
 
   spec evidence = found.evidence
   prove evidence.limits == limits and evidence.defect == defect
-  prove if found.at(line).cutoff?.verdict == :strict {
-    fit(evidence).cutoff(line).high < limits.at(defect, line) and evidence.has_strict_miss(line)
-  }
+  prove if found.at(line).cutoff?.verdict == :strict { evidence.has_strict_miss(line) }
 
-  prove if found.at(line).cutoff?.verdict == :lenient {
-    fit(evidence).cutoff(line).low > limits.at(defect, line) and evidence.has_lenient_miss(line)
-  }
+  prove if found.at(line).cutoff?.verdict == :lenient { evidence.has_lenient_miss(line) }
 
   prove every it in judged {
     line.keeps(limits.grade(it.fruit)) == (it.fruit.amount(defect) <= limits.at(defect, line))
@@ -293,6 +296,11 @@ spec fn compares_patterns(judged: [Judgement], limits: Limits, defect: Defect, l
     and has_judged_both_sides(judged.filter(it => not it.fruit.is_scattered), limits, defect, line)
 }
 
+spec fn has_crossed_in_both_patterns(judged: [Judgement], line: Line) -> Bool {
+  has_crossed(judged.filter(it => it.fruit.is_scattered), line)
+    and has_crossed(judged.filter(it => not it.fruit.is_scattered), line)
+}
+
 // Her line, and her lines for spots and for patches, are all over a trace and no more than 75%.
 spec fn is_in_reach(fitted: Fit, limits: Limits, defect: Defect, line: Line) -> Bool {
   spots = fitted.cutoff_in_pattern(line, true).round().to_int_clamped()
@@ -340,7 +348,7 @@ fn assess_evidence(evidence: Evidence) -> Assessment {
   found = fit(evidence)
   export = report_line(evidence, :export, found)
   local = report_line(evidence, :local, found)
-  has_a_line = export.cutoff is not none or local.cutoff is not none
+  has_a_line = [export, local].any(it => it.sides.are_both_judged() and it.sides.is_crossed())
   wobble = report_wobble(evidence, found.wobble)
 
   Assessment {
@@ -354,7 +362,13 @@ fn assess_evidence(evidence: Evidence) -> Assessment {
 
 fn report_line(evidence: Evidence, line: Line, found: Fit) -> LineReport {
   (limit, sides) = (evidence.limits.at(evidence.defect, line), evidence.sides(line))
-  cutoff = compare(found.cutoff(line), limit, can_measure(evidence, line, found))
+  estimate = found.cutoff(line)
+  cutoff = if sides.is_crossed() {
+    compare(estimate, limit, can_measure(evidence, line, found))
+  } else {
+    Finding { estimate, verdict: leaning_by_misses(evidence, line), is_too_far: true }
+  }
+
   LineReport {
     line,
     limit,
@@ -362,6 +376,19 @@ fn report_line(evidence: Evidence, line: Line, found: Fit) -> LineReport {
     sides,
     cutoff: if sides.are_both_judged() { cutoff } else { none },
   }
+}
+
+// If she has never crossed a line, its estimate is mostly a guess, so only her misses are trusted.
+fn leaning_by_misses(evidence: Evidence, line: Line) -> Leaning {
+  (defect, limit) = (evidence.defect, evidence.limits.at(evidence.defect, line))
+  let_through = evidence.judgements.count(
+    it => line.keeps(it.chosen) and 100 * it.fruit.amount(defect) >= (100 + tolerance) * limit
+  )
+  sent_down = evidence.judgements.count(
+    it => not line.keeps(it.chosen) and 100 * it.fruit.amount(defect) <= (100 - tolerance) * limit
+  )
+  if let_through >= misses_to_lean { return :lenient }
+  if sent_down >= misses_to_lean { :strict } else { :unclear }
 }
 
 // Her line is half way between those for spots and for patches, so both have to be among the
@@ -383,6 +410,7 @@ fn report_scatter(evidence: Evidence, found: Fit) -> Finding<Leaning>? {
     finding.is_too_far == not any line: Line {
       (finding.only_at else line) == line
         and compares_patterns(evidence.judgements, evidence.limits, evidence.defect, line)
+        and has_crossed_in_both_patterns(evidence.judgements, line)
         and is_in_reach(found, evidence.limits, evidence.defect, line)
     }
   }
@@ -396,7 +424,8 @@ fn report_scatter(evidence: Evidence, found: Fit) -> Finding<Leaning>? {
 
   lines = Line.all.filter(line => has_judged_both_patterns(evidence, line))
   if not evidence.defect.can_scatter or lines.is_empty() { return none }
-  together = compare(found.scatter, 100, lines.any(line => can_measure(evidence, line, found)))
+  together =
+    compare(found.scatter, 100, lines.any(line => can_measure_spots(evidence, line, found)))
   if together.verdict is :strict | :lenient { return together }
 
   // That's half way between her lines, so it can water down or cancel what spots do at each.
@@ -404,7 +433,7 @@ fn report_scatter(evidence: Evidence, found: Fit) -> Finding<Leaning>? {
     else lines.first_where(it => is_off(found.scatter_at(it), 100))
     else return together
   Finding {
-    ..compare(found.scatter_at(line), 100, can_measure(evidence, line, found)),
+    ..compare(found.scatter_at(line), 100, can_measure_spots(evidence, line, found)),
     only_at: line,
   }
 }
@@ -429,10 +458,27 @@ fn report_wobble(evidence: Evidence, weighed: Estimate) -> Finding<Steadiness> {
 fn has_judged_both_patterns(evidence: Evidence, line: Line) -> Bool {
   claim result == compares_patterns(evidence.judgements, evidence.limits, evidence.defect, line)
 
+  (spots, patches) = sides_by_pattern(evidence, line)
+  spots.are_both_judged() and patches.are_both_judged()
+}
+
+// If she has kept every spotted orange, spots may fool her, but there's no telling by how much.
+fn can_measure_spots(evidence: Evidence, line: Line, found: Fit) -> Bool {
+  claim result
+    == (has_crossed_in_both_patterns(evidence.judgements, line)
+      and is_in_reach(found, evidence.limits, evidence.defect, line))
+
+  (spots, patches) = sides_by_pattern(evidence, line)
+  spots.is_crossed() and patches.is_crossed() and can_measure(evidence, line, found)
+}
+
+fn sides_by_pattern(evidence: Evidence, line: Line) -> (Sides, Sides) {
   spots = evidence.judgements.filter(it => it.fruit.is_scattered)
   patches = evidence.judgements.filter(it => not it.fruit.is_scattered)
-  count_sides(spots, evidence.limits, evidence.defect, line).are_both_judged()
-    and count_sides(patches, evidence.limits, evidence.defect, line).are_both_judged()
+  (
+    count_sides(spots, evidence.limits, evidence.defect, line),
+    count_sides(patches, evidence.limits, evidence.defect, line),
+  )
 }
 
 // What can't be measured can't be said to match.

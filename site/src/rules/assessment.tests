@@ -39,18 +39,34 @@ test "however plainly strict she is, nothing is said until the third orange over
   expect ready.local.cutoff is none
 }
 
-test "someone who exports everything has no line to report" {
-  found = assess_scars(judged(:scar, [10, 20, 25, 40, 60, 120, 150, 200], :export))
-  expect found.export.cutoff is none and found.local.cutoff is none
+test "sending everything down is only too strict once three were a tenth within the limit" {
+  (third, verdict) = each((27, Leaning.strict), (28, Leaning.unclear))
+  found = assess_scars(judged(:scar, [10, 27, third, 30, 40, 60, 120], :local))
+  expect found.export.cutoff?.verdict == verdict and found.export.figure() is none
+  expect found.wobble is none
+}
+
+test "steadiness waits for a line that she has crossed to have both its sides" {
+  kept = judged(:scar, [10, 20, 25, 40, 60, 80], :export) + judged(:scar, [120, 150], :export)
+  expect assess_scars(kept).export.cutoff is not none and assess_scars(kept).wobble is none
+
+  // She crosses the local line, with one orange over it, and has never crossed the export line.
+  sent = judged(:scar, [10, 20, 25, 40, 60, 80], :local) + judged(:scar, [120], :juice)
+  expect assess_scars(sent).export.cutoff is not none and assess_scars(sent).wobble is none
+  expect assess_scars(sent + judged(:scar, [130, 140], :juice)).wobble is not none
 }
 
 test "spots are only compared with patches once both have been judged on both sides" {
   patches = judged(:scar, [18, 22, 24], :export) + judged(:scar, [26, 28, 32, 35, 40], :local)
   kept_spots = judged(:scar, [20, 25, 30, 35, 40, 45], :export, is_scattered: true)
-  expect assess_scars(patches + kept_spots).scatter is none
+  expect assess_scars(patches + kept_spots[..5]).scatter is none
 
+  // The difference only has a figure once she has sent some spots down.
+  all_kept = assess_scars(patches + kept_spots).scatter
+  expect all_kept?.verdict == :lenient and all_kept?.is_too_far == true
   sent_down_spots = judged(:scar, [50, 55, 60], :local, is_scattered: true)
-  expect assess_scars(patches + kept_spots + sent_down_spots).scatter?.verdict == :lenient
+  measured = assess_scars(patches + kept_spots + sent_down_spots).scatter
+  expect measured?.verdict == :lenient and measured?.is_too_far == false
 }
 
 // Whether there's such a finding, with its figure in this range.
@@ -74,7 +90,8 @@ test "someone who exports five times the limit is steady, and lenient by that mu
 test "never using Juice doesn't count against her steadiness, or blur her export line" {
   found = assess_scars(samples.never_juices)
   expect found.wobble?.verdict == :steady
-  expect reads(found.export.cutoff, :on_the_line, 29, 31) and found.local.cutoff is none
+  expect reads(found.export.cutoff, :on_the_line, 29, 31)
+  expect found.local.cutoff?.verdict == :lenient and found.local.figure() is none
 }
 
 test "someone who allows four times as much in spots is steady, and fooled by that much" {

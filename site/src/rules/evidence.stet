@@ -63,11 +63,13 @@ pub fn Evidence.sides(self, line: Line) -> Sides {
   count_sides(@judgements, @limits, @defect, line)
 }
 
-// "Both sides" is meant in both senses. She has seen oranges on each side of the limit, and she has
-// put one on each side of her own line, since until then there's no telling where that is.
+// "Both sides" are those of the limit, whichever bins she chose.
 pub fn Sides.are_both_judged(self) -> Bool {
-  @within >= needed_per_side and @over >= needed_per_side and @kept > 0 and @sent_down > 0
+  @within >= needed_per_side and @over >= needed_per_side
 }
+
+// Until she has put an orange on each side of her own line, there's no telling where that is.
+pub fn Sides.is_crossed(self) -> Bool { @kept > 0 and @sent_down > 0 }
 
 // Whether she put one orange in a worse bin than another of its pattern that had at least as much.
 pub fn Evidence.has_disagreement(self) -> Bool {

@@ -1,6 +1,6 @@
 // Sorters who never make an exception, with any defect, any limits, and their lines anywhere.
 import random { Rng }
-import ./assessment { Assessment, assess }
+import ./assessment { Assessment, Leaning, assess }
 import ./evidence { Judgement }
 import ./grading { Defect, Fruit, Grade, Limits, Line, max_amount }
 
@@ -116,7 +116,14 @@ test "a bin that she never uses doesn't hide her steadiness, her other line or w
     :local => drill.assessed(Lines { export: 0, local: patch }, Lines { export: 0, local: spots })
   }
 
-  expect found.wobble?.verdict == :steady and found.lines_found() == 1
+  expect found.wobble?.verdict == :steady
+  (unused, leaning) = if used == :export {
+    (found.local, Leaning.lenient)
+  } else {
+    (found.export, Leaning.strict)
+  }
+
+  expect unused.cutoff?.verdict == leaning and unused.figure() is none
   expect is_about(found.at(used).figure()?.best, (exactly(patch) * exactly(spots)).sqrt())
   if drill.defect.can_scatter {
     // Her line could be anywhere between two whole amounts, in each pattern.

@@ -60,6 +60,7 @@ test "someone who never juices is told so, and keeps her figure for the other li
   expect advice(tab) == ["Too lenient on scars, at the local line"]
   expect tab.texts(css("#findings-scar .own-label")) == ["You 3.0%"]
   expect tab.count(css("#findings-scar .specimen")) == 2
+  expect tab.count(css(".marker.export")) == 1 and tab.count(css(".marker.local")) == 0
 }
 
 const exports_all_spots = Bins {

@@ -37,7 +37,7 @@ test "until she has judged both sides, it says what's missing and gives no line"
     judged(:green, [20], :export)
       + judged(:green, [30, 70], :local)
       + [mixed]
-      + judged(:shape, [50, 60, 70, 150, 160, 170], :export)
+      + judged(:shape, [50, 60, 70, 150, 160], :export)
   )
   expect tab.has_text(css("#findings-green"), "From 3 oranges with no other defect")
   expect tab.texts(css("#findings-green .part p"))[..2] == [
@@ -45,7 +45,7 @@ test "until she has judged both sides, it says what's missing and gives no line"
     "Nothing is said until you've judged 3 more over the limit.",
   ]
   expect tab.texts(css("#findings-shape .part p"))[0]
-    == "You've kept every one above this line, so there's no telling where you draw it."
+    == "Nothing is said until you've judged 1 more over the limit."
   expect tab.texts(css(".findings .tag")) == List.filled(11, "Too early")
   expect tab.count(css(".findings .specimen, .findings .own, .findings .zone")) == 0
 }
