@@ -1,6 +1,6 @@
 // What the page tests share.
 import json
-import test_tabs { BrowserTab, css, open_blank_tab, wait }
+import test_tabs { BrowserTab, css, open_blank_tab, role, wait }
 import ./rules/evidence { Judgement }
 import ./rules/grading { Fruit }
 import ./rules/packhouse { Packhouse }
@@ -38,6 +38,14 @@ pub fn on_belt(tab: BrowserTab) -> Fruit { saved(tab).current().on_belt(saved(ta
 pub fn put_in(tab: BrowserTab, bin: Str) {
   wait(1s)
   tab.click(css(".bin", showing: bin))
+}
+
+// The supervisor moves one slider, which is named as in "Scars, export", and saves the limits.
+pub fn set_limit(tab: BrowserTab, slider: Str, percent: Int) {
+  tab.click(role(:tab, "Limits"))
+  tab.click("Change the limits")
+  tab.type("{slider} limit in percent", "{percent}")
+  tab.click("Save the limits")
 }
 
 // The colors on a grid of points over the orange on the belt.

@@ -60,6 +60,13 @@ pub fn Bins.judged_as(self, is_scattered: Bool) -> List<Judgement> {
 
 pub fn Bins.in_both_patterns(self) -> List<Judgement> { @judged_as(false) + @judged_as(true) }
 
+// She grades 28 scarred oranges rightly, close to each of the usual limits.
+pub const faultless = Bins {
+  export: [22, 24, 26, 28, 29],
+  local: [31, 33, 36, 85, 92, 97],
+  juice: [103, 110, 120],
+}.in_both_patterns()
+
 // These four never make an exception, and each is far from the usual limits in her own way.
 pub const juices_over_two_percent = Bins {
   export: [10, 12, 14, 16, 18],

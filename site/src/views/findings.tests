@@ -1,5 +1,7 @@
 import test_tabs { BrowserTab, css, role }
-import ../drills { open_after, open_report }
+import ../drills { open_after, open_report, set_limit }
+import ../rules/evidence { Judgement }
+import ../rules/grading { Fruit }
 import ../rules/samples { Bins, judged }
 
 with test_tabs
@@ -72,4 +74,42 @@ const exports_all_spots = Bins {
 test "someone who exports all spotted fruit is fooled" {
   tab = open_report(exports_all_spots)
   expect scar_tags(tab)[3] == "Fooled" and advice(tab).has("Fooled by scattered scars")
+}
+
+// Changes a limit, which must bring no advice or references. Returns what the report then says of
+// scars, what each of her last two oranges counts toward, and her score.
+fn scars_after(tab: BrowserTab, slider: Str, percent: Int) -> List<Text> {
+  set_limit(tab, slider, percent)
+  tab.click(role(:tab, "Drill"))
+  expect tab.count(css(".references")) == 0
+  tab.click(role(:tab, "Report"))
+  expect advice(tab).is_empty()
+  [scar_tags(tab).join(", ")]
+    + tab.texts(css("#findings-scar header p"))
+    + tab.texts(css(".log tbody td:nth-child(8)"))[..2]
+    + [tab.texts(css(".figures div"))[1]]
+}
+
+test "new limits only set aside their own defect's oranges, until they're put back" {
+  mixed = Judgement { fruit: Fruit { scar: 40, green: 20 }, chosen: :local }
+  tab = open_after(samples.faultless + [mixed])
+  as_before: List<Text> = [
+    "On the line, On the line, Steady, Not fooled",
+    "From 28 oranges with no other defect to speak of",
+    "Practice only",
+    "Scars",
+    "Right, of the last 20 20",
+  ]
+
+  expect scars_after(tab, "Green, export", 8) == as_before
+  expect scars_after(tab, "Scars, export", 5) == [
+    "Too early, Too early, Too early, Too early",
+    "From 0 oranges with no other defect to speak of",
+    "It leaves out 28 oranges that you graded under other limits for scars.",
+    "Practice only",
+    "Left out: limits for scars changed",
+    "Right, of the last 20 20",
+  ]
+  expect tab.texts(css("#findings-green header p")).size == 1
+  expect scars_after(tab, "Scars, export", 3) == as_before
 }
