@@ -1,6 +1,6 @@
-import test_tabs { BrowserTab, css, wait }
-import ../drills { open_after, saved }
-import ../rules/grading { Allowance, Limits, usual_limits }
+import test_tabs { BrowserTab, css, role, wait }
+import ../drills { open_after, saved, set_limit }
+import ../rules/grading { Allowance, Defect, Limits, Line, usual_limits }
 import ../rules/samples { judged }
 
 with test_tabs
@@ -44,6 +44,35 @@ test "saved limits mark past choices again" {
   tab.click("Use the usual ones")
   tab.click("Save the limits")
   expect saved(tab).limits == usual_limits
+}
+
+// Everything on the page that says whether a choice was right.
+fn marks(tab: BrowserTab) -> List<Text> {
+  var found = List<Text>()
+  for (screen, selector) in [
+    ("Drill", ".crate p, .feedback h2, .feedback li"),
+    ("Report", ".figures div, .log td:nth-child(5), .log td:nth-child(7)"),
+    ("Crew", "tbody td:nth-child(3)"),
+  ] {
+    tab.click(role(:tab, screen))
+    found += tab.texts(css(selector)) + ["{tab.count(css(".pips .right"))} right pips"]
+  }
+
+  found
+}
+
+test "no change to any limit marks a past choice again, on any screen" {
+  set_time_limit(120s)
+  defect = each(Defect.scar, Defect.green, Defect.shape)
+  (line, change) = (each(Line.export, Line.local), each(-1, 1))
+
+  // Moving this limit would change her orange's grade.
+  limit = usual_limits.at(defect, line)
+  tab = open_after(judged(defect, [limit + change * 5], line.better))
+  before = marks(tab)
+  set_limit(tab, "{defect.label}, {line.name}", limit / 10 + change)
+  expect saved(tab).limits.at(defect, line) == limit + 10 * change
+  expect marks(tab) == before and before.size == 13
 }
 
 test "a change that isn't saved grades nothing, outlasts another screen, and can be canceled" {
