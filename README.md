@@ -14,10 +14,6 @@ only been tried in Chromium.
 
 ## Open questions for the owner
 
-2. **Should new limits start everyone's estimates afresh?** They mark past choices again, so someone
-   who has never made a mistake is called strict or lenient, now and then fooled, and may be told that
-   she's drifting. That can last for 150 oranges or more. The alternative is to count only what she
-   has graded since that defect's limits last changed.
 3. **If spots fool her, should each pattern have its own line?** Her line is given as half way between
    the two. So someone who is right on patches and lenient on spots is also told to draw her line
    sooner. One who is as far off each way is "On the line", and the panel beside the belt, which
@@ -46,9 +42,11 @@ code the right sorter and limits, and draws what it gives.
 
 1. **An orange's true grade is the worst that any one defect gives it.** Nothing over an export limit
    is graded Export, and nothing within all the local limits is graded Juice.
-2. **Only oranges that a single defect decides are used to estimate its cutoffs.** Any other orange,
-   in any bin and at any point in her history, changes nothing in that defect's assessment. One that's
-   served for a single defect hasn't even a trace of another.
+2. **An orange only counts for a defect if that defect alone decided it when she graded it, and both of
+   that defect's limits are now as they were then.** Any other orange, in any bin and at any point in
+   her history, changes nothing in that defect's assessment. The latest 60 such oranges always count,
+   whatever the other defects' limits are. One that's served for a single defect hasn't even a trace of
+   another.
 3. **No leaning is reported until she has judged three oranges on each side of that limit,** and a
    verdict always is while her latest oranges include those, whichever bins she chose. A warning of
    drift waits in the same way. The finding about spots is given exactly when she has judged both sides
@@ -81,9 +79,10 @@ code the right sorter and limits, and draws what it gives.
 8. **She's only called strict if she has sent down an orange that was within that limit,** and lenient
    if she has kept one that was over it. Someone who has rightly graded every orange that counts for a
    defect is never called strict, lenient, inconsistent or fooled on it. Here and in 7, right and wrong
-   go by the limits as they are now.
+   go by the limits in force when she chose.
 9. **One sorter's choice, renaming, clearing or removal leaves the others' records alone,** and so does
-   adding a sorter or handing over the belt. Renaming keeps her own record too.
+   adding a sorter or handing over the belt. Renaming keeps her own record too. **Changing the limits
+   never erases or alters anybody's choices.**
 10. Her choice for the orange that's served is always recorded, and a second for the same orange isn't,
     unless the next orange happens to draw the same seed out of four billion.
 
@@ -140,7 +139,12 @@ These are only tested.
   where that's clear, but gives no figure or orange, and the belt brings the nearest that count. The
   difference between spots and patches has no figure unless a line that compares them has one, and
   she has both kept and sent down each pattern there.
-- New limits mark everyone's past choices again.
+- **New limits** leave each past choice right or missed as it was, everywhere on the page. Oranges that
+  they leave out are noted in that defect's report, in the table of latest oranges and beside the belt.
+  Putting the limits back brings those back, while they're among the 300 that are kept. The belt favors
+  whichever defect has the fewest oranges that count, so for a while it brings little else.
+- Records that were saved without their limits are taken as graded under those saved with them. A
+  release from before that can't read today's records, and sets them aside.
 - A press is ignored if it's made before a new orange has been on the screen for 0.3 s.
 
 ## The code

@@ -1,5 +1,7 @@
 import test_tabs { css, open_tab, wait }
-import ./drills { belt_colors, on_belt, open_after, put_in, saved }
+import ./drills { belt_colors, on_belt, open_after, put_in, saved, set_limit }
+import ./rules/evidence { Judgement }
+import ./rules/grading { Fruit }
 import ./rules/samples { judged, sharp_on_scars }
 
 with test_tabs
@@ -164,4 +166,34 @@ test "clicking and typing at random never breaks the page" {
   tab = open_after(sharp_on_scars)
   tab.run_random_steps(120)
   expect not saved(tab).sorters.is_empty()
+}
+
+// This is as the page wrote it, before each choice had its limits.
+const saved_by_version_1 = `{"limits":{"scar":{"export":50,"local":100},"green":{"export":60,"local":180},"shape":{"export":100,"local":240}},"sorters":[{"id":1,"name":"Guest","next_seed":21,"history":[],"graded":0},{"id":3,"name":"Ana","next_seed":9,"history":[{"fruit":{"scar":40,"green":0,"shape":0,"is_scattered":true,"seed":8},"chosen":"export","took_ms":1500,"led_to_references":true}],"graded":41}],"at_belt":1,"next_id":4}`
+
+test "old records open, as graded under the limits that were saved with them" {
+  tab = open_after([])
+  tab.store(:local, "packhouse", saved_by_version_1)
+  tab.reload()
+  expect tab.texts(css(".feedback h2")) == ["Right: Export"]
+  expect tab.is_visible("It counts toward your lines for scars.")
+
+  // They keep those limits once others have been saved.
+  limits = saved(tab).limits
+  set_limit(tab, "Scars, export", 3)
+  tab.reload()
+  expect tab.texts(css(".feedback h2")) == ["Right: Export"]
+  expect saved(tab).sorters.map(it => "{it.id} {it.name} {it.next_seed} {it.graded}")
+    == ["1 Guest 21 0", "3 Ana 9 41"]
+  fruit = Fruit { scar: 40, is_scattered: true, seed: 8 }
+  expect saved(tab).current().history
+    == [Judgement { fruit, chosen: :export, limits, took_ms: 1500, led_to_references: true }]
+}
+
+test "limits that are saved in one tab apply to the next choice in another, and to none before" {
+  (supervisor, sorter) = (open_after([]), open_tab("/"))
+  put_in(sorter, "Export")
+  set_limit(supervisor, "Scars, export", 5)
+  put_in(sorter, "Export")
+  expect saved(sorter).current().history.map(it => it.limits.scar.export) == [30, 50]
 }

@@ -61,7 +61,7 @@ pub fn grade(chosen: Grade, pressed_at: F64) {
 
   looked_for = look_before(pressed_at) else return
   if not @is_belt_in_view { return }
-  judgement = Judgement { fruit: @on_belt, chosen, took_ms: u32(looked_for.ms()) }
+  judgement = Judgement { fruit: @on_belt, chosen, limits: @limits, took_ms: u32(looked_for.ms()) }
   (id, seed) = (@sorter.id, new_seed())
   @store.change(house => house.record(id, judgement, seed))
 }
@@ -78,7 +78,7 @@ pub fn show(chosen: Screen) { (@screen, @picked_id) = (chosen, none) }
 
 pub fn show_report(id: Int) { (@screen, @picked_id) = (:report, id) }
 
-pub fn set_limits(chosen: Limits) { @store.change(house => house.limits = chosen) }
+pub fn set_limits(chosen: Limits) { @store.change(house => house.set_limits(chosen)) }
 
 pub fn add_sorter(name: Str) {
   seed = new_seed()

@@ -198,13 +198,13 @@ pub proof fn blames_real_misses(history: [Judgement], limits: Limits, defect: De
   spec judged = found.evidence.judgements
   claim if found.at(line).cutoff?.verdict == :strict {
     any it in judged {
-      line.keeps(limits.grade(it.fruit)) and not line.keeps(it.chosen)
+      line.keeps(it.limits.grade(it.fruit)) and not line.keeps(it.chosen)
     }
   }
 
   claim if found.at(line).cutoff?.verdict == :lenient {
     any it in judged {
-      not line.keeps(limits.grade(it.fruit)) and line.keeps(it.chosen)
+      not line.keeps(it.limits.grade(it.fruit)) and line.keeps(it.chosen)
     }
   }
 
@@ -215,7 +215,7 @@ pub proof fn blames_real_misses(history: [Judgement], limits: Limits, defect: De
   prove if found.at(line).cutoff?.verdict == :lenient { evidence.has_lenient_miss(line) }
 
   prove every it in judged {
-    line.keeps(limits.grade(it.fruit)) == (it.fruit.amount(defect) <= limits.at(defect, line))
+    line.keeps(it.limits.grade(it.fruit)) == (it.fruit.amount(defect) <= limits.at(defect, line))
   }
 }
 
@@ -223,7 +223,7 @@ pub proof fn blames_real_misses(history: [Judgement], limits: Limits, defect: De
 pub proof fn spares_the_faultless(history: [Judgement], limits: Limits, defect: Defect) {
   spec found = assess(history, limits, defect)
 
-  require found.evidence.judgements.all(it => it.chosen == limits.grade(it.fruit))
+  require found.evidence.judgements.all(it => it.chosen == it.limits.grade(it.fruit))
 
   claim found.wobble?.verdict != :inconsistent
   claim found.scatter?.verdict != :strict and found.scatter?.verdict != :lenient
@@ -240,8 +240,8 @@ pub proof fn spares_the_faultless(history: [Judgement], limits: Limits, defect: 
   }
 }
 
-// An orange that this defect didn't decide alone changes nothing that's said about the defect,
-// wherever it comes in her history and whichever bin she put it in.
+// An orange that this defect didn't decide alone, or did under other limits, changes nothing that's
+// said about the defect, wherever it comes in her history and whichever bin she put it in.
 pub proof fn ignores_other_fruit(
   before: [Judgement],
   other: Judgement,
@@ -249,7 +249,7 @@ pub proof fn ignores_other_fruit(
   limits: Limits,
   defect: Defect,
 ) {
-  require limits.sole_defect(other.fruit) != defect
+  require not other.counts_for(defect, limits)
   require before.size + after.size < Size.max_items()
   claim if assess(before + [other] + after, limits, defect) returns with_it {
     if assess(before + after, limits, defect) returns without_it { identical(with_it, without_it) }

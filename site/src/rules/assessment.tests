@@ -188,7 +188,8 @@ test "what's too far out to measure is never called a match" {
 test "with nothing in Local, her export line isn't put above her local line" {
   history = Bins { export: [35, 38, 45, 53, 92] }.judged_as(false)
     + Bins { export: [76], juice: [662] }.judged_as(true)
-  found = assess(history, samples.limits_of(50, 60), :scar)
+  limits = samples.limits_of(50, 60)
+  found = assess(history.map(it => Judgement { ..it, limits }), limits, :scar)
   expect found.export.figure() is some(export)
     and found.local.figure() is some(local)
     and export.best <= local.best

@@ -26,8 +26,8 @@ pub fn find_drift(history: [Judgement], limits: Limits) -> Drift? {
   claim if result is some(drift) {
     history.last() is some(last)
       and not last.led_to_references
-      and last.chosen != limits.grade(last.fruit)
-      and limits.sole_defect(last.fruit) == drift.defect
+      and last.chosen != last.limits.grade(last.fruit)
+      and last.counts_for(drift.defect, limits)
   }
 
   // What she's told of a drift is true, and whenever there's one to tell of, she's stopped.
@@ -38,15 +38,17 @@ pub fn find_drift(history: [Judgement], limits: Limits) -> Drift? {
 
   last = try history.last()
   if last.led_to_references { return none }
-  evidence = Evidence(history, limits, try limits.sole_defect(last.fruit))
+  :counts(defect) = last.use_under(limits) else return none
+  evidence = Evidence(history, limits, defect)
   drift_at(evidence, :export, last) else drift_at(evidence, :local, last)
 }
 
-// A drift is set off by her latest orange, if it has one defect and no references have followed it.
+// A drift is set off by her latest orange, if it counts for that defect and no references have
+// followed it.
 spec fn has_drifted(history: [Judgement], limits: Limits, drift: Drift) -> Bool {
   history.last() is some(last)
     and not last.led_to_references
-    and limits.sole_defect(last.fruit) == drift.defect
+    and last.counts_for(drift.defect, limits)
     and bears_out(Evidence(history, limits, drift.defect), last, drift)
 }
 

@@ -36,6 +36,7 @@ test "misses on oranges with two defects aren't a drift" {
   expect drift_after(List.filled(5, Judgement {
     fruit: Fruit { scar: 25, green: 50 },
     chosen: :local,
+    limits: usual_limits,
   })) is none
 }
 
@@ -87,4 +88,15 @@ test "a turn either way is caught, on any defect and under varied limits" {
   later = drifts_in(eye_with(Habit { cutoff }, defect), edit history, 70, edit rng, limits: limits)
   expect later.any(drift => drift.defect == defect and drift.direction == direction)
   expect not later.any(drift => drift.defect == defect and drift.direction != direction)
+}
+
+test "a drift only rests on oranges that were graded under its defect's present limits" {
+  drifting = grounding + judged(:scar, [25, 28, 30], :local)
+  wider = grading.Allowance { export: 50, local: 200 }
+  expect find_drift(drifting, Limits { ..usual_limits, green: wider })?.misses == 3
+
+  // Her next miss is her first under the new limits.
+  now = Limits { ..usual_limits, scar: wider }
+  expect find_drift(drifting, now) is none
+  expect find_drift(drifting + judged(:scar, [40], :local, limits: now), now) is none
 }

@@ -9,15 +9,46 @@ pub const remembered = 60
 // She has to judge this many on each side of a limit before anything is said about her line.
 pub const needed_per_side = 3
 
-// One choice. The true grade isn't kept, since it follows from whatever the limits are now.
+// One choice, which is right or missed for good, by the limits in force when she made it.
 pub data Judgement {
   fruit: Fruit,
   chosen: Grade,
+  limits: Limits,
   took_ms: u32 = 0,
   led_to_references: Bool = false,  // She was shown reference oranges after this one.
 }
 
 pub Judgement is Json
+
+pub fn Judgement.true_grade(self) -> Grade { @limits.grade(@fruit) }
+
+pub fn Judgement.is_right(self) -> Bool { @chosen == @true_grade() }
+
+// What a choice can be used for. One that's outdated was decided by a defect whose limits have
+// changed since, and counts again if they're put back.
+pub type Use = counts(Defect) | outdated(Defect) | practice
+
+pub fn Judgement.use_under(self, now: Limits) -> Use {
+  claim every defect: Defect {
+    (result == :counts(defect)) == @counts_for(defect, now)
+      and (result == :outdated(defect))
+        == (@limits.sole_defect(@fruit) == defect and not @counts_for(defect, now))
+  }
+
+  defect = @limits.sole_defect(@fruit) else return :practice
+  if @limits.allowance(defect) == now.allowance(defect) {
+    :counts(defect)
+  } else {
+    :outdated(defect)
+  }
+}
+
+// That defect alone decided the orange then, and both of its limits are now as they were then.
+pub spec fn Judgement.counts_for(self, defect: Defect, now: Limits) -> Bool {
+  @limits.sole_defect(@fruit) == defect
+    and @limits.at(defect, :export) == now.at(defect, :export)
+    and @limits.at(defect, :local) == now.at(defect, :local)
+}
 
 // The estimator accepts nothing but this type, so no other orange can reach it.
 pub type Evidence {
@@ -25,16 +56,16 @@ pub type Evidence {
   pub readonly defect: Defect,
   pub readonly judgements: List<Judgement>,
 }
-  claim every judgement in @judgements { @limits.sole_defect(judgement.fruit) == @defect }
+  claim every judgement in @judgements { judgement.counts_for(@defect, @limits) }
   claim @judgements.size <= remembered
 
-// Picks out the latest oranges that this defect decided alone, from a history that's oldest first.
+// Picks out the latest oranges that count for this defect, from a history that's oldest first.
 pub fn Evidence.new(history: [Judgement], limits: Limits, defect: Defect) -> Evidence {
-  spec decided = history.filter(judgement => limits.sole_defect(judgement.fruit) == defect)
-  claim result.judgements == decided[max(0, decided.size - remembered)..]
+  spec counted = history.filter(judgement => judgement.counts_for(defect, limits))
+  claim result.judgements == counted[max(0, counted.size - remembered)..]
   claim result.limits == limits and result.defect == defect
 
-  usable = history.filter(judgement => limits.sole_defect(judgement.fruit) == defect)
+  usable = history.filter(judgement => judgement.use_under(limits) == :counts(defect))
   Evidence { limits, defect, judgements: usable[max(0, usable.size - remembered)..] }
 }
 

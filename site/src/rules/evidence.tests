@@ -1,8 +1,8 @@
-import ./grading { usual_limits }
+import ./grading { Allowance, usual_limits }
 import ./samples { judged }
 
 test "clean oranges, mixed ones and those with another defect aren't evidence" {
-  mixed = Judgement { fruit: Fruit { scar: 150, green: 55 }, chosen: :juice }
+  mixed = Judgement { fruit: Fruit { scar: 150, green: 55 }, chosen: :juice, limits: usual_limits }
   history = judged(:scar, [20, 5, 40], :local) + [mixed] + judged(:green, [70], :local)
   expect Evidence(history, usual_limits, :scar).judgements.map(it => it.fruit.scar) == [20, 40]
   expect Evidence(history, usual_limits, :green).judgements.size == 1
@@ -35,4 +35,18 @@ test "two choices disagree if the smaller or equal went in a worse bin, in the s
   history =
     judged(defect, [40], :local) + judged(defect, [amount], :juice, is_scattered: is_scattered)
   expect Evidence(history, usual_limits, defect).has_disagreement() == disagrees
+}
+
+test "an orange only counts while both of its own defect's limits are as they were" {
+  (scar, green, expected) = each(
+    (Allowance { export: 30, local: 100 }, Allowance { export: 10, local: 10 }, Use.counts(:scar)),
+    (Allowance { export: 40, local: 100 }, usual_limits.green, Use.outdated(:scar)),
+    (Allowance { export: 30, local: 110 }, usual_limits.green, Use.outdated(:scar)),
+  )
+
+  // Its green was only a trace when she graded it.
+  choice = Judgement { fruit: Fruit { scar: 35, green: 15 }, chosen: :local, limits: usual_limits }
+  now = Limits { ..usual_limits, scar, green }
+  expect choice.use_under(now) == expected
+  expect Evidence([choice], now, :scar).judgements.is_empty() == (expected is :outdated(_))
 }

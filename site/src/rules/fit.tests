@@ -15,6 +15,7 @@ fn fit_habit(habit: Habit, seed: Int) -> Fit {
     history.push(Judgement {
       fruit,
       chosen: Eye { scar: habit }.choose(fruit, usual_limits, edit rng),
+      limits: usual_limits,
     })
   }
 
@@ -63,7 +64,12 @@ test "she allows more of spots that look small to her, and less of those that lo
 }
 
 test "every estimate is positive and in order, whatever she chose" (history: List<Judgement>) {
-  found = fit_scars(history.map(it => Judgement { ..it, fruit: Fruit { scar: it.fruit.scar } }))
+  found = fit_scars(history.map(it => Judgement {
+    ..it,
+    fruit: Fruit { scar: it.fruit.scar },
+    limits: usual_limits,
+  }))
+
   for estimate in [found.export, found.local, found.wobble, found.scatter] {
     expect 0 < estimate.low <= estimate.best <= estimate.high
   }

@@ -3,14 +3,14 @@ import json { Json }
 import unicode
 import ./evidence { Judgement }
 import ./grading { Limits, usual_limits }
-import ./sorter { Name, Sorter }
+import ./sorter { Name, Sorter, SorterV1 }
 
 pub type NameProblem = blank | too_long | taken
 
 pub const longest_name = 20
 
 pub type Packhouse {
-  pub limits: Limits,
+  pub readonly limits: Limits,
   pub readonly sorters: List<Sorter>,
   at_belt: Int,  // The position of the sorter who is drilling.
   next_id: Int,
@@ -33,7 +33,30 @@ pub type Packhouse {
     }
   }
 
-pub Packhouse is Json
+pub Packhouse is Json {
+  is_saved = true
+  version = 2
+
+  // Choices that were saved without their limits are taken as graded under those saved with them.
+  fn upgrade(take old: PackhouseV1) -> Packhouse {
+    Packhouse {
+      limits: old.limits,
+      sorters: old.sorters.map(it => it.graded_under(old.limits)),
+      at_belt: old.at_belt,
+      next_id: old.next_id,
+    }
+  }
+}
+
+type PackhouseV1 { limits: Limits, sorters: List<SorterV1>, at_belt: Int, next_id: Int }
+  claim 0 <= @at_belt < @sorters.size
+  // allow(slow-guard): a crew is only the few people who share one device.
+  claim every later in 0..@sorters.size {
+    @sorters[later].id < @next_id
+      and every earlier in 0..later { @sorters[earlier].id != @sorters[later].id }
+  }
+
+pub PackhouseV1 is Json
 
 // The first orange that anybody sees is a good one to start on: well scarred, in spots.
 const first_seed = 21
@@ -48,6 +71,13 @@ pub fn Packhouse.new() -> Packhouse {
 }
 
 pub fn Packhouse.current(self) -> read Sorter { @sorters[@at_belt] }
+
+pub fn Packhouse.set_limits(edit self, limits: Limits) {
+  // Nobody's choices are erased or altered.
+  claim identical(self, Packhouse { ..old self, limits })
+
+  @limits = limits
+}
 
 // Whether everything is as it was, but for the sorter with this id.
 spec fn Packhouse.differs_only_in(self, id: Int, before: Packhouse) -> Bool {
@@ -77,7 +107,7 @@ pub fn Packhouse.note_references_seen(edit self, id: Int) {
     now = @sorters[at]
     (now.graded, now.history.size) == (was.graded, was.history.size)
       and every i, made in was.history {
-        (now.history[i].fruit, now.history[i].chosen) == (made.fruit, made.chosen)
+        Judgement { ..now.history[i], led_to_references: made.led_to_references } == made
       }
   }
 

@@ -31,7 +31,7 @@ pub fn Eye.choose(self, fruit: Fruit, limits: Limits, edit rng: Rng) -> Grade {
 pub fn Eye.drill(self, edit history: List<Judgement>, count: Size, limits: Limits, edit rng: Rng) {
   for _ in 0..count {
     fruit = serve(history, limits, u32.wrap(rng.next()))
-    history.push(Judgement { fruit, chosen: @choose(fruit, limits, edit rng) })
+    history.push(Judgement { fruit, chosen: @choose(fruit, limits, edit rng), limits })
   }
 }
 
@@ -42,7 +42,7 @@ pub fn example_sorter(limits: Limits) -> Sorter {
   for _ in 0..200 {
     fruit = person.on_belt(limits)
     (chosen, took_ms) = (eye.choose(fruit, limits, edit rng), u32(rng.between(1500, 5000)))
-    person.record(Judgement { fruit, chosen, took_ms }, u32.wrap(rng.next()))
+    person.record(Judgement { fruit, chosen, limits, took_ms }, u32.wrap(rng.next()))
   }
 
   person

@@ -38,8 +38,13 @@ pub fn judged(
   amounts: [Amount],
   chosen: Grade,
   is_scattered: Bool = false,
+  limits: Limits = usual_limits,
 ) -> List<Judgement> {
-  amounts.map(amount => Judgement { fruit: Fruit { is_scattered }.having(defect, amount), chosen })
+  amounts.map(amount => Judgement {
+    fruit: Fruit { is_scattered }.having(defect, amount),
+    chosen,
+    limits,
+  })
 }
 
 // She draws her lines for scars sharply, at about 2% and 14%, and treats spots as she does patches.

@@ -74,8 +74,10 @@ test "an orange can be served for any limits and history, and its marks fit on i
   limits: Limits,
   seed: u32,
 ) {
-  fruit = serve(history, limits, seed)
-  expect fruit.scar + fruit.green <= 850
+  under_these = history.map(it => Judgement { ..it, limits })
+  for fruit in [serve(history, limits, seed), serve(under_these, limits, seed)] {
+    expect fruit.scar + fruit.green <= 850
+  }
 }
 
 test "someone who always picks the same bin can be served under the most extreme limits" {
@@ -84,7 +86,7 @@ test "someone who always picks the same bin can be served under the most extreme
   limits = limits_of(limit, limit)
   var history = List<Judgement>()
   for seed in 0..80 {
-    history.push(Judgement { fruit: serve(history, limits, u32(seed)), chosen })
+    history.push(Judgement { fruit: serve(history, limits, u32(seed)), chosen, limits })
   }
 
   expect history.all(it => it.fruit.scar + it.fruit.green <= 850)

@@ -51,7 +51,7 @@ fn Drill.choices(self, lines: Lines, is_scattered: Bool) -> List<Judgement> {
       :juice
     }
 
-    Judgement { fruit: Fruit { is_scattered }.having(@defect, amount), chosen }
+    Judgement { fruit: Fruit { is_scattered }.having(@defect, amount), chosen, limits: @limits }
   })
 }
 

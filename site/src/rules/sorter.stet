@@ -1,7 +1,7 @@
 // One person's record of grading.
 import json { Json }
 import ./evidence { Judgement }
-import ./grading { Fruit, Limits }
+import ./grading { Fruit, Grade, Limits }
 import ./serving
 
 // Oranges come in crates, which give a drill with no end somewhere to pause.
@@ -97,6 +97,31 @@ pub fn Sorter.usual_seconds(self) -> F64? {
   (times[(times.size - 1) / 2] + times[times.size / 2]) / 2.0
 }
 
-pub fn count_right(judgements: [Judgement], limits: Limits) -> Size {
-  judgements.count(it => it.chosen == limits.grade(it.fruit))
+pub fn count_right(judgements: [Judgement]) -> Size { judgements.count(it => it.is_right()) }
+
+// A sorter as she was saved before each choice had its limits.
+pub type SorterV1 {
+  pub readonly id: Int,
+  name: Name,
+  next_seed: u32,
+  history: List<JudgementV1> = [],
+  graded: Int = 0,
+}
+  claim @history.size <= history_size and @history.size <= @graded
+
+data JudgementV1 { fruit: Fruit, chosen: Grade, took_ms: u32 = 0, led_to_references: Bool = false }
+
+pub SorterV1 is Json
+pub JudgementV1 is Json
+
+pub fn SorterV1.graded_under(self, limits: Limits) -> Sorter {
+  history = @history.map(it => Judgement {
+    fruit: it.fruit,
+    chosen: it.chosen,
+    limits,
+    took_ms: it.took_ms,
+    led_to_references: it.led_to_references,
+  })
+
+  Sorter { id: @id, name: @name, next_seed: @next_seed, history, graded: @graded }
 }

@@ -5,7 +5,10 @@ fn after_grading(times: [u32]) -> Sorter {
   var sorter = Sorter(1, "Ana", 1)
   for took_ms in times {
     fruit = Fruit { seed: sorter.next_seed }
-    sorter.record(Judgement { fruit, chosen: :export, took_ms }, sorter.next_seed + 1)
+    sorter.record(
+      Judgement { fruit, chosen: :export, limits: usual_limits, took_ms },
+      sorter.next_seed + 1,
+    )
   }
 
   sorter
@@ -31,7 +34,12 @@ test "only her latest oranges are kept, though all are counted" {
 
 test "the orange on the belt can be recorded, but only once" (seed: u32) {
   var sorter = Sorter(1, "Ana", seed)
-  judgement = Judgement { fruit: sorter.on_belt(usual_limits), chosen: :local }
+  judgement = Judgement {
+    fruit: sorter.on_belt(usual_limits),
+    chosen: :local,
+    limits: usual_limits,
+  }
+
   sorter.record(judgement, seed +% 1)
   sorter.record(judgement, seed +% 2)
   expect sorter.history == [judgement]

@@ -66,17 +66,11 @@ view Crate() {
   <div class="crate">
     <p>
       <strong>"Crate {bench.sorter.crate_number()}"</strong>
-      if not crate.is_empty() {
-        " · {count_right(crate, bench.limits)} of {crate.size} right"
-      }
+      if not crate.is_empty() { " · {count_right(crate)} of {crate.size} right" }
     </p>
     <div class="pips" aria-hidden="true">
       for i, judgement in crate key i {
-        <i
-          class={
-            if judgement.chosen == bench.limits.grade(judgement.fruit) { "right" } else { "wrong" }
-          }
-        ></i>
+        <i class={if judgement.is_right() { "right" } else { "wrong" }}></i>
       }
       for i in crate.size..crate_size { <i></i> }
     </div>

@@ -38,11 +38,7 @@ fn summarize(person: Sorter, limits: Limits) -> Member {
     id: person.id,
     name: person.name,
     graded: person.graded,
-    percent_right: if latest.is_empty() {
-      none
-    } else {
-      100 * count_right(latest, limits) / latest.size
-    },
+    percent_right: if latest.is_empty() { none } else { 100 * count_right(latest) / latest.size },
     lines_found: assessments.sum(found => found.lines_found()),
     faults: assessments.flat_map(found => advise(found)).map(item => item.title),
   }

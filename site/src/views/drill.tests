@@ -1,7 +1,7 @@
 import test_tabs { css }
 import ../drills { open_after, put_in }
 import ../rules/evidence { Judgement }
-import ../rules/grading { Fruit }
+import ../rules/grading { Fruit, usual_limits }
 import ../rules/samples { judged, sharp_on_scars }
 
 with test_tabs
@@ -14,7 +14,13 @@ test "the welcome gives way to the truth about the last orange" {
 }
 
 test "a wrong choice is corrected, with each defect's amount and grade" {
-  tab = open_after([Judgement { fruit: Fruit { scar: 40, green: 181, shape: 12 }, chosen: :local }])
+  tab = open_after([
+    Judgement {
+      fruit: Fruit { scar: 40, green: 181, shape: 12 },
+      chosen: :local,
+      limits: usual_limits,
+    },
+  ])
   expect tab.texts(css(".feedback h2")) == ["Juice, not Local"]
   expect tab.texts(css(".feedback li"))
     == ["Scars 4.0% Local", "Green 18.1% Juice", "Shape 1.2% Export"]

@@ -2,26 +2,25 @@
 import icons { Icon }
 import ../bench
 import ../rules/evidence { Judgement }
-import ../rules/grading { Defect, Fruit, Limits }
+import ../rules/grading { Defect, Limits }
 import ../words { noun, percent }
 import ./orange { Orange }
 
 pub view Feedback(judgement: Judgement) {
-  (fruit, limits) = (judgement.fruit, bench.limits)
-  truth = limits.grade(fruit)
+  (fruit, limits, truth) = (judgement.fruit, judgement.limits, judgement.true_grade())
 
   <section class="panel feedback" aria-label="The last orange">
     <header>
       <div class="thumbnail"><Orange fruit={fruit} size={160} label="The last orange"/></div>
       <div role="status">
-        if judgement.chosen == truth {
+        if judgement.is_right() {
           <h2><Icon name={icons.check} class="success"/>"Right: {truth.label}"</h2>
         } else {
           <h2>
             <Icon name={icons.x} class="danger"/>"{truth.label}, not {judgement.chosen.label}"
           </h2>
         }
-        <p class="muted">{what_it_counts_for(fruit, limits)}</p>
+        <p class="muted">{what_it_counts_for(judgement, bench.limits)}</p>
       </div>
     </header>
     <ul>
@@ -38,15 +37,14 @@ pub view Feedback(judgement: Judgement) {
   </section>
 }
 
-fn what_it_counts_for(fruit: Fruit, limits: Limits) -> Text {
-  if limits.sole_defect(fruit) is some(defect) {
-    return "It counts toward your lines for {noun(defect)}."
-  }
-
-  if Defect.all.any(defect => limits.shows(defect, fruit)) {
-    "The worst of its defects decides. It's only practice, and doesn't move your lines."
-  } else {
-    "It has no defect to speak of, so it doesn't move your lines."
+fn what_it_counts_for(judgement: Judgement, now: Limits) -> Text {
+  match judgement.use_under(now) {
+    :counts(defect) => "It counts toward your lines for {noun(defect)}."
+    :outdated(defect) =>
+      "The limits for {noun(defect)} have changed since, so it doesn't move your lines."
+    :practice if Defect.all.any(defect => judgement.limits.shows(defect, judgement.fruit)) =>
+      "The worst of its defects decides. It's only practice, and doesn't move your lines."
+    :practice => "It has no defect to speak of, so it doesn't move your lines."
   }
 }
 

@@ -8,6 +8,7 @@ header {
 }
 
 h2 { font-size: 1.6rem }
+.outdated { flex-basis: 100% }
 
 .parts {
   display: grid;

@@ -6,7 +6,8 @@ import ./chart { Chart }
 import ./specimen { Specimen }
 import ./tag { Tag }
 
-pub view Findings(found: Assessment) {
+// `outdated` is how many of her oranges are left out because this defect's limits have changed.
+pub view Findings(found: Assessment, outdated: Size) {
   defect = found.evidence.defect
 
   <section class="panel findings" id="findings-{defect.name}">
@@ -15,6 +16,11 @@ pub view Findings(found: Assessment) {
       <p class="muted">
         "From {found.evidence.judgements.size.with_noun("orange", "oranges")} with no other defect to speak of"
       </p>
+      if outdated > 0 {
+        <p class="muted outdated">
+          "It leaves out {outdated.with_noun("orange", "oranges")} that you graded under other limits for {words.noun(defect)}."
+        </p>
+      }
     </header>
     <Chart found={found}/>
     <div class="parts">

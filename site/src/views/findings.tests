@@ -1,7 +1,7 @@
 import test_tabs { BrowserTab, css, role }
 import ../drills { open_after, open_report, set_limit }
 import ../rules/evidence { Judgement }
-import ../rules/grading { Fruit }
+import ../rules/grading { Fruit, usual_limits }
 import ../rules/samples { Bins, judged }
 
 with test_tabs
@@ -91,7 +91,7 @@ fn scars_after(tab: BrowserTab, slider: Str, percent: Int) -> List<Text> {
 }
 
 test "new limits only set aside their own defect's oranges, until they're put back" {
-  mixed = Judgement { fruit: Fruit { scar: 40, green: 20 }, chosen: :local }
+  mixed = Judgement { fruit: Fruit { scar: 40, green: 20 }, chosen: :local, limits: usual_limits }
   tab = open_after(samples.faultless + [mixed])
   as_before: List<Text> = [
     "On the line, On the line, Steady, Not fooled",

@@ -94,7 +94,9 @@ pub view LimitsScreen() {
           "Use the usual ones"
         </button>
         <span class="muted">
-          "Saving marks everyone's past choices again, against the new limits."
+          "Saving keeps everyone's past choices, right or missed as they were. If it changes a "
+          "defect's limits, that defect's findings leave out oranges that were graded under others. "
+          "Putting the limits back brings those oranges back."
         </span>
       }
     </footer>

@@ -1,5 +1,5 @@
 import test_tabs { BrowserTab, css, role, wait }
-import ../drills { open_after, saved, set_limit }
+import ../drills { open_after, put_in, saved, set_limit }
 import ../rules/grading { Allowance, Defect, Limits, Line, usual_limits }
 import ../rules/samples { judged }
 
@@ -26,7 +26,7 @@ test "the welcome leads to an orange at each limit" {
   expect tab.is_visible("The orange to grade")
 }
 
-test "saved limits mark past choices again" {
+test "saved limits grade the next orange, and leave the last one as it was marked" {
   tab = open_after(judged(:green, [70], :export))
   expect tab.texts(css(".feedback h2")) == ["Local, not Export"]
   tab.click("Limits")
@@ -34,10 +34,17 @@ test "saved limits mark past choices again" {
   tab.type("Green, export limit in percent", "8")
   tab.type("Green, local limit in percent", "25")
   expect tab.is_visible("25.0% of the peel green")
+  expect tab.has_text(
+    css("footer"),
+    "Saving keeps everyone's past choices, right or missed as they were.",
+  )
   tab.click("Save the limits")
   expect saved(tab).limits == Limits { ..usual_limits, green: Allowance { export: 80, local: 250 } }
   tab.click("Drill")
-  expect tab.texts(css(".feedback h2")) == ["Right: Export"]
+  expect tab.texts(css(".feedback h2")) == ["Local, not Export"]
+  expect tab.is_visible("The limits for green have changed since, so it doesn't move your lines.")
+  put_in(tab, "Local")
+  expect saved(tab).current().history.map(it => it.limits) == [usual_limits, saved(tab).limits]
 
   tab.click("Limits")
   tab.click("Change the limits")
@@ -72,7 +79,7 @@ test "no change to any limit marks a past choice again, on any screen" {
   before = marks(tab)
   set_limit(tab, "{defect.label}, {line.name}", limit / 10 + change)
   expect saved(tab).limits.at(defect, line) == limit + 10 * change
-  expect marks(tab) == before and before.size == 13
+  expect marks(tab) == before and before.size == 14
 }
 
 test "a change that isn't saved grades nothing, outlasts another screen, and can be canceled" {
@@ -82,6 +89,7 @@ test "a change that isn't saved grades nothing, outlasts another screen, and can
   tab.type("Scars, export limit in percent", "5")
   tab.click("Drill")
   expect tab.texts(css(".feedback h2")) == ["Local, not Export"]
+  expect tab.is_visible("It counts toward your lines for scars.")
   tab.click("Limits")
   expect tab.is_visible("5.0% of the peel scarred")
   tab.click("Cancel")

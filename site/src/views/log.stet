@@ -4,7 +4,7 @@ import extra/data_table { column }
 import widgets/dialog
 import ../rules/grading { Fruit, Limits }
 import ../rules/sorter { Sorter }
-import ../words { percent }
+import ../words { noun, percent }
 import ./orange { Orange }
 
 data Entry { number: Int, fruit: Fruit, truth: Text, chosen: Text, outcome: Text, counts_for: Text }
@@ -27,14 +27,17 @@ fn entries(person: Sorter, limits: Limits) -> List<Entry> {
   first_number = person.graded - person.history.size + 1
   List.filled_by(person.history.size, i => {
     judgement = person.history[i]
-    truth = limits.grade(judgement.fruit)
     Entry {
       number: first_number + i,
       fruit: judgement.fruit,
-      truth: truth.label,
+      truth: judgement.true_grade().label,
       chosen: judgement.chosen.label,
-      outcome: if judgement.chosen == truth { "Right" } else { "Missed" },
-      counts_for: limits.sole_defect(judgement.fruit)?.label else "Practice only",
+      outcome: if judgement.is_right() { "Right" } else { "Missed" },
+      counts_for: match judgement.use_under(limits) {
+        :counts(defect) => defect.label
+        :outdated(defect) => "Left out: limits for {noun(defect)} changed"
+        :practice => "Practice only"
+      },
     }
   })
 }

@@ -1,11 +1,16 @@
 import test_tabs { css, role }
 import ../drills { open_report }
 import ../rules/evidence { Judgement }
+import ../rules/grading { usual_limits }
 import ../rules/samples { judged }
 
 with test_tabs
 
-const mixed = Judgement { fruit: Fruit { scar: 120, green: 65, shape: 4 }, chosen: :local }
+const mixed = Judgement {
+  fruit: Fruit { scar: 120, green: 65, shape: 4 },
+  chosen: :local,
+  limits: usual_limits,
+}
 
 test "the log is newest first, and numbers oranges from her very first" {
   tab = open_report(

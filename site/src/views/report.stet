@@ -54,12 +54,15 @@ view Report(person: Sorter, limits: Limits) {
 
   <dl class="figures">
     <div><dt>"Oranges graded"</dt><dd>{person.graded.with_commas()}</dd></div>
-    <div><dt>"Right, of the last {latest.size}"</dt><dd>"{count_right(latest, limits)}"</dd></div>
+    <div><dt>"Right, of the last {latest.size}"</dt><dd>"{count_right(latest)}"</dd></div>
     if person.usual_seconds() is some(seconds) {
       <div><dt>"Usual time for each"</dt><dd>"{seconds.to_fixed(1)} s"</dd></div>
     }
   </dl>
   <Overview assessments={@assessments}/>
-  for found in @assessments key found.evidence.defect { <Findings found={found}/> }
+  for found in @assessments key found.evidence.defect {
+    outdated = person.history.count(it => it.use_under(limits) == :outdated(found.evidence.defect))
+    <Findings found={found} outdated={outdated}/>
+  }
   <Log person={person} limits={limits}/>
 }

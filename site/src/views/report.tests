@@ -2,6 +2,7 @@ import json
 import test_tabs { BrowserTab, css }
 import ../drills { open_report, saved }
 import ../rules/evidence { Judgement }
+import ../rules/grading { usual_limits }
 import ../rules/samples { judged, sharp_on_scars }
 
 with test_tabs
@@ -32,7 +33,12 @@ test "the figures at the top count all her oranges, and score and time the last 
 }
 
 test "until she has judged both sides, it says what's missing and gives no line" {
-  mixed = Judgement { fruit: grading.Fruit { green: 100, scar: 25 }, chosen: :local }
+  mixed = Judgement {
+    fruit: grading.Fruit { green: 100, scar: 25 },
+    chosen: :local,
+    limits: usual_limits,
+  }
+
   tab = open_report(
     judged(:green, [20], :export)
       + judged(:green, [30, 70], :local)
