@@ -71,9 +71,59 @@ const exports_all_spots = Bins {
   juice: [110, 120, 150],
 }.judged_as(false) + Bins { export: [20, 24, 28, 40, 60, 90, 120, 200, 400] }.judged_as(true)
 
-test "someone who exports all spotted fruit is fooled" {
+test "someone who exports all spotted fruit is fooled, beside the belt too, and only told that" {
   tab = open_report(exports_all_spots)
-  expect scar_tags(tab)[3] == "Fooled" and advice(tab).has("Fooled by scattered scars")
+  expect scar_tags(tab)[3] == "Fooled" and advice(tab) == ["Fooled by scattered scars"]
+  tab.click(role(:tab, "Drill"))
+  expect tab.texts(css(".progress dl div"))[3] == "Spots Fooled"
+}
+
+fn advice_to_the_crew(tab: BrowserTab) -> List<Text> {
+  tab.click(role(:tab, "Crew"))
+  tab.texts(css("tbody td.wrap div"))
+}
+
+test "someone who is right on patches isn't told to move her lines, though they're tagged" {
+  patches = Bins {
+    export: [24, 26, 28, 29],
+    local: [31, 33, 36, 85, 92, 97],
+    juice: [103, 110, 120],
+  }
+
+  spots = Bins {
+    export: [24, 26, 28, 50, 55, 58],
+    local: [62, 65, 70, 170, 185, 195],
+    juice: [205, 220, 240],
+  }
+
+  tab = open_report(patches.judged_as(false) + spots.judged_as(true))
+  expect scar_tags(tab) == ["Too lenient", "Too lenient", "Steady", "Fooled"]
+  expect tab.texts(css("#findings-scar .own-label")) == ["You 4.2%", "You 14.1%"]
+  expect advice(tab) == ["Fooled by scattered scars"]
+  expect advice_to_the_crew(tab) == ["Fooled by scattered scars"]
+}
+
+test "someone who is lenient in both patterns is advised on both lines, and on spots" {
+  patches = Bins {
+    export: [24, 26, 28, 40, 44],
+    local: [46, 50, 55, 85, 140, 145],
+    juice: [155, 160, 170],
+  }
+
+  spots = Bins {
+    export: [24, 26, 28, 80, 85, 88],
+    local: [92, 95, 99, 270, 290],
+    juice: [310, 320, 340],
+  }
+
+  tab = open_report(patches.judged_as(false) + spots.judged_as(true))
+  told = advice(tab)
+  expect told == [
+    "Too lenient on scars, at the export line",
+    "Too lenient on scars, at the local line",
+    "Fooled by scattered scars",
+  ]
+  expect advice_to_the_crew(tab) == told
 }
 
 // Changes a limit, which must bring no advice or references. Returns what the report then says of
