@@ -1,5 +1,6 @@
 // Sorters who never make an exception, with any defect, any limits, and their lines anywhere.
 import random { Rng }
+import ../advice { advise }
 import ./assessment { Assessment, Leaning, assess }
 import ./evidence { Judgement }
 import ./grading { Defect, Fruit, Grade, Limits, Line, max_amount }
@@ -157,6 +158,34 @@ test "she's called fooled if spots plainly move one of her lines, whatever they 
   if other.export > other.local { return }
   found = if rng.chance(0.5) { drill.assessed(one, other) } else { drill.assessed(other, one) }
   expect found.scatter?.verdict is some(:strict | :lenient)
+}
+
+test "if she's right in one pattern and fooled in the other, her only advice is about spots" (
+  drill: Drill,
+  seed: u32,
+  is_right_in_spots: Bool,
+) {
+  if not drill.defect.can_scatter { return }
+  var rng = random.new(seed)
+  allowance = drill.limits.allowance(drill.defect)
+  right = Lines { export: allowance.export, local: allowance.local }
+
+  // In the other pattern her lines are anywhere, or everything goes in one bin.
+  wrong = match rng.below(4) {
+    0 => Lines { export: max_amount, local: max_amount }
+    1 => Lines { export: 0, local: 0 }
+    else => drill.any_lines(edit rng)
+  }
+
+  found = if is_right_in_spots {
+    drill.assessed(wrong, right)
+  } else {
+    drill.assessed(right, wrong)
+  }
+
+  if found.scatter?.verdict is not some(:strict | :lenient) { return }
+  expect advise(found).map(it => it.title)
+    == ["Fooled by scattered {drill.defect.label.lower_ascii()}"]
 }
 
 // The most that she kept and the least that she sent down, in one pattern.

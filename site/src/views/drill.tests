@@ -53,6 +53,14 @@ test "the panel beside the belt gives each line and her steadiness" {
     == ["Export line Too strict", "Local line Too lenient", "Steadiness Steady"]
 }
 
+test "the panel beside the belt has every verdict that the report has" {
+  history = each(sharp_on_scars, samples.badly_fooled, samples.fooled_both_ways)
+  tab = open_after(history + judged(:green, [20], :export))
+  beside_the_belt = tab.texts(css(".progress .tag"))
+  tab.click("Report")
+  expect beside_the_belt == tab.texts(css(".findings .tag"))
+}
+
 test "the thumbnail is the orange that she graded, with its defect in view" {
   tab = open_after(judged(:green, [200], :juice))
   middle = tab.bounding_box(css(".thumbnail canvas")).width / 2.0
