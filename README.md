@@ -12,21 +12,11 @@ only been tried in Chromium.
     stet prove   # proves the claims
     stet test    # runs the tests, some of them in Chromium
 
-## Open questions for the owner
-
-3. **If spots fool her, should each pattern have its own line?** Her line is given as half way between
-   the two. So someone who is right on patches and lenient on spots is also told to draw her line
-   sooner. One who is as far off each way is "On the line", and the panel beside the belt, which
-   leaves spots out, shows no fault. Only the report says that she's fooled.
-4. **Should each line have its own steadiness?** There's one for each defect. Someone who is sharp at
-   one line and wavers widely at the other is mostly left at "Not sure yet", and about a third of the
-   time is wrongly given a leaning at the line where she wavers.
-
 ## Using it
 
 - **Drill.** Click a bin, or press 1, 2 or 3. Drag the orange to roll it, or tab to it and use the
   arrow keys. The belt brings oranges near your own cutoffs, so expect to miss some. If you drift, it
-  stops to show you reference oranges.
+  stops to show you reference oranges. The panel beside it has your verdicts so far.
 - **Report.** Your six lines, what to work on, and the oranges behind them. A clear leaning shows
   after about three crates of twenty, and steadiness takes six or more. "See an example" shows a
   finished report.
@@ -64,8 +54,9 @@ code the right sorter and limits, and draws what it gives.
      She's Fooled if any of those calls for it, and Not fooled only if each is less than 10% off.
    - Inconsistent: her wobble's whole range is over 20%. Steady: all of it is 20% or less.
 
-   There's one piece of advice for each fault. Its wording, and the sentences that give the figures,
-   are only tested.
+   There are as many pieces of advice as faults. When she's Fooled, a line's leaning is only a fault if
+   her estimated lines for spots and for patches are both at least 10% off the limit on that side. The
+   advice's wording, which line it names, and the sentences that give the figures are only tested.
 5. **She's never called inconsistent unless two of her choices disagree:** of two oranges that count,
    with the same pattern if the defect has one, the one with no more of it went in a worse bin.
    Nor is she given a figure of over 20% for her wobble, though its range may go higher.
@@ -103,6 +94,10 @@ These are only tested.
   the same, close or far apart. That's for one look at a sorter who wavers alike at both her lines.
   With both limits the same, which is the worst case that was found, a sorter is wrongly called fooled
   no more often than that.
+- **Advice for someone who is fooled.** One who never makes an exception, and is right in one pattern,
+  is only advised on spots. One who wavers a little is also told to move a line where her patches
+  happen to be estimated 10% off. After eleven crates that's under one line in ten, and after four it
+  can be about one in four.
 - **Far lines.** Sorters who never make an exception are drawn with any defect, any limits, and their
   lines anywhere, even with a bin unused or with spots fooling them differently at each line. They have
   to be found steady, with their lines where they put them.
@@ -133,6 +128,8 @@ These are only tested.
   between where she draws it for spots and for patches. If they fool her more at one line than at the
   other, the difference that's given is half way between the two. Where that would hide it, it's
   given for just one line, which is named.
+- **There's one steadiness for each defect,** and not for each line. So someone who wavers widely at
+  just one line is wrongly given a leaning there about a third of the time.
 - **A line is too far out to measure** if she draws it, for spots or for patches, within a trace or
   over 75%, which is the most that can be drawn. With the usual limits, that leaves 0.8% to 75% for
   scars, 1.6% to 75% for green and 2.6% to 75% for shape. The report still says which way she leans,

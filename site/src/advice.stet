@@ -1,5 +1,5 @@
 // Turns findings into things to work on. A leaning and a wobble call for different cures.
-import ./rules/assessment { Assessment, LineReport }
+import ./rules/assessment { Assessment, Leaning, LineReport, tolerance }
 import ./rules/grading { Defect, Line }
 import ./words { Tone, noun }
 
@@ -7,14 +7,20 @@ pub data Advice { key title: Text, cure: Text, tone: Tone }
 
 pub fn advise(found: Assessment) -> List<Advice> {
   // There's one piece of advice for each fault that was found, and no other.
-  spec faults = [found.export.cutoff?.verdict, found.local.cutoff?.verdict, found.scatter?.verdict]
-  claim result.count(it => it.tone == :leaning)
-    == faults.count(it => it == :strict or it == :lenient)
+  spec is_fooled = found.scatter?.verdict == :strict or found.scatter?.verdict == :lenient
+  spec faults = [
+    should_move(found.export, is_fooled),
+    should_move(found.local, is_fooled),
+    is_fooled,
+  ]
+  claim result.count(it => it.tone == :leaning) == faults.count(it => it)
   claim result.count(it => it.tone != :leaning)
     == if found.wobble?.verdict == :inconsistent { 1 } else { 0 }
 
   defect = found.evidence.defect
-  var advice = Line.all.filter_map(line => on_leaning(defect, found.at(line)))
+  cure_for_spots = on_spots(found)
+  var advice =
+    Line.all.filter_map(line => on_leaning(defect, found.at(line), cure_for_spots is not none))
   if found.wobble?.verdict == :inconsistent {
     advice.push(Advice {
       title: "Inconsistent on {noun(defect)}",
@@ -23,15 +29,29 @@ pub fn advise(found: Assessment) -> List<Advice> {
     })
   }
 
-  if on_spots(found) is some(cure) {
+  if cure_for_spots is some(cure) {
     advice.push(Advice { title: "Fooled by scattered {noun(defect)}", cure, tone: :leaning })
   }
 
   advice
 }
 
-fn on_leaning(defect: Defect, report: LineReport) -> Advice? {
+// If spots fool her, a leaning is only a fault of its own when her lines for spots and for patches
+// are both at least 10% off the limit on that side.
+spec fn should_move(report: LineReport, is_fooled: Bool) -> Bool {
+  (spots, patches, limit) = (100.0 * report.in_spots, 100.0 * report.in_patches, F64(report.limit))
+  match report.cutoff?.verdict {
+    some(:strict) => not is_fooled or (spots <= 90.0 * limit and patches <= 90.0 * limit)
+    some(:lenient) => not is_fooled or (spots >= 110.0 * limit and patches >= 110.0 * limit)
+    else => false
+  }
+}
+
+fn on_leaning(defect: Defect, report: LineReport, is_fooled: Bool) -> Advice? {
   cutoff = try report.cutoff
+
+  // Moving a line that's only off in one pattern would spoil her eye for the other.
+  if is_fooled and not is_off_in_both_patterns(report, cutoff.verdict) { return none }
   (better, worse) = (report.line.better.label, report.line.worse.label)
   (fault, cure) = match cutoff.verdict {
     :strict =>
@@ -46,6 +66,15 @@ fn on_leaning(defect: Defect, report: LineReport) -> Advice? {
     cure,
     tone: :leaning,
   }
+}
+
+fn is_off_in_both_patterns(report: LineReport, side: Leaning) -> Bool {
+  limit = F64(report.limit)
+  [report.in_spots, report.in_patches].all(own => match side {
+    :strict => 100.0 * own <= F64(100 - tolerance) * limit
+    :lenient => 100.0 * own >= F64(100 + tolerance) * limit
+    :on_the_line | :unclear => false
+  })
 }
 
 fn on_spots(found: Assessment) -> Str? {

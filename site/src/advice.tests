@@ -4,7 +4,7 @@ import ./rules/drift { find_drift }
 import ./rules/evidence { Judgement }
 import ./rules/grading { Allowance, Limits, usual_limits }
 import ./rules/pretend { Eye, Habit }
-import ./rules/samples { badly_fooled }
+import ./rules/samples { Bins, badly_fooled }
 
 test "the cure for spots depends on which way they fool her" {
   (is_swapped, cure) =
@@ -51,4 +51,27 @@ test "someone who is always right gets no advice or references, however the limi
 
     expect Defect.all.all(defect => advise(assess(history, limits, defect)).is_empty())
   }
+}
+
+test "someone who is fooled is told to move just the line that's off in both patterns" {
+  // Her export line is at 2% in patches and 1.2% in spots. Her local line is right in patches.
+  patches = Bins {
+    export: [17, 18, 19],
+    local: [21, 22, 24, 35, 40, 90, 95, 98],
+    juice: [102, 105, 110],
+  }
+
+  spots = Bins { export: [9, 10, 11], local: [13, 14, 15, 52, 55, 58], juice: [62, 65, 70] }
+  found = assess(patches.judged_as(false) + spots.judged_as(true), usual_limits, :scar)
+  expect found.local.cutoff?.verdict == :strict
+  expect advise(found).map(it => it.title)
+    == ["Too strict on scars, at the export line", "Fooled by scattered scars"]
+}
+
+test "someone who never juices is told so, even if spots fool her at the other line" {
+  patches = Bins { export: [24, 26, 29], local: [31, 33, 36, 90, 150, 200, 300] }
+  spots = Bins { export: [24, 26, 28, 50, 55, 58], local: [62, 65, 70, 150, 200, 300] }
+  found = assess(patches.judged_as(false) + spots.judged_as(true), usual_limits, :scar)
+  expect advise(found).map(it => it.title)
+    == ["Too lenient on scars, at the local line", "Fooled by scattered scars"]
 }

@@ -33,6 +33,8 @@ pub data LineReport {
   least: Int,  // A line can be measured from this amount up to `max_amount`.
   sides: Sides,
   cutoff: Finding<Leaning>?,
+  in_spots: F64,  // Her estimated line for each pattern. Her cutoff is half way between the two.
+  in_patches: F64,
 }
 
 // Where she draws the line, if there's a figure to show for that.
@@ -97,6 +99,11 @@ pub fn assess(history: [Judgement], limits: Limits, defect: Defect) -> Assessmen
       and result.at(line).limit == limits.at(defect, line)
       and result.at(line).sides == result.evidence.sides(line)
       and if result.at(line).cutoff is some(found) { found.estimate == fitted.cutoff(line) }
+  }
+
+  claim every line: Line {
+    identical(result.at(line).in_spots, fitted.own_line(result.evidence, line, true))
+      and identical(result.at(line).in_patches, fitted.own_line(result.evidence, line, false))
   }
 
   // So are spots and wobble. The wobble's figure and the low end of its range are only ever moved
@@ -375,6 +382,8 @@ fn report_line(evidence: Evidence, line: Line, found: Fit) -> LineReport {
     least: evidence.least_amount(),
     sides,
     cutoff: if sides.are_both_judged() { cutoff } else { none },
+    in_spots: found.own_line(evidence, line, true),
+    in_patches: found.own_line(evidence, line, false),
   }
 }
 

@@ -80,6 +80,15 @@ pub fn Fit.cutoff_in_pattern(self, line: Line, is_scattered: Bool) -> F64 {
   F64(@cutoff(line).best) * (F64(scatter.best) / 100.0).pow(if is_scattered { 0.5 } else { -0.5 })
 }
 
+// The same, but kept to where her choices in that pattern leave room for it. It's worked out from two
+// rounded figures, which at a small limit can carry it past her oranges.
+pub fn Fit.own_line(self, evidence: Evidence, line: Line, is_scattered: Bool) -> F64 {
+  room = Gap(evidence, line, is_scattered)
+
+  // Amounts are whole numbers, and her line is short of one that she sent down.
+  min(max(@cutoff_in_pattern(line, is_scattered), room.kept), room.sent - 0.5)
+}
+
 pub fn fit(evidence: Evidence) -> Fit {
   // What she'd export she wouldn't juice, so her lines are never the other way round.
   claim result.export.best <= result.local.best
@@ -286,11 +295,16 @@ data Gap { kept: F64 = 0.0, sent: F64 = F64.infinity() }
 
 // Where no shift is tried, spots and patches share one line.
 fn Tally.gap(self, evidence: Evidence, is_scattered: Bool) -> Gap {
+  Gap(evidence, @line, if @reach > 0 { is_scattered } else { none })
+}
+
+// It's for one pattern, or with none for both.
+fn Gap.new(evidence: Evidence, line: Line, is_scattered: Bool?) -> Gap {
   var gap = Gap {}
   for judgement in evidence.judgements {
-    if @reach > 0 and judgement.fruit.is_scattered != is_scattered { continue }
+    if is_scattered is some(wanted) and judgement.fruit.is_scattered != wanted { continue }
     amount = F64(judgement.fruit.amount(evidence.defect))
-    if @line.keeps(judgement.chosen) {
+    if line.keeps(judgement.chosen) {
       gap.kept = max(gap.kept, amount)
     } else {
       gap.sent = min(gap.sent, amount)

@@ -48,8 +48,8 @@ fn with_defect(base: Fruit, limits: Limits, defect: Defect, size: F64) -> Fruit 
   base.having(defect, size.round().to_int_clamped(limits.largest_trace(defect) + 1, max_amount))
 }
 
-// Defects that lag behind come up more often. That's seldom so sure that she could guess, unless new
-// limits have set one far back.
+// Defects that lag behind come up more often. That's seldom so sure that she could guess, unless
+// new limits have set one far back.
 fn least_known(all_evidence: [Evidence], edit rng: Rng) -> Int {
   most = all_evidence.map(it => it.judgements.size).max() else 0
   weights = all_evidence.map(it => F64(1 + most - it.judgements.size))

@@ -1,4 +1,5 @@
 // These run the whole drill on pretend sorters, to see whether it finds the habits that they have.
+import ../advice { advise }
 import ./assessment { Assessment, Leaning, assess }
 import ./grading { usual_limits }
 import ./pretend { Eye, Habit }
@@ -211,4 +212,15 @@ test "someone who is right on patches and exports all spotted fruit is found out
   set_time_limit(120s)
   found = twenty_with(Habit { cutoff: 100.0, spots_look: 0.0001 })
   expect found.all(it => it.scatter?.verdict == :lenient)
+}
+
+test "someone who is right on patches and fooled by spots is seldom told to move a line" {
+  set_time_limit(120s)
+  in_spots = each(0.5, 2.0, 10_000.0)
+  found = twenty_with(Habit { cutoff: in_spots.sqrt(), spots_look: 1.0 / in_spots })
+  titles = found.flat_map(it => advise(it)).map(it => it.title)
+  expect titles.count(it => it.starts_with("Fooled")) == 20
+
+  // She wavers a little, so at a few of these forty lines her patches really do fall 10% off.
+  expect titles.count(it => it.starts_with("Too ")) <= 6
 }

@@ -4,6 +4,7 @@ import ../advice { advise }
 import ./assessment { Assessment, Leaning, assess }
 import ./evidence { Judgement }
 import ./grading { Defect, Fruit, Grade, Limits, Line, max_amount }
+import ./samples
 
 // The most of the defect that she puts in Export, and in Local, for one pattern.
 data Lines { export: Int, local: Int }
@@ -186,6 +187,13 @@ test "if she's right in one pattern and fooled in the other, her only advice is 
   if found.scatter?.verdict is not some(:strict | :lenient) { return }
   expect advise(found).map(it => it.title)
     == ["Fooled by scattered {drill.defect.label.lower_ascii()}"]
+}
+
+test "at a small limit, rounding doesn't put her line for patches off it" {
+  drill = Drill { limits: samples.limits_of(10, 40), defect: :scar }
+  spots = each(Lines { export: 0, local: 0 }, Lines { export: 17, local: 53 })
+  expect advise(drill.assessed(Lines { export: 10, local: 40 }, spots)).map(it => it.title)
+    == ["Fooled by scattered scars"]
 }
 
 // The most that she kept and the least that she sent down, in one pattern.

@@ -41,11 +41,11 @@ test "no leaning shows until the third orange on the other side" {
   strict = judged(:green, [18, 20, 22, 24], :export)
     + judged(:green, [32, 36, 40, 44, 50, 56, 70, 80], :local)
   tab = open_after(strict)
-  expect tab.texts(css(".progress .tag")) == List.filled(9, "Too early")
+  expect tab.texts(css(".progress .tag")) == List.filled(11, "Too early")
 
   later = open_after(strict + judged(:green, [90], :local))
-  expect later.texts(css(".progress .tag"))[..5]
-    == ["Too early", "Too early", "Too early", "Too strict", "Too early"]
+  expect later.texts(css(".progress .tag"))[..6]
+    == ["Too early", "Too early", "Too early", "Too early", "Too strict", "Too early"]
 }
 
 test "the panel beside the belt gives each line and her steadiness" {

@@ -50,6 +50,7 @@ test "someone who juices everything is too strict, with advice but no figures" {
 }
 
 test "keeping everything is only too lenient once three were a tenth over the limit" {
+  set_time_limit(120s)
   (more, verdict) = each((0, "Not sure yet"), (1, "Not sure yet"), (2, "Too lenient"))
   tab = open_report(judged(:scar, [20, 24, 28, 31, 32] + List.filled(1 + more, 33), :export))
   expect scar_tags(tab) == [verdict, "Too early", "Too early", "Too early"]
@@ -75,7 +76,7 @@ test "someone who exports all spotted fruit is fooled, beside the belt too, and 
   tab = open_report(exports_all_spots)
   expect scar_tags(tab)[3] == "Fooled" and advice(tab) == ["Fooled by scattered scars"]
   tab.click(role(:tab, "Drill"))
-  expect tab.texts(css(".progress dl div"))[3] == "Spots Fooled"
+  expect tab.texts(css(".progress dl div"))[3] == "Scattered spots Fooled"
 }
 
 fn advice_to_the_crew(tab: BrowserTab) -> List<Text> {

@@ -14,4 +14,8 @@ dl {
 
 dt { font-size: 0.78rem; font-weight: 400; color: var(--muted-foreground) }
 dd { margin: 0 }
+
+/* A fourth column wouldn't fit a phone. */
+.spots { grid-column: 1 / -1; display: flex; align-items: baseline; gap: 0.5rem }
+
 p { font-size: 0.85rem; line-height: 1.35 }

@@ -1,4 +1,4 @@
-// What's known so far about each of her six lines, beside the belt.
+// What's known so far about her eye for each defect, beside the belt.
 import ../bench
 import ../rules/grading { Line }
 import ../words
@@ -21,6 +21,12 @@ pub view Progress() {
             <dt>"Steadiness"</dt>
             <dd><Tag verdict={words.steadiness(assessment.wobble)}/></dd>
           </div>
+          if assessment.evidence.defect.can_scatter {
+            <div class="spots">
+              <dt>"Scattered spots"</dt>
+              <dd><Tag verdict={words.scatter(assessment.scatter)}/></dd>
+            </div>
+          }
         </dl>
       </div>
     }
