@@ -135,3 +135,23 @@ test "the limits can be seen as scattered spots" {
   tab.click("Scattered spots")
   expect scars_across(tab)[..2] != [true, true] and tab.is_visible("10.0% of the peel scarred")
 }
+
+test "going back to the usual limits changes nothing else, and nothing at all until it's saved" {
+  set_time_limit(120s)
+  tab = open_after(judged(:scar, [20, 40, 120], :local))
+  tab.click("Crew")
+  tab.click("Add a sorter")
+  tab.type("Name", "Ana")
+  tab.press("enter")
+  tab.click("Drill Ana")
+  for bin in ["Export", "Local", "Juice"] { put_in(tab, bin) }
+  set_limit(tab, "Scars, export", 5)
+  (before, text) = (saved(tab), tab.stored(:local, "packhouse"))
+
+  for button in ["Change the limits", "Use the usual ones", "Cancel"] { tab.click(button) }
+  expect tab.stored(:local, "packhouse") == text and before.limits != usual_limits
+
+  for button in ["Change the limits", "Use the usual ones", "Save the limits"] { tab.click(button) }
+  expect saved(tab).limits == usual_limits and saved(tab).sorters == before.sorters
+  expect saved(tab).sorters.map(it => "{it.name} {it.history.size}") == ["Guest 3", "Ana 3"]
+}
