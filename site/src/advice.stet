@@ -1,6 +1,8 @@
 // Turns findings into things to work on. A leaning and a wobble call for different cures.
-import ./rules/assessment { Assessment, Leaning, LineReport, tolerance }
-import ./rules/grading { Defect, Line }
+import ./rules/assessment { Assessment, Leaning, LineReport, assess, tolerance }
+import ./rules/drift { find_drift }
+import ./rules/evidence { Evidence, Judgement }
+import ./rules/grading { Defect, Limits, Line }
 import ./words { Tone, noun }
 
 pub data Advice { key title: Text, cure: Text, tone: Tone }
@@ -34,6 +36,28 @@ pub fn advise(found: Assessment) -> List<Advice> {
   }
 
   advice
+}
+
+// Someone who graded every orange rightly, by the limits of the time, is never told of a fault or a
+// drift, whatever the limits are now.
+pub proof fn never_blames_the_faultless(history: [Judgement], now: Limits, defect: Defect) {
+  require history.all(it => it.chosen == it.limits.grade(it.fruit))
+
+  claim if assess(history, now, defect) returns found {
+    found.wobble?.verdict != :inconsistent
+      and advise(found).is_empty()
+      and every finding in [found.export.cutoff, found.local.cutoff, found.scatter] {
+        finding?.verdict != :strict and finding?.verdict != :lenient
+      }
+  }
+
+  claim find_drift(history, now) is none
+
+  prove Evidence(history, now, defect).judgements.all(it => it.chosen == it.limits.grade(it.fruit))
+
+  if assess(history, now, defect) returns _ {
+    assessment.spares_the_faultless(history, now, defect)
+  }
 }
 
 // If spots fool her, a leaning is only a fault of its own when her lines for spots and for patches

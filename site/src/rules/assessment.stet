@@ -217,6 +217,15 @@ pub proof fn blames_real_misses(history: [Judgement], limits: Limits, defect: De
 
   spec evidence = found.evidence
   prove evidence.limits == limits and evidence.defect == defect
+  if found.at(line).cutoff is some(cutoff) and not has_crossed(judged, line) {
+    plain_misses_are_real(cutoff.verdict, evidence, line)
+  }
+
+  prove if has_crossed(judged, line) and found.at(line).cutoff is some(cutoff) {
+    cutoff.estimate == fit(evidence).cutoff(line)
+      and follows_from_range(cutoff, limits.at(defect, line))
+  }
+
   prove if found.at(line).cutoff?.verdict == :strict { evidence.has_strict_miss(line) }
 
   prove if found.at(line).cutoff?.verdict == :lenient { evidence.has_lenient_miss(line) }
@@ -224,6 +233,12 @@ pub proof fn blames_real_misses(history: [Judgement], limits: Limits, defect: De
   prove every it in judged {
     line.keeps(it.limits.grade(it.fruit)) == (it.fruit.amount(defect) <= limits.at(defect, line))
   }
+}
+
+proof fn plain_misses_are_real(verdict: Leaning, evidence: Evidence, line: Line) {
+  require follows_from_misses(verdict, evidence, line)
+  claim if verdict == :strict { evidence.has_strict_miss(line) }
+  claim if verdict == :lenient { evidence.has_lenient_miss(line) }
 }
 
 // Someone who has graded every orange that counts rightly is never told of any fault.
@@ -411,6 +426,10 @@ fn can_measure(evidence: Evidence, line: Line, found: Fit) -> Bool {
 
 fn report_scatter(evidence: Evidence, found: Fit) -> Finding<Leaning>? {
   claim if result is some(finding) { follows_from_range(finding, 100) }
+  claim if result?.only_at is some(line) {
+    compares_patterns(evidence.judgements, evidence.limits, evidence.defect, line)
+  }
+
   claim if result is some(finding) and finding.only_at is not none {
     not (90 < finding.estimate.best < 110) and not leans(found.scatter, 100)
   }

@@ -80,8 +80,8 @@ pub fn Fit.cutoff_in_pattern(self, line: Line, is_scattered: Bool) -> F64 {
   F64(@cutoff(line).best) * (F64(scatter.best) / 100.0).pow(if is_scattered { 0.5 } else { -0.5 })
 }
 
-// The same, but kept to where her choices in that pattern leave room for it. It's worked out from two
-// rounded figures, which at a small limit can carry it past her oranges.
+// The same, but kept to where her choices in that pattern leave room for it. It's worked out from
+// two rounded figures, which at a small limit can carry it past her oranges.
 pub fn Fit.own_line(self, evidence: Evidence, line: Line, is_scattered: Bool) -> F64 {
   room = Gap(evidence, line, is_scattered)
 
