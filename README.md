@@ -69,16 +69,22 @@ code the right sorter and limits, and draws what it gives.
    reference is exactly at the limit, and the other two are on either side of it.
 8. **She's only called strict if she has sent down an orange that was within that limit,** and lenient
    if she has kept one that was over it. Someone who has rightly graded every orange that counts for a
-   defect is never called strict, lenient, inconsistent or fooled on it. Here and in 7, right and wrong
-   go by the limits in force when she chose.
+   defect is never called strict, lenient, inconsistent or fooled on it. **Someone who has graded every
+   orange rightly is never told of a fault or a drift, however the limits change.** Here and in 7, right
+   and wrong go by the limits in force when she chose. That the page saves those with each choice, and
+   marks by them on every screen, is only tested.
 9. **One sorter's choice, renaming, clearing or removal leaves the others' records alone,** and so does
    adding a sorter or handing over the belt. Renaming keeps her own record too. **Changing the limits
    never erases or alters anybody's choices.**
 10. Her choice for the orange that's served is always recorded, and a second for the same orange isn't,
     unless the next orange happens to draw the same seed out of four billion.
 
-It's also proved that the page only starts a sorter over, or removes her, after a yes in a dialog. That
-proof rests on Stet's experimental model of a page.
+It's also proved that **records are only erased after a yes in a dialog.** Nothing but `save` in
+bench.stet writes to the browser's storage, and it takes one of a fixed list of changes. Each keeps every
+sorter and her choices, apart from the oldest of a full 300, unless it starts over or removes the one
+that it names. Those two need a yes in a dialog that's marked as destructive. That the dialog names the
+right person, and that the one line of `save` just applies its change, are only tested. The proof rests
+on Stet's experimental model of a page.
 
 Saved records are checked as they're read, for such things as limits in range and two sorters with one
 id. If they fail, they're set aside and she's told.
@@ -148,7 +154,7 @@ These are only tested.
 
 site/src/rules has the grading, the estimator (fit.stet explains it), the serving and the saved
 records. site/src/picture builds and paints an orange, with no GPU. Neither has any vars or views.
-bench.stet holds the page's state, and site/src/views draws it.
+bench.stet holds the page's state and saves it, and site/src/views draws it.
 
 The page uses Stet's look, icons, tabs, dialogs, menus, shortcuts and range slider, and
 extra/data_table and extra/gestures. It leaves out extra/zoomable, since an orange is turned and not

@@ -4,7 +4,6 @@ import widgets/dialog
 import widgets/shortcuts
 import widgets/tabs
 import ./bench { Screen }
-import ./rules/packhouse
 import ./views/belt { bin_keys }
 import ./views/crew { CrewScreen }
 import ./views/drill { Drill }
@@ -14,12 +13,12 @@ import ./views/report { ReportScreen }
 const config = site.Config { base: "./" }
 
 // A record is only erased once somebody has said yes to that.
-claim before bench.clear_record(_) { dialog.confirm returned true }
-claim before bench.remove_sorter(_) { dialog.confirm returned true }
+claim before bench.save(change) {
+  change.erased_id() is none or dialog.confirm(is_destructive: true) returned true
+}
 
-// Nothing goes round those two.
-claim never uses packhouse.Packhouse.clear_record except [bench.clear_record]
-claim never uses packhouse.Packhouse.remove except [bench.remove_sorter]
+// Nothing goes round that, whether by the slot, another slot or the browser's storage itself.
+claim never uses Storage.set except [bench.save]
 
 view Page() {
   var keys = shortcuts.Listener()

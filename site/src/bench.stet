@@ -4,7 +4,7 @@ import ./rules/assessment { assess }
 import ./rules/drift { find_drift }
 import ./rules/evidence { Judgement }
 import ./rules/grading { Defect, Grade, Limits }
-import ./rules/packhouse { Packhouse }
+import ./rules/packhouse { Change, Packhouse }
 
 // A press that comes sooner than this is the second half of a double click. She hasn't seen the
 // new orange yet, so it mustn't count as her opinion of it.
@@ -21,6 +21,9 @@ pub table Screen | label: Str {
 pub var screen = Screen.drill
 
 live store = storage.slot("packhouse", Packhouse())
+
+// Nothing is saved in any other way, as app.stet claims.
+fn save(change: Change) { @store.change(house => house.apply(change)) }
 
 pub live is_unreadable = @store.is_unreadable
 pub live limits = @store.value.limits
@@ -62,40 +65,32 @@ pub fn grade(chosen: Grade, pressed_at: F64) {
   looked_for = look_before(pressed_at) else return
   if not @is_belt_in_view { return }
   judgement = Judgement { fruit: @on_belt, chosen, limits: @limits, took_ms: u32(looked_for.ms()) }
-  (id, seed) = (@sorter.id, new_seed())
-  @store.change(house => house.record(id, judgement, seed))
+  save(:record(@sorter.id, judgement, new_seed()))
 }
 
 pub fn leave_references(pressed_at: F64) {
   claim never uses Clock
 
   if look_before(pressed_at) is none { return }
-  id = @sorter.id
-  @store.change(house => house.note_references_seen(id))
+  save(:note_references_seen(@sorter.id))
 }
 
 pub fn show(chosen: Screen) { (@screen, @picked_id) = (chosen, none) }
 
 pub fn show_report(id: Int) { (@screen, @picked_id) = (:report, id) }
 
-pub fn set_limits(chosen: Limits) { @store.change(house => house.set_limits(chosen)) }
+pub fn set_limits(chosen: Limits) { save(:set_limits(chosen)) }
 
-pub fn add_sorter(name: Str) {
-  seed = new_seed()
-  @store.change(house => house.add(name, seed))
-}
+pub fn add_sorter(name: Str) { save(:add(name, new_seed())) }
 
-pub fn rename_sorter(id: Int, name: Str) { @store.change(house => house.rename(id, name)) }
+pub fn rename_sorter(id: Int, name: Str) { save(:rename(id, name)) }
 
-pub fn remove_sorter(id: Int) { @store.change(house => house.remove(id)) }
+pub fn remove_sorter(id: Int) { save(:remove(id)) }
 
-pub fn clear_record(id: Int) {
-  seed = new_seed()
-  @store.change(house => house.clear_record(id, seed))
-}
+pub fn clear_record(id: Int) { save(:clear_record(id, new_seed())) }
 
 pub fn switch_to(id: Int) {
-  @store.change(house => house.switch_to(id))
+  save(:switch_to(id))
   show(:drill)
 }
 

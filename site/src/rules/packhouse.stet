@@ -72,6 +72,48 @@ pub fn Packhouse.new() -> Packhouse {
 
 pub fn Packhouse.current(self) -> read Sorter { @sorters[@at_belt] }
 
+// Everything that the page can do to what's saved.
+pub type Change =
+  | record(id: Int, judgement: Judgement, next_seed: u32)
+  | note_references_seen(id: Int)
+  | set_limits(Limits)
+  | switch_to(id: Int)
+  | add(name: Text, seed: u32)
+  | rename(id: Int, name: Text)
+  | clear_record(id: Int, seed: u32)
+  | remove(id: Int)
+
+// The sorter whose record this would erase, if it's that kind of change.
+pub spec fn Change.erased_id(self) -> Int? {
+  match self {
+    :clear_record(id, _) | :remove(id) => id
+    else => none
+  }
+}
+
+pub fn Packhouse.apply(edit self, change: Change) {
+  claim @keeps_records_of(old self, change.erased_id())
+  claim if change is :set_limits(limits) { identical(self, Packhouse { ..old self, limits }) }
+
+  match change {
+    :record(id, judgement, next_seed) => @record(id, judgement, next_seed)
+    :note_references_seen(id) => @note_references_seen(id)
+    :set_limits(limits) => @set_limits(limits)
+    :switch_to(id) => @switch_to(id)
+    :add(name, seed) => @add(name, seed)
+    :rename(id, name) => @rename(id, name)
+    :clear_record(id, seed) => @clear_record(id, seed)
+    :remove(id) => @remove(id)
+  }
+}
+
+// Whether everybody is still here with her choices, but for the one who may have been erased.
+pub spec fn Packhouse.keeps_records_of(self, before: Packhouse, erased_id: Int?) -> Bool {
+  every was in before.sorters {
+    erased_id == was.id or any now in @sorters { now.id == was.id and now.keeps_choices_of(was) }
+  }
+}
+
 pub fn Packhouse.set_limits(edit self, limits: Limits) {
   // Nobody's choices are erased or altered.
   claim identical(self, Packhouse { ..old self, limits })

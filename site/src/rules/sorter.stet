@@ -71,6 +71,19 @@ pub spec fn Sorter.follows_choice(
     and @history == before.history[max(0, before.history.size + 1 - history_size)..] + [judgement]
 }
 
+// Whether she still has every choice that she had. She may have made one more, which pushes out the
+// oldest if her history was full.
+pub spec fn Sorter.keeps_choices_of(self, before: Sorter) -> Bool {
+  added = @graded - before.graded
+  dropped = max(0, before.history.size + added - history_size)
+  0 <= added <= 1
+    and @history.size == before.history.size + added - dropped
+    and every at in dropped..before.history.size {
+      (now, was) = (@history[at - dropped], before.history[at])
+      (now.fruit, now.chosen, now.limits) == (was.fruit, was.chosen, was.limits)
+    }
+}
+
 pub fn Sorter.note_references_seen(edit self) {
   // It marks her latest choice, and changes nothing else.
   claim identical(self, Sorter { ..old self, history: @history })
