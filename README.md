@@ -26,16 +26,16 @@ only been tried in Chromium.
 
 ## The rules it keeps
 
-These are proved of the code in site/src/rules, for any call that returns. The proofs take the
-estimator's figures as given: whether those are right is only tested. So is that the page passes this
-code the right sorter and limits, and draws what it gives.
+These are proved of site/src/rules, advice.stet and words.stet, for any call that returns. The proofs
+take the estimator's figures as given: whether those are right is only tested. So is that the page
+passes this code the right sorter and limits, and draws what it gives.
 
 1. **An orange's true grade is the worst that any one defect gives it.** Nothing over an export limit
    is graded Export, and nothing within all the local limits is graded Juice.
 2. **An orange only counts for a defect if that defect alone decided it when she graded it, and both of
-   that defect's limits are now as they were then.** Any other orange, in any bin and at any point in
-   her history, changes nothing in that defect's assessment. The latest 60 such oranges always count,
-   whatever the other defects' limits are. One that's served for a single defect hasn't even a trace of
+   that defect's limits are now as they were then.** Her latest 60 of those always count, whatever
+   the other defects' limits are. Any other orange, in any bin and at any point in her history, changes
+   nothing in that defect's assessment. One that's served for a single defect hasn't even a trace of
    another.
 3. **No leaning is reported until she has judged three oranges on each side of that limit,** and a
    verdict always is while her latest oranges include those, whichever bins she chose. A warning of
@@ -125,7 +125,7 @@ These are only tested.
   sent them all down, the report says so. That line counts as found, but has no orange of its own, and
   isn't on the chart or the map.
 - **A drift** is three more misses one way than the other at one line, among her last twelve oranges
-  with that defect since its last references. Her latest orange has to be one of those misses.
+  that count for that defect since its last references. Her latest orange has to be one of those misses.
 - Scars and green are shares of the whole peel, and shape is how far the longest diameter exceeds the
   shortest. An orange that's exactly at a limit passes. Limits run from 1% to 25%, and the usual ones
   are made up for the drill, not taken from a trade standard.
@@ -147,7 +147,9 @@ These are only tested.
   Putting the limits back brings those back, while they're among the 300 that are kept. The belt favors
   whichever defect has the fewest oranges that count, so for a while it brings little else.
 - Records that were saved without their limits are taken as graded under those saved with them. A
-  release from before that can't read today's records, and sets them aside.
+  release from before that can't read today's records, and sets them aside, so close any tab that's
+  still running one.
+- A full record takes about 76 KB, so a browser's 5 MB holds some 65 of them.
 - A press is ignored if it's made before a new orange has been on the screen for 0.3 s.
 
 ## The code
