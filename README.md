@@ -20,9 +20,32 @@ only been tried in Chromium.
 - **Report.** Your six lines, what to work on, and the oranges behind them. A clear leaning shows
   after about three crates of twenty, and steadiness takes six or more. "See an example" shows a
   finished report.
-- **Limits.** What each limit looks like, and where the supervisor changes them. There's no password.
+- **Test.** A timed test of 78 oranges, which signs the sorter at the belt off for the line.
+- **Limits.** What each limit looks like, and where the supervisor changes them, with the test's pace
+  and pass mark. There's no password.
 - **Crew.** Each sorter on the device has her own record, which stays in the browser. "Drill"
   hands her the belt, in every tab, and "Report" leaves it with whoever has it.
+
+## The test
+
+- **Settings.** The pace is 3 to 15 whole seconds an orange, and usually 8. The pass mark is 50% to 100%
+  in fives, and usually 80%. Neither affects the drill.
+- **The oranges** are freshly shuffled and painted each time, whatever her record. Each defect has 24
+  of its own: 60%, 75%, 85%, 120%, 135% and 160% of each of its limits, twice each, which for scars and
+  green is once in a patch and once in spots. Each pair of defects has two more, in patches, with both at
+  75% of their export limits or of their local limits. Amounts round to a tenth of a percent, halves up.
+- **Taking it.** Until it ends, nothing on the page tells her an orange's amounts or grade, or whether
+  she was right. One that she doesn't answer in time is "Too slow", which isn't right, and which no
+  finding uses. Stopping, reloading or hiding the page abandons the test, and saves nothing. It keeps the
+  sorter and settings that it began with, and isn't saved if she's removed or started over meanwhile.
+- **She passes** exactly when her share right reaches the mark, both of all 78 and of each defect's own
+  24. The result's findings follow the report's rules, from that test's oranges and limits alone. It
+  prints on one page, with a line for the supervisor's signature.
+- **Her first test and her latest four are kept,** and her report opens them. "Start over" and "Remove"
+  erase them. Tests never change her drill, and neither drilling nor new settings change a result.
+- **Her standing** goes by her latest finished test. It's "Not tested" if there's none, and "Not passed"
+  if she failed it. It's "Signed off" if she passed it under the present limits, at the present pace or
+  faster, with scores that reach the present mark. Otherwise it's "Retest due", and says what changed.
 
 ## The rules it keeps
 
