@@ -1,9 +1,9 @@
 // How figures and findings are put into words.
-import ./rules/assessment { Finding, Leaning, LineReport, Steadiness }
+import ./rules/assessment { Assessment, Finding, Leaning, LineReport, Steadiness }
 import ./rules/drift { Drift }
 import ./rules/evidence { Sides, needed_per_side }
 import ./rules/fit { Estimate }
-import ./rules/grading { Defect, max_amount }
+import ./rules/grading { Defect, Grade, Line, max_amount }
 
 pub type Tone = waiting | unsure | good | leaning | wobbling
 
@@ -56,7 +56,7 @@ pub fn scatter(finding: Finding<Leaning>?) -> Verdict {
 pub fn line_sentence(report: LineReport) -> Text {
   if report.cutoff is none { return still_needed(report.sides) }
   limit = "The limit is {percent(report.limit)}."
-  if not report.sides.is_crossed() { return "{never_crossed(report.sides)} {limit}" }
+  if not report.sides.is_crossed() { return "{never_crossed(report.line, report.sides)} {limit}" }
   place = match report.figure() {
     some(cutoff) => "at about {percent(cutoff.best)}, {likely_range(cutoff, report.least)}"
     none => "too far out to measure, since only oranges from {percent(report.least)} to {percent(max_amount)} count"
@@ -88,16 +88,34 @@ fn still_needed(sides: Sides) -> Text {
   "Nothing is said until you've judged {needs.join(" and ")}."
 }
 
-fn never_crossed(sides: Sides) -> Text {
-  habit = if sides.kept == 0 { "sent every one down past" } else { "kept every one above" }
-  "You've {habit} this line, so there's no telling where you draw it."
+fn never_crossed(line: Line, sides: Sides) -> Text {
+  bins = Grade.all.filter(bin => line.keeps(bin) == (sides.kept > 0)).map(bin => bin.label)
+  "You've put every one in {bins.join(" or ")}, so there's no telling where you draw this line."
 }
 
-pub fn wobble_sentence(finding: Finding<Steadiness>?) -> Text {
-  wobble = finding?.estimate
+// A wobble is a ratio, so it's given as the amounts that it spans at one of her lines. If neither
+// has a figure, the export limit stands in.
+pub fn wobble_sentence(found: Assessment) -> Text {
+  wobble = found.wobble?.estimate
     else return "This waits until you've judged both sides of a line, and have kept one orange there and sent one down."
-  "Your calls waver until an orange is about {wobble.best}% clear of your own line (probably "
-    + "{wobble.low}% to {wobble.high}%). Steady is {assessment.widest_steady_wobble}% or less."
+  report = [found.export, found.local].first_where(it => it.figure() is not none) else found.export
+  (middle, opening) = match report.figure() {
+    some(own) =>
+      (own.best, "Around your {report.line.name} line of {percent(own.best)}, your calls")
+    none =>
+      (report.limit, "If your line were at the limit of {percent(report.limit)}, your calls would")
+  }
+
+  "{opening} waver from about {span(middle, wobble.best)} {measure(found.evidence.defect)} "
+    + "(probably at least {span(middle, wobble.low)}, and at most {span(middle, wobble.high)}). "
+    + "Steady is {span(middle, assessment.widest_steady_wobble)}, or narrower."
+}
+
+// The ends are rounded outward, so that a small line's don't meet. One that's too far out to
+// measure is left open.
+fn span(middle: Int, wobble: Int) -> Text {
+  (low, high) = (100 * middle / (100 + wobble), (middle * (100 + wobble)).ceil_div(100))
+  "{percent(low)} to {if high > max_amount { "over " } else { "" }}{percent(min(high, max_amount))}"
 }
 
 pub fn scatter_sentence(finding: Finding<Leaning>?) -> Text {

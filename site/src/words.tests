@@ -1,3 +1,8 @@
+import ./rules/assessment { assess }
+import ./rules/grading { usual_limits }
+import ./rules/pretend { example_sorter }
+import ./rules/samples { Bins }
+
 test percent {
   0   => "0.0%"
   7   => "0.7%"
@@ -13,15 +18,43 @@ test "the effect of spots is given as a change from one patch" {
   expect on_spots(70, :strict).starts_with("You allow about 30% less in spots than in one patch.")
 }
 
-test "a wobble is given with its range" {
-  estimate = Estimate { low: 25, best: 40, high: 70 }
-  expect wobble_sentence(Finding { estimate, verdict: Steadiness.inconsistent })
-    .contains("about 40% clear of your own line (probably 25% to 70%). Steady is 20% or less.")
+test span {
+  30, 92  => "1.5% to 5.8%"
+  10, 4   => "0.9% to 1.1%"
+  625, 20 => "52.0% to 75.0%"
+  626, 20 => "52.1% to over 75.0%"
 }
 
-test "someone who has sent everything down is told why there's no line" {
-  sides = Sides { within: 3, over: 3, kept: 0, sent_down: 6 }
-  expect never_crossed(sides).starts_with("You've sent every one down past this line")
+test "a wobble is given in amounts, with its range" {
+  found = assess(example_sorter(usual_limits).history, usual_limits, :green)
+  expect (found.export.figure()?.best, found.wobble?.estimate)
+    == (some(50), some(Estimate { low: 55, best: 92, high: 126 }))
+  expect wobble_sentence(found)
+    == "Around your export line of 5.0%, your calls waver from about 2.6% to 9.6% of the peel green "
+      + "(probably at least 3.2% to 7.8%, and at most 2.2% to 11.3%). "
+      + "Steady is 4.1% to 6.0%, or narrower."
+}
+
+test "a wobble is given at her local line if only that has a figure, or else at the limit" {
+  never_exports = Bins { export: [], local: [20, 24, 28, 90, 95, 98], juice: [102, 105, 110] }
+  expect wobble_sentence(assess(never_exports.in_both_patterns(), usual_limits, :scar))
+    .starts_with("Around your local line of 10.0%, your calls waver from about ")
+
+  far_out = Bins { export: [20, 24, 28, 300, 500, 700, 750, 750], local: [] }.in_both_patterns()
+    + samples.judged(:scar, [300], :local)
+  expect wobble_sentence(assess(far_out, usual_limits, :scar))
+    .starts_with("If your line were at the limit of 3.0%, your calls would waver from about ")
+}
+
+test "someone who has never crossed a line is told which bins she used" {
+  (line, kept, bins) = each(
+    (Line.export, 6, "Export"),
+    (Line.export, 0, "Local or Juice"),
+    (Line.local, 6, "Export or Local"),
+    (Line.local, 0, "Juice"),
+  )
+  sides = Sides { within: 3, over: 3, kept, sent_down: 6 - kept }
+  expect never_crossed(line, sides).starts_with("You've put every one in {bins}, so")
 }
 
 fn range_of(low: Int, high: Int) -> Text { likely_range(Estimate { low, best: 100, high }, 8) }

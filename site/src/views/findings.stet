@@ -38,7 +38,7 @@ pub view Findings(found: Assessment, outdated: Size) {
         <Part
           title="Steadiness"
           verdict={words.steadiness(found.wobble)}
-          text={words.wobble_sentence(found.wobble)}
+          text={words.wobble_sentence(found)}
         />
         if defect.can_scatter {
           <Part

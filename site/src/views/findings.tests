@@ -23,8 +23,8 @@ test "someone who exports everything is too lenient, with advice and references 
   tab.click(role(:tab, "Report"))
   expect scar_tags(tab) == ["Too lenient", "Too lenient", "Too early", "Too early"]
   expect tab.texts(css("#findings-scar .part p"))[..2] == [
-    "You've kept every one above this line, so there's no telling where you draw it. The limit is 3.0%.",
-    "You've kept every one above this line, so there's no telling where you draw it. The limit is 10.0%.",
+    "You've put every one in Export, so there's no telling where you draw this line. The limit is 3.0%.",
+    "You've put every one in Export or Local, so there's no telling where you draw this line. The limit is 10.0%.",
   ]
   expect figures_drawn(tab) == 0 and tab.count(css(".marker")) == 0
   expect advice(tab)
@@ -43,7 +43,7 @@ test "someone who juices everything is too strict, with advice but no figures" {
   tab = open_report(judged(:scar, [12, 16, 20, 40, 50, 60, 120, 150, 200], :juice))
   expect scar_tags(tab) == ["Too strict", "Too strict", "Too early", "Too early"]
   expect tab.texts(css("#findings-scar .part p"))[0]
-    == "You've sent every one down past this line, so there's no telling where you draw it. The limit is 3.0%."
+    == "You've put every one in Local or Juice, so there's no telling where you draw this line. The limit is 3.0%."
   expect figures_drawn(tab) == 0
   expect advice(tab)
     == ["Too strict on scars, at the export line", "Too strict on scars, at the local line"]

@@ -16,7 +16,7 @@ fn place(tab: BrowserTab, marker: Str) -> (F64, F64) {
 test "each leaning gets its own advice, and its place on the map" {
   tab = open_report(sharp_on_scars)
   expect tab.texts(css(".advice li")) == [
-    "Too strict on scars, at the export line Fruit that's fit for Export is going to Local. Let a little more through.",
+    "Too strict on scars, at the export line Fruit that's fit for Export is going to Local. Let it through, right up to the limit.",
     "Too lenient on scars, at the local line Fruit that belongs in Juice is passing as Local. Draw the line sooner.",
   ]
 
