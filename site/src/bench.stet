@@ -3,8 +3,9 @@ import storage
 import ./rules/assessment { assess }
 import ./rules/drift { find_drift }
 import ./rules/evidence { Judgement }
-import ./rules/grading { Defect, Grade, Limits }
+import ./rules/grading { Defect, Grade }
 import ./rules/packhouse { Change, Packhouse }
+import ./rules/settings { Settings }
 
 // A press that comes sooner than this is the second half of a double click. She hasn't seen the
 // new orange yet, so it mustn't count as her opinion of it.
@@ -27,6 +28,7 @@ fn save(change: Change) { @store.change(house => house.apply(change)) }
 
 pub live is_unreadable = @store.is_unreadable
 pub live limits = @store.value.limits
+pub live settings = @store.value.settings()
 pub live crew = @store.value.sorters
 pub live sorter = @store.value.current()
 pub live on_belt = @sorter.on_belt(@limits)
@@ -79,7 +81,7 @@ pub fn show(chosen: Screen) { (@screen, @picked_id) = (chosen, none) }
 
 pub fn show_report(id: Int) { (@screen, @picked_id) = (:report, id) }
 
-pub fn set_limits(chosen: Limits) { save(:set_limits(chosen)) }
+pub fn set_settings(chosen: Settings) { save(:set_settings(chosen)) }
 
 pub fn add_sorter(name: Str) { save(:add(name, new_seed())) }
 

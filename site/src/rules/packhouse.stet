@@ -1,8 +1,9 @@
-// Everything that's saved: the supervisor's limits, and the sorters who share this device.
+// Everything that's saved: the supervisor's settings, and the sorters who share this device.
 import json { Json }
 import unicode
 import ./evidence { Judgement }
 import ./grading { Limits, usual_limits }
+import ./settings { Pace, PassMark, Settings, usual_settings }
 import ./sorter { Name, Sorter, SorterV1 }
 
 pub type NameProblem = blank | too_long | taken
@@ -11,6 +12,8 @@ pub const longest_name = 20
 
 pub type Packhouse {
   pub readonly limits: Limits,
+  pace: Pace = usual_settings.pace,
+  pass_mark: PassMark = usual_settings.pass_mark,
   pub readonly sorters: List<Sorter>,
   at_belt: Int,  // The position of the sorter who is drilling.
   next_id: Int,
@@ -72,11 +75,15 @@ pub fn Packhouse.new() -> Packhouse {
 
 pub fn Packhouse.current(self) -> read Sorter { @sorters[@at_belt] }
 
+pub fn Packhouse.settings(self) -> Settings {
+  Settings { limits: @limits, pace: @pace, pass_mark: @pass_mark }
+}
+
 // Everything that the page can do to what's saved.
 pub type Change =
   | record(id: Int, judgement: Judgement, next_seed: u32)
   | note_references_seen(id: Int)
-  | set_limits(Limits)
+  | set_settings(Settings)
   | switch_to(id: Int)
   | add(name: Text, seed: u32)
   | rename(id: Int, name: Text)
@@ -93,12 +100,13 @@ pub spec fn Change.erased_id(self) -> Int? {
 
 pub fn Packhouse.apply(edit self, change: Change) {
   claim @keeps_records_of(old self, change.erased_id())
-  claim if change is :set_limits(limits) { identical(self, Packhouse { ..old self, limits }) }
+  claim @settings() == if change is :set_settings(chosen) { chosen } else { old @settings() }
+  claim if change is :set_settings(_) { @differs_only_in_settings(old self) }
 
   match change {
     :record(id, judgement, next_seed) => @record(id, judgement, next_seed)
     :note_references_seen(id) => @note_references_seen(id)
-    :set_limits(limits) => @set_limits(limits)
+    :set_settings(chosen) => @set_settings(chosen)
     :switch_to(id) => @switch_to(id)
     :add(name, seed) => @add(name, seed)
     :rename(id, name) => @rename(id, name)
@@ -114,11 +122,15 @@ pub spec fn Packhouse.keeps_records_of(self, before: Packhouse, erased_id: Int?)
   }
 }
 
-pub fn Packhouse.set_limits(edit self, limits: Limits) {
-  // Nobody's choices are erased or altered.
-  claim identical(self, Packhouse { ..old self, limits })
+pub fn Packhouse.set_settings(edit self, chosen: Settings) {
+  // Nobody's record is erased or altered.
+  claim @settings() == chosen and @differs_only_in_settings(old self)
 
-  @limits = limits
+  (@limits, @pace, @pass_mark) = (chosen.limits, chosen.pace, chosen.pass_mark)
+}
+
+spec fn Packhouse.differs_only_in_settings(self, before: Packhouse) -> Bool {
+  identical(self, Packhouse { ..before, limits: @limits, pace: @pace, pass_mark: @pass_mark })
 }
 
 // Whether everything is as it was, but for the sorter with this id.

@@ -45,4 +45,6 @@ test "saved text reads back, unless it breaks a rule" {
   expect json.try_decode<Packhouse>(text.replace(`"export":30`, `"export":101`)) is none
   expect json.try_decode<Packhouse>(text.replace(`"id":3`, `"id":2`)) is none
   expect json.try_decode<Packhouse>(text.replace(`"next_id":4`, `"next_id":3`)) is none
+  expect json.try_decode<Packhouse>(text.replace(`"pace":8`, `"pace":2`)) is none
+  expect json.try_decode<Packhouse>(text.replace(`"pass_mark":80`, `"pass_mark":81`)) is none
 }

@@ -13,3 +13,5 @@ h3 { font-size: 1.3rem }
   grid-template-columns: repeat(2, minmax(0, 1fr));
   margin-inline: -0.6rem;
 }
+
+.exam-settings { gap: 0.4rem }

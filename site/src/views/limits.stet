@@ -1,29 +1,35 @@
-// Shows the supervisor's limits as oranges, and lets her change them.
+// Shows the supervisor's limits as oranges, and lets her change them and the test's settings.
 import widgets/range_slider { Range }
 import ../bench
-import ../rules/grading { Allowance, Defect, Limits, Line, usual_limits }
+import ../rules/grading { Allowance, Defect, Limits, Line }
+import ../rules/settings { Pace, PassMark, Settings, usual_settings }
 import ./specimen { PatternSwitch, Specimen }
 
-// The sliders' positions, one for each defect, in whole percents. They're kept here, and not in the
-// view, so that a look at another screen doesn't lose them.
-var draft: List<Range>? = none
+// `ranges` has the sliders' positions, one for each defect, in whole percents.
+data Draft { ranges: List<Range>, pace: Pace, pass_mark: PassMark }
 
-live shown = @draft.map(ranges => to_limits(ranges)) else bench.limits
+// It's kept here, and not in the view, so that a look at another screen doesn't lose it.
+var draft: Draft? = none
 
-fn to_ranges(limits: Limits) -> List<Range> {
-  Defect.all.map(defect => Range {
-    low: limits.at(defect, :export) / 10,
-    high: limits.at(defect, :local) / 10,
+live shown = @draft.map(it => it.settings()) else bench.settings
+
+fn Draft.new(from: Settings) -> Draft {
+  ranges = Defect.all.map(defect => Range {
+    low: from.limits.at(defect, :export) / 10,
+    high: from.limits.at(defect, :local) / 10,
   })
+
+  Draft { ranges, pace: from.pace, pass_mark: from.pass_mark }
 }
 
-fn to_limits(ranges: [Range]) -> Limits {
-  allowances = ranges.map(range => Allowance { export: 10 * range.low, local: 10 * range.high })
-  Limits { scar: allowances[0], green: allowances[1], shape: allowances[2] }
+fn Draft.settings(self) -> Settings {
+  allowances = @ranges.map(range => Allowance { export: 10 * range.low, local: 10 * range.high })
+  limits = Limits { scar: allowances[0], green: allowances[1], shape: allowances[2] }
+  Settings { limits, pace: @pace, pass_mark: @pass_mark }
 }
 
 fn start_draft() {
-  @draft = to_ranges(bench.limits)
+  @draft = Draft(bench.settings)
   Window.focus("save-limits")
 }
 
@@ -33,7 +39,7 @@ fn end_draft() {
 }
 
 fn save_draft() {
-  bench.set_limits(@shown)
+  bench.set_settings(@shown)
   end_draft()
 }
 
@@ -60,7 +66,7 @@ pub view LimitsScreen() {
               <Specimen
                 fruit={grading.specimen(
                   defect,
-                  @shown.at(defect, line),
+                  @shown.limits.at(defect, line),
                   is_scattered: @is_scattered and defect.can_scatter,
                 )}
                 defect={defect}
@@ -68,20 +74,21 @@ pub view LimitsScreen() {
               />
             }
           </div>
-          if @draft is some(ranges) {
+          if @draft is some(edited) {
             <range_slider.Slider
               aria-label="Limits for {defect.label}"
               low_label="{defect.label}, export limit in percent"
               high_label="{defect.label}, local limit in percent"
               min={grading.min_limit / 10}
               max={grading.max_limit / 10}
-              value={edit ranges[i]}
+              value={edit edited.ranges[i]}
             />
           }
           <p class="muted">{explanation(defect)}</p>
         </section>
       }
     </div>
+    <ExamSettings/>
     <footer class="row">
       if @draft is none {
         <button class="primary" on.click={bench.show(:drill)}>"Go to the belt"</button>
@@ -90,7 +97,7 @@ pub view LimitsScreen() {
       } else {
         <button id="save-limits" class="primary" on.click={save_draft()}>"Save the limits"</button>
         <button on.click={end_draft()}>"Cancel"</button>
-        <button class="ghost" on.click={@draft = to_ranges(usual_limits)}>
+        <button class="ghost" on.click={@draft = Draft(usual_settings)}>
           "Use the usual ones"
         </button>
         <span class="muted">
@@ -101,6 +108,38 @@ pub view LimitsScreen() {
       }
     </footer>
   </div>
+}
+
+view ExamSettings() {
+  <section class="panel exam-settings">
+    <h3>"The test"</h3>
+    if @draft is some(edited) {
+      <div class="row">
+        <label>
+          "Pace"
+          <select value={edit edited.pace}>
+            for seconds in settings.fastest_pace..=settings.slowest_pace {
+              <option value="{seconds}">"{seconds} s an orange"</option>
+            }
+          </select>
+        </label>
+        <label>
+          "Pass mark"
+          <select value={edit edited.pass_mark}>
+            for mark in settings.lowest_mark..=100 by settings.mark_step {
+              <option value="{mark}">"{mark}%"</option>
+            }
+          </select>
+        </label>
+      </div>
+    } else {
+      <p>"The pace is {@shown.pace} s an orange, and the pass mark is {@shown.pass_mark}%."</p>
+    }
+    <p class="muted">
+      "Neither affects the drill. A sorter who is signed off is due a retest if any limit changes, if "
+      "the pace is made faster than she was tested at, or if the mark is raised past her scores."
+    </p>
+  </section>
 }
 
 table explanation(defect: Defect) -> Str {

@@ -155,3 +155,40 @@ test "going back to the usual limits changes nothing else, and nothing at all un
   expect saved(tab).limits == usual_limits and saved(tab).sorters == before.sorters
   expect saved(tab).sorters.map(it => "{it.name} {it.history.size}") == ["Guest 3", "Ana 3"]
 }
+
+fn pace_and_mark(tab: BrowserTab) -> Text { tab.texts(css(".exam-settings p"))[0] }
+
+test "the pace and the pass mark are saved with the limits, and leave the drill alone" {
+  tab = open_after(judged(:scar, [20, 40, 120], :local))
+  (before, orange) = (saved(tab), drills.on_belt(tab))
+  tab.click("Limits")
+  expect pace_and_mark(tab) == "The pace is 8 s an orange, and the pass mark is 80%."
+
+  for button in ["Cancel", "Save the limits"] {
+    expect saved(tab) == before
+    tab.click("Change the limits")
+    tab.type("Pace", "3 s an orange")
+    tab.type("Pass mark", "100%")
+    tab.click(button)
+  }
+
+  tab.reload()
+  tab.click("Limits")
+  expect pace_and_mark(tab) == "The pace is 3 s an orange, and the pass mark is 100%."
+  expect saved(tab).sorters == before.sorters and drills.on_belt(tab) == orange
+
+  // A change to a limit keeps them, and the usual ones are brought back together.
+  set_limit(tab, "Scars, export", 5)
+  expect pace_and_mark(tab) == "The pace is 3 s an orange, and the pass mark is 100%."
+  for button in ["Change the limits", "Use the usual ones", "Save the limits"] { tab.click(button) }
+  expect saved(tab) == before
+}
+
+test "the pace runs from 3 s to 15 s, and the mark from 50% to 100% in fives" {
+  tab = open_after([])
+  tab.click("Limits")
+  tab.click("Change the limits")
+  choices = tab.texts(css("option")).map(it => it.replace(" s an orange", ""))
+  expect choices.join(" ")
+    == "3 4 5 6 7 8 9 10 11 12 13 14 15 50% 55% 60% 65% 70% 75% 80% 85% 90% 95% 100%"
+}
