@@ -1,0 +1,58 @@
+// The oranges of a test. They follow from the limits and a seed, and never from her record.
+//
+// A saved test keeps only its seed, so what a seed gives must never change. paper.tests pins it.
+import random
+import ./grading { Amount, Defect, Fruit, Limit, Limits, Line }
+
+pub const paper_size = 78
+
+// A percentage of a limit.
+type Share = Int where 60 <= it <= 160
+
+pub fn paper(limits: Limits, seed: u32) -> List<Fruit> {
+  claim result.size == 78
+
+  // Each defect has 24 of its own, whatever the limits are.
+  claim every defect: Defect { result.count(it => limits.sole_defect(it) == defect) == 24 }
+
+  var rng = random.new(seed)
+  var oranges = own_oranges(limits, :scar)
+    + own_oranges(limits, :green)
+    + own_oranges(limits, :shape)
+    + mixed_oranges(limits, :export)
+    + mixed_oranges(limits, :local)
+  rng.shuffle(edit oranges)
+  for edit orange in oranges { orange.seed = u32.wrap(rng.next()) }
+
+  oranges
+}
+
+fn own_oranges(limits: Limits, defect: Defect) -> List<Fruit> {
+  around(limits, defect, :export, false)
+    + around(limits, defect, :export, defect.can_scatter)
+    + around(limits, defect, :local, false)
+    + around(limits, defect, :local, defect.can_scatter)
+}
+
+// Three within one limit and three over it, with no other defect.
+fn around(limits: Limits, defect: Defect, line: Line, is_scattered: Bool) -> List<Fruit> {
+  shares: List<Share> = [60, 75, 85, 120, 135, 160]
+  shares.map(
+    share => Fruit { is_scattered }.having(defect, share_of(limits.at(defect, line), share))
+  )
+}
+
+// One for each pair of defects. Both are within this line, so they catch someone who adds them up.
+fn mixed_oranges(limits: Limits, line: Line) -> List<Fruit> {
+  scar = share_of(limits.at(:scar, line), 75)
+  green = share_of(limits.at(:green, line), 75)
+  shape = share_of(limits.at(:shape, line), 75)
+  [Fruit { scar, green }, Fruit { scar, shape }, Fruit { green, shape }]
+}
+
+fn share_of(limit: Limit, share: Share) -> Amount {
+  // It's the nearest tenth of a percent, and a half goes up.
+  claim -50 < 100 * result - limit * share <= 50
+
+  (limit * share + 50) / 100
+}
