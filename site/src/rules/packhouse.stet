@@ -2,9 +2,10 @@
 import json { Json }
 import unicode
 import ./evidence { Judgement }
+import ./exam { Exam }
 import ./grading { Limits, usual_limits }
 import ./settings { Pace, PassMark, Settings, usual_settings }
-import ./sorter { Name, Sorter, SorterV1 }
+import ./sorter { Name, RecordId, Sorter, SorterV1 }
 
 pub type NameProblem = blank | too_long | taken
 
@@ -83,6 +84,7 @@ pub fn Packhouse.settings(self) -> Settings {
 pub type Change =
   | record(id: Int, judgement: Judgement, next_seed: u32)
   | note_references_seen(id: Int)
+  | keep_exam(RecordId, Exam)
   | set_settings(Settings)
   | switch_to(id: Int)
   | add(name: Text, seed: u32)
@@ -100,12 +102,28 @@ pub spec fn Change.erased_id(self) -> Int? {
 
 pub fn Packhouse.apply(edit self, change: Change) {
   claim @keeps_records_of(old self, change.erased_id())
+
+  // Only a finished test of her own, or erasing her record, changes anybody's results.
+  claim every was in old @sorters {
+    change.erased_id() == was.id or any now in @sorters {
+      now.record_id() == was.record_id()
+        and if change is :keep_exam(owner, exam) and owner == was.record_id() {
+          now.results.follows(was.results, exam)
+        } else {
+          now.results == was.results
+        }
+    }
+  }
+
+  // A test never changes anybody's drill.
+  claim if change is :keep_exam(_, _) { @differs_only_in_results(old self) }
   claim @settings() == if change is :set_settings(chosen) { chosen } else { old @settings() }
   claim if change is :set_settings(_) { @differs_only_in_settings(old self) }
 
   match change {
     :record(id, judgement, next_seed) => @record(id, judgement, next_seed)
     :note_references_seen(id) => @note_references_seen(id)
+    :keep_exam(owner, exam) => @keep_exam(owner, exam)
     :set_settings(chosen) => @set_settings(chosen)
     :switch_to(id) => @switch_to(id)
     :add(name, seed) => @add(name, seed)
@@ -169,6 +187,28 @@ pub fn Packhouse.note_references_seen(edit self, id: Int) {
   @sorters[position].note_references_seen()
 }
 
+// If she has been removed or started over since the test began, it isn't kept.
+pub fn Packhouse.keep_exam(edit self, owner: RecordId, exam: Exam) {
+  claim @differs_only_in_results(old self)
+  claim every at, was in old @sorters {
+    now = @sorters[at]
+    if was.record_id() == owner {
+      now.results.follows(was.results, exam)
+    } else {
+      identical(now, was)
+    }
+  }
+
+  position = @sorters.find_where(it => it.record_id() == owner) else return
+  @sorters[position].keep_exam(exam)
+}
+
+spec fn Packhouse.differs_only_in_results(self, before: Packhouse) -> Bool {
+  identical(self, Packhouse { ..before, sorters: @sorters })
+    and @sorters.size == before.sorters.size
+    and every at, was in before.sorters { @sorters[at].differs_only_in_results(was) }
+}
+
 pub fn Packhouse.switch_to(edit self, id: Int) {
   claim identical(self, Packhouse { ..old self, at_belt: @at_belt })
   claim if @sorters.any(it => it.id == id) { @current().id == id } else { @at_belt == old @at_belt }
@@ -183,9 +223,10 @@ pub fn Packhouse.add(edit self, typed: Str, seed: u32) {
       and @sorters == old @sorters + [added]
       and added.id == old @next_id
       and added.graded == 0
+      and added.results.kept.is_empty()
   }
 
-  claim @limits == old @limits and @at_belt == old @at_belt
+  claim @settings() == old @settings() and @at_belt == old @at_belt
 
   name = @check_name(typed, none)
   @sorters.push(Sorter(@next_id, name, seed))
@@ -199,7 +240,8 @@ pub fn Packhouse.rename(edit self, id: Int, typed: Str) {
   // She keeps her own record too, and the orange that she was about to grade.
   claim every at, was in old @sorters {
     now = @sorters[at]
-    (now.history, now.graded, now.next_seed) == (was.history, was.graded, was.next_seed)
+    (now.history, now.graded, now.next_seed, now.results)
+      == (was.history, was.graded, was.next_seed, was.results)
   }
 
   name = @check_name(typed, id)
@@ -211,11 +253,19 @@ pub fn Packhouse.clear_record(edit self, id: Int, seed: u32) {
   claim @differs_only_in(id, old self)
   claim every at, was in old @sorters {
     now = @sorters[at]
-    now.name == was.name and if was.id == id { now.history.is_empty() and now.graded == 0 }
+    now.name == was.name
+      and if was.id == id {
+        now.history.is_empty() and now.graded == 0 and now.results.kept.is_empty()
+      }
+  }
+
+  // A test that she had begun no longer has a record to go on.
+  claim every was in old @sorters {
+    was.id != id or every now in @sorters { now.record_id() != was.record_id() }
   }
 
   position = @position_of(id) else return
-  @sorters[position] = Sorter(id, @sorters[position].name, seed)
+  @sorters[position] = @sorters[position].started_over(seed)
 }
 
 // The last sorter can't be removed.
@@ -226,7 +276,7 @@ pub fn Packhouse.remove(edit self, id: Int) {
     @sorters == (old @sorters).filter(it => it.id != id)
   }
 
-  claim @limits == old @limits and @next_id == old @next_id
+  claim @settings() == old @settings() and @next_id == old @next_id
 
   // Removing somebody else doesn't hand the belt to another person.
   claim if old @current().id != id { @current() == old @current() }

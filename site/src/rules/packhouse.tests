@@ -1,3 +1,7 @@
+import ./candidates { Candidate }
+import ./grading { Fruit }
+import ./samples { limits_of }
+
 fn with_crew() -> Packhouse {
   var house = Packhouse()
   house.add(" Ana ", 1)
@@ -47,4 +51,55 @@ test "saved text reads back, unless it breaks a rule" {
   expect json.try_decode<Packhouse>(text.replace(`"next_id":4`, `"next_id":3`)) is none
   expect json.try_decode<Packhouse>(text.replace(`"pace":8`, `"pace":2`)) is none
   expect json.try_decode<Packhouse>(text.replace(`"pass_mark":80`, `"pass_mark":81`)) is none
+}
+
+fn Packhouse.tests_kept(self) -> List<Int> { @sorters.map(it => Int(it.results.kept.size)) }
+
+test "a test goes on the record that it began with, or on none" {
+  var house = with_crew()
+  (ana, exam) = (house.sorters[1].record_id(), Candidate.right.sit())
+  house.rename(2, "Anna")
+  house.keep_exam(ana, exam)
+  expect house.tests_kept() == [0, 1, 0]
+
+  if each(false, true) { house.remove(2) } else { house.clear_record(2, 5) }
+  house.add("Ana", 6)
+  before = house
+  house.keep_exam(ana, exam)
+  expect house == before and house.tests_kept().sum() == 0
+}
+
+test "a saved test reads back, unless it's short of an answer" {
+  var house = with_crew()
+  house.keep_exam(house.current().record_id(), Candidate.asleep.sit())
+  text = json.encode(house)
+  expect json.try_decode<Packhouse>(text) == house
+  expect json.try_decode<Packhouse>(text.replace("[null,", "[")) is none
+  expect json.try_decode<Packhouse>(text.replace(`"finished":1`, `"finished":2`)) is none
+}
+
+test "forty full records with five tests each take well under a browser's 5 MB" {
+  // Every figure is as long as it can be.
+  (limits, seed) = (limits_of(250, 250), u32.max_value())
+  fruit = Fruit { scar: 750, green: 750, shape: 750, seed }
+  exam = Candidate.right.sit(settings: Settings { limits, pace: 15, pass_mark: 100 }, seed: seed)
+  var house = Packhouse()
+  for number in 10..50 {
+    house.add("{"橙".repeat(18)}{number}", seed)
+    owner = house.sorters[house.sorters.size - 1].record_id()
+    for _ in 0..300 {
+      house.record(
+        owner.sorter_id,
+        Judgement { fruit, chosen: :export, limits, took_ms: 3_600_000 },
+        seed,
+      )
+    }
+
+    for _ in 0..5 {
+      house.keep_exam(owner, Exam { ..exam, answers: List.filled(78, some(:export)) })
+    }
+  }
+
+  expect house.sorters[1..].all(it => it.history.size == 300 and it.results.kept.size == 5)
+  expect json.encode(house).size < 3_500_000
 }

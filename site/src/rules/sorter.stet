@@ -1,7 +1,9 @@
 // One person's record of grading.
 import json { Json }
 import ./evidence { Judgement }
+import ./exam { Exam }
 import ./grading { Fruit, Grade, Limits }
+import ./results { Results }
 import ./serving
 
 // Oranges come in crates, which give a drill with no end somewhere to pause.
@@ -19,6 +21,8 @@ pub type Sorter {
   pub readonly next_seed: u32,
   pub readonly history: List<Judgement> = [],  // Her latest oranges, oldest first.
   pub readonly graded: Int = 0,                // How many she has graded in all.
+  pub readonly results: Results = Results(),
+  restarts: Int = 0,  // How many times she has been started over.
 }
   claim @history.size <= history_size and @history.size <= @graded
 
@@ -26,6 +30,26 @@ pub Sorter is Json
 
 pub fn Sorter.new(id: Int, take name: Name, seed: u32) -> Sorter {
   Sorter { id, name, next_seed: seed }
+}
+
+// Names one sorter's record, until she's started over.
+pub data RecordId { sorter_id: Int, restarts: Int }
+
+pub fn Sorter.record_id(self) -> RecordId { RecordId { sorter_id: @id, restarts: @restarts } }
+
+pub fn Sorter.started_over(self, seed: u32) -> Sorter {
+  Sorter { id: @id, name: @name, next_seed: seed, results: Results(), restarts: @restarts + 1 }
+}
+
+pub fn Sorter.keep_exam(edit self, exam: Exam) {
+  claim @results.follows(old @results, exam) and @differs_only_in_results(old self)
+
+  @results.add(exam)
+}
+
+// Whether her drill, and all else but her tests, is as it was.
+pub spec fn Sorter.differs_only_in_results(self, before: Sorter) -> Bool {
+  identical(self, Sorter { ..before, results: @results })
 }
 
 pub fn Sorter.on_belt(self, limits: Limits) -> Fruit { serving.serve(@history, limits, @next_seed) }
@@ -65,7 +89,7 @@ pub spec fn Sorter.follows_choice(
   next_seed: u32,
 ) -> Bool {
   if judgement.fruit.seed != before.next_seed { return identical(self, before) }
-  (@id, @name) == (before.id, before.name)
+  (@record_id(), @name, @results) == (before.record_id(), before.name, before.results)
     and @graded == before.graded + 1
     and @next_seed == next_seed
     and @history == before.history[max(0, before.history.size + 1 - history_size)..] + [judgement]
