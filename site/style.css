@@ -49,6 +49,7 @@ h3 { font-size: 1.1rem }
 .tone-good { --tone: var(--success); --tone-soft: var(--success-soft) }
 .tone-leaning { --tone: var(--primary-text); --tone-soft: light-dark(#ffe9d2, #43260e) }
 .tone-wobbling { --tone: light-dark(#6a3fb5, #c4a8f5); --tone-soft: light-dark(#eee6fc, #322650) }
+.tone-failed { --tone: var(--destructive); --tone-soft: var(--destructive-soft) }
 
 .tag {
   display: inline-block;

@@ -4,8 +4,9 @@ import ./rules/drift { Drift }
 import ./rules/evidence { Sides, needed_per_side }
 import ./rules/fit { Estimate }
 import ./rules/grading { Defect, Grade, Line, max_amount }
+import ./rules/standing { Reason, Standing }
 
-pub type Tone = waiting | unsure | good | leaning | wobbling
+pub type Tone = waiting | unsure | good | leaning | wobbling | failed
 
 pub data Verdict { label: Text, tone: Tone }
 
@@ -158,4 +159,28 @@ table kind(defect: Defect) -> Str {
   :scar  => "scars"
   :green => "green patches"
   :shape => "an odd shape"
+}
+
+pub fn standing_label(found: Standing) -> Verdict {
+  claim (result.label == "Not tested") == (found == :not_tested)
+  claim (result.label == "Not passed") == (found == :not_passed)
+  claim (result.label == "Signed off") == (found == :signed_off)
+  claim (result.label == "Retest due") == (found is :retest_due(_))
+
+  match found {
+    :not_tested => Verdict { label: "Not tested", tone: :waiting }
+    :not_passed => Verdict { label: "Not passed", tone: :failed }
+    :signed_off => Verdict { label: "Signed off", tone: :good }
+    :retest_due(_) => Verdict { label: "Retest due", tone: :leaning }
+  }
+}
+
+pub fn reason_sentence(reason: Reason) -> Text {
+  match reason {
+    :limit(defect, line, was, now) =>
+      "The {line.name} limit for {noun(defect)} has gone from {percent(was)} to {percent(now)}."
+    :pace(was, now) => "The pace has gone from {was} s to {now} s."
+    :pass_mark(was, now) =>
+      "The pass mark has gone from {was}% to {now}%, which that test doesn't reach."
+  }
 }

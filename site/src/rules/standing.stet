@@ -1,0 +1,69 @@
+// Whether a sorter is ready for the line. It's never saved, so it follows the present settings.
+import ./exam { Exam }
+import ./grading { Defect, Limit, Line }
+import ./results { Results }
+import ./settings { Pace, PassMark, Settings }
+
+pub type Standing = not_tested | not_passed | signed_off | retest_due(List<Reason>)
+
+// A change since her test, which that test doesn't meet.
+pub type Reason =
+  | limit(defect: Defect, line: Line, was: Limit, now: Limit)
+  | pace(was: Pace, now: Pace)
+  | pass_mark(was: PassMark, now: PassMark)
+
+pub fn standing(results: Results, now: Settings) -> Standing {
+  claim (result == :not_tested) == (results.finished == 0)
+  claim if results.kept.last() is some(latest) {
+    passed = latest.has_share_right(latest.settings.pass_mark)
+    (result == :not_passed) == not passed
+      and (result == :signed_off)
+        == (passed
+          and latest.settings.limits == now.limits
+          and latest.settings.pace <= now.pace
+          and latest.has_share_right(now.pass_mark))
+  }
+
+  // A retest comes with every reason for it, and with no other.
+  claim if result is :retest_due(reasons) {
+    not reasons.is_empty()
+      and results.kept.last() is some(latest)
+      and every reason: Reason { reasons.has(reason) == is_true_of(reason, latest, now) }
+  }
+
+  // Whatever she was tested under, nobody is signed off on answers that would fail today.
+  claim if result == :signed_off {
+    results.kept.last() is some(latest)
+      and Exam { ..latest, settings: now }.has_share_right(now.pass_mark)
+  }
+
+  exam = results.latest() else return :not_tested
+  if not exam.is_passed() { return :not_passed }
+  found = reasons_to_retest(exam, now)
+  if found.is_empty() { :signed_off } else { :retest_due(found) }
+}
+
+spec fn is_true_of(reason: Reason, exam: Exam, present: Settings) -> Bool {
+  then = exam.settings
+  match reason {
+    :limit(defect, line, was, now) =>
+      was == then.limits.at(defect, line) and now == present.limits.at(defect, line) and was != now
+    :pace(was, now) => was == then.pace and now == present.pace and now < was
+    :pass_mark(was, now) =>
+      was == then.pass_mark and now == present.pass_mark and not exam.has_share_right(now)
+  }
+}
+
+fn reasons_to_retest(exam: Exam, now: Settings) -> List<Reason> {
+  was = exam.settings
+  var reasons = Defect.all.flat_map(
+    defect => Line.all
+      .filter(line => was.limits.at(defect, line) != now.limits.at(defect, line))
+      .map(
+        line => Reason.limit(defect, line, was.limits.at(defect, line), now.limits.at(defect, line))
+      )
+  )
+  if now.pace < was.pace { reasons.push(:pace(was.pace, now.pace)) }
+  if not exam.reaches(now.pass_mark) { reasons.push(:pass_mark(was.pass_mark, now.pass_mark)) }
+  reasons
+}
