@@ -4,13 +4,17 @@ import widgets/dialog
 import widgets/shortcuts
 import widgets/tabs
 import ./bench { Screen }
+import ./examiner { RandomShuffler, Shuffler }
 import ./views/belt { bin_keys }
 import ./views/crew { CrewScreen }
 import ./views/drill { Drill }
+import ./views/exam { ExamBelt, ExamScreen }
 import ./views/limits { LimitsScreen }
 import ./views/report { ReportScreen }
 
 const config = site.Config { base: "./" }
+
+with Shuffler = RandomShuffler {}
 
 // A record is only erased once somebody has said yes to that.
 claim before bench.save(change) {
@@ -26,45 +30,54 @@ view Page() {
   // A key that's held down would otherwise grade a stream of oranges unseen.
   fn press(event: KeyEvent) {
     if not event.repeat and @keys.press(event, bin_keys) is some(grade) {
-      bench.grade(grade, event.time_stamp)
+      if examiner.is_under_way {
+        examiner.grade(grade, event.time_stamp)
+      } else {
+        bench.grade(grade, event.time_stamp)
+      }
     }
   }
 
   <div class="page" on.keydown={press(event)}>
-    <header class="masthead">
-      <h1>"Grading Oranges " <em>"by Eye"</em></h1>
-      <tabs.Tabs
-        id="screens"
-        aria-label="Screens"
-        items={Screen.all}
-        selected={bench.screen}
-        on.select={bench.show(value)}
-      >
-        view label(screen) { {screen.label} }
-      </tabs.Tabs>
-      <button
-        class="ghost who"
-        aria-label="{bench.sorter.name} is at the belt. Change sorter"
-        on.click={bench.show(:crew)}
-      >
-        <Icon name={icons.user_round}/><span>{bench.sorter.name}</span>
-      </button>
-    </header>
-    <main>
-      if bench.is_unreadable {
-        <p class="alert warning" role="alert">
-          "The saved records couldn't be read, so the drill has started afresh."
-        </p>
-      }
-      <tabs.Panel id="screens">
-        match bench.screen {
-          :drill => <Drill/>
-          :report => <ReportScreen/>
-          :limits => <LimitsScreen/>
-          :crew => <CrewScreen/>
-        }
-      </tabs.Panel>
-    </main>
+    if examiner.on_belt is some(fruit) { <ExamBelt fruit={fruit}/> } else { <Screens/> }
     <dialog.ConfirmDialog/>
   </div>
+}
+
+view Screens() {
+  <header class="masthead">
+    <h1>"Grading Oranges " <em>"by Eye"</em></h1>
+    <tabs.Tabs
+      id="screens"
+      aria-label="Screens"
+      items={Screen.all}
+      selected={bench.screen}
+      on.select={bench.show(value)}
+    >
+      view label(screen) { {screen.label} }
+    </tabs.Tabs>
+    <button
+      class="ghost who"
+      aria-label="{bench.sorter.name} is at the belt. Change sorter"
+      on.click={bench.show(:crew)}
+    >
+      <Icon name={icons.user_round}/><span>{bench.sorter.name}</span>
+    </button>
+  </header>
+  <main>
+    if bench.is_unreadable {
+      <p class="alert warning" role="alert">
+        "The saved records couldn't be read, so the drill has started afresh."
+      </p>
+    }
+    <tabs.Panel id="screens">
+      match bench.screen {
+        :drill => <Drill/>
+        :exam => <ExamScreen/>
+        :report => <ReportScreen/>
+        :limits => <LimitsScreen/>
+        :crew => <CrewScreen/>
+      }
+    </tabs.Panel>
+  </main>
 }

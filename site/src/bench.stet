@@ -3,9 +3,11 @@ import storage
 import ./rules/assessment { assess }
 import ./rules/drift { find_drift }
 import ./rules/evidence { Judgement }
+import ./rules/exam { Exam }
 import ./rules/grading { Defect, Grade }
 import ./rules/packhouse { Change, Packhouse }
 import ./rules/settings { Settings }
+import ./rules/sorter { RecordId }
 
 // A press that comes sooner than this is the second half of a double click. She hasn't seen the
 // new orange yet, so it mustn't count as her opinion of it.
@@ -14,6 +16,7 @@ const longest_look = 1h
 
 pub table Screen | label: Str {
   drill          | "Drill"
+  exam           | "Test"
   report         | "Report"
   limits         | "Limits"
   crew           | "Crew"
@@ -55,8 +58,8 @@ task time_each_orange {
 }
 
 // How long she looked before a press, or none if it came too soon to count.
-fn look_before(pressed_at: F64) -> Duration? {
-  looked_for = Duration.from_ms((pressed_at - try @shown_at).to_int_clamped(0, longest_look.ms()))
+pub fn look_between(appeared_at: F64?, pressed_at: F64) -> Duration? {
+  looked_for = Duration.from_ms((pressed_at - try appeared_at).to_int_clamped(0, longest_look.ms()))
   if looked_for < shortest_look { none } else { looked_for }
 }
 
@@ -64,7 +67,7 @@ pub fn grade(chosen: Grade, pressed_at: F64) {
   // A busy page handles a press long after it was made, so the time now says nothing about it.
   claim never uses Clock
 
-  looked_for = look_before(pressed_at) else return
+  looked_for = look_between(@shown_at, pressed_at) else return
   if not @is_belt_in_view { return }
   judgement = Judgement { fruit: @on_belt, chosen, limits: @limits, took_ms: u32(looked_for.ms()) }
   save(:record(@sorter.id, judgement, new_seed()))
@@ -73,9 +76,11 @@ pub fn grade(chosen: Grade, pressed_at: F64) {
 pub fn leave_references(pressed_at: F64) {
   claim never uses Clock
 
-  if look_before(pressed_at) is none { return }
+  if look_between(@shown_at, pressed_at) is none { return }
   save(:note_references_seen(@sorter.id))
 }
+
+pub fn keep_exam(owner: RecordId, finished: Exam) { save(:keep_exam(owner, finished)) }
 
 pub fn show(chosen: Screen) { (@screen, @picked_id) = (chosen, none) }
 
@@ -98,4 +103,4 @@ pub fn switch_to(id: Int) {
 
 pub fn toggle_rollers() { @rollers_are_on = not @rollers_are_on }
 
-fn new_seed() -> u32 { u32(Random.below(1 << 32)) }
+pub fn new_seed() -> u32 { u32(Random.below(1 << 32)) }

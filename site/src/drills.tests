@@ -7,13 +7,19 @@ import ./rules/packhouse { Packhouse }
 
 // Opens the page for someone who has already made these choices. The rollers are off, since
 // painting every frame would only slow the tests.
-pub fn open_after(history: [Judgement]) -> BrowserTab {
+pub fn open_after(history: [Judgement]) -> BrowserTab { open_on(house_after(history)) }
+
+pub fn house_after(history: [Judgement]) -> Packhouse {
   var house = Packhouse()
   for judgement in history {
     fruit = Fruit { ..judgement.fruit, seed: house.current().next_seed }
     house.record(1, Judgement { ..judgement, fruit }, fruit.seed + 1)
   }
 
+  house
+}
+
+pub fn open_on(house: Packhouse) -> BrowserTab {
   tab = open_blank_tab()
   tab.set_reduced_motion(true)
   tab.visit("/")

@@ -2,7 +2,7 @@
 import icons { Icon }
 import widgets/shortcuts
 import ../bench
-import ../rules/grading { Grade }
+import ../rules/grading { Fruit, Grade }
 import ../rules/sorter { count_right, crate_size }
 import ./orange { Orange }
 
@@ -18,26 +18,22 @@ pub const bin_keys = Grade.all.map(grade => shortcuts.Command {
   keys: "{grade.rank + 1}",
 })
 
-pub view Belt() {
+pub data Press { bin: Grade, at: F64 }
+
+// `children` go on the belt, around the orange.
+pub view Belt(fruit: Fruit, children: view(), on.press: Press) {
   <section class="belt" aria-label="The belt">
     <div class="stage">
-      <Crate/>
       <div class="fruit">
         <Orange
-          fruit={bench.on_belt}
+          fruit={fruit}
           size={440}
           label="The orange to grade"
           on_belt={true}
           rolls={bench.rollers_are_on}
         />
       </div>
-      if bench.sorter.crate().size == crate_size {
-        <button class="primary crate-done" on.click={bench.show(:report)}>
-          "Crate done. See your report"
-        </button>
-      } else {
-        <p class="hint">"Drag the orange to roll it over"</p>
-      }
+      children()
       <button class="plain rollers" on.click={bench.toggle_rollers()}>
         <Icon name={if bench.rollers_are_on { icons.pause } else { icons.play }}/>
         if bench.rollers_are_on { "Stop the rollers" } else { "Start the rollers" }
@@ -48,7 +44,7 @@ pub view Belt() {
         <button
           class="plain bin grade-{bin.id.name}"
           aria-label={bin.label}
-          on.click={bench.grade(bin.id, event.time_stamp)}
+          on.click={on.press(Press { bin: bin.id, at: event.time_stamp })}
         >
           <strong>{bin.label}</strong>
           <small>{purpose(bin.id)}</small>
@@ -57,6 +53,23 @@ pub view Belt() {
       }
     </div>
   </section>
+}
+
+pub view DrillBelt() {
+  <Belt fruit={bench.on_belt} on.press={bench.grade(value.bin, value.at)}>
+    <Crate/>
+    if bench.sorter.crate().size == crate_size {
+      <button class="primary crate-done" on.click={bench.show(:report)}>
+        "Crate done. See your report"
+      </button>
+    } else {
+      <Hint/>
+    }
+  </Belt>
+}
+
+pub view Hint() {
+  <p class="hint">"Drag the orange to roll it over"</p>
 }
 
 // A pip for each orange in the crate, which fills in as it's graded.

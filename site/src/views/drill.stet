@@ -2,14 +2,14 @@
 import ../bench
 import ../rules/grading { Defect }
 import ../words { percent }
-import ./belt { Belt }
+import ./belt { DrillBelt }
 import ./feedback { Feedback }
 import ./progress { Progress }
 import ./references { References }
 
 pub view Drill() {
   <div class="drill">
-    if bench.drift is some(drift) { <References drift={drift}/> } else { <Belt/> }
+    if bench.drift is some(drift) { <References drift={drift}/> } else { <DrillBelt/> }
     <aside>
       if bench.sorter.history.last() is some(judgement) {
         <Feedback judgement={judgement}/>
@@ -28,20 +28,7 @@ view Welcome() {
       "Look the orange over for scars, green patches and an odd shape, and put it in a bin. "
       <strong>"Its worst defect sets its grade."</strong>
     </p>
-    <ul class="allowances">
-      for defect in Defect.all {
-        allowance = bench.limits.allowance(defect)
-        <li>
-          <strong>{defect.label}</strong>
-          <span>
-            <span class="grade grade-export">"Export"</span>" to {percent(allowance.export)}"
-          </span>
-          <span>
-            <span class="grade grade-local">"Local"</span>" to {percent(allowance.local)}"
-          </span>
-        </li>
-      }
-    </ul>
+    <Allowances/>
     <button class="primary" on.click={bench.show(:limits)}>
       "See what those limits look like"
     </button>
@@ -50,4 +37,21 @@ view Welcome() {
       "your misses come from being too strict, too lenient or just inconsistent."
     </p>
   </section>
+}
+
+pub view Allowances() {
+  <ul class="allowances">
+    for defect in Defect.all {
+      allowance = bench.limits.allowance(defect)
+      <li>
+        <strong>{defect.label}</strong>
+        <span>
+          <span class="grade grade-export">"Export"</span>" to {percent(allowance.export)}"
+        </span>
+        <span>
+          <span class="grade grade-local">"Local"</span>" to {percent(allowance.local)}"
+        </span>
+      </li>
+    }
+  </ul>
 }

@@ -1,0 +1,108 @@
+// The test that's being taken in this tab. Nothing is saved until its last orange has gone.
+import locale
+import ./bench
+import ./rules/exam { Exam }
+import ./rules/grading { Grade }
+import ./rules/paper { paper, paper_size }
+import ./rules/settings { Settings }
+import ./rules/sorter { RecordId }
+
+// The page never shows a test's seed, so its own tests have to choose one to know the oranges.
+pub port Shuffler {
+  seed() -> u32
+}
+
+pub data RandomShuffler {}
+
+pub RandomShuffler is Shuffler {
+  fn seed(self) -> u32 { bench.new_seed() }
+}
+
+// Who a test is for, as she was when it began.
+pub data Entrant { record: RecordId, name: Text }
+
+// It has its own copy of everything, so no other tab can change it.
+data Sitting { entrant: Entrant, settings: Settings, seed: u32, answers: List<Grade?> = [] }
+
+pub type Ending = abandoned | finished(Entrant, Exam)
+
+var sitting: Sitting? = none
+
+// How the last test ended, until she moves on.
+pub var ending: Ending? = none
+
+// These are all that a view can learn of a test that's under way.
+pub live is_under_way = @sitting is not none
+pub live place = @sitting.map(it => it.answers.size + 1) else 0
+pub live on_belt = @sitting.map(it => paper(it.settings.limits, it.seed)[it.answers.size])
+pub var seconds_left = 0
+
+// When the orange reached the screen, as in bench.stet.
+var shown_at: F64? = none
+
+pub fn start() {
+  entrant = Entrant { record: bench.sorter.record_id(), name: bench.sorter.name }
+  @sitting = Sitting { entrant, settings: bench.settings, seed: Shuffler.seed() }
+  (@ending, @shown_at) = (none, none)
+}
+
+pub fn abandon() {
+  claim never uses Storage
+
+  (@sitting, @ending) = (none, :abandoned)
+}
+
+pub fn move_on() { @ending = none }
+
+pub fn grade(chosen: Grade, pressed_at: F64) {
+  pace = @sitting?.settings.pace else return
+  looked_for = bench.look_between(@shown_at, pressed_at) else return
+
+  // A busy page may hear a late press before it hears that her time is up.
+  answer(if looked_for < 1s * pace { chosen } else { none })
+}
+
+fn answer(chosen: Grade?) {
+  var taken = @sitting else return
+  taken.answers.push(chosen)
+  @shown_at = none
+  if taken.answers.size < paper_size { @sitting = taken } else { finish(taken) }
+}
+
+fn finish(taken: Sitting) {
+  finished_on = locale.local_date(Clock.now()) else panic("a device knows its own time zone")
+  done = Exam { settings: taken.settings, seed: taken.seed, answers: taken.answers, finished_on }
+  bench.keep_exam(taken.entrant.record, done)
+  (@sitting, @ending) = (none, :finished(taken.entrant, done))
+}
+
+task time_each_orange {
+  restart on @place
+
+  pace = @sitting?.settings.pace else return
+  @seconds_left = pace
+  @shown_at = await Window.next_frame()
+
+  // Each second is counted from the start, so that late timers don't add up.
+  began = Clock.monotonic()
+  for second in 1..=pace {
+    await sleep(max(0s, began + 1s * second - Clock.monotonic()))
+    @seconds_left = pace - second
+  }
+
+  answer(none)
+}
+
+// A test begins with the page in view, so the first change is to hidden.
+task abandon_if_hidden {
+  run while @is_under_way
+
+  await Window.wait_for(["visibilitychange"])
+  abandon()
+}
+
+task move_on_with_the_screen {
+  restart on bench.screen
+
+  move_on()
+}

@@ -1,0 +1,87 @@
+// The Test screen: the rules, then the belt, and then her result.
+import ../bench
+import ../examiner { Entrant }
+import ../rules/exam { Exam }
+import ../rules/grading { Fruit }
+import ../rules/paper { paper_size }
+import ./belt { Belt, Hint }
+import ./drill { Allowances }
+import ./result { ExamResult }
+import ./standing { StandingLine }
+
+pub view ExamScreen() {
+  if examiner.ending is some(:finished(entrant, done)) {
+    <Finished entrant={entrant} done={done}/>
+  } else {
+    <Rules/>
+  }
+}
+
+view Rules() {
+  (pace, mark) = (bench.settings.pace, bench.settings.pass_mark)
+
+  <div class="screen">
+    <header>
+      <div>
+        <h2>"Test for {bench.sorter.name}"</h2>
+        <StandingLine person={bench.sorter}/>
+      </div>
+    </header>
+    if examiner.ending is some(:abandoned) {
+      <p class="alert warning" role="status">"The test was abandoned, and nothing was saved."</p>
+    }
+    <div class="briefing">
+      <section class="panel">
+        <h3>"The rules"</h3>
+        <ul class="rules">
+          <li>"There are {paper_size} oranges. Put each in a bin, by its worst defect."</li>
+          <li>
+            "You have {pace} s for each. After that it goes by as too slow, which doesn't count as right."
+          </li>
+          <li>
+            "To pass, get {mark}% right, both of all {paper_size} and of each defect's own 24."
+          </li>
+          <li>"You won't be told any answers until the end."</li>
+          <li>
+            "Stopping, reloading or hiding this page abandons the test, and nothing is saved."
+          </li>
+        </ul>
+        <button class="primary start" on.click={examiner.start()}>"Start"</button>
+      </section>
+      <section class="panel">
+        <h3>"The limits"</h3>
+        <Allowances/>
+        <p class="muted">"Anything past a local limit goes for juice."</p>
+      </section>
+    </div>
+  </div>
+}
+
+// This is the whole page while a test is under way.
+pub view ExamBelt(fruit: Fruit) {
+  <main class="sitting">
+    <Belt fruit={fruit} on.press={examiner.grade(value.bin, value.at)}>
+      <div class="clock">
+        <strong class="place" role="status">"{examiner.place} of {paper_size}"</strong>
+        <strong role="timer">"{examiner.seconds_left} s left"</strong>
+        <button class="plain stop" on.click={examiner.abandon()}>"Stop the test"</button>
+      </div>
+      <Hint/>
+    </Belt>
+  </main>
+}
+
+// It stays hers, whoever has the belt by now.
+view Finished(entrant: Entrant, done: Exam) {
+  live owner = bench.crew.first_where(person => person.record_id() == entrant.record)
+
+  <ExamResult name={@owner?.name else entrant.name} exam={done} on.close={examiner.move_on()}>
+    if @owner is some(person) {
+      <StandingLine person={person}/>
+    } else {
+      <p class="alert warning" role="alert">
+        "This result isn't saved, since {entrant.name} has been removed or started over."
+      </p>
+    }
+  </ExamResult>
+}
