@@ -155,7 +155,7 @@ test "every screen fits a phone, with the bins in reach" {
   tab.resize(360, 640)
   bin = tab.bounding_box("Juice")
   expect bin.y + bin.height <= 640.0
-  for screen in ["Report", "Limits", "Crew", "Drill"] {
+  for screen in ["Test", "Report", "Limits", "Crew", "Drill"] {
     tab.click(test_tabs.role(:tab, screen))
     expect not tab.overflows_horizontally(css("html"))
   }
@@ -196,4 +196,17 @@ test "limits that are saved in one tab apply to the next choice in another, and 
   set_limit(supervisor, "Scars, export", 5)
   put_in(sorter, "Export")
   expect saved(sorter).current().history.map(it => it.limits.scar.export) == [30, 50]
+}
+
+test "each test is shuffled and painted afresh" {
+  tab = open_after([])
+  tab.click("Test")
+  var firsts = List<List<test_tabs.TestColor>>()
+  for _ in 0..3 {
+    tab.click("Start")
+    wait(1s)
+    expect not firsts.has(belt_colors(tab))
+    firsts.push(belt_colors(tab))
+    tab.click("Stop the test")
+  }
 }

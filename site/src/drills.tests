@@ -19,8 +19,9 @@ pub fn house_after(history: [Judgement]) -> Packhouse {
   house
 }
 
-pub fn open_on(house: Packhouse) -> BrowserTab {
+pub fn open_on(house: Packhouse, zone: Str = "UTC") -> BrowserTab {
   tab = open_blank_tab()
+  tab.set_time_zone(zone)
   tab.set_reduced_motion(true)
   tab.visit("/")
   tab.store(:local, "packhouse", json.encode(house))
