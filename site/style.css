@@ -104,3 +104,10 @@ main > .alert { margin-bottom: 1rem }
   .masthead [role="tablist"] { grid-area: 2 / 1 / auto / -1 }
   .masthead h1 { font-size: 1.25rem }
 }
+
+/* A test's result prints by itself. */
+@media print {
+  :root:has(.result) { font-size: 11px; --font-size: 11px; --paper: white; --card: white }
+  .page:has(.result) { padding: 0 }
+  .page:has(.result) :is(.masthead, main > .alert) { display: none }
+}

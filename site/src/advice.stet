@@ -78,8 +78,10 @@ fn on_leaning(defect: Defect, report: LineReport, is_fooled: Bool) -> Advice? {
   if is_fooled and not is_off_in_both_patterns(report, cutoff.verdict) { return none }
   (better, worse) = (report.line.better.label, report.line.worse.label)
   (fault, cure) = match cutoff.verdict {
-    :strict =>
-      ("strict", "Fruit that's fit for {better} is going to {worse}. Let it through, right up to the limit.")
+    :strict => (
+      "strict",
+      "Fruit that's fit for {better} is going to {worse}. Let it through, right up to the limit.",
+    )
     :lenient =>
       ("lenient", "Fruit that belongs in {worse} is passing as {better}. Draw the line sooner.")
     :on_the_line | :unclear => return none

@@ -8,9 +8,9 @@ import ./settings { Settings, usual_settings }
 // The amounts that these go by are for the usual limits.
 pub type Candidate =
   | right
-  | strict_on_four  // She puts the four with only scars of 2.6% or 8.5% one bin too low.
-  | strict_on_five  // And the patch of 2.3% too.
-  | low_on_mixed  // She puts the six with two defects one bin too low.
+  | strict_on_four   // She puts the four with only scars of 2.6% or 8.5% one bin too low.
+  | strict_on_five   // And the patch of 2.3% too.
+  | low_on_mixed     // She puts the six with two defects one bin too low.
   | low_on_eighteen  // And the twelve at 85% of a limit too.
   | all_in_local
   | slow_on_four  // She lets the four with only scars of 2.3% or 2.6% go by.
@@ -36,7 +36,12 @@ pub fn Candidate.answer(self, fruit: Fruit, limits: Limits) -> Grade? {
 }
 
 // She finishes on this day of March 2027.
-pub fn Candidate.sit(self, settings: Settings = usual_settings, seed: u32 = 1, day: Int = 1) -> Exam {
+pub fn Candidate.sit(
+  self,
+  settings: Settings = usual_settings,
+  seed: u32 = 1,
+  day: Int = 1,
+) -> Exam {
   answers = paper(settings.limits, seed).map(fruit => @answer(fruit, settings.limits))
   Exam { settings, seed, answers, finished_on: time.Date { year: 2027, month: 3, day } }
 }

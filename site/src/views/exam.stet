@@ -36,6 +36,9 @@ view Rules() {
         <ul class="rules">
           <li>"There are {paper_size} oranges. Put each in a bin, by its worst defect."</li>
           <li>
+            "As in the drill, drag an orange to see every side, and click a bin or press 1, 2 or 3."
+          </li>
+          <li>
             "You have {pace} s for each. After that it goes by as too slow, which doesn't count as right."
           </li>
           <li>

@@ -31,6 +31,10 @@ test "a faultless test signs her off, and leaves her drill as it was" {
   expect scores(tab)
     == "Passed. Every score reaches the mark. | Total 78 of 78 | Scars 24 of 24 | Green 24 of 24 | Shape 24 of 24 | Too slow 0"
   expect standing(tab) == "Signed off Tested Mar 1, 2027"
+  cleared = "On the line, On the line, Steady"
+  expect tab.texts(css(".findings .tag")).join(", ")
+    == "{cleared}, Not fooled, {cleared}, Not fooled, {cleared}"
+  expect tab.count(css(".advice li, .not-right")) == 0
 
   tab.reload()
   tab.click(role(:tab, "Test"))
@@ -63,6 +67,10 @@ test "a press at 7 s counts, an orange goes by at 8 s, and a press 0.1 s into th
   expect saved(tab).current().results.kept[0].answers[..3] == [some(Grade.export), none, :juice]
   expect scores(tab)
     .ends_with("Total 77 of 78 | Scars 24 of 24 | Green 23 of 24 | Shape 24 of 24 | Too slow 1")
+  expect tab.texts(css(".not-right tbody tr")) == ["2 0.0% 13.5% 0.0% Local Too slow Look"]
+  tab.click("Look at orange 2")
+  expect tab.texts(css("dialog h2, dialog p"))
+    == ["Orange 2: Local", "Scars 0.0%, green 13.5% and shape 0.0%. It went by as too slow."]
 }
 
 test "someone who lets them all go by fails, at the pace that was set, on the device's date" {
@@ -77,6 +85,7 @@ test "someone who lets them all go by fails, at the pace that was set, on the de
   expect scores(tab)
     == "Failed. Short of the mark: total, scars, green, shape. | Total 0 of 78 | Scars 0 of 24 | Green 0 of 24 | Shape 0 of 24 | Too slow 78"
   expect standing(tab) == "Not passed Tested Feb 28, 2027"
+  expect tab.texts(css(".findings .tag")) == List.filled(11, "Too early")
 }
 
 test "she's told the rules, and can roll the orange, and a double click or held key answers once" {
@@ -180,4 +189,9 @@ test "if she's removed or started over meanwhile, it isn't saved, and she's told
   answer(tab, :right, from: 41)
   expect tab.is_visible("This result isn't saved, since Ana has been removed or started over.")
   expect saved(tab) == house and standing(tab) == ""
+
+  // A printout says so too.
+  tab.set_printing(true)
+  expect tab.is_visible("This result isn't saved, since Ana has been removed or started over.")
+  expect tab.is_visible("Supervisor's signature") and not tab.is_visible("Print")
 }

@@ -80,19 +80,27 @@ pub view Log(person: Sorter, limits: Limits) {
     </data_table.Table>
     <data_table.Footer table={@table}/>
   </section>
-  if @picked is some(entry) { <SecondLook entry={entry} on.close={@picked = none}/> }
+  if @picked is some(entry) {
+    <SecondLook
+      number={entry.number}
+      fruit={entry.fruit}
+      truth={entry.truth}
+      on.close={@picked = none}
+    >
+      "You put it in {entry.chosen}."
+    </SecondLook>
+  }
 }
 
-view SecondLook(entry: Entry, on.close) {
-  fruit = entry.fruit
-
-  <dialog.Dialog aria-label="Orange {entry.number}" on.close={on.close()}>
+// `children` say what she did with it.
+pub view SecondLook(number: Int, fruit: Fruit, truth: Str, children: view(), on.close) {
+  <dialog.Dialog aria-label="Orange {number}" on.close={on.close()}>
     <div class="second-look">
-      <h2>"Orange {entry.number}: {entry.truth}"</h2>
-      <Orange fruit={fruit} size={440} label="Orange {entry.number}, which can be rolled"/>
+      <h2>"Orange {number}: {truth}"</h2>
+      <Orange fruit={fruit} size={440} label="Orange {number}, which can be rolled"/>
       <p>
         "Scars {percent(fruit.scar)}, green {percent(fruit.green)} and shape {percent(fruit.shape)}. "
-        "You put it in {entry.chosen}."
+        children()
       </p>
       <button autofocus on.click={on.close()}>"Close"</button>
     </div>

@@ -1,5 +1,5 @@
 // The top of the report: what to work on, and a map that keeps leaning apart from wobbling.
-import ../advice { advise }
+import ../advice { Advice, advise }
 import ../rules/assessment { Assessment, tolerance, widest_steady_wobble }
 import ../rules/grading { Defect, Line }
 import ../words
@@ -20,19 +20,23 @@ pub view Overview(assessments: [Assessment]) {
           "Nothing stands out so far, with {line_count} of your 6 lines found. Each crate makes the picture sharper."
         </p>
       }
-      <ul class="advice">
-        for item in all_advice {
-          <li class="tone-{item.tone.name}">
-            <strong>{item.title}</strong><span>{item.cure}</span>
-          </li>
-        }
-      </ul>
+      <AdviceList all_advice={all_advice}/>
     </section>
     <section class="panel">
       <h2>"Strict, or inconsistent?"</h2>
       <EyeMap assessments={assessments}/>
     </section>
   </div>
+}
+
+pub view AdviceList(all_advice: [Advice]) {
+  <ul class="advice">
+    for item in all_advice {
+      <li class="tone-{item.tone.name}">
+        <strong>{item.title}</strong><span>{item.cure}</span>
+      </li>
+    }
+  </ul>
 }
 
 // How many times the limit is doubled, or halved, to reach every line that has been measured.

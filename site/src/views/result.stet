@@ -1,11 +1,20 @@
 // The result of one test. It's drawn from that test alone, so it always reads the same.
+import fields
 import locale
+import extra/data_table { column }
+import ../advice { advise }
 import ../rules/exam { Exam, Score }
-import ../rules/grading { Defect }
+import ../rules/grading { Defect, Fruit }
 import ../words { noun, percent }
+import ./findings { Findings }
+import ./log { SecondLook }
+import ./overview { AdviceList }
 
 // `children` go under the heading.
 pub view ExamResult(name: Str, exam: Exam, children: view() = view() {}, on.close) {
+  live assessments = exam.assessments()
+  live all_advice = @assessments.flat_map(found => advise(found))
+
   <article class="screen result">
     <header>
       <div>
@@ -14,10 +23,22 @@ pub view ExamResult(name: Str, exam: Exam, children: view() = view() {}, on.clos
       </div>
       <div class="row buttons">
         <button on.click={on.close()}>"Close the result"</button>
+        <button class="primary" on.click={Window.print()}>"Print"</button>
       </div>
     </header>
     children()
     <Scores exam={exam}/>
+    <section class="panel to-work-on">
+      <h2>"What to work on"</h2>
+      if @all_advice.is_empty() {
+        <p>"This test's findings call for no advice."</p>
+      } else {
+        <AdviceList all_advice={@all_advice}/>
+      }
+    </section>
+    <NotRight exam={exam}/>
+    for found in @assessments key found.evidence.defect { <Findings found={found} outdated={0}/> }
+    <p class="signature">"Supervisor's signature"</p>
   </article>
 }
 
@@ -36,7 +57,8 @@ view Scores(exam: Exam) {
       if exam.is_passed() {
         <strong class="success">"Passed."</strong>" Every score reaches the mark."
       } else {
-        <strong class="danger">"Failed."</strong>" Short of the mark: {short.join(", ").lower_ascii()}."
+        <strong class="danger">"Failed."</strong>
+        " Short of the mark: {short.join(", ").lower_ascii()}."
       }
     </p>
     <dl>
@@ -55,4 +77,67 @@ view Scores(exam: Exam) {
       "The export and local limits were: {limits.join(", ")}."
     </p>
   </section>
+}
+
+data Miss { place: Int, fruit: Fruit, truth: Text, chosen: Text, is_too_slow: Bool }
+
+Miss is fields.Fields
+
+const columns = [
+  column("place", "No."),
+  column("fruit.scar", "Scars"),
+  column("fruit.green", "Green"),
+  column("fruit.shape", "Shape"),
+  column("truth", "True grade"),
+  column("chosen", "Your bin"),
+  data_table.actions_column("Look again", width: 80),
+]
+
+view NotRight(exam: Exam) {
+  var picked: Miss? = none
+  var query = data_table.Query { page_size: 10 }
+  live misses = exam.not_right().map(it => Miss {
+    place: it.place,
+    fruit: it.fruit,
+    truth: exam.settings.limits.grade(it.fruit).label,
+    chosen: it.chosen.map(bin => bin.label) else "Too slow",
+    is_too_slow: it.chosen is none,
+  })
+
+  live table = data_table.table(
+    @misses,
+    miss => "{miss.place}",
+    columns,
+    @query,
+    default_sort: "place",
+    on.query: @query = value,
+  )
+
+  if @misses.is_empty() { return }
+  <section class="panel not-right">
+    <h2>"The oranges that you didn't get right"</h2>
+    <data_table.Table table={@table} label="The oranges that you didn't get right" cards={false}>
+      view cell(miss, field) {
+        match field {
+          "fruit.scar" => "{percent(miss.fruit.scar)}"
+          "fruit.green" => "{percent(miss.fruit.green)}"
+          "fruit.shape" => "{percent(miss.fruit.shape)}"
+          "actions" => <button
+            class="small"
+            aria-label="Look at orange {miss.place}"
+            on.click={@picked = miss}
+          >
+            "Look"
+          </button>
+          else => "{@table.cell_text(miss, field)}"
+        }
+      }
+    </data_table.Table>
+    <data_table.Footer table={@table}/>
+  </section>
+  if @picked is some(miss) {
+    <SecondLook number={miss.place} fruit={miss.fruit} truth={miss.truth} on.close={@picked = none}>
+      if miss.is_too_slow { "It went by as too slow." } else { "You put it in {miss.chosen}." }
+    </SecondLook>
+  }
 }
