@@ -1,15 +1,31 @@
 // What the drill has found out about a sorter.
 import ../bench
 import ../rules/assessment { assess }
+import ../rules/exam { Exam }
 import ../rules/grading { Defect, Limits, usual_limits }
 import ../rules/pretend { example_sorter }
 import ../rules/sorter { Sorter, count_right, crate_size }
 import ./findings { Findings }
+import ./kept { KeptExams }
 import ./log { Log }
 import ./overview { Overview }
+import ./result { ExamResult }
+import ./standing { StandingLine }
 
 pub view ReportScreen() {
+  var opened: Exam? = none
+
+  // Another tab may hand over the belt, or erase the test, and it mustn't then go under her name.
+  if @opened is some(exam) and bench.reported.results.kept.has(exam) {
+    <ExamResult name={bench.reported.name} exam={exam} on.close={@opened = none}/>
+  } else {
+    <Summary on.open={@opened = value}/>
+  }
+}
+
+view Summary(on.open: Exam) {
   var shows_example = false
+  live has_tests = bench.reported.results.finished > 0
 
   <div class="screen">
     <header>
@@ -21,6 +37,7 @@ pub view ReportScreen() {
           </p>
         } else {
           <h2>"Report for {bench.reported.name}"</h2>
+          <StandingLine person={bench.reported}/>
           <p>
             "Where you draw each line, and how steadily. It follows your latest oranges as you learn."
           </p>
@@ -33,11 +50,18 @@ pub view ReportScreen() {
         if @shows_example { "Back to my report" } else { "See an example" }
       </button>
     </header>
+    if @has_tests and not @shows_example {
+      <KeptExams results={bench.reported.results} on.open={on.open(value)}/>
+    }
     if @shows_example {
       <Report person={example_sorter(usual_limits)} limits={usual_limits}/>
     } else if bench.reported.graded == 0 {
       <div class="panel nothing">
-        <p>"You haven't graded any oranges yet, so there's nothing to report."</p>
+        if @has_tests {
+          <p>"You haven't drilled yet, so there's nothing more to report."</p>
+        } else {
+          <p>"You haven't graded any oranges yet, so there's nothing to report."</p>
+        }
         <button class="primary" on.click={bench.switch_to(bench.reported.id)}>
           "Go to the belt"
         </button>

@@ -1,0 +1,121 @@
+import json
+import test_tabs { BrowserTab, css, role }
+import ../drills { open_on, put_in }
+import ../rules/candidates { Candidate }
+import ../rules/exam { Exam }
+import ../sittings { ana_after, scores, standing }
+
+with test_tabs
+
+fn open_first(tab: BrowserTab) {
+  tab.click(role(:tab, "Report"))
+  tab.click("Open test 1")
+}
+
+fn open_result(exam: Exam) -> BrowserTab {
+  tab = open_on(ana_after([exam]))
+  open_first(tab)
+  tab
+}
+
+test "a result has her name, date, settings, scores, advice and misses" {
+  tab = open_result(Candidate.strict_on_five.sit(day: 9))
+  expect tab.is_visible("Test result for Ana") and tab.is_visible("Finished on Mar 9, 2027")
+  expect scores(tab)
+    == "Failed. Short of the mark: scars. | Total 73 of 78 | Scars 19 of 24 | Green 24 of 24 | Shape 24 of 24 | Too slow 0"
+  expect tab.texts(css(".settings")) == [
+    "The pace was 8 s an orange, and the pass mark 80%. The export and local limits were: "
+      + "scars 3.0% and 10.0%, green 6.0% and 18.0%, shape 10.0% and 24.0%.",
+  ]
+  expect tab.texts(css(".advice strong"))
+    == ["Too strict on scars, at the export line", "Too strict on scars, at the local line"]
+  expect tab.texts(css(".not-right tbody td:nth-child(2)")).sorted()
+    == ["2.3%", "2.6%", "2.6%", "8.5%", "8.5%"]
+
+  place = tab.texts(css(".not-right tbody tr", showing: "2.3%"))[0].cut(' ').0
+  tab.click("Look at orange {place}")
+  expect tab.texts(css("dialog h2, dialog p"))
+    == ["Orange {place}: Export", "Scars 2.3%, green 0.0% and shape 0.0%. You put it in Local."]
+}
+
+test "her report lists her latest four tests and her first, and opens any" {
+  sat: List<Candidate> = [
+    :all_in_local, :right, :right, :low_on_eighteen, :low_on_mixed, :strict_on_five, :slow_on_four,
+  ]
+  tab = open_on(ana_after(List.filled_by(7, at => sat[at].sit(day: at + 1))))
+  tab.click(role(:tab, "Report"))
+  expect standing(tab) == "Signed off Tested Mar 7, 2027"
+  expect tab.texts(css(".kept tbody tr")) == [
+    "7 Mar 7, 2027 Passed 74 20 24 24 Open",
+    "6 Mar 6, 2027 Failed 73 19 24 24 Open",
+    "5 Mar 5, 2027 Passed 72 24 24 24 Open",
+    "4 Mar 4, 2027 Failed 60 20 20 20 Open",
+    "1 Mar 1, 2027 Failed 39 12 12 12 Open",
+  ]
+
+  for number in [7, 4, 1] {
+    tab.click("Open test {number}")
+    expect tab.is_visible("Finished on Mar {number}, 2027")
+    tab.click("Close the result")
+  }
+
+  // The example is somebody else's.
+  tab.click("See an example")
+  expect tab.count(css(".kept, .standing")) == 0
+}
+
+// Changes the pace, the mark or green's local limit, or with none goes back to the usual ones.
+// Returns her standing, once her result has been seen to read as it did.
+fn standing_after(tab: BrowserTab, fields: [(Str, Str)], result: [Text]) -> Text {
+  tab.click(role(:tab, "Limits"))
+  tab.click("Change the limits")
+  if fields.is_empty() { tab.click("Use the usual ones") }
+  for (field, value) in fields { tab.type(field, value) }
+
+  tab.click("Save the limits")
+  tab.click(role(:tab, "Report"))
+  found = standing(tab).replace(" Tested Mar 1, 2027", ".")
+  tab.click("Open test 1")
+  expect tab.texts(css(".result")) == result
+  found
+}
+
+test "new settings and drilling leave a result as it was, and her standing follows the settings" {
+  set_time_limit(180s)
+  tab = open_result(Candidate.strict_on_four.sit())
+  result = tab.texts(css(".result"))
+  tab.click(role(:tab, "Drill"))
+  put_in(tab, "Juice")
+  for (field, value, why) in [
+    (
+      "Green, local limit in percent",
+      "20",
+      "The local limit for green has gone from 18.0% to 20.0%.",
+    ),
+    ("Pace", "7 s an orange", "The pace has gone from 8 s to 7 s."),
+    ("Pass mark", "85%", "The pass mark has gone from 80% to 85%, which that test doesn't reach."),
+  ] {
+    expect standing_after(tab, [(field, value)], result) == "Retest due. {why}"
+    expect standing_after(tab, [], result) == "Signed off."
+  }
+
+  expect standing_after(tab, [("Pace", "10 s an orange"), ("Pass mark", "70%")], result)
+    == "Signed off."
+}
+
+test "an open result goes if another tab hands over the belt or starts her over" {
+  var house = ana_after([Candidate.right.sit()])
+  tab = open_on(house)
+  open_first(tab)
+  if each(false, true) { house.switch_to(1) } else { house.clear_record(2, 9) }
+  tab.store(:local, "packhouse", json.encode(house))
+  expect tab.count(css(".result")) == 0 and standing(tab) == "Not tested"
+}
+
+test "a result, and the list of them, fit a phone" {
+  tab = open_result(Candidate.low_on_eighteen.sit())
+  tab.resize(360, 640)
+  expect not tab.overflows_horizontally(css("html"))
+  tab.click("Close the result")
+  expect not tab.overflows_horizontally(css("html"))
+}
