@@ -45,6 +45,6 @@ pub fn answer(tab: BrowserTab, candidate: Candidate, from: Int = 1, to: Int = 78
 
 pub fn place(tab: BrowserTab) -> Text { tab.texts(css(".place")).join("") }
 
-pub fn standing(tab: BrowserTab) -> Text { tab.texts(css(".standing")).join(" | ") }
+pub fn shown_standing(tab: BrowserTab) -> Text { tab.texts(css(".standing")).join(" | ") }
 
 pub fn scores(tab: BrowserTab) -> Text { tab.texts(css(".outcome, .scores dl div")).join(" | ") }

@@ -7,9 +7,13 @@ import widgets/menus
 import ../advice { advise }
 import ../bench
 import ../rules/assessment { assess }
-import ../rules/grading { Defect, Limits }
+import ../rules/grading { Defect }
+import ../rules/settings { Settings }
 import ../rules/sorter { Sorter, count_right, crate_size }
+import ../rules/standing { standing }
+import ../words
 import ./name_dialog { NameDialog }
+import ./standing_line { StandingLine }
 
 data Member {
   id: Int,
@@ -18,6 +22,8 @@ data Member {
   percent_right: Int?,
   lines_found: Int,
   faults: List<Text>,
+  standing: Text,
+  tests_kept: Int,
 }
 
 Member is fields.Fields
@@ -27,12 +33,13 @@ const columns = [
   column("graded", "Graded"),
   column("percent_right", "Right, of last {crate_size}"),
   column("lines_found", "Lines found"),
-  column("faults", "To work on", width: 340, cell_class: "wrap", has_data: false),
+  column("faults", "To work on", width: 300, cell_class: "wrap", has_data: false),
+  column("standing", "Standing", width: 240),
   data_table.actions_column("Actions", width: 190),
 ]
 
-fn summarize(person: Sorter, limits: Limits) -> Member {
-  assessments = Defect.all.map(defect => assess(person.history, limits, defect))
+fn summarize(person: Sorter, settings: Settings) -> Member {
+  assessments = Defect.all.map(defect => assess(person.history, settings.limits, defect))
   latest = person.latest(crate_size)
   Member {
     id: person.id,
@@ -41,13 +48,15 @@ fn summarize(person: Sorter, limits: Limits) -> Member {
     percent_right: if latest.is_empty() { none } else { 100 * count_right(latest) / latest.size },
     lines_found: assessments.sum(found => found.lines_found()),
     faults: assessments.flat_map(found => advise(found)).map(item => item.title),
+    standing: words.standing_label(standing(person.results, settings)).label,
+    tests_kept: person.results.kept.size,
   }
 }
 
 pub view CrewScreen() {
   var is_adding = false
   var renaming: Member? = none
-  live members = bench.crew.map(person => summarize(person, bench.limits))
+  live members = bench.crew.map(person => summarize(person, bench.settings))
   live table = data_table.table(
     @members,
     member => "{member.id}",
@@ -83,6 +92,9 @@ pub view CrewScreen() {
             } else {
               for fault in member.faults { <div>{fault}</div> }
             }
+            "standing" => if bench.crew.first_where(it => it.id == member.id) is some(person) {
+              <StandingLine person={person}/>
+            }
             "actions" => <Actions member={member} on.rename={@renaming = member}/>
             else => "{@table.cell_text(member, field)}"
           }
@@ -111,7 +123,10 @@ view Actions(member: Member, on.rename) {
     <menus.Menu class="ghost icon small" aria-label="More for {member.name}">
       view label() { <Icon name={icons.ellipsis}/> }
       <menus.MenuItem on.click={on.rename()}>"Rename"</menus.MenuItem>
-      <menus.MenuItem disabled={member.graded == 0} on.click={ask_to_clear(member)}>
+      <menus.MenuItem
+        disabled={member.graded == 0 and member.tests_kept == 0}
+        on.click={ask_to_clear(member)}
+      >
         "Start over"
       </menus.MenuItem>
       <menus.MenuItem disabled={bench.crew.size == 1} on.click={ask_to_remove(member)}>
@@ -148,5 +163,11 @@ action ask_to_remove(member: Member) {
 }
 
 fn loss(member: Member) -> Text {
-  "The record of {member.graded.with_noun("orange", "oranges")} will be lost for good."
+  tests = if member.tests_kept == 0 {
+    ""
+  } else {
+    " and {member.tests_kept.with_noun("test", "tests")}"
+  }
+
+  "The record of {member.graded.with_noun("orange", "oranges")}{tests} will be lost for good."
 }

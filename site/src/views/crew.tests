@@ -1,6 +1,10 @@
 import test_tabs { BrowserTab, css, open_tab, role }
-import ../drills { open_after, put_in, saved }
+import ../drills { open_after, open_on, put_in, saved }
+import ../examiner { Shuffler }
+import ../rules/candidates { Candidate }
 import ../rules/samples { sharp_on_scars }
+import ../rules/settings { Settings, usual_settings }
+import ../sittings { KnownShuffler, ana_after, answer, shown_standing, start }
 
 with test_tabs
 
@@ -18,8 +22,8 @@ fn counts(tab: BrowserTab) -> List<Text> { saved(tab).sorters.map(it => "{it.nam
 
 test "the table sums up each sorter" {
   expect open_crew().texts(css("tbody tr")) == [
-    "Ana 0 – 0 of 6 Nothing so far Drill Report",
-    "Guest At the belt 30 55% 2 of 6 Too strict on scars, at the export line Too lenient on scars, at the local line Drill Report",
+    "Ana 0 – 0 of 6 Nothing so far Not tested Drill Report",
+    "Guest At the belt 30 55% 2 of 6 Too strict on scars, at the export line Too lenient on scars, at the local line Not tested Drill Report",
   ]
 }
 
@@ -138,6 +142,7 @@ test "just looking, at anybody or at any screen, changes nothing that's saved" {
     "More for Ana",
     "More for Guest",
     "Add a sorter",
+    role(:tab, "Test"),
     role(:tab, "Report"),
     role(:tab, "Limits"),
     role(:tab, "Drill"),
@@ -164,4 +169,71 @@ test "somebody else's report says who has the belt, and lasts until another scre
   tab.click("Go to the belt")
   put_in(tab, "Juice")
   expect counts(tab) == ["Guest 30", "Ana 1"]
+}
+
+test "the table gives each sorter her own standing, and removing her says that her tests go" {
+  var house = ana_after([Candidate.right.sit(), Candidate.asleep.sit(day: 2)])
+  for (name, pace) in [("Bo", 8), ("Cy", 9)] {
+    house.add(name, 1)
+    exam = Candidate.right.sit(settings: Settings { ..usual_settings, pace }, day: pace)
+    house.keep_exam(house.sorters[house.sorters.size - 1].record_id(), exam)
+  }
+
+  tab = open_on(house)
+  tab.click("Crew")
+  expect tab.texts(css(".standing")) == [
+    "Not passed Tested Mar 2, 2027",
+    "Signed off Tested Mar 8, 2027",
+    "Retest due Tested Mar 9, 2027 The pace has gone from 9 s to 8 s.",
+    "Not tested",
+  ]
+  tab.resize(360, 640)
+  expect not tab.overflows_horizontally(css("html"))
+
+  // Somebody else's report has her tests, and not those of the sorter at the belt.
+  tab.click("Report for Bo")
+  expect shown_standing(tab) == "Signed off Tested Mar 8, 2027"
+  tab.click("Open test 1")
+  expect tab.is_visible("Test result for Bo") and tab.is_visible("Finished on Mar 8, 2027")
+
+  tab.click(role(:tab, "Crew"))
+  tab.click("More for Ana")
+  tab.click("Remove")
+  expect tab.is_visible("The record of 0 oranges and 2 tests will be lost for good.")
+}
+
+// This is as the page wrote it, before there were tests.
+const saved_by_version_2 = `{"stet_version":2,"limits":{"scar":{"export":30,"local":100},"green":{"export":60,"local":180},"shape":{"export":100,"local":240}},"sorters":[{"id":1,"name":"Guest","next_seed":21,"history":[],"graded":0},{"id":2,"name":"Ana","next_seed":9,"history":[{"fruit":{"scar":40,"green":0,"shape":0,"is_scattered":true,"seed":8},"chosen":"export","limits":{"scar":{"export":30,"local":100},"green":{"export":60,"local":180},"shape":{"export":100,"local":240}},"took_ms":1500,"led_to_references":false}],"graded":1}],"at_belt":0,"next_id":3}`
+
+test "an old crew opens untested, and someone who has only been tested can be started over"
+    with Shuffler = KnownShuffler {} {
+  set_time_limit(180s)
+  tab = open_after([])
+  tab.store(:local, "packhouse", saved_by_version_2)
+  tab.reload()
+  tab.click("Crew")
+  ana = saved(tab).sorters[1]
+  expect counts(tab) == ["Guest 0", "Ana 1"] and ana.history.map(it => it.fruit.scar) == [40]
+  expect shown_standing(tab) == "Not tested | Not tested"
+    and saved(tab).settings() == usual_settings
+  tab.click("More for Guest")
+  expect tab.is_disabled("Start over")
+  tab.press("escape")
+
+  start(tab)
+  answer(tab, :right)
+  tab.click("Crew")
+  for button in ["Cancel", "Erase the record"] {
+    expect shown_standing(tab) == "Not tested | Signed off Tested Mar 1, 2027"
+    tab.click("More for Guest")
+    tab.click("Start over")
+    expect tab.is_visible("The record of 0 oranges and 1 test will be lost for good.")
+    tab.click(button)
+  }
+
+  expect shown_standing(tab) == "Not tested | Not tested" and saved(tab).sorters[1] == ana
+
+  // Her result has gone from the Test screen too.
+  tab.click(role(:tab, "Test"))
+  expect tab.is_visible("Test for Guest")
 }

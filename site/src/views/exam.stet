@@ -7,7 +7,7 @@ import ../rules/paper { paper_size }
 import ./belt { Belt, Hint }
 import ./drill { Allowances }
 import ./result { ExamResult }
-import ./standing { StandingLine }
+import ./standing_line { StandingLine }
 
 pub view ExamScreen() {
   if examiner.ending is some(:finished(entrant, done)) {

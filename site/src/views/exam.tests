@@ -6,7 +6,7 @@ import ../rules/candidates { Candidate }
 import ../rules/grading { Grade }
 import ../rules/samples { sharp_on_scars }
 import ../rules/settings { Settings, usual_settings }
-import ../sittings { KnownShuffler, ana_after, answer, known_seed, place, scores, standing, start }
+import ../sittings { KnownShuffler, ana_after, answer, known_seed, place, scores, shown_standing, start }
 
 with test_tabs, Shuffler = KnownShuffler {}
 
@@ -24,13 +24,13 @@ test "a faultless test signs her off, and leaves her drill as it was" {
   expect tab.texts(css("#findings-scar .tag"))[0] == "Too strict"
 
   tab.click(role(:tab, "Test"))
-  expect standing(tab) == "Not tested"
+  expect shown_standing(tab) == "Not tested"
   tab.click("Start")
   answer(tab, :right)
   expect tab.is_visible("Test result for Ana") and tab.is_visible("Finished on Mar 1, 2027")
   expect scores(tab)
     == "Passed. Every score reaches the mark. | Total 78 of 78 | Scars 24 of 24 | Green 24 of 24 | Shape 24 of 24 | Too slow 0"
-  expect standing(tab) == "Signed off Tested Mar 1, 2027"
+  expect shown_standing(tab) == "Signed off Tested Mar 1, 2027"
   cleared = "On the line, On the line, Steady"
   expect tab.texts(css(".findings .tag")).join(", ")
     == "{cleared}, Not fooled, {cleared}, Not fooled, {cleared}"
@@ -38,7 +38,7 @@ test "a faultless test signs her off, and leaves her drill as it was" {
 
   tab.reload()
   tab.click(role(:tab, "Test"))
-  expect standing(tab) == "Signed off Tested Mar 1, 2027"
+  expect shown_standing(tab) == "Signed off Tested Mar 1, 2027"
   expect saved(tab).current().results.kept == [Candidate.right.sit(seed: known_seed)]
   expect saved(tab).current().history == house.current().history
   expect drill_report(tab) == report and on_belt(tab) == orange
@@ -84,7 +84,7 @@ test "someone who lets them all go by fails, at the pace that was set, on the de
   wait(3s)
   expect scores(tab)
     == "Failed. Short of the mark: total, scars, green, shape. | Total 0 of 78 | Scars 0 of 24 | Green 0 of 24 | Shape 0 of 24 | Too slow 78"
-  expect standing(tab) == "Not passed Tested Feb 28, 2027"
+  expect shown_standing(tab) == "Not passed Tested Feb 28, 2027"
   expect tab.texts(css(".findings .tag")) == List.filled(11, "Too early")
 }
 
@@ -148,7 +148,7 @@ test "leaving after 77 oranges saves nothing, and her next test starts afresh" {
   expect tab.is_visible("The test was abandoned, and nothing was saved.") == (leaving != :reload)
   expect tab.stored(:local, "packhouse") == before and tab.stored_keys(:local) == ["packhouse"]
   tab.click(role(:tab, "Test"))
-  expect standing(tab) == "Signed off Tested Mar 1, 2027"
+  expect shown_standing(tab) == "Signed off Tested Mar 1, 2027"
   tab.click("Start")
   wait(500ms)
   expect (place(tab), time_left(tab)) == ("1 of 78", "8 s left")
@@ -170,12 +170,12 @@ test "a test keeps its sorter, its settings and its clock, whatever another tab 
 
   answer(tab, :right, from: 11)
   expect tab.is_visible("Test result for Ana") and scores(tab).contains("Total 78 of 78")
-  expect standing(tab)
+  expect shown_standing(tab)
     == "Retest due Tested Mar 1, 2027 The export limit for scars has gone from 3.0% to 5.0%."
   expect saved(tab).sorters.map(it => "{it.name} {it.graded} {it.results.finished}")
     == ["Guest 1 0", "Ana 0 2"]
   tab.click("Close the result")
-  expect tab.is_visible("Test for Guest") and standing(tab) == "Not tested"
+  expect tab.is_visible("Test for Guest") and shown_standing(tab) == "Not tested"
 }
 
 test "if she's removed or started over meanwhile, it isn't saved, and she's told" {
@@ -188,7 +188,7 @@ test "if she's removed or started over meanwhile, it isn't saved, and she's told
   tab.store(:local, "packhouse", json.encode(house))
   answer(tab, :right, from: 41)
   expect tab.is_visible("This result isn't saved, since Ana has been removed or started over.")
-  expect saved(tab) == house and standing(tab) == ""
+  expect saved(tab) == house and shown_standing(tab) == ""
 
   // A printout says so too.
   tab.set_printing(true)

@@ -10,7 +10,7 @@ import ./kept { KeptExams }
 import ./log { Log }
 import ./overview { Overview }
 import ./result { ExamResult }
-import ./standing { StandingLine }
+import ./standing_line { StandingLine }
 
 pub view ReportScreen() {
   var opened: Exam? = none

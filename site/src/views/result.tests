@@ -1,9 +1,13 @@
 import json
+import random
 import test_tabs { BrowserTab, css, role }
 import ../drills { open_on, put_in }
 import ../rules/candidates { Candidate }
 import ../rules/exam { Exam }
-import ../sittings { ana_after, scores, standing }
+import ../rules/grading { usual_limits }
+import ../rules/paper { paper }
+import ../rules/pretend { Eye, Habit }
+import ../sittings { ana_after, scores, shown_standing }
 
 with test_tabs
 
@@ -44,7 +48,7 @@ test "her report lists her latest four tests and her first, and opens any" {
   ]
   tab = open_on(ana_after(List.filled_by(7, at => sat[at].sit(day: at + 1))))
   tab.click(role(:tab, "Report"))
-  expect standing(tab) == "Signed off Tested Mar 7, 2027"
+  expect shown_standing(tab) == "Signed off Tested Mar 7, 2027"
   expect tab.texts(css(".kept tbody tr")) == [
     "7 Mar 7, 2027 Passed 74 20 24 24 Open",
     "6 Mar 6, 2027 Failed 73 19 24 24 Open",
@@ -74,7 +78,7 @@ fn standing_after(tab: BrowserTab, fields: [(Str, Str)], result: [Text]) -> Text
 
   tab.click("Save the limits")
   tab.click(role(:tab, "Report"))
-  found = standing(tab).replace(" Tested Mar 1, 2027", ".")
+  found = shown_standing(tab).replace(" Tested Mar 1, 2027", ".")
   tab.click("Open test 1")
   expect tab.texts(css(".result")) == result
   found
@@ -109,7 +113,7 @@ test "an open result goes if another tab hands over the belt or starts her over"
   open_first(tab)
   if each(false, true) { house.switch_to(1) } else { house.clear_record(2, 9) }
   tab.store(:local, "packhouse", json.encode(house))
-  expect tab.count(css(".result")) == 0 and standing(tab) == "Not tested"
+  expect tab.count(css(".result")) == 0 and shown_standing(tab) == "Not tested"
 }
 
 test "a result, and the list of them, fit a phone" {
@@ -117,5 +121,29 @@ test "a result, and the list of them, fit a phone" {
   tab.resize(360, 640)
   expect not tab.overflows_horizontally(css("html"))
   tab.click("Close the result")
+  expect not tab.overflows_horizontally(css("html"))
+}
+
+// She has every fault that there is, so her result is as long as any.
+fn worst_exam() -> Exam {
+  habit = Habit { cutoff: 0.4, noise: 0.7, spots_look: 3.0 }
+  eye = Eye { scar: habit, green: habit, shape: Habit { ..habit, spots_look: 1.0 } }
+  var rng = random.new(87)
+  answers = paper(usual_limits, 1).map(fruit => some(eye.choose(fruit, usual_limits, edit rng)))
+  Exam { ..Candidate.right.sit(), answers }
+}
+
+test "the longest result prints by itself on one page, with a line for a signature" {
+  tab = open_result(worst_exam())
+  expect tab.count(css(".advice li")) == 11
+  expect tab.is_visible("Print") and not tab.is_visible("Supervisor's signature")
+
+  // With half an inch of margin, this is as wide as A4 and as high as US Letter.
+  tab.resize(697, 960)
+  tab.set_printing(true)
+  expect tab.texts(css("body")) == tab.texts(css(".result"))
+  expect not tab.is_visible("Print") and tab.texts(css(".findings .tag")).size == 11
+  (page, line) = (tab.bounding_box(css(".page")), tab.bounding_box(css(".signature")))
+  expect page.height <= 960.0 and line.y + line.height <= page.y + page.height
   expect not tab.overflows_horizontally(css("html"))
 }
