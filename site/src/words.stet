@@ -179,7 +179,7 @@ pub fn reason_sentence(reason: Reason) -> Text {
   match reason {
     :limit(defect, line, was, now) =>
       "The {line.name} limit for {noun(defect)} has gone from {percent(was)} to {percent(now)}."
-    :pace(was, now) => "The pace has gone from {was} s to {now} s."
+    :pace(was, now) => "The pace has gone from {was} to {now} seconds."
     :pass_mark(was, now) =>
       "The pass mark has gone from {was}% to {now}%, which that test doesn't reach."
   }

@@ -75,6 +75,6 @@ test "an effect of spots that's too far out to measure has no figure" {
 
 test reason_sentence {
   :limit(:green, :local, 180, 200) => "The local limit for green has gone from 18.0% to 20.0%."
-  :pace(8, 7)                      => "The pace has gone from 8 s to 7 s."
+  :pace(8, 7)                      => "The pace has gone from 8 to 7 seconds."
   :pass_mark(80, 85)               => "The pass mark has gone from 80% to 85%, which that test doesn't reach."
 }

@@ -29,12 +29,12 @@ data Member {
 Member is fields.Fields
 
 const columns = [
-  column("name", "Sorter"),
-  column("graded", "Graded"),
-  column("percent_right", "Right, of last {crate_size}"),
-  column("lines_found", "Lines found"),
-  column("faults", "To work on", width: 300, cell_class: "wrap", has_data: false),
-  column("standing", "Standing", width: 240),
+  column("name", "Sorter", cell_class: "wrap"),
+  column("graded", "Graded", width: 80),
+  column("percent_right", "Right, of last {crate_size}", width: 140),
+  column("lines_found", "Lines found", width: 120),
+  column("faults", "To work on", width: 250, cell_class: "wrap", has_data: false),
+  column("standing", "Standing", width: 195),
   data_table.actions_column("Actions", width: 190),
 ]
 

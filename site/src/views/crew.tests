@@ -184,9 +184,11 @@ test "the table gives each sorter her own standing, and removing her says that h
   expect tab.texts(css(".standing")) == [
     "Not passed Tested Mar 2, 2027",
     "Signed off Tested Mar 8, 2027",
-    "Retest due Tested Mar 9, 2027 The pace has gone from 9 s to 8 s.",
+    "Retest due Tested Mar 9, 2027 The pace has gone from 9 to 8 seconds.",
     "Not tested",
   ]
+  (panel, menu) = (tab.bounding_box(css(".crew")), tab.bounding_box("More for Ana"))
+  expect menu.x + menu.width <= panel.x + panel.width
   tab.resize(360, 640)
   expect not tab.overflows_horizontally(css("html"))
 

@@ -96,7 +96,7 @@ test "new settings and drilling leave a result as it was, and her standing follo
       "20",
       "The local limit for green has gone from 18.0% to 20.0%.",
     ),
-    ("Pace", "7 s an orange", "The pace has gone from 8 s to 7 s."),
+    ("Pace", "7 s an orange", "The pace has gone from 8 to 7 seconds."),
     ("Pass mark", "85%", "The pass mark has gone from 80% to 85%, which that test doesn't reach."),
   ] {
     expect standing_after(tab, [(field, value)], result) == "Retest due. {why}"

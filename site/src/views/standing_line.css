@@ -7,4 +7,4 @@
   white-space: normal;
 }
 
-.reasons { flex-basis: 100%; max-width: 42rem; font-size: 0.9rem; color: var(--muted-foreground) }
+.reasons { flex-basis: 100%; font-size: 0.9rem; color: var(--muted-foreground) }
