@@ -56,12 +56,17 @@ pub fn Exam.scores(self) -> List<Score> {
     Score { defect: :shape, right: @right_on(:shape), out_of: 24 },
   ]
 
-  script = @script()
-  in_all = Score { defect: none, right: script.count(it => @is_right(it)), out_of: script.size }
-  [in_all] + Defect.all.map(defect => {
-    own = script.filter(it => @settings.limits.sole_defect(it.fruit) == defect)
-    Score { defect, right: own.count(it => @is_right(it)), out_of: own.size }
-  })
+  in_all = Score { defect: none, right: @script().count(it => @is_right(it)), out_of: paper_size }
+  [in_all, @score_on(:scar), @score_on(:green), @score_on(:shape)]
+}
+
+fn Exam.score_on(self, defect: Defect) -> Score {
+  claim result == Score { defect, right: @right_on(defect), out_of: 24 }
+
+  own = @script().filter(it => @settings.limits.sole_defect(it.fruit) == defect)
+  prove @script().map(it => it.fruit) == paper(@settings.limits, @seed)
+  prove own.size == 24
+  Score { defect, right: own.count(it => @is_right(it)), out_of: own.size }
 }
 
 pub fn Exam.reaches(self, mark: PassMark) -> Bool {

@@ -15,19 +15,32 @@ pub fn paper(limits: Limits, seed: u32) -> List<Fruit> {
   // Each defect has 24 of its own, whatever the limits are.
   claim every defect: Defect { result.count(it => limits.sole_defect(it) == defect) == 24 }
 
-  var rng = random.new(seed)
-  var oranges = own_oranges(limits, :scar)
+  var rng = random.new(seed), oranges = in_order(limits)
+  rng.shuffle(edit oranges)
+  seeds = List.filled_by(paper_size, _ => u32.wrap(rng.next()))
+  painted = List.filled_by(paper_size, at => Fruit { ..oranges[at], seed: seeds[at] })
+  prove every defect: Defect { oranges.count(it => limits.sole_defect(it) == defect) == 24 }
+  prove painted.map(it => limits.sole_defect(it)) == oranges.map(it => limits.sole_defect(it))
+  painted
+}
+
+fn in_order(limits: Limits) -> List<Fruit> {
+  claim result.size == 78
+  claim every defect: Defect { result.count(it => limits.sole_defect(it) == defect) == 24 }
+
+  own_oranges(limits, :scar)
     + own_oranges(limits, :green)
     + own_oranges(limits, :shape)
     + mixed_oranges(limits, :export)
     + mixed_oranges(limits, :local)
-  rng.shuffle(edit oranges)
-  for edit orange in oranges { orange.seed = u32.wrap(rng.next()) }
-
-  oranges
 }
 
 fn own_oranges(limits: Limits, defect: Defect) -> List<Fruit> {
+  claim result.size == 24 and result.all(it => limits.sole_defect(it) == defect)
+  claim every other: Defect {
+    result.count(it => limits.sole_defect(it) == other) == if other == defect { 24 } else { 0 }
+  }
+
   around(limits, defect, :export, false)
     + around(limits, defect, :export, defect.can_scatter)
     + around(limits, defect, :local, false)
@@ -36,6 +49,8 @@ fn own_oranges(limits: Limits, defect: Defect) -> List<Fruit> {
 
 // Three within one limit and three over it, with no other defect.
 fn around(limits: Limits, defect: Defect, line: Line, is_scattered: Bool) -> List<Fruit> {
+  claim result.size == 6 and result.all(it => limits.sole_defect(it) == defect)
+
   shares: List<Share> = [60, 75, 85, 120, 135, 160]
   shares.map(
     share => Fruit { is_scattered }.having(defect, share_of(limits.at(defect, line), share))
@@ -44,6 +59,9 @@ fn around(limits: Limits, defect: Defect, line: Line, is_scattered: Bool) -> Lis
 
 // One for each pair of defects. Both are within this line, so they catch someone who adds them up.
 fn mixed_oranges(limits: Limits, line: Line) -> List<Fruit> {
+  claim result.size == 3
+  claim every defect: Defect { result.count(it => limits.sole_defect(it) == defect) == 0 }
+
   scar = share_of(limits.at(:scar, line), 75)
   green = share_of(limits.at(:green, line), 75)
   shape = share_of(limits.at(:shape, line), 75)

@@ -6,7 +6,9 @@ import ../rules/candidates { Candidate }
 import ../rules/grading { Grade }
 import ../rules/samples { sharp_on_scars }
 import ../rules/settings { Settings, usual_settings }
-import ../sittings { KnownShuffler, ana_after, answer, known_seed, place, scores, shown_standing, start }
+import ../sittings {
+  KnownShuffler, ana_after, answer, known_seed, place, scores, shown_standing, start,
+}
 
 with test_tabs, Shuffler = KnownShuffler {}
 
