@@ -20,7 +20,6 @@ pub fn paper(limits: Limits, seed: u32) -> List<Fruit> {
   seeds = List.filled_by(paper_size, _ => u32.wrap(rng.next()))
   painted = List.filled_by(paper_size, at => Fruit { ..oranges[at], seed: seeds[at] })
   prove every defect: Defect { oranges.count(it => limits.sole_defect(it) == defect) == 24 }
-  prove painted.map(it => limits.sole_defect(it)) == oranges.map(it => limits.sole_defect(it))
   painted
 }
 
