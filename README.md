@@ -12,6 +12,15 @@ only been tried in Chromium.
     stet prove   # proves the claims
     stet test    # runs the tests, some of them in Chromium
 
+## Questions for the owner
+
+Both are built as the ticket says.
+
+- **Should the pass mark start higher than 50%?** At 50%, putting all 78 in Local scores 39, 12, 12 and
+  12 under the usual limits, which passes and signs her off.
+- **Should the rollers speed up with the pace?** They take up to 7 s to show the whole peel, so at a
+  faster pace she has to roll an orange herself to be sure of seeing a patch.
+
 ## Using it
 
 - **Drill.** Click a bin, or press 1, 2 or 3. Drag the orange to roll it, or tab to it and use the
@@ -97,17 +106,27 @@ passes this code the right sorter and limits, and draws what it gives.
    and wrong go by the limits in force when she chose. That the page saves those with each choice, and
    marks by them on every screen, is only tested.
 9. **One sorter's choice, renaming, clearing or removal leaves the others' records alone,** and so does
-   adding a sorter or handing over the belt. Renaming keeps her own record too. **Changing the limits
-   never erases or alters anybody's choices.**
+   adding a sorter or handing over the belt. Renaming keeps her own record too. **Changing the limits,
+   the pace or the mark never erases or alters anybody's choices.**
 10. Her choice for the orange that's served is always recorded, and a second for the same orange isn't,
     unless the next orange happens to draw the same seed out of four billion.
+11. **She passes a test exactly when her share right reaches its mark,** both of all 78 and of each
+    defect's own, of which there are 24 under any limits. The four scores are those counts. An orange
+    that went by isn't right, and isn't among the choices that the findings are given. Which amounts and
+    patterns the oranges have is only tested.
+12. **She's signed off exactly when her latest finished test passed, and meets the present limits, pace
+    and mark.** She's Not tested exactly when she has none, and Not passed exactly when she failed it.
+    A retest comes with every change that calls for it, and no other. Each standing gets its own label.
+13. **A test never changes anybody's drill, or the settings, and neither drilling nor new settings
+    change a kept test.** A finished test goes only on the record that it began with, which "Start over"
+    and "Remove" end. That record then keeps her first test and her latest four.
 
 It's also proved that **records are only erased after a yes in a dialog.** Nothing but `save` in
 bench.stet writes to the browser's storage, and it takes one of a fixed list of changes. Each keeps every
-sorter and her choices, apart from the oldest of a full 300, unless it starts over or removes the one
-that it names. Those two need a yes in a dialog that's marked as destructive. That the dialog names the
-right person, and that the one line of `save` just applies its change, are only tested. The proof rests
-on Stet's experimental model of a page.
+sorter, her choices and her tests, apart from the oldest choice of a full 300 and the test that a new one
+pushes out, unless it starts over or removes the one that it names. Those two need a yes in a dialog
+that's marked as destructive. That the dialog names the right person, and that the one line of `save`
+just applies its change, are only tested. The proof rests on Stet's experimental model of a page.
 
 Saved records are checked as they're read, for such things as limits in range and two sorters with one
 id. If they fail, they're set aside and she's told.
@@ -135,6 +154,9 @@ These are only tested.
 - **The pictures.** Tests turn an orange all the way round and count its pixels. The shares of scar
   and green agree with the graded ones to within about 8% of their size, from 1% of the peel to 75%,
   in spots or in a patch. At 0.3%, the least that can ever count, it's about 10%. Its outline agrees too.
+- **Taking a test:** its clock, that the page gives nothing away until the end, that leaving saves
+  nothing, and that another tab can't change it. A result with every piece of advice fits A4 or US
+  Letter, with half an inch of margin.
 - **The page:** its figures, charts and tables, double clicks, held keys, two tabs, damaged or full
   storage, and a phone's screen.
 
@@ -172,14 +194,23 @@ These are only tested.
 - Records that were saved without their limits are taken as graded under those saved with them. A
   release from before that can't read today's records, and sets them aside, so close any tab that's
   still running one.
-- A full record takes about 76 KB, so a browser's 5 MB holds some 65 of them.
+- A release from before the test drops everybody's tests, the pace and the mark when it saves, so close
+  any tab that's still running that one too.
+- A full record with five tests takes about 80 KB, so forty take 3.2 MB of a browser's 5 MB.
+- **A result has her present name,** so renaming her mends it there too. One that isn't saved, because
+  she was removed or started over, is still shown, and says so on the screen and on paper. Her latest
+  test is the last that she finished, whatever the device's date was.
+- **A wobble is given in amounts** at her export line, or at her local line if only that has a figure.
+  If neither has, it's given as it would be at the export limit.
 - A press is ignored if it's made before a new orange has been on the screen for 0.3 s.
 
 ## The code
 
 site/src/rules has the grading, the estimator (fit.stet explains it), the serving and the saved
 records. site/src/picture builds and paints an orange, with no GPU. Neither has any vars or views.
-bench.stet holds the page's state and saves it, and site/src/views draws it.
+bench.stet holds the page's state and saves it, examiner.stet runs a test, and site/src/views draws them.
+The code calls a test an exam, since `test` is the language's word. One is saved as its settings, seed,
+answers and date, so the oranges that rules/paper.stet gives for a seed must never change.
 
 The page uses Stet's look, icons, tabs, dialogs, menus, shortcuts and range slider, and
 extra/data_table and extra/gestures. It leaves out extra/zoomable, since an orange is turned and not
