@@ -1,6 +1,6 @@
 // Whether a sorter is ready for the line. It's never saved, so it follows the present settings.
 import ./exam { Exam }
-import ./grading { Defect, Limit, Line }
+import ./grading { Defect, Limit, Limits, Line }
 import ./results { Results }
 import ./settings { Pace, PassMark, Settings }
 
@@ -55,15 +55,21 @@ spec fn is_true_of(reason: Reason, exam: Exam, present: Settings) -> Bool {
 }
 
 fn reasons_to_retest(exam: Exam, now: Settings) -> List<Reason> {
+  claim every reason: Reason { result.has(reason) == is_true_of(reason, exam, now) }
+
   was = exam.settings
-  var reasons = Defect.all.flat_map(
-    defect => Line.all
-      .filter(line => was.limits.at(defect, line) != now.limits.at(defect, line))
-      .map(
-        line => Reason.limit(defect, line, was.limits.at(defect, line), now.limits.at(defect, line))
-      )
-  )
+  var reasons = Defect.all.flat_map(defect => moved_limits(defect, was.limits, now.limits))
   if now.pace < was.pace { reasons.push(:pace(was.pace, now.pace)) }
   if not exam.reaches(now.pass_mark) { reasons.push(:pass_mark(was.pass_mark, now.pass_mark)) }
+  reasons
+}
+
+fn moved_limits(defect: Defect, was: Limits, now: Limits) -> List<Reason> {
+  var reasons = List<Reason>()
+  for line in Line.all {
+    (from, to) = (was.at(defect, line), now.at(defect, line))
+    if from != to { reasons.push(:limit(defect, line, from, to)) }
+  }
+
   reasons
 }
