@@ -14,12 +14,11 @@ only been tried in Chromium.
 
 ## Questions for the owner
 
-Both are built as the ticket says.
-
-- **Should the pass mark start higher than 50%?** At 50%, putting all 78 in Local scores 39, 12, 12 and
-  12 under the usual limits, which passes and signs her off.
-- **Should the rollers speed up with the pace?** They take up to 7 s to show the whole peel, so at a
-  faster pace she has to roll an orange herself to be sure of seeing a patch.
+- **Should deleting her latest test change her standing?** The ticket doesn't say, and nobody may be
+  signed off unless her latest finished test passed. If an earlier test took its place, anyone could
+  delete a failed retest and be signed off again. So it comes off her list like any other, but her
+  standing goes by it until she finishes another, as the dialog and her report say. That means that
+  someone who deletes her only test, a failed trial run, stays "Not passed".
 
 ## Using it
 
@@ -38,7 +37,9 @@ Both are built as the ticket says.
 ## The test
 
 - **Settings.** The pace is 3 to 15 whole seconds an orange, and usually 8. The pass mark is 50% to 100%
-  in fives, and usually 80%. Neither affects the drill.
+  in fives, and usually 80%. Neither affects the drill. At a mark of 50%, the Limits screen warns that
+  using just one bin can pass. The rollers take up to 7 s to show the whole peel, so at a faster pace the
+  test's rules tell her to roll each orange herself.
 - **The oranges** are freshly shuffled and painted each time, whatever her record. Each defect has 24
   of its own: 60%, 75%, 85%, 120%, 135% and 160% of each of its limits, twice each, which for scars and
   green is once in a patch and once in spots. Each pair of defects has two more, in patches, with both at
@@ -49,12 +50,18 @@ Both are built as the ticket says.
   sorter and settings that it began with, and isn't saved if she's removed or started over meanwhile.
 - **She passes** exactly when her share right reaches the mark, both of all 78 and of each defect's own
   24. The result's findings follow the report's rules, from that test's oranges and limits alone. It
-  prints on one page, with a line for the supervisor's signature.
+  prints on one page, with a line for the supervisor's signature. A failed result with no advice tells
+  her to drill more, and to answer sooner if any were too slow.
 - **Her first test and her latest four are kept,** and her report opens them. "Start over" and "Remove"
   erase them. Tests never change her drill, and neither drilling nor new settings change a result.
-- **Her standing** goes by her latest finished test. It's "Not tested" if there's none, and "Not passed"
-  if she failed it. It's "Signed off" if she passed it under the present limits, at the present pace or
-  faster, with scores that reach the present mark. Otherwise it's "Retest due", and says what changed.
+- **A kept test can be deleted** from the list on her report, whoever has the belt, after a yes in a
+  dialog that gives her name and its number and date. It closes in any tab that has it open, and if it
+  has gone meanwhile, nothing is deleted. No other result, drill or setting changes. Her other tests keep
+  their numbers, and a deleted one still counts, both for her next number and among her latest four.
+- **Her standing** goes by her latest finished test, even if that's been deleted. It's "Not tested" if
+  there's none, and "Not passed" if she failed it. It's "Signed off" if she passed it under the present
+  limits, at the present pace or faster, with scores that reach the present mark. Otherwise it's
+  "Retest due", and says what changed.
 
 ## The rules it keeps
 
@@ -201,7 +208,8 @@ These are only tested.
   she was removed or started over, is still shown, and says so on the screen and on paper. Her latest
   test is the last that she finished, whatever the device's date was.
 - **A wobble is given in amounts** at her export line, or at her local line if only that has a figure.
-  If neither has, it's given as it would be at the export limit.
+  If neither has, it's given as it would be at the export limit. Its range isn't given, and with "Not
+  sure yet" she's told that it takes more oranges to tell.
 - A press is ignored if it's made before a new orange has been on the screen for 0.3 s.
 
 ## The code
