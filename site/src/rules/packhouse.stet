@@ -223,7 +223,7 @@ pub fn Packhouse.add(edit self, typed: Str, seed: u32) {
       and @sorters == old @sorters + [added]
       and added.id == old @next_id
       and added.graded == 0
-      and added.results.kept.is_empty()
+      and added.results.finished == 0
   }
 
   claim @settings() == old @settings() and @at_belt == old @at_belt
@@ -255,7 +255,7 @@ pub fn Packhouse.clear_record(edit self, id: Int, seed: u32) {
     now = @sorters[at]
     now.name == was.name
       and if was.id == id {
-        now.history.is_empty() and now.graded == 0 and now.results.kept.is_empty()
+        now.history.is_empty() and now.graded == 0 and now.results.finished == 0
       }
   }
 

@@ -1,5 +1,6 @@
 import ./candidates { Candidate }
 import ./grading { Fruit }
+import ./old_saves { saved_without_numbers }
 import ./samples { limits_of }
 
 fn with_crew() -> Packhouse {
@@ -69,13 +70,26 @@ test "a test goes on the record that it began with, or on none" {
   expect house == before and house.tests_kept().sum() == 0
 }
 
-test "a saved test reads back, unless it's short of an answer" {
+test "a saved test reads back, unless it's short of an answer or misnumbered" {
   var house = with_crew()
   house.keep_exam(house.current().record_id(), Candidate.asleep.sit())
   text = json.encode(house)
   expect json.try_decode<Packhouse>(text) == house
   expect json.try_decode<Packhouse>(text.replace("[null,", "[")) is none
-  expect json.try_decode<Packhouse>(text.replace(`"finished":1`, `"finished":2`)) is none
+  expect json.try_decode<Packhouse>(text.replace(`"finished":1`, `"finished":0`)) is none
+  expect json.try_decode<Packhouse>(text.replace(`"number":1`, `"number":2`)) is none
+}
+
+test "tests that were saved without their numbers get the ones that they had" {
+  finished = each(0..=9)
+  var house = Packhouse()
+  house.add("Ana", 5)
+  house.switch_to(2)
+  for day in 1..=finished {
+    house.keep_exam(house.current().record_id(), Candidate.all_in_local.sit(day: day))
+  }
+
+  expect json.try_decode<Packhouse>(saved_without_numbers(finished)) == house
 }
 
 test "forty full records with five tests each take well under a browser's 5 MB" {

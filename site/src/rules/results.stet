@@ -2,44 +2,66 @@
 import json { Json }
 import ./exam { Exam }
 
-const most_kept = 5
+const latest_kept = 4
+
+// Her first test is number 1.
+pub data Numbered { key number: Int, exam: Exam }
+
+pub Numbered is Json
 
 pub type Results {
-  pub readonly kept: List<Exam> = [],  // Oldest first.
-  pub readonly finished: Int = 0,      // How many she has finished in all.
+  pub readonly kept: List<Numbered> = [],  // Oldest first.
+  pub readonly finished: Int = 0,          // How many she has finished in all.
+  pub readonly latest: Exam? = none,       // The last that she finished, for her standing.
 }
-  claim @kept.size == min(@finished, most_kept)
+  claim @finished >= 0 and (@latest is none) == (@finished == 0)
+  claim every it in @kept {
+    1 <= it.number <= @finished
+      and (it.number == 1 or @finished - it.number < latest_kept)
+      and (it.number < @finished or @latest == it.exam)
+  }
+  // A number names just one test.
+  // allow(slow-guard): no more than five are ever kept.
+  claim every later in 0..@kept.size {
+    every earlier in 0..later { @kept[earlier].number < @kept[later].number }
+  }
 
-pub Results is Json
+pub Results is Json {
+  version = 2
+
+  fn upgrade(take old: ResultsV1) -> Results {
+    pushed_out = old.finished - old.kept.size
+    kept = List.filled_by(old.kept.size, at => Numbered {
+      number: if at == 0 { 1 } else { pushed_out + at + 1 },
+      exam: old.kept[at],
+    })
+
+    Results { kept, finished: old.finished, latest: old.kept.last() }
+  }
+}
+
+// Her tests as they were saved before each had its number.
+type ResultsV1 { kept: List<Exam> = [], finished: Int = 0 }
+  claim @kept.size == min(@finished, 5)
+
+pub ResultsV1 is Json
 
 pub fn Results.new() -> Results { Results {} }
 
 pub fn Results.add(edit self, take exam: Exam) {
   claim @follows(old self, exam)
-  claim @latest() == exam
 
-  if @kept.size == most_kept { @kept.remove(1) }
-  @kept.push(exam)
-  @finished += 1
+  number = @finished + 1
+  @kept.retain(it => it.number == 1 or number - it.number < latest_kept)
+  @kept.push(Numbered { number, exam })
+  (@finished, @latest) = (number, exam)
 }
 
-// Whether these are what should be kept, after one more test.
+// Whether these are what should be kept, after one more test. Test 1 is never pushed out, and any
+// other goes once she has finished four later ones.
 pub spec fn Results.follows(self, before: Results, exam: Exam) -> Bool {
-  all = before.kept + [exam]
-  @finished == before.finished + 1 and @kept == all[..1] + all[max(1, all.size - 4)..]
-}
-
-pub fn Results.latest(self) -> read Exam? { @kept.last() }
-
-// Her first test is number 1.
-pub data Numbered { key number: Int, exam: Exam }
-
-pub fn Results.newest_first(self) -> List<Numbered> {
-  dropped = @finished - @kept.size
-  List
-    .filled_by(@kept.size, at => Numbered {
-      number: if at == 0 { 1 } else { dropped + at + 1 },
-      exam: @kept[at],
-    })
-    .reversed()
+  staying = before.kept.filter(it => it.number == 1 or it.number + 4 > @finished)
+  @finished == before.finished + 1
+    and @latest == exam
+    and @kept == staying + [Numbered { number: @finished, exam }]
 }

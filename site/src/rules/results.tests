@@ -5,8 +5,8 @@ fn kept_after(count: Size) -> List<Int> {
   var results = Results()
   for day in 1..=count { results.add(Candidate.right.sit(day: day)) }
 
-  expect results.newest_first().all(it => it.number == it.exam.finished_on.day)
-  results.newest_first().map(it => it.number)
+  expect results.kept.all(it => it.number == it.exam.finished_on.day)
+  results.kept.reversed().map(it => it.number)
 }
 
 test kept_after {

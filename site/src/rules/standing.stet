@@ -14,7 +14,7 @@ pub type Reason =
 
 pub fn standing(results: Results, now: Settings) -> Standing {
   claim (result == :not_tested) == (results.finished == 0)
-  claim if results.kept.last() is some(latest) {
+  claim if results.latest is some(latest) {
     passed = latest.has_share_right(latest.settings.pass_mark)
     (result == :not_passed) == not passed
       and (result == :signed_off)
@@ -27,17 +27,17 @@ pub fn standing(results: Results, now: Settings) -> Standing {
   // A retest comes with every reason for it, and with no other.
   claim if result is :retest_due(reasons) {
     not reasons.is_empty()
-      and results.kept.last() is some(latest)
+      and results.latest is some(latest)
       and every reason: Reason { reasons.has(reason) == is_true_of(reason, latest, now) }
   }
 
   // Whatever she was tested under, nobody is signed off on answers that would fail today.
   claim if result == :signed_off {
-    results.kept.last() is some(latest)
+    results.latest is some(latest)
       and Exam { ..latest, settings: now }.has_share_right(now.pass_mark)
   }
 
-  exam = results.latest() else return :not_tested
+  exam = results.latest else return :not_tested
   if not exam.is_passed() { return :not_passed }
   found = reasons_to_retest(exam, now)
   if found.is_empty() { :signed_off } else { :retest_due(found) }

@@ -41,7 +41,8 @@ test "a faultless test signs her off, and leaves her drill as it was" {
   tab.reload()
   tab.click(role(:tab, "Test"))
   expect shown_standing(tab) == "Signed off Tested Mar 1, 2027"
-  expect saved(tab).current().results.kept == [Candidate.right.sit(seed: known_seed)]
+  expect saved(tab).current().results.kept.map(it => it.exam)
+    == [Candidate.right.sit(seed: known_seed)]
   expect saved(tab).current().history == house.current().history
   expect drill_report(tab) == report and on_belt(tab) == orange
 }
@@ -66,7 +67,8 @@ test "a press at 7 s counts, an orange goes by at 8 s, and a press 0.1 s into th
   expect place(tab) == "3 of 78"
 
   answer(tab, :right, from: 3)
-  expect saved(tab).current().results.kept[0].answers[..3] == [some(Grade.export), none, :juice]
+  expect saved(tab).current().results.kept[0].exam.answers[..3]
+    == [some(Grade.export), none, :juice]
   expect scores(tab)
     .ends_with("Total 77 of 78 | Scars 24 of 24 | Green 23 of 24 | Shape 24 of 24 | Too slow 1")
   expect tab.texts(css(".not-right tbody tr")) == ["2 0.0% 13.5% 0.0% Local Too slow Look"]

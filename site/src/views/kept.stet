@@ -3,7 +3,7 @@ import fields
 import locale
 import extra/data_table { column }
 import ../rules/exam { Exam }
-import ../rules/results { Results }
+import ../rules/results { Numbered, Results }
 
 data Row { number: Int, date: Text, outcome: Text, total: Int, scar: Int, green: Int, shape: Int }
 
@@ -27,10 +27,9 @@ fn Row.new(number: Int, exam: Exam) -> Row {
   Row { number, date: locale.date(exam.finished_on), outcome, total, scar, green, shape }
 }
 
-pub view KeptExams(results: Results, on.open: Exam) {
-  live listed = results.newest_first()
+pub view KeptExams(results: Results, on.open: Numbered) {
   live table = data_table.table(
-    @listed.map(it => Row(it.number, it.exam)),
+    results.kept.map(it => Row(it.number, it.exam)),
     row => "{row.number}",
     columns,
     default_sort: "-number",
@@ -38,7 +37,7 @@ pub view KeptExams(results: Results, on.open: Exam) {
   )
 
   fn open(number: Int) {
-    if @listed.first_where(it => it.number == number) is some(found) { on.open(found.exam) }
+    if results.kept.first_where(it => it.number == number) is some(found) { on.open(found) }
   }
 
   <section class="panel kept">

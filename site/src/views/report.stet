@@ -1,9 +1,9 @@
 // What the drill has found out about a sorter.
 import ../bench
 import ../rules/assessment { assess }
-import ../rules/exam { Exam }
 import ../rules/grading { Defect, Limits, usual_limits }
 import ../rules/pretend { example_sorter }
+import ../rules/results { Numbered }
 import ../rules/sorter { Sorter, count_right, crate_size }
 import ./findings { Findings }
 import ./kept { KeptExams }
@@ -13,17 +13,17 @@ import ./result { ExamResult }
 import ./standing_line { StandingLine }
 
 pub view ReportScreen() {
-  var opened: Exam? = none
+  var opened: Numbered? = none
 
   // Another tab may hand over the belt, or erase the test, and it mustn't then go under her name.
-  if @opened is some(exam) and bench.reported.results.kept.has(exam) {
-    <ExamResult name={bench.reported.name} exam={exam} on.close={@opened = none}/>
+  if @opened is some(shown) and bench.reported.results.kept.has(shown) {
+    <ExamResult name={bench.reported.name} exam={shown.exam} on.close={@opened = none}/>
   } else {
     <Summary on.open={@opened = value}/>
   }
 }
 
-view Summary(on.open: Exam) {
+view Summary(on.open: Numbered) {
   var shows_example = false
   live has_tests = bench.reported.results.finished > 0
 

@@ -11,7 +11,7 @@ pub view StandingLine(person: Sorter) {
 
   <div class="standing">
     <Tag verdict={words.standing_label(@found)}/>
-    if person.results.latest() is some(latest) {
+    if person.results.latest is some(latest) {
       <span>"Tested {locale.date(latest.finished_on)}"</span>
     }
     if @found is :retest_due(reasons) {
