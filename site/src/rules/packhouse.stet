@@ -4,6 +4,7 @@ import unicode
 import ./evidence { Judgement }
 import ./exam { Exam }
 import ./grading { Limits, usual_limits }
+import ./results { Numbered }
 import ./settings { Pace, PassMark, Settings, usual_settings }
 import ./sorter { Name, RecordId, Sorter, SorterV1 }
 
@@ -85,6 +86,7 @@ pub type Change =
   | record(id: Int, judgement: Judgement, next_seed: u32)
   | note_references_seen(id: Int)
   | keep_exam(RecordId, Exam)
+  | delete_exam(RecordId, Numbered)
   | set_settings(Settings)
   | switch_to(id: Int)
   | add(name: Text, seed: u32)
@@ -103,20 +105,22 @@ pub spec fn Change.erased_id(self) -> Int? {
 pub fn Packhouse.apply(edit self, change: Change) {
   claim @keeps_records_of(old self, change.erased_id())
 
-  // Only a finished test of her own, or erasing her record, changes anybody's results.
+  // Only finishing or deleting a test of her own, or erasing her record, changes anybody's results.
   claim every was in old @sorters {
     change.erased_id() == was.id or any now in @sorters {
       now.record_id() == was.record_id()
         and if change is :keep_exam(owner, exam) and owner == was.record_id() {
           now.results.follows(was.results, exam)
+        } else if change is :delete_exam(owner, named) and owner == was.record_id() {
+          now.results.follows_deletion(was.results, named)
         } else {
           now.results == was.results
         }
     }
   }
 
-  // A test never changes anybody's drill.
-  claim if change is :keep_exam(_, _) { @differs_only_in_results(old self) }
+  // Neither finishing a test nor deleting one changes anybody's drill.
+  claim if change is :keep_exam(_, _) | :delete_exam(_, _) { @differs_only_in_results(old self) }
   claim @settings() == if change is :set_settings(chosen) { chosen } else { old @settings() }
   claim if change is :set_settings(_) { @differs_only_in_settings(old self) }
 
@@ -124,6 +128,7 @@ pub fn Packhouse.apply(edit self, change: Change) {
     :record(id, judgement, next_seed) => @record(id, judgement, next_seed)
     :note_references_seen(id) => @note_references_seen(id)
     :keep_exam(owner, exam) => @keep_exam(owner, exam)
+    :delete_exam(owner, named) => @delete_exam(owner, named)
     :set_settings(chosen) => @set_settings(chosen)
     :switch_to(id) => @switch_to(id)
     :add(name, seed) => @add(name, seed)
@@ -201,6 +206,22 @@ pub fn Packhouse.keep_exam(edit self, owner: RecordId, exam: Exam) {
 
   position = @sorters.find_where(it => it.record_id() == owner) else return
   @sorters[position].keep_exam(exam)
+}
+
+// If she has been removed or started over, or that test has gone, nothing is deleted.
+pub fn Packhouse.delete_exam(edit self, owner: RecordId, named: Numbered) {
+  claim @differs_only_in_results(old self)
+  claim every at, was in old @sorters {
+    now = @sorters[at]
+    if was.record_id() == owner {
+      now.results.follows_deletion(was.results, named)
+    } else {
+      identical(now, was)
+    }
+  }
+
+  position = @sorters.find_where(it => it.record_id() == owner) else return
+  @sorters[position].delete_exam(named)
 }
 
 spec fn Packhouse.differs_only_in_results(self, before: Packhouse) -> Bool {

@@ -70,6 +70,22 @@ test "a test goes on the record that it began with, or on none" {
   expect house == before and house.tests_kept().sum() == 0
 }
 
+test "a deletion takes a test from the record that it names, and not its twin from another" {
+  var house = with_crew()
+  (ana, exam) = (house.sorters[1].record_id(), Candidate.right.sit())
+  for owner in house.sorters.map(it => it.record_id()) { house.keep_exam(owner, exam) }
+
+  first = house.current().results.kept[0]
+  house.delete_exam(ana, first)
+  expect house.tests_kept() == [1, 0, 1]
+  expect json.try_decode<Packhouse>(json.encode(house)) == house
+
+  house.clear_record(2, 5)
+  house.keep_exam(house.sorters[1].record_id(), exam)
+  house.delete_exam(ana, first)
+  expect house.tests_kept() == [1, 1, 1]
+}
+
 test "a saved test reads back, unless it's short of an answer or misnumbered" {
   var house = with_crew()
   house.keep_exam(house.current().record_id(), Candidate.asleep.sit())

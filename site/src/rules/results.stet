@@ -1,4 +1,4 @@
-// The tests that are kept for one sorter: her first, and her latest four.
+// The tests that are kept for one sorter: her first and her latest four, but for any deleted.
 import json { Json }
 import ./exam { Exam }
 
@@ -12,7 +12,8 @@ pub Numbered is Json
 pub type Results {
   pub readonly kept: List<Numbered> = [],  // Oldest first.
   pub readonly finished: Int = 0,          // How many she has finished in all.
-  pub readonly latest: Exam? = none,       // The last that she finished, for her standing.
+  // Her standing goes by this even once it's deleted, or deleting a failure could sign her off.
+  pub readonly latest: Exam? = none,
 }
   claim @finished >= 0 and (@latest is none) == (@finished == 0)
   claim every it in @kept {
@@ -64,4 +65,16 @@ pub spec fn Results.follows(self, before: Results, exam: Exam) -> Bool {
   @finished == before.finished + 1
     and @latest == exam
     and @kept == staying + [Numbered { number: @finished, exam }]
+}
+
+pub fn Results.delete(edit self, named: Numbered) {
+  claim @follows_deletion(old self, named)
+
+  @kept.retain(it => it != named)
+}
+
+// Whether that test has gone, if it was there, and all else is as it was.
+pub spec fn Results.follows_deletion(self, before: Results, named: Numbered) -> Bool {
+  (@finished, @latest) == (before.finished, before.latest)
+    and @kept == before.kept.filter(it => it != named)
 }

@@ -3,7 +3,7 @@ import json { Json }
 import ./evidence { Judgement }
 import ./exam { Exam }
 import ./grading { Fruit, Grade, Limits }
-import ./results { Results }
+import ./results { Numbered, Results }
 import ./serving
 
 // Oranges come in crates, which give a drill with no end somewhere to pause.
@@ -45,6 +45,12 @@ pub fn Sorter.keep_exam(edit self, exam: Exam) {
   claim @results.follows(old @results, exam) and @differs_only_in_results(old self)
 
   @results.add(exam)
+}
+
+pub fn Sorter.delete_exam(edit self, named: Numbered) {
+  claim @results.follows_deletion(old @results, named) and @differs_only_in_results(old self)
+
+  @results.delete(named)
 }
 
 // Whether her drill, and all else but her tests, is as it was.

@@ -1,7 +1,7 @@
 // Whether a sorter is ready for the line. It's never saved, so it follows the present settings.
 import ./exam { Exam }
 import ./grading { Defect, Limit, Limits, Line }
-import ./results { Results }
+import ./results { Numbered, Results }
 import ./settings { Pace, PassMark, Settings }
 
 pub type Standing = not_tested | not_passed | signed_off | retest_due(List<Reason>)
@@ -41,6 +41,12 @@ pub fn standing(results: Results, now: Settings) -> Standing {
   if not exam.is_passed() { return :not_passed }
   found = reasons_to_retest(exam, now)
   if found.is_empty() { :signed_off } else { :retest_due(found) }
+}
+
+// Nobody gains or loses her sign-off by deleting a test, even her latest.
+pub proof fn outlasts_deletion(before: Results, after: Results, named: Numbered, now: Settings) {
+  require after.follows_deletion(before, named)
+  claim standing(after, now) == standing(before, now)
 }
 
 spec fn is_true_of(reason: Reason, exam: Exam, present: Settings) -> Bool {

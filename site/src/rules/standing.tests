@@ -39,3 +39,19 @@ test "her latest test is the last that she finished, even if the device's clock 
   results.add(Candidate.asleep.sit(day: 1))
   expect standing(results, usual_settings) == :not_passed
 }
+
+test "deleting her latest test doesn't bring back the standing that she had before it" {
+  (earlier, latest, expected) = each(
+    (Candidate.right, Candidate.asleep, Standing.not_passed),
+    (Candidate.asleep, Candidate.right, Standing.signed_off),
+  )
+  var results = Results()
+  for candidate in [earlier, latest] { results.add(candidate.sit()) }
+
+  for named in results.kept.reversed() {
+    results.delete(named)
+    expect standing(results, usual_settings) == expected
+  }
+
+  expect results.kept.is_empty()
+}
