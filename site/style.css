@@ -41,6 +41,15 @@ h3 { font-size: 1.1rem }
 .panel tr { --row-background: var(--card) }
 .panel th { background: var(--card) }
 
+/* A fitted table wraps its headings, and doesn't cut them short or push its buttons out of sight.
+   On a narrower screen its rows are cards. */
+@media (width > 48rem) {
+  .fitted table { table-layout: auto; min-width: 0 }
+  .fitted :is(th, td):not(:first-child, :last-child) { padding-inline: 0.4rem }
+  .fitted th { padding-block: 0.3rem }
+  .fitted th * { height: auto; white-space: normal; text-align: inherit }
+}
+
 .grade { color: var(--grade-ink); font-weight: 600 }
 
 /* A finding's tone says what kind of trouble it is. Leaning and wobbling never share a color. */

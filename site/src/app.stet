@@ -16,9 +16,10 @@ const config = site.Config { base: "./" }
 
 with Shuffler = RandomShuffler {}
 
-// A record is only erased once somebody has said yes to that.
+// A record is only erased, or a test deleted, once somebody has said yes to that.
 claim before bench.save(change) {
-  change.erased_id() is none or dialog.confirm(is_destructive: true) returned true
+  (change.erased_id() is none and change is not :delete_exam(_, _))
+    or dialog.confirm(is_destructive: true) returned true
 }
 
 // Nothing goes round that, whether by the slot, another slot or the browser's storage itself.

@@ -6,6 +6,7 @@ import ./rules/evidence { Judgement }
 import ./rules/exam { Exam }
 import ./rules/grading { Defect, Grade }
 import ./rules/packhouse { Change, Packhouse }
+import ./rules/results { Numbered }
 import ./rules/settings { Settings }
 import ./rules/sorter { RecordId }
 
@@ -81,6 +82,8 @@ pub fn leave_references(pressed_at: F64) {
 }
 
 pub fn keep_exam(owner: RecordId, finished: Exam) { save(:keep_exam(owner, finished)) }
+
+pub fn delete_exam(owner: RecordId, named: Numbered) { save(:delete_exam(owner, named)) }
 
 pub fn show(chosen: Screen) { (@screen, @picked_id) = (chosen, none) }
 

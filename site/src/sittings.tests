@@ -43,6 +43,11 @@ pub fn answer(tab: BrowserTab, candidate: Candidate, from: Int = 1, to: Int = 78
   }
 }
 
+pub fn delete_test(tab: BrowserTab, number: Int) {
+  tab.click("Delete test {number}")
+  tab.click("Delete the test")
+}
+
 pub fn place(tab: BrowserTab) -> Text { tab.texts(css(".place")).join("") }
 
 pub fn shown_standing(tab: BrowserTab) -> Text { tab.texts(css(".standing")).join(" | ") }

@@ -78,3 +78,7 @@ pub spec fn Results.follows_deletion(self, before: Results, named: Numbered) -> 
   (@finished, @latest) == (before.finished, before.latest)
     and @kept == before.kept.filter(it => it != named)
 }
+
+pub fn Results.is_latest_deleted(self) -> Bool {
+  @finished > 0 and @kept.last()?.number != @finished
+}

@@ -23,6 +23,7 @@ data Member {
   lines_found: Int,
   faults: List<Text>,
   standing: Text,
+  tests_finished: Int,
   tests_kept: Int,
 }
 
@@ -49,6 +50,7 @@ fn summarize(person: Sorter, settings: Settings) -> Member {
     lines_found: assessments.sum(found => found.lines_found()),
     faults: assessments.flat_map(found => advise(found)).map(item => item.title),
     standing: words.standing_label(standing(person.results, settings)).label,
+    tests_finished: person.results.finished,
     tests_kept: person.results.kept.size,
   }
 }
@@ -124,7 +126,7 @@ view Actions(member: Member, on.rename) {
       view label() { <Icon name={icons.ellipsis}/> }
       <menus.MenuItem on.click={on.rename()}>"Rename"</menus.MenuItem>
       <menus.MenuItem
-        disabled={member.graded == 0 and member.tests_kept == 0}
+        disabled={member.graded == 0 and member.tests_finished == 0}
         on.click={ask_to_clear(member)}
       >
         "Start over"

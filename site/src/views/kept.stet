@@ -1,9 +1,12 @@
-// Her kept tests in a table, from which any of them can be opened.
+// Her kept tests in a table, from which any of them can be opened or deleted.
 import fields
 import locale
 import extra/data_table { column }
+import widgets/dialog
+import ../bench
 import ../rules/exam { Exam }
-import ../rules/results { Numbered, Results }
+import ../rules/results { Numbered }
+import ../rules/sorter { Sorter }
 
 data Row { number: Int, date: Text, outcome: Text, total: Int, scar: Int, green: Int, shape: Int }
 
@@ -17,7 +20,7 @@ const columns = [
   column("scar", "Scars, of 24"),
   column("green", "Green, of 24"),
   column("shape", "Shape, of 24"),
-  data_table.actions_column("Open", width: 80),
+  data_table.actions_column("Actions", width: 150),
 ]
 
 fn Row.new(number: Int, exam: Exam) -> Row {
@@ -27,35 +30,59 @@ fn Row.new(number: Int, exam: Exam) -> Row {
   Row { number, date: locale.date(exam.finished_on), outcome, total, scar, green, shape }
 }
 
-pub view KeptExams(results: Results, on.open: Numbered) {
+pub view KeptExams(person: Sorter, on.open: Numbered) {
   live table = data_table.table(
-    results.kept.map(it => Row(it.number, it.exam)),
+    person.results.kept.map(it => Row(it.number, it.exam)),
     row => "{row.number}",
     columns,
     default_sort: "-number",
     is_paged: false,
   )
 
-  fn open(number: Int) {
-    if results.kept.first_where(it => it.number == number) is some(found) { on.open(found) }
-  }
-
   <section class="panel kept">
     <h2>"Your tests"</h2>
     <p class="muted">"Your first test is kept, and your latest four."</p>
-    <data_table.Table table={@table} label="Your tests">
+    <data_table.Table table={@table} label="Your tests" class="fitted">
       view cell(row, field) {
         match field {
-          "actions" => <button
-            class="small"
-            aria-label="Open test {row.number}"
-            on.click={open(row.number)}
-          >
-            "Open"
-          </button>
+          "actions" => if person.results.kept.first_where(it => it.number == row.number)
+              is some(listed) {
+            <div class="actions">
+              <button class="small" aria-label="Open test {row.number}" on.click={on.open(listed)}>
+                "Open"
+              </button>
+              <button
+                class="small"
+                aria-label="Delete test {row.number}"
+                on.click={ask_to_delete(person, listed)}
+              >
+                "Delete"
+              </button>
+            </div>
+          }
           else => "{@table.cell_text(row, field)}"
         }
       }
     </data_table.Table>
   </section>
+}
+
+// It holds on to who and what was named, whatever another tab does while she's deciding.
+action ask_to_delete(person: Sorter, named: Numbered) {
+  skip if running
+
+  standing = if named.number == person.results.finished {
+    " It's her latest, so her standing will still go by it until she finishes another."
+  } else {
+    ""
+  }
+
+  if await dialog.confirm(
+    "Delete test {named.number} for {person.name}?",
+    detail: "She finished it on {locale.date(named.exam.finished_on)}. Its result will be lost for good.{standing}",
+    accept: "Delete the test",
+    is_destructive: true,
+  ) {
+    bench.delete_exam(person.record_id(), named)
+  }
 }

@@ -38,6 +38,9 @@ view Summary(on.open: Numbered) {
         } else {
           <h2>"Report for {bench.reported.name}"</h2>
           <StandingLine person={bench.reported}/>
+          if bench.reported.results.is_latest_deleted() {
+            <p>"Your latest test was deleted, but your standing still goes by it."</p>
+          }
           <p>
             "Where you draw each line, and how steadily. It follows your latest oranges as you learn."
           </p>
@@ -50,8 +53,8 @@ view Summary(on.open: Numbered) {
         if @shows_example { "Back to my report" } else { "See an example" }
       </button>
     </header>
-    if @has_tests and not @shows_example {
-      <KeptExams results={bench.reported.results} on.open={on.open(value)}/>
+    if not bench.reported.results.kept.is_empty() and not @shows_example {
+      <KeptExams person={bench.reported} on.open={on.open(value)}/>
     }
     if @shows_example {
       <Report person={example_sorter(usual_limits)} limits={usual_limits}/>

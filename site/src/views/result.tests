@@ -50,11 +50,11 @@ test "her report lists her latest four tests and her first, and opens any" {
   tab.click(role(:tab, "Report"))
   expect shown_standing(tab) == "Signed off Tested Mar 7, 2027"
   expect tab.texts(css(".kept tbody tr")) == [
-    "7 Mar 7, 2027 Passed 74 20 24 24 Open",
-    "6 Mar 6, 2027 Failed 73 19 24 24 Open",
-    "5 Mar 5, 2027 Passed 72 24 24 24 Open",
-    "4 Mar 4, 2027 Failed 60 20 20 20 Open",
-    "1 Mar 1, 2027 Failed 39 12 12 12 Open",
+    "7 Mar 7, 2027 Passed 74 20 24 24 Open Delete",
+    "6 Mar 6, 2027 Failed 73 19 24 24 Open Delete",
+    "5 Mar 5, 2027 Passed 72 24 24 24 Open Delete",
+    "4 Mar 4, 2027 Failed 60 20 20 20 Open Delete",
+    "1 Mar 1, 2027 Failed 39 12 12 12 Open Delete",
   ]
 
   for number in [7, 4, 1] {
