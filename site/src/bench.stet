@@ -8,7 +8,7 @@ import ./rules/grading { Defect, Grade }
 import ./rules/packhouse { Change, Packhouse }
 import ./rules/results { Numbered }
 import ./rules/settings { Settings }
-import ./rules/sorter { RecordId }
+import ./rules/sorter { RecordId, Sorter }
 
 // A press that comes sooner than this is the second half of a double click. She hasn't seen the
 // new orange yet, so it mustn't count as her opinion of it.
@@ -79,6 +79,11 @@ pub fn leave_references(pressed_at: F64) {
 
   if look_between(@shown_at, pressed_at) is none { return }
   save(:note_references_seen(@sorter.id))
+}
+
+// It's none once she has been removed or started over.
+pub fn owner_of(record: RecordId) -> Sorter? {
+  @crew.first_where(person => person.record_id() == record)
 }
 
 pub fn keep_exam(owner: RecordId, finished: Exam) { save(:keep_exam(owner, finished)) }

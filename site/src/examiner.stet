@@ -24,7 +24,8 @@ pub data Entrant { record: RecordId, name: Text }
 // It has its own copy of everything, so no other tab can change it.
 data Sitting { entrant: Entrant, settings: Settings, seed: u32, answers: List<Grade?> = [] }
 
-pub type Ending = abandoned | finished(Entrant, Exam)
+// A finished test has no number if it wasn't kept.
+pub type Ending = abandoned | finished(entrant: Entrant, done: Exam, number: Int?)
 
 var sitting: Sitting? = none
 
@@ -73,7 +74,8 @@ fn finish(taken: Sitting) {
   finished_on = locale.local_date(Clock.now()) else panic("a device knows its own time zone")
   done = Exam { settings: taken.settings, seed: taken.seed, answers: taken.answers, finished_on }
   bench.keep_exam(taken.entrant.record, done)
-  (@sitting, @ending) = (none, :finished(taken.entrant, done))
+  number = bench.owner_of(taken.entrant.record)?.results.finished
+  (@sitting, @ending) = (none, :finished(taken.entrant, done, number))
 }
 
 task time_each_orange {
@@ -103,6 +105,17 @@ task abandon_if_hidden {
 
 task move_on_with_the_screen {
   restart on bench.screen
+
+  move_on()
+}
+
+live is_result_gone = @ending is some(:finished(entrant, _, some(number)))
+  and bench.owner_of(entrant.record) is some(owner)
+  and owner.results.has_lost(number)
+
+// Another tab may delete the test while its result is still showing here.
+task move_on_if_deleted {
+  run while @is_result_gone
 
   move_on()
 }

@@ -79,6 +79,7 @@ pub spec fn Results.follows_deletion(self, before: Results, named: Numbered) -> 
     and @kept == before.kept.filter(it => it != named)
 }
 
-pub fn Results.is_latest_deleted(self) -> Bool {
-  @finished > 0 and @kept.last()?.number != @finished
+// Whether she finished a test with this number, which has since been deleted or pushed out.
+pub fn Results.has_lost(self, number: Int) -> Bool {
+  1 <= number <= @finished and not @kept.any(it => it.number == number)
 }

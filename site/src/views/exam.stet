@@ -10,7 +10,7 @@ import ./result { ExamResult }
 import ./standing_line { StandingLine }
 
 pub view ExamScreen() {
-  if examiner.ending is some(:finished(entrant, done)) {
+  if examiner.ending is some(:finished(entrant, done, _)) {
     <Finished entrant={entrant} done={done}/>
   } else {
     <Rules/>
@@ -76,7 +76,7 @@ pub view ExamBelt(fruit: Fruit) {
 
 // It stays hers, whoever has the belt by now.
 view Finished(entrant: Entrant, done: Exam) {
-  live owner = bench.crew.first_where(person => person.record_id() == entrant.record)
+  live owner = bench.owner_of(entrant.record)
 
   <ExamResult name={@owner?.name else entrant.name} exam={done} on.close={examiner.move_on()}>
     if @owner is some(person) {

@@ -109,7 +109,7 @@ test "deleting on Ana's report leaves Guest the belt and her tests" {
   expect list(tab) == "3, 2, 1"
 }
 
-test "she can finish a test while another tab deletes her first" {
+test "she can finish a test while another tab deletes her first, and sees it until it's deleted" {
   set_time_limit(180s)
   (tab, other) = (open_on(both_with_three()), another_report())
   start(tab)
@@ -117,6 +117,11 @@ test "she can finish a test while another tab deletes her first" {
   delete_test(other, 1)
   answer(tab, :right, from: 40)
   expect tab.is_visible("Test result for Guest") and list(other) == "4, 3, 2"
+
+  delete_test(other, 3)
+  expect tab.is_visible("Test result for Guest")
+  delete_test(other, 4)
+  expect tab.is_visible("Test for Guest") and tab.count(css(".result")) == 0
 }
 
 test "a test that's open goes back to her report when another tab deletes it, and no sooner" {

@@ -25,7 +25,7 @@ pub view ReportScreen() {
 
 view Summary(on.open: Numbered) {
   var shows_example = false
-  live has_tests = bench.reported.results.finished > 0
+  live results = bench.reported.results
 
   <div class="screen">
     <header>
@@ -38,7 +38,7 @@ view Summary(on.open: Numbered) {
         } else {
           <h2>"Report for {bench.reported.name}"</h2>
           <StandingLine person={bench.reported}/>
-          if bench.reported.results.is_latest_deleted() {
+          if @results.has_lost(@results.finished) {
             <p>"Your latest test was deleted, but your standing still goes by it."</p>
           }
           <p>
@@ -53,14 +53,14 @@ view Summary(on.open: Numbered) {
         if @shows_example { "Back to my report" } else { "See an example" }
       </button>
     </header>
-    if not bench.reported.results.kept.is_empty() and not @shows_example {
+    if not @results.kept.is_empty() and not @shows_example {
       <KeptExams person={bench.reported} on.open={on.open(value)}/>
     }
     if @shows_example {
       <Report person={example_sorter(usual_limits)} limits={usual_limits}/>
     } else if bench.reported.graded == 0 {
       <div class="panel nothing">
-        if @has_tests {
+        if @results.finished > 0 {
           <p>"You haven't drilled yet, so there's nothing more to report."</p>
         } else {
           <p>"You haven't graded any oranges yet, so there's nothing to report."</p>
