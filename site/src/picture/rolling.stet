@@ -8,6 +8,9 @@ import ./painter { Turn }
 // The rollers' speed, in radians a second.
 const roller_speed = 1.9
 
+// They bring the whole peel into view within this many seconds.
+pub const seconds_to_show_all = 7
+
 // A flick that's slower than this has stopped.
 const slowest_spin = 0.05
 
@@ -69,7 +72,7 @@ fn Pose.rotate(edit self, by: Vector) {
 
 test "within seven seconds, the rollers bring every part of the peel well into view" {
   var pose = Pose.tumbled(1), unseen = globe.spiral(200)
-  for _ in 0..70 {
+  for _ in 0..10 * seconds_to_show_all {
     pose.advance(0.1)
     unseen.retain(point => pose.turn.rotate(point).z < 0.5)
   }

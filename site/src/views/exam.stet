@@ -1,6 +1,7 @@
 // The Test screen: the rules, then the belt, and then her result.
 import ../bench
 import ../examiner { Entrant }
+import ../picture/rolling { seconds_to_show_all }
 import ../rules/exam { Exam }
 import ../rules/grading { Fruit }
 import ../rules/paper { paper_size }
@@ -41,6 +42,11 @@ view Rules() {
           <li>
             "You have {pace} s for each. After that it goes by as too slow, which doesn't count as right."
           </li>
+          if pace < seconds_to_show_all {
+            <li>
+              "Roll each orange yourself, since at this pace the rollers may not show you the whole peel."
+            </li>
+          }
           <li>
             "To pass, get {mark}% right, both of all {paper_size} and of each defect's own 24."
           </li>

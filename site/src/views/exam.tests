@@ -5,7 +5,7 @@ import ../examiner { Shuffler }
 import ../rules/candidates { Candidate }
 import ../rules/grading { Grade }
 import ../rules/samples { sharp_on_scars }
-import ../rules/settings { Settings, usual_settings }
+import ../rules/settings { Pace, Settings, usual_settings }
 import ../sittings {
   KnownShuffler, ana_after, answer, known_seed, place, scores, shown_standing, start,
 }
@@ -113,6 +113,15 @@ test "she's told the rules, and can roll the orange, and a double click or held 
   tab.key_repeat("2")
   tab.key_up("2")
   expect place(tab) == "3 of 78" and saved(tab) == house
+}
+
+test "she's told to roll each orange herself at a pace under 7 s" {
+  pace: Pace = each(3, 6, 7)
+  var house = ana_after([])
+  house.set_settings(Settings { ..usual_settings, pace })
+  tab = open_on(house)
+  tab.click(role(:tab, "Test"))
+  expect tab.has_text(css(".rules"), "Roll each orange yourself") == (pace != 7)
 }
 
 test "whatever she answers, the page shows only the belt, the bins, her place and her time" {

@@ -135,6 +135,12 @@ view ExamSettings() {
     } else {
       <p>"The pace is {@shown.pace} s an orange, and the pass mark is {@shown.pass_mark}%."</p>
     }
+    // Half of the oranges belong in one bin.
+    if @shown.pass_mark == 50 {
+      <p class="alert warning" role="status">
+        "At a mark of 50%, a sorter can pass by using just one bin."
+      </p>
+    }
     <p class="muted">
       "Neither affects the drill. A sorter who is signed off is due a retest if any limit changes, if "
       "the pace is made faster than she was tested at, or if the mark is raised past her scores."

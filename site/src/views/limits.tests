@@ -192,3 +192,18 @@ test "the pace runs from 3 s to 15 s, and the mark from 50% to 100% in fives" {
   expect choices.join(" ")
     == "3 4 5 6 7 8 9 10 11 12 13 14 15 50% 55% 60% 65% 70% 75% 80% 85% 90% 95% 100%"
 }
+
+test "a mark of 50% brings a warning as soon as it's chosen, and for as long as it stands" {
+  warning = "At a mark of 50%, a sorter can pass by using just one bin."
+  tab = open_after([])
+  tab.click("Limits")
+  for button in ["Cancel", "Save the limits"] {
+    tab.click("Change the limits")
+    tab.type("Pass mark", "55%")
+    expect not tab.is_visible(warning)
+    tab.type("Pass mark", "50%")
+    expect tab.is_visible(warning) and saved(tab).settings().pass_mark == 80
+    tab.click(button)
+    expect tab.is_visible(warning) == (button != "Cancel")
+  }
+}
