@@ -97,7 +97,7 @@ fn never_crossed(line: Line, sides: Sides) -> Text {
 // A wobble is a ratio, so it's given as the amounts that it spans at one of her lines. If neither
 // has a figure, the export limit stands in.
 pub fn wobble_sentence(found: Assessment) -> Text {
-  wobble = found.wobble?.estimate
+  wobble = found.wobble
     else return "This waits until you've judged both sides of a line, and have kept one orange there and sent one down."
   report = [found.export, found.local].first_where(it => it.figure() is not none) else found.export
   (middle, opening) = match report.figure() {
@@ -107,9 +107,9 @@ pub fn wobble_sentence(found: Assessment) -> Text {
       (report.limit, "If your line were at the limit of {percent(report.limit)}, your calls would")
   }
 
-  "{opening} waver from about {span(middle, wobble.best)} {measure(found.evidence.defect)} "
-    + "(probably at least {span(middle, wobble.low)}, and at most {span(middle, wobble.high)}). "
-    + "Steady is {span(middle, assessment.widest_steady_wobble)}, or narrower."
+  doubt = if wobble.verdict == :unclear { " It takes more oranges to tell." } else { "" }
+  "{opening} waver from about {span(middle, wobble.estimate.best)} {measure(found.evidence.defect)}. "
+    + "Steady is {span(middle, assessment.widest_steady_wobble)}, or narrower.{doubt}"
 }
 
 // The ends are rounded outward, so that a small line's don't meet. One that's too far out to

@@ -25,13 +25,12 @@ test span {
   626, 20 => "52.1% to over 75.0%"
 }
 
-test "a wobble is given in amounts, with its range" {
+test "a wobble is given in amounts, without its range" {
   found = assess(example_sorter(usual_limits).history, usual_limits, :green)
   expect (found.export.figure()?.best, found.wobble?.estimate)
     == (some(50), some(Estimate { low: 55, best: 92, high: 126 }))
   expect wobble_sentence(found)
-    == "Around your export line of 5.0%, your calls waver from about 2.6% to 9.6% of the peel green "
-      + "(probably at least 3.2% to 7.8%, and at most 2.2% to 11.3%). "
+    == "Around your export line of 5.0%, your calls waver from about 2.6% to 9.6% of the peel green. "
       + "Steady is 4.1% to 6.0%, or narrower."
 }
 

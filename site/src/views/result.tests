@@ -42,6 +42,20 @@ test "a result has her name, date, settings, scores, advice and misses" {
     == ["Orange {place}: Export", "Scars 2.3%, green 0.0% and shape 0.0%. You put it in Local."]
 }
 
+fn steadiness(tab: BrowserTab, defect: Str) -> List<Text> {
+  tab.texts(css("#findings-{defect} .part", showing: "Steadiness"))
+}
+
+test "steadiness has five figures, and takes more oranges to tell only if it's not sure yet" {
+  tab = open_result(Candidate.strict_on_four.sit())
+  expect steadiness(tab, "scar") == [
+    "Steadiness Not sure yet Around your export line of 2.5%, your calls waver from about 2.2% to 2.8% "
+      + "of the peel scarred. Steady is 2.0% to 3.0%, or narrower. It takes more oranges to tell.",
+  ]
+  green = steadiness(tab, "green")[0]
+  expect green.starts_with("Steadiness Steady ") and green.ends_with(", or narrower.")
+}
+
 test "her report lists her latest four tests and her first, and opens any" {
   sat: List<Candidate> = [
     :all_in_local, :right, :right, :low_on_eighteen, :low_on_mixed, :strict_on_five, :slow_on_four,
