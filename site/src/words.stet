@@ -2,6 +2,7 @@
 import ./rules/assessment { Assessment, Finding, Leaning, LineReport, Steadiness }
 import ./rules/drift { Drift }
 import ./rules/evidence { Sides, needed_per_side }
+import ./rules/exam { Exam }
 import ./rules/fit { Estimate }
 import ./rules/grading { Defect, Grade, Line, max_amount }
 import ./rules/standing { Reason, Standing }
@@ -133,6 +134,18 @@ pub fn scatter_sentence(finding: Finding<Leaning>?) -> Text {
     :on_the_line => "You allow about as much in spots as in one patch."
     :unclear => "So far, any difference between spots and one patch could be chance."
   }
+}
+
+// What a result says when its findings call for no advice.
+pub fn no_advice_sentence(exam: Exam) -> Text {
+  if exam.is_passed() { return "This test's findings call for no advice." }
+  sooner = if exam.too_slow() > 0 {
+    " Answer sooner too, since an orange that goes by isn't right."
+  } else {
+    ""
+  }
+
+  "This test points to no single fault, so drill more before you take another.{sooner}"
 }
 
 pub fn percent(tenths: Int) -> Text { "{tenths / 10}.{tenths % 10}%" }

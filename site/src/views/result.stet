@@ -5,7 +5,7 @@ import extra/data_table { column }
 import ../advice { advise }
 import ../rules/exam { Exam, Score }
 import ../rules/grading { Defect, Fruit }
-import ../words { noun, percent }
+import ../words { no_advice_sentence, noun, percent }
 import ./findings { Findings }
 import ./log { SecondLook }
 import ./overview { AdviceList }
@@ -31,7 +31,7 @@ pub view ExamResult(name: Str, exam: Exam, children: view() = view() {}, on.clos
     <section class="panel to-work-on">
       <h2>"What to work on"</h2>
       if @all_advice.is_empty() {
-        <p>"This test's findings call for no advice."</p>
+        <p>{no_advice_sentence(exam)}</p>
       } else {
         <AdviceList all_advice={@all_advice}/>
       }

@@ -7,6 +7,7 @@ import ../rules/exam { Exam }
 import ../rules/grading { usual_limits }
 import ../rules/paper { paper }
 import ../rules/pretend { Eye, Habit }
+import ../rules/settings { PassMark, Settings, usual_settings }
 import ../sittings { ana_after, scores, shown_standing }
 
 with test_tabs
@@ -40,6 +41,27 @@ test "a result has her name, date, settings, scores, advice and misses" {
   tab.click("Look at orange {place}")
   expect tab.texts(css("dialog h2, dialog p"))
     == ["Orange {place}: Export", "Scars 2.3%, green 0.0% and shape 0.0%. You put it in Local."]
+}
+
+// Whether she's told to drill more, and whether to answer sooner.
+fn told(candidate: Candidate, pass_mark: PassMark) -> (Bool, Bool) {
+  tab = open_result(candidate.sit(settings: Settings { ..usual_settings, pass_mark }))
+  (
+    tab.has_text(css(".to-work-on"), "drill more"),
+    tab.has_text(css(".to-work-on"), "Answer sooner"),
+  )
+}
+
+test "a failed result with no advice tells her to drill more, and to answer sooner if she was slow" {
+  set_time_limit(120s)
+  expect told(:asleep, 80) == (true, true)
+  expect told(:slow_on_four, 100) == (true, true)
+  expect told(:low_on_mixed, 100) == (true, false)
+
+  // These two pass, and the last has advice.
+  expect told(:right, 80) == (false, false)
+  expect told(:slow_on_four, 80) == (false, false)
+  expect told(:strict_on_five, 80) == (false, false)
 }
 
 fn steadiness(tab: BrowserTab, defect: Str) -> List<Text> {
