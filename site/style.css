@@ -45,7 +45,7 @@ h3 { font-size: 1.1rem }
    On a narrower screen its rows are cards. */
 @media (width > 48rem) {
   .fitted table { table-layout: auto; min-width: 0 }
-  .fitted :is(th, td):not(:first-child, :last-child) { padding-inline: 0.4rem }
+  .fitted :is(th, td):not(:first-child, :last-child) { padding-inline: min(0.8vw, 0.75rem) }
   .fitted th { padding-block: 0.3rem }
   .fitted th * { height: auto; white-space: normal; text-align: inherit }
 }

@@ -31,9 +31,9 @@ Member is fields.Fields
 
 const columns = [
   column("name", "Sorter", cell_class: "wrap"),
-  column("graded", "Graded", width: 80),
-  column("percent_right", "Right, of last {crate_size}", width: 140),
-  column("lines_found", "Lines found", width: 120),
+  column("graded", "Graded"),
+  column("percent_right", "Right, of last {crate_size}", width: 105),
+  column("lines_found", "Lines found"),
   column("faults", "To work on", width: 250, cell_class: "wrap", has_data: false),
   column("standing", "Standing", width: 195),
   data_table.actions_column("Actions", width: 190),
@@ -78,7 +78,7 @@ pub view CrewScreen() {
       <button class="primary" on.click={@is_adding = true}>"Add a sorter"</button>
     </header>
     <section class="panel crew">
-      <data_table.Table table={@table} label="The crew">
+      <data_table.Table table={@table} label="The crew" class="fitted">
         view cell(member, field) {
           match field {
             "name" => {

@@ -1,8 +1,9 @@
 import test_tabs { BrowserTab, css, open_tab, role }
-import ../drills { open_after, open_on, put_in, saved }
+import ../drills { house_after, open_after, open_on, put_in, saved }
 import ../examiner { Shuffler }
 import ../rules/candidates { Candidate }
-import ../rules/samples { sharp_on_scars }
+import ../rules/packhouse { Packhouse }
+import ../rules/samples { limits_of, sharp_on_scars }
 import ../rules/settings { Settings, usual_settings }
 import ../sittings { KnownShuffler, ana_after, answer, shown_standing, start }
 
@@ -202,6 +203,40 @@ test "the table gives each sorter her own standing, and removing her says that h
   tab.click("More for Ana")
   tab.click("Remove")
   expect tab.is_visible("The record of 0 oranges and 2 tests will be lost for good.")
+}
+
+// Guest has faults to work on, and the others have the widest name and the longest standing.
+fn wide_crew() -> Packhouse {
+  var house = house_after(sharp_on_scars)
+  for name in ["Ana", "W".repeat(20)] {
+    house.add(name, 1)
+    exam = Candidate.right.sit(
+      settings: Settings { ..usual_settings, limits: limits_of(50, 200) },
+      day: 28,
+    )
+    house.keep_exam(house.sorters[house.sorters.size - 1].record_id(), exam)
+  }
+
+  house
+}
+
+test "at 1024 and 1280 pixels, every heading and button shows whole, however it's sorted" {
+  set_time_limit(120s)
+  tab = open_on(wide_crew())
+  tab.click("Crew")
+  tab.resize(each(1024, 1280), 800)
+  for column in 1..=6 {
+    heading = "th:nth-child({column})"
+    if tab.count(css("{heading} button")) > 0 { tab.click(css("{heading} button")) }
+    expect not tab.overflows_horizontally(css(heading))
+    expect not tab.overflows_horizontally(css("{heading} span:not(:has(*))"))
+    expect not tab.overflows_horizontally(css(".fitted"))
+  }
+
+  table = tab.bounding_box(css(".fitted"))
+  buttons = tab.bounding_boxes(css(".actions > button"))
+  expect buttons.size == 9 and buttons.all(it => it.x + it.width <= table.x + table.width)
+  expect not tab.overflows_horizontally(css("html"))
 }
 
 // This is as the page wrote it, before there were tests.
