@@ -9,6 +9,7 @@ import ./views/belt { bin_keys }
 import ./views/crew { CrewScreen }
 import ./views/drill { Drill }
 import ./views/exam { ExamBelt, ExamScreen }
+import ./views/kept { question_about }
 import ./views/limits { LimitsScreen }
 import ./views/report { ReportScreen }
 
@@ -20,6 +21,11 @@ with Shuffler = RandomShuffler {}
 claim before bench.save(change) {
   (change.erased_id() is none and change is not :delete_exam(_, _))
     or dialog.confirm(is_destructive: true) returned true
+}
+
+// That yes was to a question about the very test that's deleted.
+claim before bench.delete_exam(person, named) {
+  dialog.confirm(title: question_about(person, named)) returned true
 }
 
 // Nothing goes round that, whether by the slot, another slot or the browser's storage itself.

@@ -88,7 +88,9 @@ pub fn owner_of(record: RecordId) -> Sorter? {
 
 pub fn keep_exam(owner: RecordId, finished: Exam) { save(:keep_exam(owner, finished)) }
 
-pub fn delete_exam(owner: RecordId, named: Numbered) { save(:delete_exam(owner, named)) }
+pub fn delete_exam(person: Sorter, named: Numbered) {
+  save(:delete_exam(person.record_id(), named))
+}
 
 pub fn show(chosen: Screen) { (@screen, @picked_id) = (chosen, none) }
 

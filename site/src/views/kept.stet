@@ -78,11 +78,15 @@ action ask_to_delete(person: Sorter, named: Numbered) {
   }
 
   if await dialog.confirm(
-    "Delete test {named.number} for {person.name}?",
+    question_about(person, named),
     detail: "She finished it on {locale.date(named.exam.finished_on)}. Its result will be lost for good.{standing}",
     accept: "Delete the test",
     is_destructive: true,
   ) {
-    bench.delete_exam(person.record_id(), named)
+    bench.delete_exam(person, named)
   }
+}
+
+pub fn question_about(person: Sorter, named: Numbered) -> Text {
+  "Delete test {named.number} for {person.name}?"
 }
