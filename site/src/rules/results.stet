@@ -51,6 +51,7 @@ pub fn Results.new() -> Results { Results {} }
 
 pub fn Results.add(edit self, take exam: Exam) {
   claim @follows(old self, exam)
+  claim @latest == exam
 
   number = @finished + 1
   @kept.retain(it => it.number == 1 or number - it.number < latest_kept)
