@@ -124,16 +124,23 @@ passes this code the right sorter and limits, and draws what it gives.
 12. **She's signed off exactly when her latest finished test passed, and meets the present limits, pace
     and mark.** She's Not tested exactly when she has none, and Not passed exactly when she failed it.
     A retest comes with every change that calls for it, and no other. Each standing gets its own label.
+    **Deleting a test never changes her standing.**
 13. **A test never changes anybody's drill, or the settings, and neither drilling nor new settings
     change a kept test.** A finished test goes only on the record that it began with, which "Start over"
-    and "Remove" end. That record then keeps her first test and her latest four.
+    and "Remove" end. It takes the next number, and pushes out just those tests, other than test 1, that
+    now have four later ones, deleted or not.
+14. **A deletion takes away the one test that it names, from the record that it names,** or nothing if
+    either has gone. Every other test keeps its number and its result, and her next number, everybody's
+    drill, the settings and who has the belt are all as they were.
 
-It's also proved that **records are only erased after a yes in a dialog.** Nothing but `save` in
-bench.stet writes to the browser's storage, and it takes one of a fixed list of changes. Each keeps every
-sorter, her choices and her tests, apart from the oldest choice of a full 300 and the test that a new one
-pushes out, unless it starts over or removes the one that it names. Those two need a yes in a dialog
-that's marked as destructive. That the dialog names the right person, and that the one line of `save`
-just applies its change, are only tested. The proof rests on Stet's experimental model of a page.
+It's also proved that **records are only erased, and tests deleted, after a yes in a dialog.** Nothing but
+`save` in bench.stet writes to the browser's storage, and it takes one of a fixed list of changes. Each
+keeps every sorter, her choices and her tests, apart from the oldest choice of a full 300 and the test that
+a new one pushes out, unless it starts over or removes the sorter that it names, or deletes the test. Those
+three need a yes in a dialog that's marked as destructive, and for a test, that dialog's title was made from
+the same sorter and test that bench.stet is then given. The dialogs' wording and date, that the other two
+name the right person, and that bench.stet just passes each change on, are only tested. The proof rests on
+Stet's experimental model of a page.
 
 Saved records are checked as they're read, for such things as limits in range and two sorters with one
 id. If they fail, they're set aside and she's told.
@@ -164,8 +171,10 @@ These are only tested.
 - **Taking a test:** its clock, that the page gives nothing away until the end, that leaving saves
   nothing, and that another tab can't change it. A result with every piece of advice fits A4 or US
   Letter, with half an inch of margin.
-- **The page:** its figures, charts and tables, double clicks, held keys, two tabs, damaged or full
-  storage, and a phone's screen.
+- **Deleting a test:** that it goes in every tab, and that tests which were saved before they had numbers
+  get the right ones.
+- **The page:** its warnings, figures, charts and tables, double clicks, held keys, two tabs, damaged
+  or full storage, the crew's table at 1024 and 1280 pixels, and a phone's screen.
 
 ## Where the brief was open
 
@@ -201,8 +210,12 @@ These are only tested.
 - Records that were saved without their limits are taken as graded under those saved with them. A
   release from before that can't read today's records, and sets them aside, so close any tab that's
   still running one.
-- A release from before the test drops everybody's tests, the pace and the mark when it saves, so close
-  any tab that's still running that one too.
+- A release from before the test drops everybody's tests, the pace and the mark when it saves. One that
+  has the test but can't delete it can't read today's records, and sets them aside. So close any tab
+  that's still running either of those too.
+- **A deleted test is erased from the browser's storage,** unless it's her latest. That one can't be opened,
+  but stays there for her standing until she finishes another. If its result is still on another tab's
+  Test screen, that closes too.
 - A full record with five tests takes about 80 KB, so forty take 3.2 MB of a browser's 5 MB.
 - **A result has her present name,** so renaming her mends it there too. One that isn't saved, because
   she was removed or started over, is still shown, and says so on the screen and on paper. Her latest
@@ -217,8 +230,8 @@ These are only tested.
 site/src/rules has the grading, the estimator (fit.stet explains it), the serving and the saved
 records. site/src/picture builds and paints an orange, with no GPU. Neither has any vars or views.
 bench.stet holds the page's state and saves it, examiner.stet runs a test, and site/src/views draws them.
-The code calls a test an exam, since `test` is the language's word. One is saved as its settings, seed,
-answers and date, so the oranges that rules/paper.stet gives for a seed must never change.
+The code calls a test an exam, since `test` is the language's word. One is saved as its number,
+settings, seed, answers and date, so the oranges that rules/paper.stet gives for a seed must never change.
 
 The page uses Stet's look, icons, tabs, dialogs, menus, shortcuts and range slider, and
 extra/data_table and extra/gestures. It leaves out extra/zoomable, since an orange is turned and not
