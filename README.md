@@ -65,88 +65,93 @@ only been tried in Chromium.
 
 ## The rules it keeps
 
-These are proved of site/src/rules, advice.stet and words.stet, for any call that returns. The proofs
-take the estimator's figures as given: whether those are right is only tested. So is that the page
-passes this code the right sorter and limits, and draws what it gives.
+A sorter has two *lines* for each defect: where she stops exporting, and where she starts juicing. At
+each she *keeps* an orange or *sends it down*. The page estimates a *figure* for each line, with a *range*
+where it probably is. Her *wobble* is how widely her calls waver around it. A *pattern* is spots or one
+patch. The terms "trace" and "drift" are defined under "Where the brief was open".
+
+### Proved
+
+The rules below are proved of site/src/rules, advice.stet and words.stet, for any call that returns.
+They share these gaps, which are only tested:
+
+- **Whether the estimates are right.** The proofs take each figure and range as given.
+- **The page around the rules:** that it hands them the right sorter, orange, answer and limits, and
+  shows what they say. Verdicts and standings are proved to get their own labels, but no sentence is proved.
+- **The browser's storage.** If it's full, a change isn't saved, and she's told. Records that can't be read
+  are set aside without asking, and the page starts afresh.
+
+If two windows save within a moment of each other, one of the changes can be lost, whatever these rules say.
 
 1. **An orange's true grade is the worst that any one defect gives it.** Nothing over an export limit
    is graded Export, and nothing within all the local limits is graded Juice.
-2. **An orange only counts for a defect if that defect alone decided it when she graded it, and both of
-   that defect's limits are now as they were then.** Her latest 60 of those always count, whatever
-   the other defects' limits are. Any other orange, in any bin and at any point in her history, changes
-   nothing in that defect's assessment. One that's served for a single defect hasn't even a trace of
-   another.
-3. **No leaning is reported until she has judged three oranges on each side of that limit,** and a
-   verdict always is while her latest oranges include those, whichever bins she chose. A warning of
-   drift waits in the same way. The finding about spots is given exactly when she has judged both sides
-   of one line in spots and in patches. Steadiness is given exactly when, at a line with both sides
-   judged, she has kept one orange and sent one down.
-4. **Each verdict is given exactly when it's called for,** and gets its own label.
+2. **An orange only counts for a defect if that defect alone decided it,** and both of that defect's
+   limits are still those that she graded it under. The findings use the latest 60 that count, and no
+   other orange. Only her latest 300 of any kind are kept, so other oranges can push out ones that
+   counted. An orange that's served for one defect hasn't even a trace of another.
+3. **No leaning or drift is reported until she has judged both sides of that limit,** with three oranges
+   that count on each. While she has, that line always has a verdict, whichever bins she chose. Spots get
+   a verdict exactly when she has judged both sides of one line in both patterns. Steadiness gets one
+   exactly when, at a line with both sides judged, she has kept one orange and sent one down.
+4. **Each verdict is given exactly when it's called for.**
    - Too strict or Too lenient: her figure is at least 10% from the limit, and its whole range is on
      that side. Fooled is the same, for spots against patches.
    - On the line or Not fooled: her figure can be measured and is less than 10% off, and its whole
      range is within 25%.
    - If she has kept every orange at a line, or sent every one down, it has no figure. She's Too
-     lenient, or Too strict, once three of her misses there are at least a tenth of the limit away from
-     it, and Not sure yet until then.
+     lenient, or Too strict, once three of her misses there are at least 10% from the limit.
    - Spots are judged for her two lines together, and at each line where she has judged both patterns.
      She's Fooled if any of those calls for it, and Not fooled only if each is less than 10% off.
    - Inconsistent: her wobble's whole range is over 20%. Steady: all of it is 20% or less.
 
-   There are as many pieces of advice as faults. When she's Fooled, a line's leaning is only a fault if
-   her estimated lines for spots and for patches are both at least 10% off the limit on that side. The
-   advice's wording, which line it names, and the sentences that give the figures are only tested.
-5. **She's never called inconsistent unless two of her choices disagree:** of two oranges that count,
-   with the same pattern if the defect has one, the one with no more of it went in a worse bin.
-   Nor is she given a figure of over 20% for her wobble, though its range may go higher.
-6. Once she has kept one orange at a line and sent one down, its verdict has a figure exactly when it's
-   estimated to be among the amounts that can count, for spots and for patches: more than a trace, and
-   up to 75%. That a line which she really draws there is estimated to be there is only tested. Her
-   export line's figure is never above her local line's.
-7. **References are due exactly when her latest orange makes a drift,** as that's defined below, and so
-   only after a wrong answer. The direction and the counts that are given for it are true. One
-   reference is exactly at the limit, and the other two are on either side of it.
+   She gets as many pieces of advice as she has faults. If she's Fooled, a leaning is only a fault when
+   her lines for spots and for patches are both at least 10% off the limit on that side. That the advice
+   names the right fault and line is only tested.
+5. **She's never called inconsistent, or given a wobble of over 20%, unless two of her choices disagree.**
+   That is, she put one orange in a worse bin than another of its pattern with as much of the defect, or more.
+6. **Once she has kept one orange at a line and sent one down, its verdict comes with a figure,** unless
+   the line is too far out to measure: estimated to be within a trace or over 75%, for spots or for
+   patches. Her export line's figure is never above her local line's.
+7. **Reference oranges are due exactly when her latest orange makes a drift,** and so only after a wrong
+   answer. The drift's direction and counts are true. One reference is exactly at the limit, and the other
+   two are on either side of it.
 8. **She's only called strict if she has sent down an orange that was within that limit,** and lenient
-   if she has kept one that was over it. Someone who has rightly graded every orange that counts for a
-   defect is never called strict, lenient, inconsistent or fooled on it. **Someone who has graded every
-   orange rightly is never told of a fault or a drift, however the limits change.** Here and in 7, right
-   and wrong go by the limits in force when she chose. That the page saves those with each choice, and
-   marks by them on every screen, is only tested.
-9. **One sorter's choice, renaming, clearing or removal leaves the others' records alone,** and so does
-   adding a sorter or handing over the belt. Renaming keeps her own record too. **Changing the limits,
-   the pace or the mark never erases or alters anybody's choices.**
-10. Her choice for the orange that's served is always recorded, and a second for the same orange isn't,
-    unless the next orange happens to draw the same seed out of four billion.
+   if she has kept one that was over it. If she was right on every orange that counts for a defect, she's
+   never called strict, lenient, inconsistent or fooled on it. **If she has graded every orange rightly,
+   she's never told of a fault or a drift, however the limits change.** Right and wrong go by the limits
+   in force when she chose.
+9. **Grading, renaming, starting over or removing never alters more than one sorter's record,** and adding
+   a sorter or handing over the belt alters none. Renaming keeps her own record too. That a choice, a new
+   name or the belt goes to the sorter it was meant for is only tested. **Changing the limits, the pace or
+   the mark never erases or alters anybody's choices.**
+10. **Her record takes one choice for each orange that's served, and ignores a second,** unless the next
+    orange draws the same seed, at one chance in four billion. That her press reaches her record is only
+    tested.
 11. **She passes a test exactly when her share right reaches its mark,** both of all 78 and of each
-    defect's own, of which there are 24 under any limits. The four scores are those counts. An orange
-    that went by isn't right, and isn't among the choices that the findings are given. Which amounts and
-    patterns the oranges have is only tested.
+    defect's own 24, under any limits. The four scores are those counts, and an orange that went by isn't
+    right. That the test's findings leave such oranges out is only tested, and so are the oranges' amounts
+    and patterns.
 12. **She's signed off exactly when her latest finished test passed, and meets the present limits, pace
-    and mark.** She's Not tested exactly when she has none, and Not passed exactly when she failed it.
-    A retest comes with every change that calls for it, and no other. Each standing gets its own label.
-    **Deleting a test never changes her standing.**
+    and mark.** She's Not tested exactly when she has finished none, and Not passed exactly when she failed
+    her latest. "Retest due" lists every change that calls for it, and no other. **Deleting a test never
+    changes her standing,** even if it's her latest.
 13. **A test never changes anybody's drill, or the settings, and neither drilling nor new settings
-    change a kept test.** A finished test goes only on the record that it began with, which "Start over"
-    and "Remove" end. It takes the next number, and pushes out just those tests, other than test 1, that
-    now have four later ones, deleted or not.
-14. **A deletion takes away the one test that it names, from the record that it names,** or nothing if
-    either has gone. Every other test keeps its number and its result, and her next number, everybody's
-    drill, the settings and who has the belt are all as they were.
+    change a kept test.** A finished test goes on no record but hers, and on none if she has been started
+    over or removed since it began. It takes the next number. Test 1 is never pushed out, and any other
+    is once she has finished four later ones, deleted or not.
+14. **A deletion takes just the named test off the named sorter's list,** or nothing if it has gone or she
+    has been started over. Every other test keeps its number and its result. Her next number, everybody's
+    drill, the settings and who has the belt stay as they were.
+15. **A sorter is only started over or removed, and a test only deleted, after a yes in a dialog.** Nothing
+    else that the page saves drops a sorter, a choice or a test, except the oldest choice of a full 300 and
+    a test that a new one pushes out. For a test, the yes was to a question about that sorter and that
+    test. That the other two dialogs name the right person is only tested, and so is that bench.stet saves
+    just what was agreed to. This proof rests on Stet's experimental model of a page.
 
-It's also proved that **records are only erased, and tests deleted, after a yes in a dialog.** Nothing but
-`save` in bench.stet writes to the browser's storage, and it takes one of a fixed list of changes. Each
-keeps every sorter, her choices and her tests, apart from the oldest choice of a full 300 and the test that
-a new one pushes out, unless it starts over or removes the sorter that it names, or deletes the test. Those
-three need a yes in a dialog that's marked as destructive, and for a test, that dialog's title was made from
-the same sorter and test that bench.stet is then given. The dialogs' wording and date, that the other two
-name the right person, and that bench.stet just passes each change on, are only tested. The proof rests on
-Stet's experimental model of a page.
+### Only tested
 
-Saved records are checked as they're read, for such things as limits in range and two sorters with one
-id. If they fail, they're set aside and she's told.
-
-These are only tested.
-
+- **Saved records are checked as they're read,** for such things as limits in range and two sorters with
+  one id. If they fail, they're set aside and she's told.
 - **The estimates.** Pretend sorters with known habits take the whole drill, and it has to find those
   habits, clear a good sorter and catch a drift. That's tried on each defect, under six sets of limits
   that include the least, the most, and two that are close together. Their seeds are fixed, and with
