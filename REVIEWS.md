@@ -48,3 +48,58 @@ Each was seen. They may be as you want them, but could hurt someone.
 10. **Changing one defect's limits again and again wears away the others' findings,** since only 300 oranges
     are kept. After four changes to scars, three crates apart, green had gone from 60 oranges to 30, and her
     local line there from "Too strict" to "Too early".
+
+## 9 January 2027, a second look, at 448be25
+
+Two small bugs. The code is the same as in the review above, so its bug and its points still stand.
+
+**What was tried.** The built page in Chromium: presses timed from when each orange was painted, rolling and
+scrolling by touch, phones upright and on their sides, other keyboards, a device with no known time zone,
+blocked storage, the Back button, printing in dark mode, sorting the tables, and 500 oranges in one sitting.
+The pixels of about a thousand freshly painted oranges, whose marks were all within 8% of their graded size.
+Pretend sorters who overlook patches, slip now and then, or waver by a middling amount.
+
+### Bugs
+
+1. **On a slow device, an answer that's given in time is marked "Too slow".**
+   - **Input.** The usual settings, a window 1280 pixels wide, and Chromium's processor slowed six times.
+     Take a test, and click a bin 7.75 s after the orange is first painted, while the clock says "1 s left".
+   - **Right answer.** It counts. The test's rules give her 8 s for each orange.
+   - **What it did.** It saved 8 of 10 such answers as "Too slow", which count against her. At a pace of 3 s,
+     clicks at 2.75 s lost 10 of 10, and none at full speed. Clicks with 0.4 s to spare all counted.
+   - **The other end is early too.** README.md says that a press is ignored until the orange has been on the
+     screen for 0.3 s. Slowed four times, 9 of 9 clicks at 0.15 s to 0.21 s were taken as her answer. At full
+     speed, 3 of 9 at 0.2 s were.
+
+2. **On a phone, "Go to the belt" leaves the orange off the screen.**
+   - **Input.** A window of 390 by 664 pixels. As a new sorter, tap "See what those limits look like", scroll
+     down, and tap "Go to the belt". Or, in a crew of thirteen, scroll to the last row and tap its "Drill".
+   - **Right answer.** She sees the orange that she's to grade.
+   - **What it did.** The drill opened scrolled to its foot. The bins could be tapped, but only the orange's
+     bottom edge showed. From the crew's table, both the orange and the bins were out of sight. "Report" near
+     the end of that table opened 1,575 pixels down, far below the name of whoever it was for.
+
+### For the owner to decide
+
+Each was seen. They may be as you want them, but could hurt someone.
+
+1. **Scrolling on a phone can change a limit.** A swipe that starts on a slider moves it, as it does any slider
+   in Chromium. One swipe down the page toward "Save the limits" took green's local limit from 18% to 12%.
+   Saving doesn't say what has changed, and all thirteen sorters became "Retest due".
+2. **An old pass prints just like a current one.** She passed and then failed on the same day, so she's "Not
+   passed". Test 1 still prints "Passed", with that date and a line to sign. The sheet has neither the test's
+   number nor her standing.
+3. **Limits that were never saved are shown as the supervisor's.** Move scars' export limit to 6%, and go to
+   the drill without saving. The Limits screen goes on saying that a 6% orange "still passes", while the belt
+   grades by 3%. It doesn't say that they're unsaved, and on a small laptop Save is below the fold.
+4. **"It takes more oranges to tell" can stay for good,** since only her latest 60 count. Of 60 pretend sorters
+   with a wobble of 40% on scars, which is twice what's steady, 38 were "Not sure yet" after eleven crates.
+   After thirty crates 32 were, and 24 had no advice on scars at all.
+5. **Someone who overlooks patches is told that spots fool her.** Of 60 pretend sorters who judged spots well
+   but missed three patches in ten, as one might who doesn't roll the orange, 28 were told that "Spots cover
+   less than they seem to". Only 13 were told to see every side.
+6. **On a phone on its side, a test doesn't fit the screen.** At 844 by 340 pixels it started with the bins'
+   names out of sight. At 667 by 320, the clock and the top of the orange were.
+7. **A tap stops the rollers for that orange,** while the button still says "Stop the rollers". So does a drag
+   that lasts into the next orange, when one goes by in a test.
+8. **Removing the sorter at the belt hands it to somebody else,** in every tab, and the dialog doesn't say so.
