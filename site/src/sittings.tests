@@ -53,3 +53,11 @@ pub fn place(tab: BrowserTab) -> Text { tab.texts(css(".place")).join("") }
 pub fn shown_standing(tab: BrowserTab) -> Text { tab.texts(css(".standing")).join(" | ") }
 
 pub fn scores(tab: BrowserTab) -> Text { tab.texts(css(".outcome, .scores dl div")).join(" | ") }
+
+// What the open result says on paper, leaving out its scores and findings.
+pub fn printed(tab: BrowserTab) -> Text {
+  tab.set_printing(true)
+  parts = tab.texts(css(".result > :not(.panel)"))
+  tab.set_printing(false)
+  parts.join(" | ")
+}

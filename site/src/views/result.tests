@@ -8,7 +8,7 @@ import ../rules/grading { usual_limits }
 import ../rules/paper { paper }
 import ../rules/pretend { Eye, Habit }
 import ../rules/settings { PassMark, Settings, usual_settings }
-import ../sittings { ana_after, scores, shown_standing }
+import ../sittings { ana_after, delete_test, printed, scores, shown_standing }
 
 with test_tabs
 
@@ -141,6 +141,30 @@ test "new settings and drilling leave a result as it was, and her standing follo
 
   expect standing_after(tab, [("Pace", "10 s an orange"), ("Pass mark", "70%")], result)
     == "Signed off."
+}
+
+const later_test = "Ana has finished a later test, so this result isn't for signing."
+
+test "a pass that she has since failed says so, and has no line to sign, even once that's deleted" {
+  tab = open_on(ana_after([Candidate.right.sit(), Candidate.asleep.sit()]))
+  open_first(tab)
+  (on_screen, on_paper) = (tab.texts(css(".result")), printed(tab))
+  expect on_paper
+    == "Test result for Ana Test 1 · Finished on Mar 1, 2027 | Standing now: Not passed | {later_test}"
+  expect tab.is_visible("Test 1") and tab.is_visible(later_test)
+  expect scores(tab).starts_with("Passed.") and shown_standing(tab).starts_with("Not passed")
+
+  tab.click("Close the result")
+  tab.click("Open test 2")
+  expect printed(tab)
+    == "Test result for Ana Test 2 · Finished on Mar 1, 2027 | Standing now: Not passed | Supervisor's signature"
+  expect tab.is_visible("Test 2") and not tab.is_visible(later_test)
+  expect scores(tab).starts_with("Failed.") and shown_standing(tab).starts_with("Not passed")
+
+  tab.click("Close the result")
+  delete_test(tab, 2)
+  tab.click("Open test 1")
+  expect tab.texts(css(".result")) == on_screen and printed(tab) == on_paper
 }
 
 test "an open result goes if another tab hands over the belt or starts her over" {
