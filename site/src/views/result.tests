@@ -167,6 +167,48 @@ test "a pass that she has since failed says so, and has no line to sign, even on
   expect tab.texts(css(".result")) == on_screen and printed(tab) == on_paper
 }
 
+type Happening = nothing | pass | failure | latest_deleted | pace_changed
+type FewHappenings = List<Happening> where it.size <= 4
+
+test "whatever happens while a result is open, its printout has her standing and any later test" (
+  is_first_passed: Bool,
+  happenings: FewHappenings,
+) {
+  set_time_limit(120s)
+  first: Candidate = if is_first_passed { :right } else { :asleep }
+  var house = ana_after([first.sit()]), has_passed = is_first_passed, has_later = false, pace = 8
+  tab = open_on(house)
+  open_first(tab)
+  for happening in [Happening.nothing] + happenings {
+    (ana, kept) = (house.current().record_id(), house.current().results.kept)
+    match happening {
+      :nothing => {}
+      :pass | :failure => {
+        (has_passed, has_later) = (happening == :pass, true)
+        house.keep_exam(ana, (if has_passed { Candidate.right } else { :asleep }).sit())
+      }
+      :latest_deleted => if kept.size > 1 { house.delete_exam(ana, kept[kept.size - 1]) }
+      :pace_changed => {
+        pace = if pace == 8 { 7 } else { 8 }
+        house.set_settings(Settings { ..usual_settings, pace })
+      }
+    }
+
+    tab.store(:local, "packhouse", json.encode(house))
+    label = if not has_passed {
+      "Not passed"
+    } else if pace == 8 {
+      "Signed off"
+    } else {
+      "Retest due"
+    }
+
+    ending = if has_later { later_test } else { "Supervisor's signature" }
+    expect printed(tab)
+      == "Test result for Ana Test 1 · Finished on Mar 1, 2027 | Standing now: {label} | {ending}"
+  }
+}
+
 test "an open result goes if another tab hands over the belt or starts her over" {
   var house = ana_after([Candidate.right.sit()])
   tab = open_on(house)
