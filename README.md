@@ -52,8 +52,11 @@ only been tried in Chromium.
   24. The result's findings follow the report's rules, from that test's oranges and limits alone. It
   prints on one page, with a line for the supervisor's signature. A failed result with no advice tells
   her to drill more, and to answer sooner if any were too slow.
+- **A kept result gives its number and her present standing,** which on paper is just the label. If she
+  has finished a later test, deleted or not, it says so and has no line to sign.
 - **Her first test and her latest four are kept,** and her report opens them. "Start over" and "Remove"
-  erase them. Tests never change her drill, and neither drilling nor new settings change a result.
+  erase them. Tests never change her drill, and neither drilling nor new settings change a result's
+  scores or findings.
 - **A kept test can be deleted** from the list on her report, whoever has the belt, after a yes in a
   dialog that gives her name and its number and date. It closes in any tab that has it open, and if it
   has gone meanwhile, nothing is deleted. No other result, drill or setting changes. Her other tests keep
@@ -223,8 +226,9 @@ If two windows save within a moment of each other, one of the changes can be los
   Test screen, that closes too.
 - A full record with five tests takes about 80 KB, so forty take 3.2 MB of a browser's 5 MB.
 - **A result has her present name,** so renaming her mends it there too. One that isn't saved, because
-  she was removed or started over, is still shown, and says so on the screen and on paper. Her latest
-  test is the last that she finished, whatever the device's date was.
+  she was removed or started over, is still shown, and says so on the screen and on paper. It has no
+  number, and says that she isn't signed off, unless she has finished a test since being started over.
+  That counts as a later test. Her latest test is the last that she finished, whatever the device's date was.
 - **A wobble is given in amounts** at her export line, or at her local line if only that has a figure.
   If neither has, it's given as it would be at the export limit. Its range isn't given, and with "Not
   sure yet" she's told that it takes more oranges to tell.

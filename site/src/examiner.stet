@@ -5,7 +5,7 @@ import ./rules/exam { Exam }
 import ./rules/grading { Grade }
 import ./rules/paper { paper, paper_size }
 import ./rules/settings { Settings }
-import ./rules/sorter { RecordId }
+import ./rules/sorter { RecordId, Sorter }
 
 // The page never shows a test's seed, so its own tests have to choose one to know the oranges.
 pub port Shuffler {
@@ -20,6 +20,10 @@ pub RandomShuffler is Shuffler {
 
 // Who a test is for, as she was when it began.
 pub data Entrant { record: RecordId, name: Text }
+
+pub fn Entrant.new(person: Sorter) -> Entrant {
+  Entrant { record: person.record_id(), name: person.name }
+}
 
 // It has its own copy of everything, so no other tab can change it.
 data Sitting { entrant: Entrant, settings: Settings, seed: u32, answers: List<Grade?> = [] }
@@ -42,7 +46,7 @@ pub var seconds_left = 0
 var shown_at: F64? = none
 
 pub fn start() {
-  entrant = Entrant { record: bench.sorter.record_id(), name: bench.sorter.name }
+  entrant = Entrant(bench.sorter)
   @sitting = Sitting { entrant, settings: bench.settings, seed: Shuffler.seed() }
   (@ending, @shown_at) = (none, none)
 }

@@ -1,8 +1,7 @@
 // The Test screen: the rules, then the belt, and then her result.
 import ../bench
-import ../examiner { Entrant }
+import ../examiner
 import ../picture/rolling { seconds_to_show_all }
-import ../rules/exam { Exam }
 import ../rules/grading { Fruit }
 import ../rules/paper { paper_size }
 import ./belt { Belt, Hint }
@@ -11,8 +10,8 @@ import ./result { ExamResult }
 import ./standing_line { StandingLine }
 
 pub view ExamScreen() {
-  if examiner.ending is some(:finished(entrant, done, _)) {
-    <Finished entrant={entrant} done={done}/>
+  if examiner.ending is some(:finished(entrant, done, number)) {
+    <ExamResult entrant={entrant} number={number} exam={done} on.close={examiner.move_on()}/>
   } else {
     <Rules/>
   }
@@ -78,19 +77,4 @@ pub view ExamBelt(fruit: Fruit) {
       <Hint/>
     </Belt>
   </main>
-}
-
-// It stays hers, whoever has the belt by now.
-view Finished(entrant: Entrant, done: Exam) {
-  live owner = bench.owner_of(entrant.record)
-
-  <ExamResult name={@owner?.name else entrant.name} exam={done} on.close={examiner.move_on()}>
-    if @owner is some(person) {
-      <StandingLine person={person}/>
-    } else {
-      <p class="alert warning" role="alert">
-        "This result isn't saved, since {entrant.name} has been removed or started over."
-      </p>
-    }
-  </ExamResult>
 }

@@ -7,7 +7,7 @@ import ../rules/grading { Grade }
 import ../rules/samples { sharp_on_scars }
 import ../rules/settings { Pace, Settings, usual_settings }
 import ../sittings {
-  KnownShuffler, ana_after, answer, known_seed, place, scores, shown_standing, start,
+  KnownShuffler, ana_after, answer, known_seed, place, printed, scores, shown_standing, start,
 }
 
 with test_tabs, Shuffler = KnownShuffler {}
@@ -36,7 +36,9 @@ test "a faultless test signs her off, and leaves her drill as it was" {
   cleared = "On the line, On the line, Steady"
   expect tab.texts(css(".findings .tag")).join(", ")
     == "{cleared}, Not fooled, {cleared}, Not fooled, {cleared}"
-  expect tab.count(css(".advice li, .not-right")) == 0
+  expect tab.count(css(".advice li, .not-right")) == 0 and tab.is_visible("Test 1")
+  expect printed(tab)
+    == "Test result for Ana Test 1 · Finished on Mar 1, 2027 | Standing now: Signed off | Supervisor's signature"
 
   tab.reload()
   tab.click(role(:tab, "Test"))
@@ -185,6 +187,8 @@ test "a test keeps its sorter, its settings and its clock, whatever another tab 
   expect tab.is_visible("Test result for Ana") and scores(tab).contains("Total 78 of 78")
   expect shown_standing(tab)
     == "Retest due Tested Mar 1, 2027 The export limit for scars has gone from 3.0% to 5.0%."
+  expect printed(tab)
+    == "Test result for Ana Test 2 · Finished on Mar 1, 2027 | Standing now: Retest due | Supervisor's signature"
   expect saved(tab).sorters.map(it => "{it.name} {it.graded} {it.results.finished}")
     == ["Guest 1 0", "Ana 0 2"]
   tab.click("Close the result")
@@ -207,4 +211,27 @@ test "if she's removed or started over meanwhile, it isn't saved, and she's told
   tab.set_printing(true)
   expect tab.is_visible("This result isn't saved, since Ana has been removed or started over.")
   expect tab.is_visible("Supervisor's signature") and not tab.is_visible("Print")
+  expect tab.is_visible("Ana isn't signed off.")
+}
+
+test "a fresh result tells of a later test in another tab, even after she's started over" {
+  set_time_limit(180s)
+  tab = open_on(ana_after([]))
+  start(tab)
+  answer(tab, :right)
+  var house = saved(tab)
+  later =
+    "Standing now: Not passed | Ana has finished a later test, so this result isn't for signing."
+  house.keep_exam(house.current().record_id(), Candidate.asleep.sit())
+  tab.store(:local, "packhouse", json.encode(house))
+  expect printed(tab) == "Test result for Ana Test 1 · Finished on Mar 1, 2027 | {later}"
+
+  unsaved = "Test result for Ana Finished on Mar 1, 2027 | "
+    + "This result isn't saved, since Ana has been removed or started over."
+  house.clear_record(2, 9)
+  tab.store(:local, "packhouse", json.encode(house))
+  expect printed(tab) == "{unsaved} | Ana isn't signed off. | Supervisor's signature"
+  house.keep_exam(house.current().record_id(), Candidate.asleep.sit())
+  tab.store(:local, "packhouse", json.encode(house))
+  expect printed(tab) == "{unsaved} | {later}"
 }

@@ -1,5 +1,6 @@
 // What the drill has found out about a sorter.
 import ../bench
+import ../examiner { Entrant }
 import ../rules/assessment { assess }
 import ../rules/grading { Defect, Limits, usual_limits }
 import ../rules/pretend { example_sorter }
@@ -17,7 +18,7 @@ pub view ReportScreen() {
 
   // Another tab may hand over the belt, or erase the test, and it mustn't then go under her name.
   if @opened is some(shown) and bench.reported.results.kept.has(shown) {
-    <ExamResult name={bench.reported.name} exam={shown.exam} on.close={@opened = none}/>
+    <ExamResult entrant={Entrant(bench.reported)} number={shown.number} exam={shown.exam} on.close={@opened = none}/>
   } else {
     <Summary on.open={@opened = value}/>
   }

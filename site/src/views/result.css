@@ -1,5 +1,8 @@
 h2:focus { outline: none }
 
+.present { display: flex; align-items: baseline; gap: 0.5rem }
+.present > span { flex: none }
+
 .outcome strong { font: 700 1.8rem/1.2 var(--font-heading); margin-right: 0.3rem }
 
 dl {
@@ -20,7 +23,8 @@ dd small { font-size: 1rem; font-weight: 400 }
 @media print {
   .result { gap: 0.5rem; line-height: 1.3 }
   .buttons, .not-right { display: none }
-  .result :global(:is(.standing, .chart, .pair)) { display: none }
+  .result :global(:is(.standing > :not(.tag), .chart, .pair)) { display: none }
+  .present, .present :global(.tag) { font-size: 1.3rem }
 
   .result :global(.panel) { gap: 0.25rem; padding: 0.4rem 0 0; border-width: 1px 0 0; border-radius: 0 }
   .result :global(.panel h2) { font-size: 1.2rem }

@@ -1,32 +1,59 @@
-// The result of one test. It's drawn from that test alone, so it always reads the same.
+// The result of one test. Its scores and findings are drawn from that test alone, so they always
+// read the same. What it says of the sorter is as of now.
 import fields
 import locale
 import extra/data_table { column }
 import ../advice { advise }
+import ../bench
+import ../examiner { Entrant }
 import ../rules/exam { Exam, Score }
 import ../rules/grading { Defect, Fruit }
 import ../words { no_advice_sentence, noun, percent }
 import ./findings { Findings }
 import ./log { SecondLook }
 import ./overview { AdviceList }
+import ./standing_line { StandingLine }
 
-// `children` go under the heading.
-pub view ExamResult(name: Str, exam: Exam, children: view() = view() {}, on.close) {
+// It stays the entrant's, whoever has the belt by now. A test that wasn't kept has no number.
+pub view ExamResult(entrant: Entrant, number: Int?, exam: Exam, on.close) {
+  live owner = bench.owner_of(entrant.record)
+  live name = @owner?.name else entrant.name
+
+  // Unlike `owner`, this is still her once she has been started over.
+  live person = bench.crew.first_where(it => it.id == entrant.record.sorter_id)
+  live has_later_test = @person is some(person) and person.has_tested_since(entrant.record, number)
   live assessments = exam.assessments()
   live all_advice = @assessments.flat_map(found => advise(found))
 
   <article class="screen result">
     <header>
       <div>
-        <h2 tabindex="-1" autofocus>"Test result for {name}"</h2>
-        <p class="date">"Finished on {locale.date(exam.finished_on)}"</p>
+        <h2 tabindex="-1" autofocus>"Test result for {@name}"</h2>
+        <p class="date">
+          if @owner is not none and number is some(own) { <strong>"Test {own}"</strong>" · " }
+          <span>"Finished on {locale.date(exam.finished_on)}"</span>
+        </p>
       </div>
       <div class="row buttons">
         <button on.click={on.close()}>"Close the result"</button>
         <button class="primary" on.click={Window.print()}>"Print"</button>
       </div>
     </header>
-    children()
+    if @owner is none {
+      <p class="alert warning" role="alert">
+        "This result isn't saved, since {@name} has been removed or started over."
+      </p>
+    }
+    if @person is some(person) and person.results.finished > 0 {
+      <div class="present"><span>"Standing now:"</span><StandingLine person={person}/></div>
+    } else {
+      <p>"{@name} isn't signed off."</p>
+    }
+    if @has_later_test {
+      <p class="alert warning" role="status">
+        "{@name} has finished a later test, so this result isn't for signing."
+      </p>
+    }
     <Scores exam={exam}/>
     <section class="panel to-work-on">
       <h2>"What to work on"</h2>
@@ -38,7 +65,7 @@ pub view ExamResult(name: Str, exam: Exam, children: view() = view() {}, on.clos
     </section>
     <NotRight exam={exam}/>
     for found in @assessments key found.evidence.defect { <Findings found={found} outdated={0}/> }
-    <p class="signature">"Supervisor's signature"</p>
+    if not @has_later_test { <p class="signature">"Supervisor's signature"</p> }
   </article>
 }
 

@@ -5,8 +5,10 @@ import ../drills { open_on, put_in }
 import ../rules/candidates { Candidate }
 import ../rules/exam { Exam }
 import ../rules/grading { usual_limits }
+import ../rules/packhouse { Packhouse }
 import ../rules/paper { paper }
 import ../rules/pretend { Eye, Habit }
+import ../rules/samples
 import ../rules/settings { PassMark, Settings, usual_settings }
 import ../sittings { ana_after, delete_test, printed, scores, shown_standing }
 
@@ -104,8 +106,12 @@ test "her report lists her latest four tests and her first, and opens any" {
   expect tab.count(css(".kept, .standing")) == 0
 }
 
+fn all_but_her_standing(tab: BrowserTab) -> List<Text> {
+  tab.texts(css(".result > :not(.present)"))
+}
+
 // Changes the pace, the mark or green's local limit, or with none goes back to the usual ones.
-// Returns her standing, once her result has been seen to read as it did.
+// Returns her standing, once her result has been seen to give that, and otherwise read as it did.
 fn standing_after(tab: BrowserTab, fields: [(Str, Str)], result: [Text]) -> Text {
   tab.click(role(:tab, "Limits"))
   tab.click("Change the limits")
@@ -114,16 +120,16 @@ fn standing_after(tab: BrowserTab, fields: [(Str, Str)], result: [Text]) -> Text
 
   tab.click("Save the limits")
   tab.click(role(:tab, "Report"))
-  found = shown_standing(tab).replace(" Tested Mar 1, 2027", ".")
+  found = shown_standing(tab)
   tab.click("Open test 1")
-  expect tab.texts(css(".result")) == result
-  found
+  expect all_but_her_standing(tab) == result and shown_standing(tab) == found
+  found.replace(" Tested Mar 1, 2027", ".")
 }
 
 test "new settings and drilling leave a result as it was, and her standing follows the settings" {
   set_time_limit(180s)
   tab = open_result(Candidate.strict_on_four.sit())
-  result = tab.texts(css(".result"))
+  result = all_but_her_standing(tab)
   tab.click(role(:tab, "Drill"))
   put_in(tab, "Juice")
   for (field, value, why) in [
@@ -167,22 +173,14 @@ test "a pass that she has since failed says so, and has no line to sign, even on
   expect tab.texts(css(".result")) == on_screen and printed(tab) == on_paper
 }
 
-type Happening = nothing | pass | failure | latest_deleted | pace_changed
-type FewHappenings = List<Happening> where it.size <= 4
+type Happening = pass | failure | latest_deleted | pace_changed
 
-test "whatever happens while a result is open, its printout has her standing and any later test" (
-  is_first_passed: Bool,
-  happenings: FewHappenings,
-) {
-  set_time_limit(120s)
-  first: Candidate = if is_first_passed { :right } else { :asleep }
-  var house = ana_after([first.sit()]), has_passed = is_first_passed, has_later = false, pace = 8
-  tab = open_on(house)
-  open_first(tab)
-  for happening in [Happening.nothing] + happenings {
+// Ana's record after her first test and these, and how that test's printout should then end.
+fn after(first: Candidate, happenings: [Happening]) -> (Packhouse, Text) {
+  var house = ana_after([first.sit()]), has_passed = first == :right, has_later = false, pace = 8
+  for happening in happenings {
     (ana, kept) = (house.current().record_id(), house.current().results.kept)
     match happening {
-      :nothing => {}
       :pass | :failure => {
         (has_passed, has_later) = (happening == :pass, true)
         house.keep_exam(ana, (if has_passed { Candidate.right } else { :asleep }).sit())
@@ -193,20 +191,40 @@ test "whatever happens while a result is open, its printout has her standing and
         house.set_settings(Settings { ..usual_settings, pace })
       }
     }
-
-    tab.store(:local, "packhouse", json.encode(house))
-    label = if not has_passed {
-      "Not passed"
-    } else if pace == 8 {
-      "Signed off"
-    } else {
-      "Retest due"
-    }
-
-    ending = if has_later { later_test } else { "Supervisor's signature" }
-    expect printed(tab)
-      == "Test result for Ana Test 1 · Finished on Mar 1, 2027 | Standing now: {label} | {ending}"
   }
+
+  label = if not has_passed {
+    "Not passed"
+  } else if pace == 8 {
+    "Signed off"
+  } else {
+    "Retest due"
+  }
+
+  (house, "Standing now: {label} | {if has_later { later_test } else { "Supervisor's signature" }}")
+}
+
+test "whatever happens while a result is open, its printout has her standing and any later test" {
+  set_time_limit(180s)
+  first = each(Candidate.right, Candidate.asleep)
+  tab = open_result(first.sit())
+  for one in Happening.all {
+    for other in Happening.all {
+      (house, ending) = after(first, [one, other])
+      tab.store(:local, "packhouse", json.encode(house))
+      expect printed(tab) == "Test result for Ana Test 1 · Finished on Mar 1, 2027 | {ending}"
+    }
+  }
+}
+
+test "a result has its own sorter's standing, and not that of whoever has the belt" {
+  var house = ana_after([Candidate.right.sit()])
+  house.switch_to(1)
+  tab = open_on(house)
+  for button in ["Crew", "Report for Ana", "Open test 1"] { tab.click(button) }
+  expect tab.is_visible("Test 1") and shown_standing(tab) == "Signed off Tested Mar 1, 2027"
+  expect printed(tab)
+    == "Test result for Ana Test 1 · Finished on Mar 1, 2027 | Standing now: Signed off | Supervisor's signature"
 }
 
 test "an open result goes if another tab hands over the belt or starts her over" {
@@ -235,8 +253,14 @@ fn worst_exam() -> Exam {
   Exam { ..Candidate.right.sit(), answers }
 }
 
-test "the longest result prints by itself on one page, with a line for a signature" {
-  tab = open_result(worst_exam())
+test "the longest result prints by itself on one page, with a line to sign or word of a later test" {
+  has_later = each(false, true)
+  var house = ana_after([worst_exam()] + if has_later { [Candidate.right.sit()] } else { [] })
+
+  // Every reason for a retest applies.
+  house.set_settings(Settings { limits: samples.limits_of(10, 10), pace: 3, pass_mark: 100 })
+  tab = open_on(house)
+  open_first(tab)
   expect tab.count(css(".advice li")) == 11
   expect tab.is_visible("Print") and not tab.is_visible("Supervisor's signature")
 
@@ -245,7 +269,8 @@ test "the longest result prints by itself on one page, with a line for a signatu
   tab.set_printing(true)
   expect tab.texts(css("body")) == tab.texts(css(".result"))
   expect not tab.is_visible("Print") and tab.texts(css(".findings .tag")).size == 11
-  (page, line) = (tab.bounding_box(css(".page")), tab.bounding_box(css(".signature")))
+  page = tab.bounding_box(css(".page"))
+  line = tab.bounding_box(css(if has_later { ".result > .alert" } else { ".signature" }))
   expect page.height <= 960.0 and line.y + line.height <= page.y + page.height
   expect not tab.overflows_horizontally(css("html"))
 }
