@@ -63,3 +63,15 @@ pub fn belt_colors(tab: BrowserTab) -> List<test_tabs.TestColor> {
     i => tab.color_at(css(".stage canvas"), step * F64(3 + i % 3), step * F64(3 + i / 3)),
   )
 }
+
+// Whether all of an element is between the top and the bottom of a window that's this high.
+pub fn is_in_sight(tab: BrowserTab, target: Str, height: Int) -> Bool {
+  box = tab.bounding_box(target)
+  box.y >= 0.0 and box.y + box.height <= F64(height)
+}
+
+// Scrolls the page down by this many pixels, or up if it's negative.
+pub fn scroll(tab: BrowserTab, pixels: Int) {
+  tab.scroll_by(css(".page"), 0.0, F64(pixels))
+  wait(1s)
+}

@@ -1,5 +1,5 @@
 import test_tabs { BrowserTab, css, role, wait }
-import ../drills { open_after, put_in, saved, set_limit }
+import ../drills { is_in_sight, open_after, put_in, saved, scroll, set_limit }
 import ../rules/grading { Allowance, Defect, Limits, Line, usual_limits }
 import ../rules/samples { judged }
 
@@ -95,6 +95,43 @@ test "a change that isn't saved grades nothing, outlasts another screen, and can
   tab.click("Cancel")
   expect tab.is_visible("3.0% of the peel scarred") and tab.is_focused("Change the limits")
   expect saved(tab).limits == usual_limits
+}
+
+// What saving would change. The notice has to show exactly when there's something.
+fn unsaved(tab: BrowserTab) -> List<Text> {
+  listed = tab.texts(css("footer li"))
+  expect tab.is_visible("Not saved yet") == not listed.is_empty()
+  listed
+}
+
+test "a limit that isn't saved is listed, with a notice that's in sight however she scrolls" {
+  set_time_limit(120s)
+  (width, height) = each((1366, 650), (390, 664))
+  tab = open_after([])
+  tab.resize(width, height)
+  for button in ["Limits", "Change the limits"] { tab.click(button) }
+  expect unsaved(tab).is_empty()
+
+  tab.type("Scars, export limit in percent", "6")
+  tab.click("Drill")
+  expect tab.texts(css(".allowances li"))[0] == "Scars Export to 3.0% Local to 10.0%"
+  tab.click("Limits")
+  expect unsaved(tab) == ["The export limit for scars, from 3.0% to 6.0%"]
+  for (pixels, ends) in [(-9000, [true, false]), (100, [false, false]), (9000, [false, true])] {
+    scroll(tab, pixels)
+    expect ["h1", "footer"].map(it => is_in_sight(tab, css(it), height)) == ends
+    expect is_in_sight(tab, css(".unsaved"), height)
+  }
+
+  tab.type("Scars, export limit in percent", "3")
+  expect unsaved(tab).is_empty()
+  for button in ["Cancel", "Save the limits"] {
+    tab.type("Scars, export limit in percent", "6")
+    expect unsaved(tab).size == 1
+    tab.click(button)
+    expect unsaved(tab).is_empty()
+    tab.click("Change the limits")
+  }
 }
 
 test "an export limit can't be put above its local limit" {
