@@ -1,4 +1,4 @@
-import test_tabs { BrowserTab, css, role, wait }
+import test_tabs { BrowserTab, css, open_tab, role, wait }
 import ../drills { is_in_sight, open_after, put_in, saved, scroll, set_limit }
 import ../rules/grading { Allowance, Defect, Limits, Line, usual_limits }
 import ../rules/samples { judged }
@@ -109,8 +109,7 @@ test "a limit that isn't saved is listed, with a notice that's in sight however 
   (width, height) = each((1366, 650), (390, 664))
   tab = open_after([])
   tab.resize(width, height)
-  for button in ["Limits", "Change the limits"] { tab.click(button) }
-  expect unsaved(tab).is_empty()
+  expect unsaved(changing(tab)).is_empty()
 
   tab.type("Scars, export limit in percent", "6")
   tab.click("Drill")
@@ -131,6 +130,73 @@ test "a limit that isn't saved is listed, with a notice that's in sight however 
     tab.click(button)
     expect unsaved(tab).is_empty()
     tab.click("Change the limits")
+  }
+}
+
+// Each setting's field and a value to put in it. Then its name, its usual value and that one, as
+// they're listed.
+const all_changes: List<(Text, Text, Text, Text, Text)> = [
+  ("Scars, export limit in percent", "2", "The export limit for scars", "3.0%", "2.0%"),
+  ("Scars, local limit in percent", "11", "The local limit for scars", "10.0%", "11.0%"),
+  ("Green, export limit in percent", "7", "The export limit for green", "6.0%", "7.0%"),
+  ("Green, local limit in percent", "12", "The local limit for green", "18.0%", "12.0%"),
+  ("Shape, export limit in percent", "1", "The export limit for shape", "10.0%", "1.0%"),
+  ("Shape, local limit in percent", "25", "The local limit for shape", "24.0%", "25.0%"),
+  ("Pace", "15 s an orange", "The pace", "8 s", "15 s"),
+  ("Pass mark", "55%", "The pass mark", "80%", "55%"),
+]
+
+fn changing(tab: BrowserTab) -> BrowserTab {
+  for button in ["Limits", "Change the limits"] { tab.click(button) }
+  tab
+}
+
+test "every setting that differs from what's saved is listed, whichever tab it was changed in" {
+  set_time_limit(120s)
+  (one, other) = (changing(open_after([])), changing(open_tab("/")))
+  var listed_in_other = List<Text>()
+  for (field, value, name, usual, changed) in all_changes {
+    one.type(field, value)
+    expect unsaved(one) == ["{name}, from {usual} to {changed}"]
+    expect unsaved(other) == listed_in_other
+    for button in ["Save the limits", "Change the limits"] { one.click(button) }
+    listed_in_other.push("{name}, from {changed} to {usual}")
+    expect unsaved(one).is_empty() and unsaved(other) == listed_in_other
+  }
+
+  one.click("Use the usual ones")
+  expect unsaved(one) == listed_in_other
+  other.click("Save the limits")
+  expect unsaved(one).is_empty() and unsaved(other).is_empty()
+}
+
+test "a tab that's given the mark which another has saved only lists its own pace" {
+  (first, second) = (changing(open_after([])), changing(open_tab("/")))
+  first.type("Pass mark", "95%")
+  first.click("Save the limits")
+  expect unsaved(second) == ["The pass mark, from 95% to 80%"]
+  second.type("Pace", "10 s an orange")
+  expect unsaved(second) == ["The pace, from 8 s to 10 s", "The pass mark, from 95% to 80%"]
+  second.type("Pass mark", "95%")
+  expect unsaved(second) == ["The pace, from 8 s to 10 s"]
+  second.click("Save the limits")
+  expect (saved(first).settings().pace, saved(first).settings().pass_mark) == (10, 95)
+}
+
+test "settings that the browser wouldn't store aren't shown as saved until it does" {
+  tab = open_after([])
+  tab.set_storage_full(true)
+  set_limit(tab, "Scars, export", 6)
+  tab.click("Dismiss")
+  expect unsaved(tab) == ["The export limit for scars, from 3.0% to 6.0%"]
+
+  tab.set_storage_full(false)
+  if each(false, true) {
+    for button in ["Change the limits", "Save the limits"] { tab.click(button) }
+    expect unsaved(tab).is_empty() and saved(tab).limits.scar.export == 60
+  } else {
+    set_limit(open_tab("/"), "Scars, export", 5)
+    expect unsaved(tab) == ["The export limit for scars, from 5.0% to 6.0%"]
   }
 }
 
