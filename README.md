@@ -30,7 +30,9 @@ only been tried in Chromium.
   finished report.
 - **Test.** A timed test of 78 oranges, which signs the sorter at the belt off for the line.
 - **Limits.** What each limit looks like, and where the supervisor changes them, with the test's pace
-  and pass mark. There's no password.
+  and pass mark. There's no password. While any of those differs from what's saved now, by whichever tab,
+  "Not saved yet" stays in sight, and each such setting is listed by "Save the limits", with its saved and
+  its new value. That goes on after a save that the browser has refused.
 - **Crew.** Each sorter on the device has her own record, which stays in the browser. "Drill"
   hands her the belt, in every tab, and "Report" leaves it with whoever has it.
 

@@ -1,4 +1,5 @@
 // The page's state. Nearly all of it follows from the saved packhouse, so it can't go stale.
+import json
 import storage
 import ./rules/assessment { assess }
 import ./rules/drift { find_drift }
@@ -25,14 +26,32 @@ pub table Screen | label: Str {
 
 pub var screen = Screen.drill
 
-live store = storage.slot("packhouse", Packhouse())
+const storage_key = "packhouse"
+
+live store = storage.slot(storage_key, Packhouse())
 
 // Nothing is saved in any other way, as app.stet claims.
-fn save(change: Change) { @store.change(house => house.apply(change)) }
+fn save(change: Change) {
+  @store.change(house => house.apply(change))
+  read_back_settings()
+}
+
+// After a save that the browser refuses, this tab goes by the change all the same, and takes no
+// other tab's. So these are the settings that are really stored, for as long as that lasts.
+var settings_read_back: Settings? = none
+live other_tabs = storage.watch(storage_key, on.outside_change: read_back_settings())
+
+fn read_back_settings() {
+  @settings_read_back = none
+  if not @store.has_failed { return }
+  stored = json.try_decode<Packhouse>(Storage.get(:local, storage_key) else "")
+  @settings_read_back = (stored else Packhouse()).settings()
+}
 
 pub live is_unreadable = @store.is_unreadable
 pub live limits = @store.value.limits
 pub live settings = @store.value.settings()
+pub live saved_settings = @settings_read_back else @settings
 pub live crew = @store.value.sorters
 pub live sorter = @store.value.current()
 pub live on_belt = @sorter.on_belt(@limits)

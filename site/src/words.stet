@@ -5,7 +5,8 @@ import ./rules/evidence { Sides, needed_per_side }
 import ./rules/exam { Exam }
 import ./rules/fit { Estimate }
 import ./rules/grading { Defect, Grade, Line, max_amount }
-import ./rules/standing { Reason, Standing }
+import ./rules/settings { Difference }
+import ./rules/standing { Standing }
 
 pub type Tone = waiting | unsure | good | leaning | wobbling | failed
 
@@ -188,12 +189,22 @@ pub fn standing_label(found: Standing) -> Verdict {
   }
 }
 
-pub fn reason_sentence(reason: Reason) -> Text {
+pub fn reason_sentence(reason: Difference) -> Text {
   match reason {
     :limit(defect, line, was, now) =>
       "The {line.name} limit for {noun(defect)} has gone from {percent(was)} to {percent(now)}."
     :pace(was, now) => "The pace has gone from {was} to {now} seconds."
     :pass_mark(was, now) =>
       "The pass mark has gone from {was}% to {now}%, which that test doesn't reach."
+  }
+}
+
+// A setting that saving would change.
+pub fn unsaved_setting(difference: Difference) -> Text {
+  match difference {
+    :limit(defect, line, was, now) =>
+      "The {line.name} limit for {noun(defect)}, from {percent(was)} to {percent(now)}"
+    :pace(was, now) => "The pace, from {was} s to {now} s"
+    :pass_mark(was, now) => "The pass mark, from {was}% to {now}%"
   }
 }

@@ -1,16 +1,10 @@
 // Whether a sorter is ready for the line. It's never saved, so it follows the present settings.
 import ./exam { Exam }
-import ./grading { Defect, Limit, Limits, Line }
 import ./results { Numbered, Results }
-import ./settings { Pace, PassMark, Settings }
+import ./settings { Difference, Settings, differences }
 
-pub type Standing = not_tested | not_passed | signed_off | retest_due(List<Reason>)
-
-// A change since her test, which that test doesn't meet.
-pub type Reason =
-  | limit(defect: Defect, line: Line, was: Limit, now: Limit)
-  | pace(was: Pace, now: Pace)
-  | pass_mark(was: PassMark, now: PassMark)
+// A reason for a retest is a change since her test, which that test doesn't meet.
+pub type Standing = not_tested | not_passed | signed_off | retest_due(List<Difference>)
 
 pub fn standing(results: Results, now: Settings) -> Standing {
   claim (result == :not_tested) == (results.finished == 0)
@@ -28,7 +22,7 @@ pub fn standing(results: Results, now: Settings) -> Standing {
   claim if result is :retest_due(reasons) {
     not reasons.is_empty()
       and results.latest is some(latest)
-      and every reason: Reason { reasons.has(reason) == is_true_of(reason, latest, now) }
+      and every reason: Difference { reasons.has(reason) == is_true_of(reason, latest, now) }
   }
 
   // Whatever she was tested under, nobody is signed off on answers that would fail today.
@@ -49,7 +43,7 @@ pub proof fn outlasts_deletion(before: Results, after: Results, named: Numbered,
   claim standing(after, now) == standing(before, now)
 }
 
-spec fn is_true_of(reason: Reason, exam: Exam, present: Settings) -> Bool {
+spec fn is_true_of(reason: Difference, exam: Exam, present: Settings) -> Bool {
   then = exam.settings
   match reason {
     :limit(defect, line, was, now) =>
@@ -60,22 +54,13 @@ spec fn is_true_of(reason: Reason, exam: Exam, present: Settings) -> Bool {
   }
 }
 
-fn reasons_to_retest(exam: Exam, now: Settings) -> List<Reason> {
-  claim every reason: Reason { result.has(reason) == is_true_of(reason, exam, now) }
+fn reasons_to_retest(exam: Exam, now: Settings) -> List<Difference> {
+  proved require exam.has_share_right(exam.settings.pass_mark)
+  claim every reason: Difference { result.has(reason) == is_true_of(reason, exam, now) }
 
-  was = exam.settings
-  var reasons = Defect.all.flat_map(defect => moved_limits(defect, was.limits, now.limits))
-  if now.pace < was.pace { reasons.push(:pace(was.pace, now.pace)) }
-  if not exam.reaches(now.pass_mark) { reasons.push(:pass_mark(was.pass_mark, now.pass_mark)) }
-  reasons
-}
-
-fn moved_limits(defect: Defect, was: Limits, now: Limits) -> List<Reason> {
-  var reasons = List<Reason>()
-  for line in Line.all {
-    (from, to) = (was.at(defect, line), now.at(defect, line))
-    if from != to { reasons.push(:limit(defect, line, from, to)) }
-  }
-
-  reasons
+  differences(exam.settings, now).filter(difference => match difference {
+    :limit(_, _, _, _) => true
+    :pace(from, to) => to < from
+    :pass_mark(_, to) => not exam.reaches(to)
+  })
 }

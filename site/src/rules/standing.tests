@@ -1,6 +1,6 @@
 import ./candidates { Candidate }
-import ./grading { Allowance, Limits, usual_limits }
-import ./settings { usual_settings }
+import ./grading { Allowance, Limit, Limits, usual_limits }
+import ./settings { Pace, PassMark, usual_settings }
 
 // She took these tests in turn, under the usual settings.
 fn after(candidates: [Candidate], pace: Pace, pass_mark: PassMark) -> Standing {

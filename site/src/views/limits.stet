@@ -2,7 +2,8 @@
 import widgets/range_slider { Range }
 import ../bench
 import ../rules/grading { Allowance, Defect, Limits, Line }
-import ../rules/settings { Pace, PassMark, Settings, usual_settings }
+import ../rules/settings { Pace, PassMark, Settings, differences, usual_settings }
+import ../words
 import ./specimen { PatternSwitch, Specimen }
 
 // `ranges` has the sliders' positions, one for each defect, in whole percents.
@@ -12,6 +13,7 @@ data Draft { ranges: List<Range>, pace: Pace, pass_mark: PassMark }
 var draft: Draft? = none
 
 live shown = @draft.map(it => it.settings()) else bench.settings
+live not_saved = differences(bench.saved_settings, @shown)
 
 fn Draft.new(from: Settings) -> Draft {
   ranges = Defect.all.map(defect => Range {
@@ -90,6 +92,14 @@ pub view LimitsScreen() {
     </div>
     <ExamSettings/>
     <footer class="row">
+      if not @not_saved.is_empty() {
+        <div class="changes">
+          <strong>"Saving will change:"</strong>
+          <ul>
+            for i, difference in @not_saved key i { <li>{words.unsaved_setting(difference)}</li> }
+          </ul>
+        </div>
+      }
       if @draft is none {
         <button class="primary" on.click={bench.show(:drill)}>"Go to the belt"</button>
         <button id="change-limits" on.click={start_draft()}>"Change the limits"</button>
@@ -108,6 +118,7 @@ pub view LimitsScreen() {
       }
     </footer>
   </div>
+  if not @not_saved.is_empty() { <p class="unsaved" role="status">"Not saved yet"</p> }
 }
 
 view ExamSettings() {
