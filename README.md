@@ -36,6 +36,10 @@ only been tried in Chromium.
 - **Crew.** Each sorter on the device has her own record, which stays in the browser. "Drill"
   hands her the belt, in every tab, and "Report" leaves it with whoever has it.
 
+Every screen, test, result and report opens at its top, and so does the belt after reference oranges.
+Grading an orange, or a save in another tab, doesn't move the screen that's open. If that save puts another
+in its place, as when the belt's new sorter takes over the report, that one opens at its top.
+
 ## The test
 
 - **Settings.** The pace is 3 to 15 whole seconds an orange, and usually 8. The pass mark is 50% to 100%

@@ -11,6 +11,7 @@ import ./views/drill { Drill }
 import ./views/exam { ExamBelt, ExamScreen }
 import ./views/kept { question_about }
 import ./views/limits { LimitsScreen }
+import ./views/open_at_top { OpenAtTop }
 import ./views/report { ReportScreen }
 
 const config = site.Config { base: "./" }
@@ -47,6 +48,7 @@ view Page() {
 
   <div class="page" on.keydown={press(event)}>
     if examiner.on_belt is some(fruit) { <ExamBelt fruit={fruit}/> } else { <Screens/> }
+    <OpenAtTop key={(bench.screen, examiner.is_under_way, examiner.ending is none)}/>
     <dialog.ConfirmDialog/>
   </div>
 }

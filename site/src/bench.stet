@@ -98,6 +98,9 @@ pub fn leave_references(pressed_at: F64) {
 
   if look_between(@shown_at, pressed_at) is none { return }
   save(:note_references_seen(@sorter.id))
+
+  // She may have scrolled down to the button, and the next orange is at the top.
+  Window.scroll("html", 0, 0)
 }
 
 // It's none once she has been removed or started over.

@@ -94,7 +94,7 @@ test "whichever button opens a screen, a test, a result or a report, it opens at
   tab = low_window()
   for button in [
     "Limits", "Go to the belt", "Test", "Start", "Stop the test", "Report", "Open test 1",
-    "Close the result", "See an example", "Back to my report", "Crew", "Report for Ana", "Report",
+    "Close the result", "See an example", "Back to my report", "Crew", "Report for Ana",
     "Guest is at the belt. Change sorter", "Report for Ana", "Go to the belt",
     "See what those limits look like", "Crew", "Drill Guest", "Crew", "Drill",
   ] {

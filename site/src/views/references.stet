@@ -1,4 +1,5 @@
 // When she drifts, the belt stops and shows her where the limit really is.
+import browser
 import ../bench
 import ../rules/drift { Drift }
 import ../words
@@ -29,7 +30,12 @@ pub view References(drift: Drift) {
     </div>
     <footer>
       if drift.defect.can_scatter { <PatternSwitch is_scattered={edit @is_scattered}/> }
-      <button class="primary" autofocus on.click={bench.leave_references(event.time_stamp)}>
+      // With `autofocus`, a phone would scroll past the heading to reach it.
+      <button
+        class="primary"
+        on.mount={element.focus(prevent_scroll: true)}
+        on.click={bench.leave_references(event.time_stamp)}
+      >
         "Back to the belt"
       </button>
     </footer>

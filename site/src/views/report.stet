@@ -9,6 +9,7 @@ import ../rules/sorter { Sorter, count_right, crate_size }
 import ./findings { Findings }
 import ./kept { KeptExams }
 import ./log { Log }
+import ./open_at_top { OpenAtTop }
 import ./overview { Overview }
 import ./result { ExamResult }
 import ./standing_line { StandingLine }
@@ -18,6 +19,7 @@ pub view ReportScreen() {
 
   // Another tab may hand over the belt, or erase the test, and it mustn't then go under her name.
   if @opened is some(shown) and bench.reported.results.kept.has(shown) {
+    <OpenAtTop/>
     <ExamResult entrant={Entrant(bench.reported)} number={shown.number} exam={shown.exam} on.close={@opened = none}/>
   } else {
     <Summary on.open={@opened = value}/>
@@ -28,6 +30,7 @@ view Summary(on.open: Numbered) {
   var shows_example = false
   live results = bench.reported.results
 
+  if @shows_example { <OpenAtTop/> } else { <OpenAtTop key={bench.reported.id}/> }
   <div class="screen">
     <header>
       <div>
