@@ -142,11 +142,11 @@ test "no screen is moved by another tab's save, and no belt by grading" {
 }
 
 test "reference oranges don't move the screen as they come, and the belt after them is in sight" {
-  tab = on_phone(open_after([]))
-  scroll(tab, 30)
+  (tab, pixels) = (on_phone(open_after(judged(:scar, [20], :export))), each(30, 150))
+  scroll(tab, pixels)
   save_elsewhere(tab, house_after(judged(:scar, [20, 24, 28, 40, 50, 60], :export)))
   wait(1s)
-  expect tab.is_focused("Back to the belt") and scrolled(tab) == 30.0
+  expect tab.is_focused("Back to the belt") and scrolled(tab) == F64(pixels)
   tap_at_foot(tab, "Back to the belt")
   expect is_belt_in_sight(tab)
 }

@@ -3,6 +3,7 @@
   grid-template-columns: minmax(0, 1fr) 23.5rem;
   align-items: start;
   gap: 1rem;
+  overflow-anchor: none;  /* Or a phone scrolls to keep up with the panel, as references push it down. */
 }
 
 aside {
