@@ -1,7 +1,8 @@
 import test_tabs { css, open_tab, wait }
-import ./drills { belt_colors, on_belt, open_after, put_in, saved, set_limit }
+import ./drills { belt_colors, on_belt, open_after, open_on, put_in, saved, set_limit }
 import ./rules/evidence { Judgement }
 import ./rules/grading { Fruit }
+import ./rules/packhouse { Packhouse }
 import ./rules/samples { judged, sharp_on_scars }
 
 with test_tabs
@@ -84,6 +85,25 @@ test "the rollers turn the orange until they're stopped" {
   stopped = belt_colors(tab)
   wait(1s)
   expect belt_colors(tab) == stopped and tab.is_visible("Start the rollers")
+}
+
+test "at 4 frames a second or more, the rollers bring a hidden patch well into view within 7 s" {
+  set_time_limit(120s)
+  var house = Packhouse()
+  house.clear_record(1, 296)
+  tab = open_on(house)
+  expect on_belt(tab) == Fruit { green: 80, seed: 296 }
+  tab.set_frame_rate(each(4, 6, 60))
+  tab.click("Start the rollers")
+
+  // The grid only covers the middle of the orange.
+  var is_green = List<Bool>()
+  for _ in 0..28 {
+    wait(250ms)
+    is_green.push(belt_colors(tab).any(it => it.g > it.r))
+  }
+
+  expect not is_green[0] and is_green.has(true)
 }
 
 test "a drag or an arrow key rolls the orange, and a drag that's cut short lets go of it" {

@@ -79,6 +79,20 @@ test "a press at 7 s counts, an orange goes by at 8 s, and a press 0.1 s into th
     == ["Orange 2: Local", "Scars 0.0%, green 13.5% and shape 0.0%. It went by as too slow."]
 }
 
+test "an orange goes by at 8 s, however few frames there are" {
+  set_time_limit(120s)
+  tab = open_on(ana_after([]))
+  tab.set_frame_rate(each(4, 6))
+  start(tab)
+  tab.click("Start the rollers")
+  wait(7950ms)
+  expect place(tab) == "1 of 78"
+
+  // Her time begins with the first frame.
+  wait(350ms)
+  expect place(tab) == "2 of 78"
+}
+
 test "someone who lets them all go by fails, at the pace that was set, on the device's date" {
   set_time_limit(180s)
   var house = ana_after([Candidate.right.sit()])
