@@ -11,6 +11,9 @@ const roller_speed = 1.9
 // They bring the whole peel into view within this many seconds.
 pub const seconds_to_show_all = 7
 
+// A hidden tab gets no frames, so a gap between two counts for no more than this many seconds.
+const longest_gap = 0.1
+
 // A flick that's slower than this has stopped.
 const slowest_spin = 0.05
 
@@ -38,7 +41,9 @@ pub fn Pose.is_moving(self, rollers_are_on: Bool) -> Bool {
   if @is_handled { @spin.length() > slowest_spin } else { rollers_are_on }
 }
 
-pub fn Pose.advance(edit self, seconds: F64) {
+// `gap` is the time since the last frame, in seconds.
+pub fn Pose.advance(edit self, gap: F64) {
+  seconds = min(gap, longest_gap)
   if @is_handled {
     @rotate(@spin * seconds)
     @spin = @spin * (-2.5 * seconds).exp()
@@ -78,6 +83,28 @@ test "within seven seconds, the rollers bring every part of the peel well into v
   }
 
   expect unseen.is_empty()
+}
+
+type FrameRate = Int where 4 <= it <= 144
+
+test "so they do at 4 frames a second or more, however unevenly those come" (
+  seed: u32,
+  rate: FrameRate,
+  is_even: Bool,
+) {
+  var rng = random.new(seed), pose = Pose.tumbled(seed), unseen = globe.spiral(2000)
+
+  // The page loses a frame before the orange first moves, and shows each pose a frame late.
+  var now = 2.0 / F64(rate)
+  loop {
+    gap = (if is_even { 1.0 } else { 2.0 * rng.float() }) / F64(rate)
+    now += gap
+    if now > F64(seconds_to_show_all) { break }
+    pose.advance(gap)
+    unseen.retain(point => pose.turn.rotate(point).z < 0.5)
+  }
+
+  expect unseen.size == 0
 }
 
 test "a chosen side faces the viewer, and follows a push" {

@@ -39,12 +39,8 @@ pub view Orange(fruit: Fruit, size: Size, label: Str, on_belt: Bool = false, rol
         await until @pose.turn != turn or @pose.is_moving(rolls)
       }
 
-      // A hidden tab gets no frames, so the gap is limited.
       now = await Window.next_frame()
-      if @pose.is_moving(rolls) {
-        @pose.advance(min(now - (last_frame else now), 100.0) / 1000.0)
-      }
-
+      if @pose.is_moving(rolls) { @pose.advance((now - (last_frame else now)) / 1000.0) }
       last_frame = now
     }
   }
