@@ -44,8 +44,9 @@ in its place, as when the belt's new sorter takes over the report, that one open
 
 - **Settings.** The pace is 3 to 15 whole seconds an orange, and usually 8. The pass mark is 50% to 100%
   in fives, and usually 80%. Neither affects the drill. At a mark of 50%, the Limits screen warns that
-  using just one bin can pass. The rollers take up to 7 s to show the whole peel, so at a faster pace the
-  test's rules tell her to roll each orange herself.
+  using just one bin can pass. At 4 frames a second or more, the rollers bring the whole peel well into
+  view within 7 s, so at a faster pace the test's rules tell her to roll each orange herself. On a device
+  that's slower than that, they may take longer.
 - **The oranges** are freshly shuffled and painted each time, whatever her record. Each defect has 24
   of its own: 60%, 75%, 85%, 120%, 135% and 160% of each of its limits, twice each, which for scars and
   green is once in a patch and once in spots. Each pair of defects has two more, in patches, with both at

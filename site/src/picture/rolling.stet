@@ -8,11 +8,12 @@ import ./painter { Turn }
 // The rollers' speed, in radians a second.
 const roller_speed = 1.9
 
-// They bring the whole peel into view within this many seconds.
+// They bring the whole peel into view within this many seconds, at 4 frames a second or more.
 pub const seconds_to_show_all = 7
 
-// A hidden tab gets no frames, so a gap between two counts for no more than this many seconds.
-const longest_gap = 0.1
+// A hidden tab gets no frames, so a gap between two counts for no more than this many seconds. It's
+// twice the gap at 4 frames a second, since a slow device's frames come unevenly.
+const longest_gap = 0.5
 
 // A flick that's slower than this has stopped.
 const slowest_spin = 0.05
