@@ -125,3 +125,9 @@ pub const crowded = Bins {
   juice: [121, 122],
 }.judged_as(false)
   + Bins { export: [29, 30], local: [31, 32, 399, 400], juice: [401, 402] }.judged_as(true)
+
+// She's right on patches, and puts spots in these bins.
+pub fn right_on_patches(spots: Bins) -> List<Judgement> {
+  Bins { export: [20, 24, 28], local: [33, 36, 40, 80, 90, 95], juice: [110, 120, 150] }.judged_as(false)
+    + spots.judged_as(true)
+}

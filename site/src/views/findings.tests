@@ -2,7 +2,7 @@ import test_tabs { BrowserTab, css, role }
 import ../drills { open_after, open_report, set_limit }
 import ../rules/evidence { Judgement }
 import ../rules/grading { Fruit, usual_limits }
-import ../rules/samples { Bins, judged }
+import ../rules/samples { Bins, judged, right_on_patches }
 
 with test_tabs
 
@@ -66,17 +66,51 @@ test "someone who never juices is told so, and keeps her figure for the other li
   expect tab.count(css(".marker.export")) == 1 and tab.count(css(".marker.local")) == 0
 }
 
-const exports_all_spots = Bins {
-  export: [20, 24, 28],
-  local: [33, 36, 40, 80, 90, 95],
-  juice: [110, 120, 150],
-}.judged_as(false) + Bins { export: [20, 24, 28, 40, 60, 90, 120, 200, 400] }.judged_as(true)
+const exports_all_spots = right_on_patches(Bins { export: [20, 24, 28, 40, 60, 90, 120, 200, 400] })
 
 test "someone who exports all spotted fruit is fooled, beside the belt too, and only told that" {
   tab = open_report(exports_all_spots)
   expect scar_tags(tab)[3] == "Fooled" and advice(tab) == ["Fooled by scattered scars"]
   tab.click(role(:tab, "Drill"))
   expect tab.texts(css(".progress dl div"))[3] == "Scattered spots Fooled"
+}
+
+test "her lines then have no figure, range, orange or place, and name the pattern and its bins" {
+  tab = open_report(exports_all_spots)
+  sentences = tab.texts(css("#findings-scar .part p"))
+  expect sentences[..2] == [
+    "You've put every spotted orange in Export, so there's no telling where you draw this line. The limit is 3.0%.",
+    "You've put every spotted orange in Export or Local, so there's no telling where you draw this line. The limit is 10.0%.",
+  ]
+  expect scar_tags(tab)[..2] == ["Too lenient", "Too lenient"]
+  expect figures_drawn(tab) == 0 and tab.count(css(".marker, .own-label")) == 0
+  expect sentences[2].starts_with("If your line were at the limit of 3.0%, your calls would waver")
+}
+
+test "a fooled sorter keeps her figure for just a line that she has crossed in both patterns" {
+  set_time_limit(120s)
+  (spots, tags, figures) = each(
+    (
+      Bins { export: [20, 24, 28, 40, 60, 90], local: [120, 200, 400] },
+      "Too lenient, Too lenient",
+      "You 5.5%",
+    ),
+    (
+      Bins { export: [20, 24, 28, 40, 60, 90], local: [120, 200], juice: [250, 400] },
+      "Too lenient, Too lenient",
+      "You 5.0%, You 15.1%",
+    ),
+    (
+      Bins { export: [], local: [12, 16, 20, 28, 40, 60, 90], juice: [110, 120, 150] },
+      "Too strict, On the line",
+      "You 9.8%",
+    ),
+  )
+  tab = open_report(right_on_patches(spots))
+  expect scar_tags(tab)[..2].join(", ") == tags and scar_tags(tab)[3] == "Fooled"
+  labels = tab.texts(css("#findings-scar .own-label"))
+  expect labels.join(", ") == figures and tab.count(css(".marker")) == labels.size
+  expect tab.count(css("#findings-scar .pair")) == labels.size
 }
 
 fn advice_to_the_crew(tab: BrowserTab) -> List<Text> {
