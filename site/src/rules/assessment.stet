@@ -161,6 +161,15 @@ pub fn assess(history: [Judgement], limits: Limits, defect: Defect) -> Assessmen
     }
   }
 
+  // If spots fool her, that also takes an orange kept and one sent down in each pattern. Without
+  // those, her figure would be half way to a line that could be anywhere.
+  claim every line: Line {
+    if result.scatter?.verdict is some(:strict | :lenient)
+        and result.at(line).figure() is not none {
+      has_crossed_in_both_patterns(judged, line)
+    }
+  }
+
   // No other line that she has crossed is too far out to measure, and nor are spots, if she has
   // crossed such a line in both patterns.
   claim every line: Line {

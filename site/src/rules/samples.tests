@@ -128,6 +128,7 @@ pub const crowded = Bins {
 
 // She's right on patches, and puts spots in these bins.
 pub fn right_on_patches(spots: Bins) -> List<Judgement> {
-  Bins { export: [20, 24, 28], local: [33, 36, 40, 80, 90, 95], juice: [110, 120, 150] }.judged_as(false)
-    + spots.judged_as(true)
+  Bins { export: [20, 24, 28], local: [33, 36, 40, 80, 90, 95], juice: [110, 120, 150] }.judged_as(
+    false
+  ) + spots.judged_as(true)
 }

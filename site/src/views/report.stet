@@ -20,7 +20,12 @@ pub view ReportScreen() {
   // Another tab may hand over the belt, or erase the test, and it mustn't then go under her name.
   if @opened is some(shown) and bench.reported.results.kept.has(shown) {
     <OpenAtTop/>
-    <ExamResult entrant={Entrant(bench.reported)} number={shown.number} exam={shown.exam} on.close={@opened = none}/>
+    <ExamResult
+      entrant={Entrant(bench.reported)}
+      number={shown.number}
+      exam={shown.exam}
+      on.close={@opened = none}
+    />
   } else {
     <Summary on.open={@opened = value}/>
   }
