@@ -121,7 +121,9 @@ If two windows save within a moment of each other, one of the changes can be los
    That is, she put one orange in a worse bin than another of its pattern with as much of the defect, or more.
 6. **Once she has kept one orange at a line and sent one down, its verdict comes with a figure,** unless
    the line is too far out to measure: estimated to be within a trace or over 75%, for spots or for
-   patches. Her export line's figure is never above her local line's.
+   patches. **If she's Fooled, a line only has a figure if she has both kept and sent down each pattern
+   there,** and any other is treated as one that can't be measured. Her export line's figure is never above
+   her local line's.
 7. **Reference oranges are due exactly when her latest orange makes a drift,** and so only after a wrong
    answer. The drift's direction and counts are true. One reference is exactly at the limit, and the other
    two are on either side of it.
@@ -199,7 +201,9 @@ If two windows save within a moment of each other, one of the changes can be los
   defects, as practice. Only those are served with traces, since a very strict sorter minds even one.
 - **"Both sides"** means three oranges within the limit and three over it. If she has kept them all, or
   sent them all down, the report says so. That line counts as found, but has no orange of its own, and
-  isn't on the chart or the map.
+  isn't on the chart or the map. The same goes if she's Fooled and has done that with just one pattern,
+  which the report names. She's Too strict or Too lenient there as her estimate says, but never On the
+  line, since that takes a figure.
 - **A drift** is three more misses one way than the other at one line, among her last twelve oranges
   that count for that defect since its last references. Her latest orange has to be one of those misses.
 - Scars and green are shares of the whole peel, and shape is how far the longest diameter exceeds the

@@ -59,7 +59,10 @@ pub fn scatter(finding: Finding<Leaning>?) -> Verdict {
 pub fn line_sentence(report: LineReport) -> Text {
   if report.cutoff is none { return still_needed(report.sides) }
   limit = "The limit is {percent(report.limit)}."
-  if not report.sides.is_crossed() { return "{never_crossed(report.line, report.sides)} {limit}" }
+  if not report.is_crossed() {
+    return "You've put {one_sided_choices(report)}, so there's no telling where you draw this line. {limit}"
+  }
+
   place = match report.figure() {
     some(cutoff) => "at about {percent(cutoff.best)}, {likely_range(cutoff, report.least)}"
     none => "too far out to measure, since only oranges from {percent(report.least)} to {percent(max_amount)} count"
@@ -91,9 +94,17 @@ fn still_needed(sides: Sides) -> Text {
   "Nothing is said until you've judged {needs.join(" and ")}."
 }
 
-fn never_crossed(line: Line, sides: Sides) -> Text {
-  bins = Grade.all.filter(bin => line.keeps(bin) == (sides.kept > 0)).map(bin => bin.label)
-  "You've put every one in {bins.join(" or ")}, so there's no telling where you draw this line."
+// Which oranges she has put all on one side of a line, and in which bins.
+fn one_sided_choices(report: LineReport) -> Text {
+  if not report.sides.is_crossed() { return "every one in {bins_used(report.line, report.sides)}" }
+  [("spotted orange", report.spots), ("orange with one patch", report.patches)]
+    .filter(((_, sides)) => not sides.is_crossed())
+    .map(((pattern, sides)) => "every {pattern} in {bins_used(report.line, sides)}")
+    .join(", and ")
+}
+
+fn bins_used(line: Line, sides: Sides) -> Text {
+  Grade.all.filter(bin => line.keeps(bin) == (sides.kept > 0)).map(bin => bin.label).join(" or ")
 }
 
 // A wobble is a ratio, so it's given as the amounts that it spans at one of her lines. If neither

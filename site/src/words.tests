@@ -1,7 +1,8 @@
 import ./rules/assessment { assess }
-import ./rules/grading { usual_limits }
+import ./rules/evidence { Judgement }
+import ./rules/grading { Amount, usual_limits }
 import ./rules/pretend { example_sorter }
-import ./rules/samples { Bins }
+import ./rules/samples { Bins, judged }
 
 test percent {
   0   => "0.0%"
@@ -40,20 +41,44 @@ test "a wobble is given at her local line if only that has a figure, or else at 
     .starts_with("Around your local line of 10.0%, your calls waver from about ")
 
   far_out = Bins { export: [20, 24, 28, 300, 500, 700, 750, 750], local: [] }.in_both_patterns()
-    + samples.judged(:scar, [300], :local)
+    + judged(:scar, [300], :local)
   expect wobble_sentence(assess(far_out, usual_limits, :scar))
     .starts_with("If your line were at the limit of 3.0%, your calls would waver from about ")
 }
 
+const either_side: List<Amount> = [20, 24, 28, 40, 60, 90, 120, 200, 400]
+
+fn sentence_at(line: Line, history: [Judgement]) -> Text {
+  line_sentence(assess(history, usual_limits, :scar).at(line))
+}
+
 test "someone who has never crossed a line is told which bins she used" {
-  (line, kept, bins) = each(
-    (Line.export, 6, "Export"),
-    (Line.export, 0, "Local or Juice"),
-    (Line.local, 6, "Export or Local"),
-    (Line.local, 0, "Juice"),
+  (line, chosen, bins) = each(
+    (Line.export, Grade.export, "Export"),
+    (Line.export, Grade.juice, "Local or Juice"),
+    (Line.local, Grade.export, "Export or Local"),
+    (Line.local, Grade.juice, "Juice"),
   )
-  sides = Sides { within: 3, over: 3, kept, sent_down: 6 - kept }
-  expect never_crossed(line, sides).starts_with("You've put every one in {bins}, so")
+  expect sentence_at(line, judged(:scar, either_side, chosen))
+    .starts_with("You've put every one in {bins}, so")
+}
+
+test "someone who is fooled is told of each pattern in which she has never crossed it" {
+  right = Bins { export: [20, 24, 28], local: [40, 60, 90], juice: [120, 200, 400] }
+  (exported, juiced) = (Bins { export: either_side }, Bins { export: [], juice: either_side })
+  (patches, spots, line, told) = each(
+    (right, juiced, Line.export, "every spotted orange in Local or Juice"),
+    (juiced, right, Line.local, "every orange with one patch in Juice"),
+    (exported, right, Line.local, "every orange with one patch in Export or Local"),
+    (
+      juiced,
+      exported,
+      Line.export,
+      "every spotted orange in Export, and every orange with one patch in Local or Juice",
+    ),
+  )
+  expect sentence_at(line, patches.judged_as(false) + spots.judged_as(true))
+    .starts_with("You've put {told}, so there's no telling")
 }
 
 fn range_of(low: Int, high: Int) -> Text { likely_range(Estimate { low, best: 100, high }, 8) }

@@ -32,9 +32,17 @@ pub data LineReport {
   limit: Int,
   least: Int,  // A line can be measured from this amount up to `max_amount`.
   sides: Sides,
+  spots: Sides,  // The same, for each pattern alone.
+  patches: Sides,
+  is_fooled: Bool,
   cutoff: Finding<Leaning>?,
   in_spots: F64,  // Her estimated line for each pattern. Her cutoff is half way between the two.
   in_patches: F64,
+}
+
+// Whether her choices show where this line is. If spots fool her, they have to for each pattern.
+pub fn LineReport.is_crossed(self) -> Bool {
+  @sides.is_crossed() and (not @is_fooled or (@spots.is_crossed() and @patches.is_crossed()))
 }
 
 // Where she draws the line, if there's a figure to show for that.
@@ -67,6 +75,7 @@ pub fn Assessment.lines_found(self) -> Size { Line.all.count(line => @at(line).c
 pub fn assess(history: [Judgement], limits: Limits, defect: Defect) -> Assessment {
   spec judged = result.evidence.judgements
   spec fitted = fit(result.evidence)
+  spec is_fooled = result.scatter?.verdict is some(:strict | :lenient)
   claim result.evidence == Evidence(history, limits, defect)
 
   // The history is only ever seen through that evidence.
@@ -99,6 +108,11 @@ pub fn assess(history: [Judgement], limits: Limits, defect: Defect) -> Assessmen
       and result.at(line).limit == limits.at(defect, line)
       and result.at(line).sides == result.evidence.sides(line)
       and if result.at(line).cutoff is some(found) { found.estimate == fitted.cutoff(line) }
+  }
+
+  claim every line: Line {
+    (result.at(line).spots, result.at(line).patches) == sides_by_pattern(result.evidence, line)
+      and result.at(line).is_fooled == is_fooled
   }
 
   claim every line: Line {
@@ -164,8 +178,7 @@ pub fn assess(history: [Judgement], limits: Limits, defect: Defect) -> Assessmen
   // If spots fool her, that also takes an orange kept and one sent down in each pattern. Without
   // those, her figure would be half way to a line that could be anywhere.
   claim every line: Line {
-    if result.scatter?.verdict is some(:strict | :lenient)
-        and result.at(line).figure() is not none {
+    if is_fooled and result.at(line).figure() is not none {
       has_crossed_in_both_patterns(judged, line)
     }
   }
@@ -174,7 +187,9 @@ pub fn assess(history: [Judgement], limits: Limits, defect: Defect) -> Assessmen
   // crossed such a line in both patterns.
   claim every line: Line {
     if result.at(line).cutoff is some(found) and has_crossed(judged, line) {
-      found.is_too_far == not is_in_reach(fitted, limits, defect, line)
+      found.is_too_far
+        == (not is_in_reach(fitted, limits, defect, line)
+          or (is_fooled and not has_crossed_in_both_patterns(judged, line)))
     }
   }
 
@@ -377,25 +392,28 @@ spec fn leans(estimate: Estimate, target: Int) -> Bool {
 
 fn assess_evidence(evidence: Evidence) -> Assessment {
   found = fit(evidence)
-  export = report_line(evidence, :export, found)
-  local = report_line(evidence, :local, found)
+  scatter = report_scatter(evidence, found)
+  is_fooled = scatter?.verdict is some(:strict | :lenient)
+  export = report_line(evidence, :export, found, is_fooled)
+  local = report_line(evidence, :local, found, is_fooled)
   has_a_line = [export, local].any(it => it.sides.are_both_judged() and it.sides.is_crossed())
   wobble = report_wobble(evidence, found.wobble)
 
-  Assessment {
-    evidence,
-    export,
-    local,
-    wobble: if has_a_line { wobble } else { none },
-    scatter: report_scatter(evidence, found),
-  }
+  Assessment { evidence, export, local, wobble: if has_a_line { wobble } else { none }, scatter }
 }
 
-fn report_line(evidence: Evidence, line: Line, found: Fit) -> LineReport {
+fn report_line(evidence: Evidence, line: Line, found: Fit, is_fooled: Bool) -> LineReport {
   (limit, sides) = (evidence.limits.at(evidence.defect, line), evidence.sides(line))
+  (spots, patches) = sides_by_pattern(evidence, line)
   estimate = found.cutoff(line)
+  is_measured = if is_fooled {
+    can_measure_spots(evidence, line, found)
+  } else {
+    can_measure(evidence, line, found)
+  }
+
   cutoff = if sides.is_crossed() {
-    compare(estimate, limit, can_measure(evidence, line, found))
+    compare(estimate, limit, is_measured)
   } else {
     Finding { estimate, verdict: leaning_by_misses(evidence, line), is_too_far: true }
   }
@@ -405,6 +423,9 @@ fn report_line(evidence: Evidence, line: Line, found: Fit) -> LineReport {
     limit,
     least: evidence.least_amount(),
     sides,
+    spots,
+    patches,
+    is_fooled,
     cutoff: if sides.are_both_judged() { cutoff } else { none },
     in_spots: found.own_line(evidence, line, true),
     in_patches: found.own_line(evidence, line, false),

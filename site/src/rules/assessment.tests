@@ -185,6 +185,22 @@ test "what's too far out to measure is never called a match" {
   expect compare(estimate, 100, false).verdict == :unclear
 }
 
+test "nor is a fooled sorter's line that she has only crossed in patches, though it's estimated near" {
+  patches = Bins { export: [16, 18, 19], local: [20, 21, 22, 24, 26, 32, 35, 40] }
+  spots = Bins { export: [20, 24, 28, 31, 32, 33] }
+  found = assess_scars(patches.judged_as(false) + spots.judged_as(true))
+  expect found.scatter?.verdict == :lenient and found.export.figure() is none
+  expect found.export.cutoff is some(cutoff)
+    and leaning(cutoff.estimate, 30) == :on_the_line
+    and cutoff.verdict == :unclear
+}
+
+test "someone who isn't fooled keeps her figure, though she has only crossed the line in patches" {
+  patches = Bins { export: [24, 26, 28], local: [32, 35, 40] }
+  found = assess_scars(patches.judged_as(false) + Bins { export: [20, 24] }.judged_as(true))
+  expect found.scatter is none and found.export.figure()?.best == 32
+}
+
 test "with nothing in Local, her export line isn't put above her local line" {
   history = Bins { export: [35, 38, 45, 53, 92] }.judged_as(false)
     + Bins { export: [76], juice: [662] }.judged_as(true)

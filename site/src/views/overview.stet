@@ -106,7 +106,7 @@ view Marker(found: Assessment, line: Line, reach: F64) {
   cutoff = report.cutoff?.estimate else return
   wobble = found.wobble?.estimate else return
 
-  if not report.sides.is_crossed() { return }  // There's no telling where it belongs.
+  if not report.is_crossed() { return }  // There's no telling where it belongs.
 
   limit = F64(report.limit)
   (x, y) = (across(F64(cutoff.best) / limit, reach), down(wobble.best))
