@@ -12,14 +12,6 @@ only been tried in Chromium.
     stet prove   # proves the claims
     stet test    # runs the tests, some of them in Chromium
 
-## Questions for the owner
-
-- **Should deleting her latest test change her standing?** The ticket doesn't say, and nobody may be
-  signed off unless her latest finished test passed. If an earlier test took its place, anyone could
-  delete a failed retest and be signed off again. So it comes off her list like any other, but her
-  standing goes by it until she finishes another, as the dialog and her report say. That means that
-  someone who deletes her only test, a failed trial run, stays "Not passed".
-
 ## Using it
 
 - **Drill.** Click a bin, or press 1, 2 or 3. Drag the orange to roll it, or tab to it and use the
@@ -68,10 +60,10 @@ in its place, as when the belt's new sorter takes over the report, that one open
   dialog that gives her name and its number and date. It closes in any tab that has it open, and if it
   has gone meanwhile, nothing is deleted. No other result, drill or setting changes. Her other tests keep
   their numbers, and a deleted one still counts, both for her next number and among her latest four.
-- **Her standing** goes by her latest finished test, even if that's been deleted. It's "Not tested" if
-  there's none, and "Not passed" if she failed it. It's "Signed off" if she passed it under the present
-  limits, at the present pace or faster, with scores that reach the present mark. Otherwise it's
-  "Retest due", and says what changed.
+- **Her standing** goes by her latest finished test, so deleting that, even if it's her only one, doesn't
+  change it. It's "Not tested" if there's none, and "Not passed" if she failed it. It's "Signed off" if she
+  passed it under the present limits, at the present pace or faster, with scores that reach the present
+  mark. Otherwise it's "Retest due", and says what changed.
 
 ## The rules it keeps
 
