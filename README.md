@@ -80,7 +80,8 @@ They share these gaps, which are only tested:
 - **Whether the estimates are right.** The proofs take each figure and range as given.
 - **The page around the rules:** that it hands them the right sorter, orange, answer and limits, and
   shows what they say. Verdicts and standings are proved to get their own labels, but no sentence is proved.
-- **The browser's storage.** If it's full, a change isn't saved, and she's told. Records that can't be read
+- **The browser's storage.** If it's full, a change isn't saved, and she's told. That tab then goes by its own
+  copy, for standings and printouts too, and doesn't hear of other tabs' tests. Records that can't be read
   are set aside without asking, and the page starts afresh.
 
 If two windows save within a moment of each other, one of the changes can be lost, whatever these rules say.
@@ -151,6 +152,12 @@ If two windows save within a moment of each other, one of the changes can be los
     a test that a new one pushes out. For a test, the yes was to a question about that sorter and that
     test. That the other two dialogs name the right person is only tested, and so is that bench.stet saves
     just what was agreed to. This proof rests on Stet's experimental model of a page.
+16. **A kept test is found to have a later one exactly when it isn't the last that she finished,** deleted or
+    not. If it has none, it's the test that her standing goes by. That a result says so, gives her standing
+    and drops its line to sign is only tested.
+17. **The list of what saving would change has every limit, pace or mark that differs, with both its values,
+    and nothing else.** That it's compared with what's saved now, and that "Not saved yet" is in sight
+    whenever it isn't empty, is only tested.
 
 ### Only tested
 
@@ -177,13 +184,16 @@ If two windows save within a moment of each other, one of the changes can be los
 - **The pictures.** Tests turn an orange all the way round and count its pixels. The shares of scar
   and green agree with the graded ones to within about 8% of their size, from 1% of the peel to 75%,
   in spots or in a patch. At 0.3%, the least that can ever count, it's about 10%. Its outline agrees too.
+- **The rollers:** that they show all of the peel within 7 s, from 4 frames a second up, evenly spaced or not.
+  "Well into view" is within 60° of facing her.
 - **Taking a test:** its clock, that the page gives nothing away until the end, that leaving saves
   nothing, and that another tab can't change it. A result with every piece of advice fits A4 or US
   Letter, with half an inch of margin.
 - **Deleting a test:** that it goes in every tab, and that tests which were saved before they had numbers
   get the right ones.
 - **The page:** its warnings, figures, charts and tables, double clicks, held keys, two tabs, damaged
-  or full storage, the crew's table at 1024 and 1280 pixels, and a phone's screen.
+  or full storage, the crew's table at 1024 and 1280 pixels, a phone's screen, and where each screen is
+  scrolled to.
 
 ## Where the brief was open
 
