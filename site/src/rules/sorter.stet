@@ -44,7 +44,7 @@ pub fn Sorter.started_over(self, seed: u32) -> Sorter {
 // Whether she has finished a test since the one with this number, on a record that is or was hers.
 // One that wasn't kept has no number.
 pub fn Sorter.has_tested_since(self, record: RecordId, number: Int?) -> Bool {
-  // Any other kept test is the one that her standing goes by.
+  // A kept test with no later one is the test that her standing goes by.
   claim every it in @results.kept {
     if record == @record_id() and number == it.number {
       result == (it.number != @results.finished) and (result or @results.latest == it.exam)
