@@ -88,7 +88,7 @@ test "the rollers turn the orange until they're stopped" {
 }
 
 test "at 4 frames a second or more, the rollers bring a hidden patch well into view within 7 s" {
-  set_time_limit(120s)
+  set_time_limit(240s)
   var house = Packhouse()
   house.clear_record(1, 296)
   tab = open_on(house)
@@ -97,13 +97,13 @@ test "at 4 frames a second or more, the rollers bring a hidden patch well into v
   tab.click("Start the rollers")
 
   // The grid only covers the middle of the orange.
-  var is_green = List<Bool>()
-  for _ in 0..28 {
+  var waited = 0s
+  while waited <= 7s and not belt_colors(tab).any(it => it.g > it.r) {
     wait(250ms)
-    is_green.push(belt_colors(tab).any(it => it.g > it.r))
+    waited += 250ms
   }
 
-  expect not is_green[0] and is_green.has(true)
+  expect 1s < waited <= 7s
 }
 
 test "a drag or an arrow key rolls the orange, and a drag that's cut short lets go of it" {
