@@ -1,4 +1,4 @@
-// Ways to take a test, most of them from the ticket's cases.
+// Ways in which a sorter might take a test.
 import time
 import ./exam { Exam }
 import ./grading { Fruit, Grade, Limits }
@@ -12,6 +12,7 @@ pub type Candidate =
   | strict_on_five   // And the patch of 2.3% too.
   | low_on_mixed     // She puts the six with two defects one bin too low.
   | low_on_eighteen  // And the twelve at 85% of a limit too.
+  | exports_green_spots
   | all_in_local
   | slow_on_four  // She lets the four with only scars of 2.3% or 2.6% go by.
   | asleep
@@ -27,6 +28,7 @@ pub fn Candidate.answer(self, fruit: Fruit, limits: Limits) -> Grade? {
     :low_on_mixed => is_mixed
     :low_on_eighteen =>
       is_mixed or scars is 26 | 85 or fruit.green is 51 | 153 or fruit.shape is 85 | 204
+    :exports_green_spots => if fruit.green > 0 and fruit.is_scattered { return :export } else { false }
     :all_in_local => return :local
     :slow_on_four => if scars is 23 | 26 { return none } else { false }
     :asleep => return none

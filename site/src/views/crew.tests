@@ -205,6 +205,27 @@ test "the table gives each sorter her own standing, and removing her says that h
   expect tab.is_visible("The record of 0 oranges and 2 tests will be lost for good.")
 }
 
+test "the crew can be sorted by the labels of their standings" {
+  var house = ana_after([Candidate.right.sit()])
+  slower = Settings { ..usual_settings, pace: 9 }
+  for (name, exam) in [
+    ("Bo", Candidate.right.sit(settings: slower)),
+    ("Cy", Candidate.asleep.sit()),
+  ] {
+    house.add(name, 1)
+    house.keep_exam(house.sorters[house.sorters.size - 1].record_id(), exam)
+  }
+
+  tab = open_on(house)
+  tab.click("Crew")
+  expect tab.texts(css(".standing .tag"))
+    == ["Signed off", "Retest due", "Not passed", "Not tested"]
+  for order in ["Cy, Guest, Bo, Ana", "Ana, Bo, Guest, Cy"] {
+    tab.click(css("th button", showing: "Standing"))
+    expect tab.texts(css("tbody strong")).join(", ") == order
+  }
+}
+
 // Guest has faults to work on, and the others have the widest name and the longest standing.
 fn wide_crew() -> Packhouse {
   var house = house_after(sharp_on_scars)

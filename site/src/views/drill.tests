@@ -1,5 +1,5 @@
-import test_tabs { css }
-import ../drills { open_after, put_in }
+import test_tabs { css, open_tab }
+import ../drills { open_after, put_in, saved }
 import ../rules/evidence { Judgement }
 import ../rules/grading { Fruit, usual_limits }
 import ../rules/samples { judged, sharp_on_scars }
@@ -11,6 +11,16 @@ test "the welcome gives way to the truth about the last orange" {
   expect tab.is_visible("Where do you draw the line?") and tab.count(css(".feedback")) == 0
   put_in(tab, "Export")
   expect not tab.is_visible("Where do you draw the line?") and tab.count(css(".feedback")) == 1
+}
+
+test "in a new browser, Guest's first orange is well scarred, in spots" {
+  tab = open_tab("/")
+  expect tab.is_visible("Guest is at the belt. Change sorter")
+  put_in(tab, "Export")
+  expect tab.texts(css(".feedback h2")) == ["Local, not Export"]
+  expect tab.is_visible("It counts toward your lines for scars.")
+  expect tab.texts(css(".feedback li"))[0] == "Scars 8.7% Local"
+  expect saved(tab).current().history[0].fruit.is_scattered
 }
 
 test "a wrong choice is corrected, with each defect's amount and grade" {
@@ -35,6 +45,19 @@ test "a right choice says which lines it counts toward" {
   tab = open_after(judged(:shape, [240], :local))
   expect tab.texts(css(".feedback h2")) == ["Right: Local"]
   expect tab.is_visible("It counts toward your lines for shape.")
+}
+
+test "an orange with only traces is practice, beside the belt and in her report" {
+  fruit = Fruit { scar: 7, green: 15, shape: 25 }
+  tab = open_after([Judgement { fruit, chosen: :export, limits: usual_limits }])
+  expect tab.texts(css(".feedback h2")) == ["Right: Export"]
+  expect tab.is_visible("It has no defect to speak of, so it doesn't move your lines.")
+
+  tab.click("Report")
+  expect tab.texts(css(".log tbody tr"))
+    == ["1 0.7% 1.5% 2.5% Export Export Right Practice only Look"]
+  expect tab.texts(css(".findings header p"))
+    == List.filled(3, "From 0 oranges with no other defect to speak of")
 }
 
 test "no leaning shows until the third orange on the other side" {

@@ -249,3 +249,19 @@ test "a fresh result tells of a later test in another tab, even after she's star
   tab.store(:local, "packhouse", json.encode(house))
   expect printed(tab) == "{unsaved} | {later}"
 }
+
+test "a result has her present name, on the Test screen and from her report" {
+  set_time_limit(180s)
+  (tab, other) = (open_on(ana_after([])), open_tab("/"))
+  start(tab)
+  answer(tab, :right)
+  for button in ["Crew", "More for Ana", "Rename"] { other.click(button) }
+  other.type("Name", "Anna")
+  other.click("Save")
+
+  sheet = "Test result for Anna Test 1 · Finished on Mar 1, 2027 | Standing now: Signed off | Supervisor's signature"
+  expect printed(tab) == sheet
+  tab.click(role(:tab, "Report"))
+  tab.click("Open test 1")
+  expect printed(tab) == sheet
+}

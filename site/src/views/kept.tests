@@ -6,7 +6,7 @@ import ../rules/candidates { Candidate }
 import ../rules/old_saves { saved_without_numbers }
 import ../rules/packhouse { Packhouse }
 import ../rules/samples { sharp_on_scars }
-import ../sittings { KnownShuffler, ana_after, answer, delete_test, shown_standing, start }
+import ../sittings { KnownShuffler, ana_after, answer, delete_test, printed, shown_standing, start }
 
 with test_tabs, Shuffler = KnownShuffler {}
 
@@ -132,6 +132,20 @@ test "a test that's open goes back to her report when another tab deletes it, an
   tab.click("Open test 3")
   delete_test(other, 1)
   expect tab.is_visible("Test result for Ana")
+}
+
+test "so does one that her sixth test pushes out, while her first stays open" {
+  set_time_limit(180s)
+  on_second = report_on(ana_after(List.filled(5, Candidate.right.sit())))
+  on_first = another_report()
+  on_second.click("Open test 2")
+  on_first.click("Open test 1")
+  take_test(open_on(saved(on_first)))
+
+  expect on_second.is_visible("Report for Ana") and list(on_second) == "6, 5, 4, 3, 1"
+  expect printed(on_first)
+    == "Test result for Ana Test 1 · Finished on Mar 1, 2027 | Standing now: Signed off | "
+      + "Ana has finished a later test, so this result isn't for signing."
 }
 
 test "if two tabs delete the same test, no other goes" {

@@ -78,6 +78,23 @@ test "a line that's too far out to measure is at the map's edge, with no bar" {
   expect place(tab, ".export").0.is_near(0.5, 0.005) and tab.count(css(".marker.export line")) == 1
 }
 
+test "so is one that's within a trace, which has no orange either" {
+  bins = samples.Bins {
+    export: [],
+    local: [8, 8, 8, 9, 12, 40, 80, 90, 95],
+    juice: [105, 110, 120],
+  }
+
+  tab = open_report(bins.in_both_patterns() + judged(:scar, [25], :export))
+  expect tab.texts(css("#findings-scar .tag"))[..2] == ["Too strict", "On the line"]
+  expect tab.texts(css("#findings-scar .part p"))[0]
+    == "You draw it too far out to measure, since only oranges from 0.8% to 75.0% count. The limit is 3.0%."
+  expect tab.texts(css("#findings-scar .specimen figcaption"))
+    == ["Your line 10.0% of the peel scarred", "The limit 10.0% of the peel scarred"]
+  expect place(tab, ".export").0.is_near(0.06, 0.005) and tab.count(css(".marker.export line")) == 0
+  expect place(tab, ".local").0.is_near(0.5, 0.005) and tab.count(css(".marker.local line")) == 1
+}
+
 test "someone whose choices never disagree isn't mapped among the inconsistent" {
   tab = open_report(samples.crowded)
   (map, wobbly) = (tab.bounding_box(css(".map")), tab.bounding_box(css(".map .wobbly")))

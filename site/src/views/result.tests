@@ -45,6 +45,33 @@ test "a result has her name, date, settings, scores, advice and misses" {
     == ["Orange {place}: Export", "Scars 2.3%, green 0.0% and shape 0.0%. You put it in Local."]
 }
 
+test "someone who exports all green spots fails on green alone, and is only advised on spots" {
+  tab = open_result(Candidate.exports_green_spots.sit())
+  expect scores(tab)
+    == "Failed. Short of the mark: green. | Total 69 of 78 | Scars 24 of 24 | Green 15 of 24 | Shape 24 of 24 | Too slow 0"
+  expect tab.count(css(".not-right tbody tr")) == 9
+  expect tab.texts(css("#findings-green .tag"))[..2] == ["Too lenient", "Too lenient"]
+  expect tab.count(css("#findings-green :is(.specimen, .own, .own-label)")) == 0
+  sentences = tab.texts(css("#findings-green .part p"))
+  expect sentences[0].starts_with("You've put every spotted orange in Export,")
+  expect sentences[1].starts_with("You've put every spotted orange in Export or Local,")
+  expect tab.texts(css(".advice strong")) == ["Fooled by scattered green"]
+}
+
+fn not_right(tab: BrowserTab, column: Int) -> List<Text> {
+  tab.texts(css(".not-right tbody td:nth-child({column})"))
+}
+
+test "the oranges that she didn't get right come ten at a time, and are sorted by their amounts" {
+  tab = open_result(Candidate.asleep.sit())
+  expect not_right(tab, 1).join(" ") == "1 2 3 4 5 6 7 8 9 10" and tab.is_visible("1–10 of 78")
+  expect not_right(tab, 6) == List.filled(10, "Too slow")
+
+  for _ in 0..2 { tab.click(css(".not-right th button", showing: "Scars")) }
+  expect not_right(tab, 2)[..6] == ["16.0%", "16.0%", "13.5%", "13.5%", "12.0%", "12.0%"]
+  expect not_right(tab, 5)[..6] == List.filled(6, "Juice")
+}
+
 // Whether she's told to drill more, and whether to answer sooner.
 fn told(candidate: Candidate, pass_mark: PassMark) -> (Bool, Bool) {
   tab = open_result(candidate.sit(settings: Settings { ..usual_settings, pass_mark }))
