@@ -20,9 +20,7 @@ pub fn advise(found: Assessment) -> List<Advice> {
     == if found.wobble?.verdict == :inconsistent { 1 } else { 0 }
 
   defect = found.evidence.defect
-  cure_for_spots = on_spots(found)
-  var advice =
-    Line.all.filter_map(line => on_leaning(defect, found.at(line), cure_for_spots is not none))
+  var advice = Line.all.filter_map(line => on_leaning(found, line))
   if found.wobble?.verdict == :inconsistent {
     advice.push(Advice {
       title: "Inconsistent on {noun(defect)}",
@@ -31,7 +29,7 @@ pub fn advise(found: Assessment) -> List<Advice> {
     })
   }
 
-  if cure_for_spots is some(cure) {
+  if on_spots(found) is some(cure) {
     advice.push(Advice { title: "Fooled by scattered {noun(defect)}", cure, tone: :leaning })
   }
 
@@ -46,8 +44,12 @@ pub proof fn never_blames_the_faultless(history: [Judgement], now: Limits, defec
   claim if assess(history, now, defect) returns found {
     found.wobble?.verdict != :inconsistent
       and advise(found).is_empty()
-      and every finding in [found.export.cutoff, found.local.cutoff, found.scatter] {
-        finding?.verdict != :strict and finding?.verdict != :lenient
+      and every verdict in [
+        found.export.cutoff?.verdict,
+        found.local.cutoff?.verdict,
+        found.scatter?.verdict,
+      ] {
+        verdict != :strict and verdict != :lenient
       }
   }
 
@@ -71,12 +73,13 @@ spec fn should_move(report: LineReport, is_fooled: Bool) -> Bool {
   }
 }
 
-fn on_leaning(defect: Defect, report: LineReport, is_fooled: Bool) -> Advice? {
+fn on_leaning(found: Assessment, line: Line) -> Advice? {
+  report = found.at(line)
   cutoff = try report.cutoff
 
   // Moving a line that's only off in one pattern would spoil her eye for the other.
-  if is_fooled and not is_off_in_both_patterns(report, cutoff.verdict) { return none }
-  (better, worse) = (report.line.better.label, report.line.worse.label)
+  if found.is_fooled() and not is_off_in_both_patterns(report, cutoff.verdict) { return none }
+  (better, worse) = (line.better.label, line.worse.label)
   (fault, cure) = match cutoff.verdict {
     :strict => (
       "strict",
@@ -88,7 +91,7 @@ fn on_leaning(defect: Defect, report: LineReport, is_fooled: Bool) -> Advice? {
   }
 
   Advice {
-    title: "Too {fault} on {noun(defect)}, at the {report.line.name} line",
+    title: "Too {fault} on {noun(found.evidence.defect)}, at the {line.name} line",
     cure,
     tone: :leaning,
   }

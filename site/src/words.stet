@@ -1,5 +1,5 @@
 // How figures and findings are put into words.
-import ./rules/assessment { Assessment, Finding, Leaning, LineReport, Steadiness }
+import ./rules/assessment { Assessment, LineReport, Scatter, Wobble }
 import ./rules/drift { Drift }
 import ./rules/evidence { Sides, needed_per_side }
 import ./rules/exam { Exam }
@@ -30,7 +30,7 @@ pub fn leaning(report: LineReport) -> Verdict {
   }
 }
 
-pub fn steadiness(wobble: Finding<Steadiness>?) -> Verdict {
+pub fn steadiness(wobble: Wobble?) -> Verdict {
   claim (result.tone == :waiting) == (wobble is none)
   claim (result.label == "Steady") == (wobble?.verdict == :steady)
   claim (result.label == "Inconsistent") == (wobble?.verdict == :inconsistent)
@@ -43,7 +43,7 @@ pub fn steadiness(wobble: Finding<Steadiness>?) -> Verdict {
   }
 }
 
-pub fn scatter(finding: Finding<Leaning>?) -> Verdict {
+pub fn scatter(finding: Scatter?) -> Verdict {
   claim (result.tone == :waiting) == (finding is none)
   claim (result.label == "Fooled") == (finding?.verdict == :strict or finding?.verdict == :lenient)
   claim (result.label == "Not fooled") == (finding?.verdict == :on_the_line)
@@ -57,18 +57,18 @@ pub fn scatter(finding: Finding<Leaning>?) -> Verdict {
 }
 
 pub fn line_sentence(report: LineReport) -> Text {
-  if report.cutoff is none { return still_needed(report.sides) }
-  limit = "The limit is {percent(report.limit)}."
-  if not report.is_crossed() {
-    return "You've put {one_sided_choices(report)}, so there's no telling where you draw this line. {limit}"
+  cutoff = report.cutoff else return still_needed(report.sides)
+  (line, own, least) = (report.line, cutoff.estimate, report.least)
+  no_telling = "so there's no telling where you draw this line."
+  place = match cutoff.placing {
+    :measured => "You draw it at about {percent(own.best)}, {likely_range(own, least)}."
+    :out_of_reach => "You draw it too far out to measure, since only oranges from {percent(least)} to {percent(max_amount)} count."
+    :never_crossed => "You've put every one in {bins_used(line, report.sides)}, {no_telling}"
+    :never_crossed_in_a_pattern(spots, patches) =>
+      "You've put {one_sided_patterns(line, spots, patches)}, {no_telling}"
   }
 
-  place = match report.figure() {
-    some(cutoff) => "at about {percent(cutoff.best)}, {likely_range(cutoff, report.least)}"
-    none => "too far out to measure, since only oranges from {percent(report.least)} to {percent(max_amount)} count"
-  }
-
-  "You draw it {place}. {limit}"
+  "{place} The limit is {percent(report.limit)}."
 }
 
 // An end of the range that's too far out to measure is left open.
@@ -94,12 +94,11 @@ fn still_needed(sides: Sides) -> Text {
   "Nothing is said until you've judged {needs.join(" and ")}."
 }
 
-// Which oranges she has put all on one side of a line, and in which bins.
-fn one_sided_choices(report: LineReport) -> Text {
-  if not report.sides.is_crossed() { return "every one in {bins_used(report.line, report.sides)}" }
-  [("spotted orange", report.spots), ("orange with one patch", report.patches)]
+// Each pattern that she has put all on one side of a line, and in which bins.
+fn one_sided_patterns(line: Line, spots: Sides, patches: Sides) -> Text {
+  [("spotted orange", spots), ("orange with one patch", patches)]
     .filter(((_, sides)) => not sides.is_crossed())
-    .map(((pattern, sides)) => "every {pattern} in {bins_used(report.line, sides)}")
+    .map(((pattern, sides)) => "every {pattern} in {bins_used(line, sides)}")
     .join(", and ")
 }
 
@@ -132,15 +131,15 @@ fn span(middle: Int, wobble: Int) -> Text {
   "{percent(low)} to {if high > max_amount { "over " } else { "" }}{percent(min(high, max_amount))}"
 }
 
-pub fn scatter_sentence(finding: Finding<Leaning>?) -> Text {
+pub fn scatter_sentence(finding: Scatter?) -> Text {
   found =
     finding else return "This waits until you've judged spots and patches on both sides of a line."
   place = if found.only_at is some(line) { " at the {line.name} line" } else { "" }
   versus = "in spots than in one patch{place}. The lines shown are between the two."
   too_far = "in spots than in one patch{place}, but the difference is too far out to measure."
   match found.verdict {
-    :lenient if found.is_too_far => "You allow more {too_far}"
-    :strict if found.is_too_far => "You allow less {too_far}"
+    :lenient if not found.has_figure => "You allow more {too_far}"
+    :strict if not found.has_figure => "You allow less {too_far}"
     :lenient => "You allow about {found.estimate.best - 100}% more {versus}"
     :strict => "You allow about {100 - found.estimate.best}% less {versus}"
     :on_the_line => "You allow about as much in spots as in one patch."

@@ -1,4 +1,4 @@
-import ./rules/assessment { assess }
+import ./rules/assessment { Leaning, assess }
 import ./rules/evidence { Judgement }
 import ./rules/grading { Amount, usual_limits }
 import ./rules/pretend { example_sorter }
@@ -11,7 +11,8 @@ test percent {
 }
 
 fn on_spots(best: Int, verdict: Leaning) -> Text {
-  scatter_sentence(Finding { estimate: Estimate { low: best - 9, best, high: best + 9 }, verdict })
+  estimate = Estimate { low: best - 9, best, high: best + 9 }
+  scatter_sentence(Scatter { estimate, verdict, has_figure: true })
 }
 
 test "the effect of spots is given as a change from one patch" {
@@ -93,7 +94,7 @@ test range_of {
 test "an effect of spots that's too far out to measure has no figure" {
   (verdict, word) = each((Leaning.lenient, "more"), (Leaning.strict, "less"))
   estimate = Estimate { low: 1, best: 2, high: 3 }
-  expect scatter_sentence(Finding { estimate, verdict, is_too_far: true })
+  expect scatter_sentence(Scatter { estimate, verdict, has_figure: false })
     == "You allow {word} in spots than in one patch, but the difference is too far out to measure."
 }
 

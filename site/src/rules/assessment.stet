@@ -18,13 +18,26 @@ pub const widest_steady_wobble = 20
 pub type Leaning = strict | lenient | on_the_line | unclear
 pub type Steadiness = steady | inconsistent | unclear
 
-// If it's too far out to measure, or past every orange that she has judged, the verdict shows which
-// way she leans, but the estimate doesn't show by how much.
-pub data Finding<Verdict> {
+// How far her choices show where a line is. Only a line that's measured has a figure.
+pub type Placing =
+  | measured
+  | out_of_reach   // She has crossed it, but it's estimated to be past the oranges that can count.
+  | never_crossed  // She has kept every orange there, or sent every one down.
+  // Spots fool her, and she has done that with every orange of one pattern, or of each.
+  | never_crossed_in_a_pattern(spots: Sides, patches: Sides)
+
+// Unless it's measured, the verdict shows which way she leans, but the estimate doesn't show by how
+// much.
+pub data Cutoff { estimate: Estimate, verdict: Leaning, placing: Placing }
+
+pub data Wobble { estimate: Estimate, verdict: Steadiness }
+
+// What she allows in spots, as a percentage of what she allows in one patch.
+pub data Scatter {
   estimate: Estimate,
-  verdict: Verdict,
-  is_too_far: Bool = false,
-  only_at: Line? = none,  // A finding about spots is for both lines together, unless it names one.
+  verdict: Leaning,
+  has_figure: Bool,
+  only_at: Line? = none,  // It's for both lines together, unless it names one.
 }
 
 pub data LineReport {
@@ -32,26 +45,18 @@ pub data LineReport {
   limit: Int,
   least: Int,  // A line can be measured from this amount up to `max_amount`.
   sides: Sides,
-  spots: Sides,  // The same, for each pattern alone.
-  patches: Sides,
-  is_fooled: Bool,
-  cutoff: Finding<Leaning>?,
+  cutoff: Cutoff?,
   in_spots: F64,  // Her estimated line for each pattern. Her cutoff is half way between the two.
   in_patches: F64,
 }
 
-// Whether her choices show where this line is. If spots fool her, they have to for each pattern.
-pub fn LineReport.is_crossed(self) -> Bool {
-  @sides.is_crossed() and (not @is_fooled or (@spots.is_crossed() and @patches.is_crossed()))
-}
-
 // Where she draws the line, if there's a figure to show for that.
 pub fn LineReport.figure(self) -> Estimate? {
-  claim (result is not none) == (@cutoff?.is_too_far == false)
+  claim (result is not none) == (@cutoff?.placing == :measured)
   claim result is none or result == @cutoff?.estimate
 
   found = try @cutoff
-  if found.is_too_far { none } else { found.estimate }
+  if found.placing == :measured { found.estimate } else { none }
 }
 
 // A finding is none until she has judged enough to have one. The views draw only from this.
@@ -59,8 +64,8 @@ pub type Assessment {
   pub readonly evidence: Evidence,
   pub readonly export: LineReport,
   pub readonly local: LineReport,
-  pub readonly wobble: Finding<Steadiness>?,
-  pub readonly scatter: Finding<Leaning>?,
+  pub readonly wobble: Wobble?,
+  pub readonly scatter: Scatter?,
 }
 
 pub fn Assessment.at(self, line: Line) -> LineReport {
@@ -71,6 +76,10 @@ pub fn Assessment.at(self, line: Line) -> LineReport {
 }
 
 pub fn Assessment.lines_found(self) -> Size { Line.all.count(line => @at(line).cutoff is not none) }
+
+pub fn Assessment.is_fooled(self) -> Bool { shows_fooling(@scatter) }
+
+fn shows_fooling(scatter: Scatter?) -> Bool { scatter?.verdict is some(:strict | :lenient) }
 
 pub fn assess(history: [Judgement], limits: Limits, defect: Defect) -> Assessment {
   spec judged = result.evidence.judgements
@@ -89,7 +98,9 @@ pub fn assess(history: [Judgement], limits: Limits, defect: Defect) -> Assessmen
   // Someone who has never crossed a line is judged there by her misses, and given no figure.
   claim every line: Line {
     if result.at(line).cutoff is some(found) and not has_crossed(judged, line) {
-      follows_from_misses(found.verdict, result.evidence, line) and result.at(line).figure() is none
+      follows_from_misses(found.verdict, result.evidence, line)
+        and found.placing == :never_crossed
+        and result.at(line).figure() is none
     }
   }
 
@@ -110,10 +121,7 @@ pub fn assess(history: [Judgement], limits: Limits, defect: Defect) -> Assessmen
       and if result.at(line).cutoff is some(found) { found.estimate == fitted.cutoff(line) }
   }
 
-  claim every line: Line {
-    (result.at(line).spots, result.at(line).patches) == sides_by_pattern(result.evidence, line)
-      and result.at(line).is_fooled == is_fooled
-  }
+  claim result.is_fooled() == is_fooled
 
   claim every line: Line {
     identical(result.at(line).in_spots, fitted.own_line(result.evidence, line, true))
@@ -146,11 +154,19 @@ pub fn assess(history: [Judgement], limits: Limits, defect: Defect) -> Assessmen
   // Each other verdict is given exactly when its estimate calls for it.
   claim every line: Line {
     if result.at(line).cutoff is some(found) and has_crossed(judged, line) {
-      follows_from_range(found, limits.at(defect, line))
+      follows_from_range(
+        found.verdict,
+        found.estimate,
+        limits.at(defect, line),
+        found.placing == :measured,
+      )
     }
   }
 
-  claim if result.scatter is some(found) { follows_from_range(found, 100) }
+  claim if result.scatter is some(found) {
+    follows_from_range(found.verdict, found.estimate, 100, found.has_figure)
+  }
+
   claim if result.wobble is some(found) {
     (found.verdict == :inconsistent) == (found.estimate.low > 20)
       and (found.verdict == :steady) == (found.estimate.high <= 20)
@@ -187,14 +203,20 @@ pub fn assess(history: [Judgement], limits: Limits, defect: Defect) -> Assessmen
   // crossed such a line in both patterns.
   claim every line: Line {
     if result.at(line).cutoff is some(found) and has_crossed(judged, line) {
-      found.is_too_far
-        == (not is_in_reach(fitted, limits, defect, line)
-          or (is_fooled and not has_crossed_in_both_patterns(judged, line)))
+      found.placing
+        == if is_fooled and not has_crossed_in_both_patterns(judged, line) {
+          (spots, patches) = sides_by_pattern(result.evidence, line)
+          Placing.never_crossed_in_a_pattern(spots, patches)
+        } else if is_in_reach(fitted, limits, defect, line) {
+          :measured
+        } else {
+          :out_of_reach
+        }
     }
   }
 
   claim if result.scatter is some(found) {
-    found.is_too_far == not any line: Line {
+    found.has_figure == any line: Line {
       (found.only_at else line) == line
         and compares_patterns(judged, limits, defect, line)
         and has_crossed_in_both_patterns(judged, line)
@@ -247,7 +269,12 @@ pub proof fn blames_real_misses(history: [Judgement], limits: Limits, defect: De
 
   prove if has_crossed(judged, line) and found.at(line).cutoff is some(cutoff) {
     cutoff.estimate == fit(evidence).cutoff(line)
-      and follows_from_range(cutoff, limits.at(defect, line))
+      and follows_from_range(
+        cutoff.verdict,
+        cutoff.estimate,
+        limits.at(defect, line),
+        cutoff.placing == :measured,
+      )
   }
 
   prove if found.at(line).cutoff?.verdict == :strict { evidence.has_strict_miss(line) }
@@ -369,18 +396,23 @@ spec fn disagree(judged: [Judgement], defect: Defect) -> Bool {
 
 // A leaning is a figure that's at least 10% off, with its whole range on that side. A match is a
 // measured figure that's less than 10% off, with its whole range within 25%.
-spec fn follows_from_range(found: Finding<Leaning>, target: Int) -> Bool {
-  (low, best, high) = (found.estimate.low, found.estimate.best, found.estimate.high)
+spec fn follows_from_range(
+  verdict: Leaning,
+  estimate: Estimate,
+  target: Int,
+  has_figure: Bool,
+) -> Bool {
+  (low, best, high) = (estimate.low, estimate.best, estimate.high)
   is_close = 9 * target < 10 * best < 11 * target
   is_narrow = 3 * target <= 4 * low and 4 * high <= 5 * target
-  (found.verdict == :strict) == (10 * best <= 9 * target and high < target)
-    and (found.verdict == :lenient) == (10 * best >= 11 * target and low > target)
-    and (found.verdict == :on_the_line) == (is_close and is_narrow and not found.is_too_far)
+  (verdict == :strict) == (10 * best <= 9 * target and high < target)
+    and (verdict == :lenient) == (10 * best >= 11 * target and low > target)
+    and (verdict == :on_the_line) == (is_close and is_narrow and has_figure)
 }
 
 // She's told if spots fool her at one line, and only cleared if they make less than 10% of a
 // difference there.
-spec fn allows_for(found: Finding<Leaning>, at_line: Estimate) -> Bool {
+spec fn allows_for(found: Scatter, at_line: Estimate) -> Bool {
   (not leans(at_line, 100) or found.verdict is :strict | :lenient)
     and (found.verdict != :on_the_line or 90 < at_line.best < 110)
 }
@@ -393,9 +425,8 @@ spec fn leans(estimate: Estimate, target: Int) -> Bool {
 fn assess_evidence(evidence: Evidence) -> Assessment {
   found = fit(evidence)
   scatter = report_scatter(evidence, found)
-  is_fooled = scatter?.verdict is some(:strict | :lenient)
-  export = report_line(evidence, :export, found, is_fooled)
-  local = report_line(evidence, :local, found, is_fooled)
+  export = report_line(evidence, :export, found, shows_fooling(scatter))
+  local = report_line(evidence, :local, found, shows_fooling(scatter))
   has_a_line = [export, local].any(it => it.sides.are_both_judged() and it.sides.is_crossed())
   wobble = report_wobble(evidence, found.wobble)
 
@@ -404,18 +435,11 @@ fn assess_evidence(evidence: Evidence) -> Assessment {
 
 fn report_line(evidence: Evidence, line: Line, found: Fit, is_fooled: Bool) -> LineReport {
   (limit, sides) = (evidence.limits.at(evidence.defect, line), evidence.sides(line))
-  (spots, patches) = sides_by_pattern(evidence, line)
-  estimate = found.cutoff(line)
-  is_measured = if is_fooled {
-    can_measure_spots(evidence, line, found)
+  (estimate, placing) = (found.cutoff(line), place_line(evidence, line, found, is_fooled))
+  verdict = if placing == :never_crossed {
+    leaning_by_misses(evidence, line)
   } else {
-    can_measure(evidence, line, found)
-  }
-
-  cutoff = if sides.is_crossed() {
-    compare(estimate, limit, is_measured)
-  } else {
-    Finding { estimate, verdict: leaning_by_misses(evidence, line), is_too_far: true }
+    compare(estimate, limit, placing == :measured)
   }
 
   LineReport {
@@ -423,13 +447,24 @@ fn report_line(evidence: Evidence, line: Line, found: Fit, is_fooled: Bool) -> L
     limit,
     least: evidence.least_amount(),
     sides,
-    spots,
-    patches,
-    is_fooled,
-    cutoff: if sides.are_both_judged() { cutoff } else { none },
+    cutoff: if sides.are_both_judged() { Cutoff { estimate, verdict, placing } } else { none },
     in_spots: found.own_line(evidence, line, true),
     in_patches: found.own_line(evidence, line, false),
   }
+}
+
+fn place_line(evidence: Evidence, line: Line, found: Fit, is_fooled: Bool) -> Placing {
+  if not evidence.sides(line).is_crossed() { return :never_crossed }
+
+  // Her figure would be half way to a line that could be anywhere.
+  if is_fooled {
+    (spots, patches) = sides_by_pattern(evidence, line)
+    if not (spots.is_crossed() and patches.is_crossed()) {
+      return :never_crossed_in_a_pattern(spots, patches)
+    }
+  }
+
+  if can_reach(evidence, line, found) { :measured } else { :out_of_reach }
 }
 
 // If she has never crossed a line, its estimate is mostly a guess, so only her misses are trusted.
@@ -447,15 +482,18 @@ fn leaning_by_misses(evidence: Evidence, line: Line) -> Leaning {
 
 // Her line is half way between those for spots and for patches, so both have to be among the
 // oranges that can count.
-fn can_measure(evidence: Evidence, line: Line, found: Fit) -> Bool {
+fn can_reach(evidence: Evidence, line: Line, found: Fit) -> Bool {
   claim result == is_in_reach(found, evidence.limits, evidence.defect, line)
 
   in_patterns = [false, true].map(it => found.cutoff_in_pattern(line, it).round().to_int_clamped())
   (in_patterns + [found.cutoff(line).best]).all(it => evidence.least_amount() <= it <= max_amount)
 }
 
-fn report_scatter(evidence: Evidence, found: Fit) -> Finding<Leaning>? {
-  claim if result is some(finding) { follows_from_range(finding, 100) }
+fn report_scatter(evidence: Evidence, found: Fit) -> Scatter? {
+  claim if result is some(finding) {
+    follows_from_range(finding.verdict, finding.estimate, 100, finding.has_figure)
+  }
+
   claim if result?.only_at is some(line) {
     compares_patterns(evidence.judgements, evidence.limits, evidence.defect, line)
   }
@@ -465,7 +503,7 @@ fn report_scatter(evidence: Evidence, found: Fit) -> Finding<Leaning>? {
   }
 
   claim if result is some(finding) {
-    finding.is_too_far == not any line: Line {
+    finding.has_figure == any line: Line {
       (finding.only_at else line) == line
         and compares_patterns(evidence.judgements, evidence.limits, evidence.defect, line)
         and has_crossed_in_both_patterns(evidence.judgements, line)
@@ -482,23 +520,23 @@ fn report_scatter(evidence: Evidence, found: Fit) -> Finding<Leaning>? {
 
   lines = Line.all.filter(line => has_judged_both_patterns(evidence, line))
   if not evidence.defect.can_scatter or lines.is_empty() { return none }
-  together =
-    compare(found.scatter, 100, lines.any(line => can_measure_spots(evidence, line, found)))
-  if together.verdict is :strict | :lenient { return together }
+  together = Scatter(found.scatter, lines.any(line => can_measure_spots(evidence, line, found)))
+  if shows_fooling(together) { return together }
 
   // That's half way between her lines, so it can water down or cancel what spots do at each.
   line = lines.first_where(it => leaning(found.scatter_at(it), 100) is :strict | :lenient)
     else lines.first_where(it => is_off(found.scatter_at(it), 100))
     else return together
-  Finding {
-    ..compare(found.scatter_at(line), 100, can_measure_spots(evidence, line, found)),
-    only_at: line,
-  }
+  Scatter(found.scatter_at(line), can_measure_spots(evidence, line, found), only_at: line)
+}
+
+fn Scatter.new(estimate: Estimate, has_figure: Bool, only_at: Line? = none) -> Scatter {
+  Scatter { estimate, verdict: compare(estimate, 100, has_figure), has_figure, only_at }
 }
 
 // Choices that never disagree could have come from a perfectly steady eye, so however they were
 // weighed, her figure is no worse than steady. The top of the range keeps the doubt.
-fn report_wobble(evidence: Evidence, weighed: Estimate) -> Finding<Steadiness> {
+fn report_wobble(evidence: Evidence, weighed: Estimate) -> Wobble {
   estimate = if evidence.has_disagreement() {
     weighed
   } else {
@@ -509,7 +547,7 @@ fn report_wobble(evidence: Evidence, weighed: Estimate) -> Finding<Steadiness> {
     }
   }
 
-  Finding { estimate, verdict: steadiness(estimate) }
+  Wobble { estimate, verdict: steadiness(estimate) }
 }
 
 // Spots can only be compared with patches once she has judged both sides of a line in each.
@@ -527,7 +565,7 @@ fn can_measure_spots(evidence: Evidence, line: Line, found: Fit) -> Bool {
       and is_in_reach(found, evidence.limits, evidence.defect, line))
 
   (spots, patches) = sides_by_pattern(evidence, line)
-  spots.is_crossed() and patches.is_crossed() and can_measure(evidence, line, found)
+  spots.is_crossed() and patches.is_crossed() and can_reach(evidence, line, found)
 }
 
 fn sides_by_pattern(evidence: Evidence, line: Line) -> (Sides, Sides) {
@@ -540,14 +578,9 @@ fn sides_by_pattern(evidence: Evidence, line: Line) -> (Sides, Sides) {
 }
 
 // What can't be measured can't be said to match.
-fn compare(estimate: Estimate, target: Int, is_measured: Bool) -> Finding<Leaning> {
+fn compare(estimate: Estimate, target: Int, has_figure: Bool) -> Leaning {
   verdict = leaning(estimate, target)
-  if is_measured { return Finding { estimate, verdict } }
-  Finding {
-    estimate,
-    verdict: if verdict == :on_the_line { :unclear } else { verdict },
-    is_too_far: true,
-  }
+  if verdict == :on_the_line and not has_figure { :unclear } else { verdict }
 }
 
 fn is_off(estimate: Estimate, target: Int) -> Bool {

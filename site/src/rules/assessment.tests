@@ -43,7 +43,7 @@ test "sending everything down is only too strict once three were a tenth within 
   (third, verdict) = each((27, Leaning.strict), (28, Leaning.unclear))
   found = assess_scars(judged(:scar, [10, 27, third, 30, 40, 60, 120], :local))
   expect found.export.cutoff?.verdict == verdict and found.export.figure() is none
-  expect found.wobble is none
+  expect found.export.cutoff?.placing == :never_crossed and found.wobble is none
 }
 
 test "steadiness waits for a line that she has crossed to have both its sides" {
@@ -63,15 +63,15 @@ test "spots are only compared with patches once both have been judged on both si
 
   // The difference only has a figure once she has sent some spots down.
   all_kept = assess_scars(patches + kept_spots).scatter
-  expect all_kept?.verdict == :lenient and all_kept?.is_too_far == true
+  expect all_kept?.verdict == :lenient and all_kept?.has_figure == false
   sent_down_spots = judged(:scar, [50, 55, 60], :local, is_scattered: true)
   measured = assess_scars(patches + kept_spots + sent_down_spots).scatter
-  expect measured?.verdict == :lenient and measured?.is_too_far == false
+  expect measured?.verdict == :lenient and measured?.has_figure == true
 }
 
-// Whether there's such a finding, with its figure in this range.
-fn reads(finding: Finding<Leaning>?, verdict: Leaning, least: Int, most: Int) -> Bool {
-  finding is some(found) and found.verdict == verdict and least <= found.estimate.best <= most
+// Whether the line has this verdict, and is estimated to be in this range.
+fn reads(cutoff: Cutoff?, verdict: Leaning, least: Int, most: Int) -> Bool {
+  cutoff is some(found) and found.verdict == verdict and least <= found.estimate.best <= most
 }
 
 test "someone who juices everything over 2% is steady, with both lines there" {
@@ -97,7 +97,9 @@ test "never using Juice doesn't count against her steadiness, or blur her export
 test "someone who allows four times as much in spots is steady, and fooled by that much" {
   found = assess_scars(samples.badly_fooled)
   expect found.wobble?.verdict == :steady
-  expect reads(found.scatter, :lenient, 350, 450)
+  expect found.scatter is some(scatter)
+    and scatter.verdict == :lenient
+    and 350 <= scatter.estimate.best <= 450
 }
 
 test "someone who really wavers is inconsistent, and isn't given a leaning" {
@@ -157,8 +159,9 @@ test "if her line for spots is out of reach, so is half way to it, and so is the
   patches = Bins { export: [22, 24, 28], local: [32, 35, 40, 80, 90, 95], juice: [105, 110, 120] }
   spots = Bins { export: [20, 25, 28, 200, 400, 600, 700, 750, 750, 750], local: [150] }
   found = assess_scars(patches.judged_as(false) + spots.judged_as(true))
-  expect Line.all.all(line => found.at(line).cutoff?.is_too_far == true)
-  expect found.scatter?.verdict == :lenient and found.scatter?.is_too_far == true
+  expect found.export.cutoff?.placing == :out_of_reach
+  expect found.local.cutoff?.placing is some(:never_crossed_in_a_pattern(_, _))
+  expect found.scatter?.verdict == :lenient and found.scatter?.has_figure == false
 }
 
 test "someone who has never made a mistake isn't strict or lenient, wherever her oranges fell" {
@@ -181,8 +184,8 @@ test "nor is she fooled, if spots and patches only happened to fall on different
 
 test "what's too far out to measure is never called a match" {
   estimate = Estimate { low: 95, best: 100, high: 105 }
-  expect compare(estimate, 100, true).verdict == :on_the_line
-  expect compare(estimate, 100, false).verdict == :unclear
+  expect compare(estimate, 100, true) == :on_the_line
+  expect compare(estimate, 100, false) == :unclear
 }
 
 test "nor is a fooled sorter's line that she has only crossed in patches, though it's estimated near" {
@@ -193,6 +196,7 @@ test "nor is a fooled sorter's line that she has only crossed in patches, though
   expect found.export.cutoff is some(cutoff)
     and leaning(cutoff.estimate, 30) == :on_the_line
     and cutoff.verdict == :unclear
+    and cutoff.placing is :never_crossed_in_a_pattern(_, _)
 }
 
 test "someone who isn't fooled keeps her figure, though she has only crossed the line in patches" {

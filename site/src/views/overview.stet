@@ -103,21 +103,24 @@ view EyeMap(assessments: [Assessment]) {
 
 view Marker(found: Assessment, line: Line, reach: F64) {
   (defect, report) = (found.evidence.defect, found.at(line))
-  cutoff = report.cutoff?.estimate else return
+  cutoff = report.cutoff else return
   wobble = found.wobble?.estimate else return
+  has_bar = match cutoff.placing {
+    :measured => true
+    :out_of_reach => false
+    :never_crossed | :never_crossed_in_a_pattern(_, _) => return  // It could belong anywhere.
+  }
 
-  if not report.is_crossed() { return }  // There's no telling where it belongs.
-
-  limit = F64(report.limit)
-  (x, y) = (across(F64(cutoff.best) / limit, reach), down(wobble.best))
+  (own, limit) = (cutoff.estimate, F64(report.limit))
+  (x, y) = (across(F64(own.best) / limit, reach), down(wobble.best))
 
   // A defect's two lines share a wobble, so they're set a little apart to keep both in view.
   <g class="marker {defect.name} {line.name}" transform="translate(0 {22 * Int(line) - 11})">
     <title>"{defect.label}, {line.name} line: {words.leaning(report).label}"</title>
-    if report.figure() is not none {
+    if has_bar {
       <line
-        x1="{across(F64(cutoff.low) / limit, reach)}%"
-        x2="{across(F64(cutoff.high) / limit, reach)}%"
+        x1="{across(F64(own.low) / limit, reach)}%"
+        x2="{across(F64(own.high) / limit, reach)}%"
         y1="{y}%"
         y2="{y}%"
       />
