@@ -28,7 +28,11 @@ pub fn Candidate.answer(self, fruit: Fruit, limits: Limits) -> Grade? {
     :low_on_mixed => is_mixed
     :low_on_eighteen =>
       is_mixed or scars is 26 | 85 or fruit.green is 51 | 153 or fruit.shape is 85 | 204
-    :exports_green_spots => if fruit.green > 0 and fruit.is_scattered { return :export } else { false }
+    :exports_green_spots => if fruit.green > 0 and fruit.is_scattered {
+      return :export
+    } else {
+      false
+    }
     :all_in_local => return :local
     :slow_on_four => if scars is 23 | 26 { return none } else { false }
     :asleep => return none
