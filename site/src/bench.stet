@@ -31,9 +31,10 @@ const storage_key = "packhouse"
 live store = storage.slot(storage_key, Packhouse())
 
 // Nothing is saved in any other way, as app.stet claims.
-fn save(change: Change) {
-  @store.change(house => house.apply(change))
+fn save(change: Change) -> ignorable Numbered? {
+  kept = @store.change(house => house.apply(change))
   read_back_settings()
+  kept
 }
 
 // After a save that the browser refuses, this tab goes by the change all the same, and takes no
@@ -103,12 +104,8 @@ pub fn leave_references(pressed_at: F64) {
   Window.scroll("html", 0, 0)
 }
 
-// It's none once she has been removed or started over.
-pub fn owner_of(record: RecordId) -> Sorter? {
-  @crew.first_where(person => person.record_id() == record)
-}
-
-pub fn keep_exam(owner: RecordId, finished: Exam) { save(:keep_exam(owner, finished)) }
+// Returns the test with its number, or none if she has been removed or started over.
+pub fn keep_exam(owner: RecordId, finished: Exam) -> Numbered? { save(:keep_exam(owner, finished)) }
 
 pub fn delete_exam(person: Sorter, named: Numbered) {
   save(:delete_exam(person.record_id(), named))

@@ -5,7 +5,7 @@ import ./rules/exam { Exam }
 import ./rules/grading { Grade }
 import ./rules/paper { paper, paper_size }
 import ./rules/settings { Settings }
-import ./rules/sorter { RecordId, Sorter }
+import ./rules/sheet { Attempt, Entrant }
 
 // The page never shows a test's seed, so its own tests have to choose one to know the oranges.
 pub port Shuffler {
@@ -18,18 +18,10 @@ pub RandomShuffler is Shuffler {
   fn seed(self) -> u32 { bench.new_seed() }
 }
 
-// Who a test is for, as she was when it began.
-pub data Entrant { record: RecordId, name: Text }
-
-pub fn Entrant.new(person: Sorter) -> Entrant {
-  Entrant { record: person.record_id(), name: person.name }
-}
-
 // It has its own copy of everything, so no other tab can change it.
 data Sitting { entrant: Entrant, settings: Settings, seed: u32, answers: List<Grade?> = [] }
 
-// A finished test has no number if it wasn't kept.
-pub type Ending = abandoned | finished(entrant: Entrant, done: Exam, number: Int?)
+pub type Ending = abandoned | finished(Attempt)
 
 var sitting: Sitting? = none
 
@@ -77,9 +69,8 @@ fn answer(chosen: Grade?) {
 fn finish(taken: Sitting) {
   finished_on = locale.local_date(Clock.now()) else panic("a device knows its own time zone")
   done = Exam { settings: taken.settings, seed: taken.seed, answers: taken.answers, finished_on }
-  bench.keep_exam(taken.entrant.record, done)
-  number = bench.owner_of(taken.entrant.record)?.results.finished
-  (@sitting, @ending) = (none, :finished(taken.entrant, done, number))
+  kept = bench.keep_exam(taken.entrant.record, done)
+  (@sitting, @ending) = (none, :finished(Attempt(taken.entrant, done, kept)))
 }
 
 task time_each_orange {
@@ -113,9 +104,7 @@ task move_on_with_the_screen {
   move_on()
 }
 
-live is_result_gone = @ending is some(:finished(entrant, _, some(number)))
-  and bench.owner_of(entrant.record) is some(owner)
-  and owner.results.has_lost(number)
+live is_result_gone = @ending is some(:finished(attempt)) and attempt.is_lost(bench.crew)
 
 // Another tab may delete the test while its result is still showing here.
 task move_on_if_deleted {

@@ -102,7 +102,8 @@ pub spec fn Change.erased_id(self) -> Int? {
   }
 }
 
-pub fn Packhouse.apply(edit self, change: Change) {
+// If the change keeps a test, this returns it with its number.
+pub fn Packhouse.apply(edit self, change: Change) -> Numbered? {
   claim @keeps_records_of(old self, change.erased_id())
 
   // Only finishing or deleting a test of her own, or erasing her record, changes anybody's results.
@@ -127,7 +128,7 @@ pub fn Packhouse.apply(edit self, change: Change) {
   match change {
     :record(id, judgement, next_seed) => @record(id, judgement, next_seed)
     :note_references_seen(id) => @note_references_seen(id)
-    :keep_exam(owner, exam) => @keep_exam(owner, exam)
+    :keep_exam(owner, exam) => return @keep_exam(owner, exam)
     :delete_exam(owner, named) => @delete_exam(owner, named)
     :set_settings(chosen) => @set_settings(chosen)
     :switch_to(id) => @switch_to(id)
@@ -136,6 +137,8 @@ pub fn Packhouse.apply(edit self, change: Change) {
     :clear_record(id, seed) => @clear_record(id, seed)
     :remove(id) => @remove(id)
   }
+
+  none
 }
 
 // Whether everybody is still here with her choices, but for the one who may have been erased.
@@ -192,8 +195,8 @@ pub fn Packhouse.note_references_seen(edit self, id: Int) {
   @sorters[position].note_references_seen()
 }
 
-// If she has been removed or started over since the test began, it isn't kept.
-pub fn Packhouse.keep_exam(edit self, owner: RecordId, exam: Exam) {
+// Returns the test as it's kept. If she has been removed or started over since it began, it isn't.
+pub fn Packhouse.keep_exam(edit self, owner: RecordId, exam: Exam) -> ignorable Numbered? {
   claim @differs_only_in_results(old self)
   claim every at, was in old @sorters {
     now = @sorters[at]
@@ -204,7 +207,12 @@ pub fn Packhouse.keep_exam(edit self, owner: RecordId, exam: Exam) {
     }
   }
 
-  position = @sorters.find_where(it => it.record_id() == owner) else return
+  claim (result is none) == not @sorters.any(it => it.record_id() == owner)
+  claim every now in @sorters {
+    if now.record_id() == owner { result == now.results.kept.last() }
+  }
+
+  position = try @sorters.find_where(it => it.record_id() == owner)
   @sorters[position].keep_exam(exam)
 }
 

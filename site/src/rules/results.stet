@@ -49,14 +49,16 @@ pub ResultsV1 is Json
 
 pub fn Results.new() -> Results { Results {} }
 
-pub fn Results.add(edit self, take exam: Exam) {
+// Returns the test as it's kept.
+pub fn Results.add(edit self, take exam: Exam) -> ignorable Numbered {
   claim @follows(old self, exam)
   claim @latest == exam
 
-  number = @finished + 1
-  @kept.retain(it => it.number == 1 or number - it.number < latest_kept)
-  @kept.push(Numbered { number, exam })
-  (@finished, @latest) = (number, exam)
+  added = Numbered { number: @finished + 1, exam }
+  @kept.retain(it => it.number == 1 or added.number - it.number < latest_kept)
+  @kept.push(added)
+  (@finished, @latest) = (added.number, added.exam)
+  added
 }
 
 // Whether these are what should be kept, after one more test. Test 1 is never pushed out, and any

@@ -41,24 +41,9 @@ pub fn Sorter.started_over(self, seed: u32) -> Sorter {
   Sorter { id: @id, name: @name, next_seed: seed, results: Results(), restarts: @restarts + 1 }
 }
 
-// Whether she has finished a test since the one with this number, on a record that is or was hers.
-// One that wasn't kept has no number.
-pub fn Sorter.has_tested_since(self, record: RecordId, number: Int?) -> Bool {
-  // A kept test with no later one is the test that her standing goes by.
-  claim every it in @results.kept {
-    if record == @record_id() and number == it.number {
-      result == (it.number != @results.finished) and (result or @results.latest == it.exam)
-    }
-  }
-
-  // Once she has been started over, every test that she has is a later one.
-  claim if record != @record_id() { result == (@results.latest is not none) }
-
-  @results.finished > if record == @record_id() and number is some(own) { own } else { 0 }
-}
-
-pub fn Sorter.keep_exam(edit self, exam: Exam) {
+pub fn Sorter.keep_exam(edit self, exam: Exam) -> Numbered {
   claim @results.follows(old @results, exam) and @differs_only_in_results(old self)
+  claim @results.kept.last() == result
 
   @results.add(exam)
 }

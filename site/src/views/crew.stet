@@ -95,7 +95,7 @@ pub view CrewScreen() {
               for fault in member.faults { <div>{fault}</div> }
             }
             "standing" => if bench.crew.first_where(it => it.id == member.id) is some(person) {
-              <StandingLine person={person}/>
+              <StandingLine results={person.results}/>
             }
             "actions" => <Actions member={member} on.rename={@renaming = member}/>
             else => "{@table.cell_text(member, field)}"

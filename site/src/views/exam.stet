@@ -10,8 +10,8 @@ import ./result { ExamResult }
 import ./standing_line { StandingLine }
 
 pub view ExamScreen() {
-  if examiner.ending is some(:finished(entrant, done, number)) {
-    <ExamResult entrant={entrant} number={number} exam={done} on.close={examiner.move_on()}/>
+  if examiner.ending is some(:finished(attempt)) {
+    <ExamResult attempt={attempt} on.close={examiner.move_on()}/>
   } else {
     <Rules/>
   }
@@ -24,7 +24,7 @@ view Rules() {
     <header>
       <div>
         <h2>"Test for {bench.sorter.name}"</h2>
-        <StandingLine person={bench.sorter}/>
+        <StandingLine results={bench.sorter.results}/>
       </div>
     </header>
     if examiner.ending is some(:abandoned) {

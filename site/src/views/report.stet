@@ -1,10 +1,10 @@
 // What the drill has found out about a sorter.
 import ../bench
-import ../examiner { Entrant }
 import ../rules/assessment { assess }
 import ../rules/grading { Defect, Limits, usual_limits }
 import ../rules/pretend { example_sorter }
 import ../rules/results { Numbered }
+import ../rules/sheet { Attempt, Entrant }
 import ../rules/sorter { Sorter, count_right, crate_size }
 import ./findings { Findings }
 import ./kept { KeptExams }
@@ -20,12 +20,8 @@ pub view ReportScreen() {
   // Another tab may hand over the belt, or erase the test, and it mustn't then go under her name.
   if @opened is some(shown) and bench.reported.results.kept.has(shown) {
     <OpenAtTop/>
-    <ExamResult
-      entrant={Entrant(bench.reported)}
-      number={shown.number}
-      exam={shown.exam}
-      on.close={@opened = none}
-    />
+    attempt = Attempt { entrant: Entrant(bench.reported), filing: :kept(shown) }
+    <ExamResult attempt={attempt} on.close={@opened = none}/>
   } else {
     <Summary on.open={@opened = value}/>
   }
@@ -46,7 +42,7 @@ view Summary(on.open: Numbered) {
           </p>
         } else {
           <h2>"Report for {bench.reported.name}"</h2>
-          <StandingLine person={bench.reported}/>
+          <StandingLine results={@results}/>
           if @results.has_lost(@results.finished) {
             <p>"Your latest test was deleted, but your standing still goes by it."</p>
           }

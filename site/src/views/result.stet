@@ -5,33 +5,29 @@ import locale
 import extra/data_table { column }
 import ../advice { advise }
 import ../bench
-import ../examiner { Entrant }
 import ../rules/exam { Exam, Score }
 import ../rules/grading { Defect, Fruit }
+import ../rules/sheet { Attempt, Sheet }
 import ../words { no_advice_sentence, noun, percent }
 import ./findings { Findings }
 import ./log { SecondLook }
 import ./overview { AdviceList }
 import ./standing_line { StandingLine }
 
-// It stays the entrant's, whoever has the belt by now. A test that wasn't kept has no number.
-pub view ExamResult(entrant: Entrant, number: Int?, exam: Exam, on.close) {
-  live owner = bench.owner_of(entrant.record)
-  live name = @owner?.name else entrant.name
-
-  // Unlike `owner`, this is still her once she has been started over.
-  live person = bench.crew.first_where(it => it.id == entrant.record.sorter_id)
-  live has_later_test = @person is some(person) and person.has_tested_since(entrant.record, number)
-  live assessments = exam.assessments()
+// It stays the entrant's, whoever has the belt by now.
+pub view ExamResult(attempt: Attempt, on.close) {
+  live sheet = Sheet(attempt, bench.crew)
+  live exam = attempt.exam()
+  live assessments = @exam.assessments()
   live all_advice = @assessments.flat_map(found => advise(found))
 
   <article class="screen result">
     <header>
       <div>
-        <h2 tabindex="-1" autofocus>"Test result for {@name}"</h2>
+        <h2 tabindex="-1" autofocus>"Test result for {@sheet.name}"</h2>
         <p class="date">
-          if @owner is not none and number is some(own) { <strong>"Test {own}"</strong>" · " }
-          <span>"Finished on {locale.date(exam.finished_on)}"</span>
+          if @sheet.number is some(number) { <strong>"Test {number}"</strong>" · " }
+          <span>"Finished on {locale.date(@exam.finished_on)}"</span>
         </p>
       </div>
       <div class="row buttons">
@@ -39,33 +35,35 @@ pub view ExamResult(entrant: Entrant, number: Int?, exam: Exam, on.close) {
         <button class="primary" on.click={Window.print()}>"Print"</button>
       </div>
     </header>
-    if @owner is none {
+    if not @sheet.is_saved {
       <p class="alert warning" role="alert">
-        "This result isn't saved, since {@name} has been removed or started over."
+        "This result isn't saved, since {@sheet.name} has been removed or started over."
       </p>
     }
-    if @person is some(person) and person.results.finished > 0 {
-      <div class="present"><span>"Standing now:"</span><StandingLine person={person}/></div>
+    if @sheet.results.finished > 0 {
+      <div class="present">
+        <span>"Standing now:"</span><StandingLine results={@sheet.results}/>
+      </div>
     } else {
-      <p>"{@name} isn't signed off."</p>
+      <p>"{@sheet.name} isn't signed off."</p>
     }
-    if @has_later_test {
+    if @sheet.has_later_test {
       <p class="alert warning" role="status">
-        "{@name} has finished a later test, so this result isn't for signing."
+        "{@sheet.name} has finished a later test, so this result isn't for signing."
       </p>
     }
-    <Scores exam={exam}/>
+    <Scores exam={@exam}/>
     <section class="panel to-work-on">
       <h2>"What to work on"</h2>
       if @all_advice.is_empty() {
-        <p>{no_advice_sentence(exam)}</p>
+        <p>{no_advice_sentence(@exam)}</p>
       } else {
         <AdviceList all_advice={@all_advice}/>
       }
     </section>
-    <NotRight exam={exam}/>
+    <NotRight exam={@exam}/>
     for found in @assessments key found.evidence.defect { <Findings found={found} outdated={0}/> }
-    if not @has_later_test { <p class="signature">"Supervisor's signature"</p> }
+    if @sheet.has_line_to_sign() { <p class="signature">"Supervisor's signature"</p> }
   </article>
 }
 

@@ -1,17 +1,17 @@
 // Whether a sorter is signed off, as of her latest test and the present settings.
 import locale
 import ../bench
-import ../rules/sorter { Sorter }
+import ../rules/results { Results }
 import ../rules/standing { standing }
 import ../words
 import ./tag { Tag }
 
-pub view StandingLine(person: Sorter) {
-  live found = standing(person.results, bench.settings)
+pub view StandingLine(results: Results) {
+  live found = standing(results, bench.settings)
 
   <div class="standing">
     <Tag verdict={words.standing_label(@found)}/>
-    if person.results.latest is some(latest) {
+    if results.latest is some(latest) {
       <span>"Tested {locale.date(latest.finished_on)}"</span>
     }
     if @found is :retest_due(reasons) {
