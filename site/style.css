@@ -50,6 +50,19 @@ h3 { font-size: 1.1rem }
   .fitted th * { height: auto; white-space: normal; text-align: inherit }
 }
 
+.fitted .actions { display: flex; justify-content: end; gap: 0.35rem }
+
+/* The large numbers at the top of a report or a result. */
+.figures {
+  display: flex;
+  flex-wrap: wrap;
+  gap: 0.5rem clamp(1rem, 4vw, 3rem);
+  margin: 0;
+}
+
+.figures dt { font-size: 0.85rem; font-weight: 400; color: var(--muted-foreground) }
+.figures dd { margin: 0; font: 700 1.8rem/1.2 var(--font-heading) }
+
 .grade { color: var(--grade-ink); font-weight: 600 }
 
 /* A finding's tone says what kind of trouble it is. Leaning and wobbling never share a color. */

@@ -1,7 +1,7 @@
 import test_tabs { css, role }
 import ../drills { open_report }
 import ../rules/evidence { Judgement }
-import ../rules/grading { usual_limits }
+import ../rules/grading { Fruit, usual_limits }
 import ../rules/samples { judged }
 
 with test_tabs
@@ -35,4 +35,11 @@ test "her misses can be picked out, and looked at again" {
     == ["Orange 1: Juice", "Scars 12.0%, green 6.5% and shape 0.4%. You put it in Local."]
   tab.press("escape")
   expect tab.count(css("dialog")) == 0
+}
+
+test "grades are sorted by their names, and a miss is marked in red" {
+  tab = open_report(judged(:scar, [20], :export) + judged(:scar, [50, 150], :juice))
+  tab.click(css(".log th button", showing: "True grade"))
+  expect tab.texts(css(".log tbody td:nth-child(5)")) == ["Export", "Juice", "Local"]
+  expect tab.texts(css(".log tbody tr:has(.danger) td:first-child")) == ["2"]
 }

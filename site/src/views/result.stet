@@ -1,16 +1,14 @@
 // The result of one test. Its scores and findings are drawn from that test alone, so they always
 // read the same. What it says of the sorter is as of now.
-import fields
 import locale
-import extra/data_table { column }
 import ../advice { advise }
 import ../bench
 import ../rules/exam { Exam, Score }
-import ../rules/grading { Defect, Fruit }
+import ../rules/grading { Defect }
 import ../rules/sheet { Attempt, Sheet }
 import ../words { no_advice_sentence, noun, percent }
 import ./findings { Findings }
-import ./log { SecondLook }
+import ./orange_table { Given, OrangeTable, Row }
 import ./overview { AdviceList }
 import ./standing_line { StandingLine }
 
@@ -86,7 +84,7 @@ view Scores(exam: Exam) {
         " Short of the mark: {short.join(", ").lower_ascii()}."
       }
     </p>
-    <dl>
+    <dl class="figures">
       for score in scores key title(score) {
         <div>
           <dt>{title(score)}</dt>
@@ -104,65 +102,14 @@ view Scores(exam: Exam) {
   </section>
 }
 
-data Miss { place: Int, fruit: Fruit, truth: Text, chosen: Text, is_too_slow: Bool }
-
-Miss is fields.Fields
-
-const columns = [
-  column("place", "No."),
-  column("fruit.scar", "Scars"),
-  column("fruit.green", "Green"),
-  column("fruit.shape", "Shape"),
-  column("truth", "True grade"),
-  column("chosen", "Your bin"),
-  data_table.actions_column("Look again", width: 80),
-]
-
 view NotRight(exam: Exam) {
-  var picked: Miss? = none
-  var query = data_table.Query { page_size: 10 }
-  live misses = exam.not_right().map(it => Miss {
-    place: it.place,
+  live rows = exam.not_right().map(it => Row(Given {
+    number: it.place,
     fruit: it.fruit,
-    truth: exam.settings.limits.grade(it.fruit).label,
-    chosen: it.chosen.map(bin => bin.label) else "Too slow",
-    is_too_slow: it.chosen is none,
-  })
+    truth: exam.settings.limits.grade(it.fruit),
+    chosen: it.chosen,
+  }))
 
-  live table = data_table.table(
-    @misses,
-    miss => "{miss.place}",
-    columns,
-    @query,
-    default_sort: "place",
-    on.query: @query = value,
-  )
-
-  if @misses.is_empty() { return }
-  <section class="panel not-right">
-    <h2>"The oranges that you didn't get right"</h2>
-    <data_table.Table table={@table} label="The oranges that you didn't get right" cards={false}>
-      view cell(miss, field) {
-        match field {
-          "fruit.scar" => "{percent(miss.fruit.scar)}"
-          "fruit.green" => "{percent(miss.fruit.green)}"
-          "fruit.shape" => "{percent(miss.fruit.shape)}"
-          "actions" => <button
-            class="small"
-            aria-label="Look at orange {miss.place}"
-            on.click={@picked = miss}
-          >
-            "Look"
-          </button>
-          else => "{@table.cell_text(miss, field)}"
-        }
-      }
-    </data_table.Table>
-    <data_table.Footer table={@table}/>
-  </section>
-  if @picked is some(miss) {
-    <SecondLook number={miss.place} fruit={miss.fruit} truth={miss.truth} on.close={@picked = none}>
-      if miss.is_too_slow { "It went by as too slow." } else { "You put it in {miss.chosen}." }
-    </SecondLook>
-  }
+  if @rows.is_empty() { return }
+  <OrangeTable class="not-right" title="The oranges that you didn't get right" rows={@rows}/>
 }

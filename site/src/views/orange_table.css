@@ -1,5 +1,5 @@
-.log { grid-template-columns: minmax(0, 1fr) }
-.log h2 { margin-right: auto }
+.panel { grid-template-columns: minmax(0, 1fr) }
+header h2 { margin-right: auto }
 
 .second-look {
   display: grid;
