@@ -4,6 +4,7 @@ import widgets/dialog
 import widgets/shortcuts
 import widgets/tabs
 import ./bench { Screen }
+import ./coach
 import ./examiner { RandomShuffler, Shuffler }
 import ./views/belt { bin_keys }
 import ./views/crew { CrewScreen }
@@ -41,7 +42,7 @@ view Page() {
       if examiner.is_under_way {
         examiner.grade(grade, event.time_stamp)
       } else {
-        bench.grade(grade, event.time_stamp)
+        coach.grade(grade, event.time_stamp)
       }
     }
   }

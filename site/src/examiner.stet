@@ -6,6 +6,7 @@ import ./rules/grading { Grade }
 import ./rules/paper { paper, paper_size }
 import ./rules/settings { Settings }
 import ./rules/sheet { Attempt, Entrant }
+import ./stopwatch { stopwatch }
 
 // The page never shows a test's seed, so its own tests have to choose one to know the oranges.
 pub port Shuffler {
@@ -34,13 +35,13 @@ pub live place = @sitting.map(it => it.answers.size + 1) else 0
 pub live on_belt = @sitting.map(it => paper(it.settings.limits, it.seed)[it.answers.size])
 pub var seconds_left = 0
 
-// When the orange reached the screen, as in bench.stet.
-var shown_at: F64? = none
+live watch = stopwatch()
 
 pub fn start() {
   entrant = Entrant(bench.sorter)
-  @sitting = Sitting { entrant, settings: bench.settings, seed: Shuffler.seed() }
-  (@ending, @shown_at) = (none, none)
+  @sitting = Sitting { entrant, settings: bench.settings_in_force, seed: Shuffler.seed() }
+  @ending = none
+  @watch.reset()
 }
 
 pub fn abandon() {
@@ -53,7 +54,7 @@ pub fn move_on() { @ending = none }
 
 pub fn grade(chosen: Grade, pressed_at: F64) {
   pace = @sitting?.settings.pace else return
-  looked_for = bench.look_between(@shown_at, pressed_at) else return
+  looked_for = @watch.look_before(pressed_at) else return
 
   // A busy page may hear a late press before it hears that her time is up.
   answer(if looked_for < 1s * pace { chosen } else { none })
@@ -62,7 +63,7 @@ pub fn grade(chosen: Grade, pressed_at: F64) {
 fn answer(chosen: Grade?) {
   var taken = @sitting else return
   taken.answers.push(chosen)
-  @shown_at = none
+  @watch.reset()
   if taken.answers.size < paper_size { @sitting = taken } else { finish(taken) }
 }
 
@@ -73,12 +74,12 @@ fn finish(taken: Sitting) {
   (@sitting, @ending) = (none, :finished(Attempt(taken.entrant, done, kept)))
 }
 
-task time_each_orange {
+task count_down {
   restart on @place
 
   pace = @sitting?.settings.pace else return
   @seconds_left = pace
-  @shown_at = await Window.next_frame()
+  await @watch.start()
 
   // Each second is counted from the start, so that late timers don't add up.
   began = Clock.monotonic()

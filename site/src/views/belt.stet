@@ -2,6 +2,7 @@
 import icons { Icon }
 import widgets/shortcuts
 import ../bench
+import ../coach
 import ../rules/grading { Fruit, Grade }
 import ../rules/sorter { count_right, crate_size }
 import ./orange { Orange }
@@ -56,7 +57,7 @@ pub view Belt(fruit: Fruit, children: view(), on.press: Press) {
 }
 
 pub view DrillBelt() {
-  <Belt fruit={bench.on_belt} on.press={bench.grade(value.bin, value.at)}>
+  <Belt fruit={coach.on_belt} on.press={coach.grade(value.bin, value.at)}>
     <Crate/>
     if bench.sorter.crate().size == crate_size {
       <button class="primary crate-done" on.click={bench.show(:report)}>

@@ -58,7 +58,7 @@ fn summarize(person: Sorter, settings: Settings) -> Member {
 pub view CrewScreen() {
   var is_adding = false
   var renaming: Member? = none
-  live members = bench.crew.map(person => summarize(person, bench.settings))
+  live members = bench.crew.map(person => summarize(person, bench.settings_in_force))
   live table = data_table.table(
     @members,
     member => "{member.id}",

@@ -1,5 +1,6 @@
 // The screen where she grades.
 import ../bench
+import ../coach
 import ../rules/grading { Defect }
 import ../words { percent }
 import ./belt { DrillBelt }
@@ -9,7 +10,7 @@ import ./references { References }
 
 pub view Drill() {
   <div class="drill">
-    if bench.drift is some(drift) { <References drift={drift}/> } else { <DrillBelt/> }
+    if coach.drift is some(drift) { <References drift={drift}/> } else { <DrillBelt/> }
     <aside>
       if bench.sorter.history.last() is some(judgement) {
         <Feedback judgement={judgement}/>

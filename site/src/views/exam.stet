@@ -18,7 +18,7 @@ pub view ExamScreen() {
 }
 
 view Rules() {
-  (pace, mark) = (bench.settings.pace, bench.settings.pass_mark)
+  (pace, mark) = (bench.settings_in_force.pace, bench.settings_in_force.pass_mark)
 
   <div class="screen">
     <header>

@@ -12,8 +12,8 @@ data Draft { ranges: List<Range>, pace: Pace, pass_mark: PassMark }
 // It's kept here, and not in the view, so that a look at another screen doesn't lose it.
 var draft: Draft? = none
 
-live shown = @draft.map(it => it.settings()) else bench.settings
-live not_saved = differences(bench.saved_settings, @shown)
+live shown = @draft.map(it => it.settings()) else bench.settings_in_force
+live not_saved = differences(bench.settings_in_storage, @shown)
 
 fn Draft.new(from: Settings) -> Draft {
   ranges = Defect.all.map(defect => Range {
@@ -31,7 +31,7 @@ fn Draft.settings(self) -> Settings {
 }
 
 fn start_draft() {
-  @draft = Draft(bench.settings)
+  @draft = Draft(bench.settings_in_force)
   Window.focus("save-limits")
 }
 

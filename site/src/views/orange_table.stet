@@ -98,7 +98,11 @@ view SecondLook(orange: Given, on.close) {
       <Orange fruit={fruit} size={440} label="Orange {number}, which can be rolled"/>
       <p>
         "Scars {percent(fruit.scar)}, green {percent(fruit.green)} and shape {percent(fruit.shape)}. "
-        if orange.chosen is some(bin) { "You put it in {bin.label}." } else { "It went by as too slow." }
+        if orange.chosen is some(bin) {
+          "You put it in {bin.label}."
+        } else {
+          "It went by as too slow."
+        }
       </p>
       <button autofocus on.click={on.close()}>"Close"</button>
     </div>

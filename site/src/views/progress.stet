@@ -1,5 +1,6 @@
 // What's known so far about her eye for each defect, beside the belt.
 import ../bench
+import ../coach
 import ../rules/grading { Line }
 import ../words
 import ./tag { Tag }
@@ -7,7 +8,7 @@ import ./tag { Tag }
 pub view Progress() {
   <section class="panel progress">
     <h2>"Your eye so far"</h2>
-    for assessment in bench.assessments key assessment.evidence.defect {
+    for assessment in coach.assessments key assessment.evidence.defect {
       <div class="defect">
         <h3>{assessment.evidence.defect.label}</h3>
         <dl>

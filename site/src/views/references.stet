@@ -1,6 +1,7 @@
 // When she drifts, the belt stops and shows her where the limit really is.
 import browser
 import ../bench
+import ../coach
 import ../rules/drift { Drift }
 import ../words
 import ./specimen { PatternSwitch, Specimen }
@@ -34,7 +35,7 @@ pub view References(drift: Drift) {
       <button
         class="primary"
         on.mount={element.focus(prevent_scroll: true)}
-        on.click={bench.leave_references(event.time_stamp)}
+        on.click={coach.leave_references(event.time_stamp)}
       >
         "Back to the belt"
       </button>

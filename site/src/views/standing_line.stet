@@ -7,7 +7,7 @@ import ../words
 import ./tag { Tag }
 
 pub view StandingLine(results: Results) {
-  live found = standing(results, bench.settings)
+  live found = standing(results, bench.settings_in_force)
 
   <div class="standing">
     <Tag verdict={words.standing_label(@found)}/>
