@@ -3,16 +3,17 @@ import site
 import widgets/dialog
 import widgets/shortcuts
 import widgets/tabs
-import ./bench { Screen }
+import ./bench
 import ./coach
 import ./examiner { RandomShuffler, Shuffler }
+import ./screens { Screen }
+import ./scrolling { OpenAtTop }
 import ./views/belt { bin_keys }
 import ./views/crew { CrewScreen }
 import ./views/drill { Drill }
 import ./views/exam { ExamBelt, ExamScreen }
 import ./views/kept { question_about }
 import ./views/limits { LimitsScreen }
-import ./views/open_at_top { OpenAtTop }
 import ./views/report { ReportScreen }
 
 const config = site.Config { base: "./" }
@@ -49,7 +50,7 @@ view Page() {
 
   <div class="page" on.keydown={press(event)}>
     if examiner.on_belt is some(fruit) { <ExamBelt fruit={fruit}/> } else { <Screens/> }
-    <OpenAtTop key={(bench.screen, examiner.is_under_way, examiner.ending is none)}/>
+    <OpenAtTop/>
     <dialog.ConfirmDialog/>
   </div>
 }
@@ -61,15 +62,15 @@ view Screens() {
       id="screens"
       aria-label="Screens"
       items={Screen.all}
-      selected={bench.screen}
-      on.select={bench.show(value)}
+      selected={screens.screen}
+      on.select={screens.show(value)}
     >
       view label(screen) { {screen.label} }
     </tabs.Tabs>
     <button
       class="ghost who"
       aria-label="{bench.sorter.name} is at the belt. Change sorter"
-      on.click={bench.show(:crew)}
+      on.click={screens.show(:crew)}
     >
       <Icon name={icons.user_round}/><span>{bench.sorter.name}</span>
     </button>
@@ -81,7 +82,7 @@ view Screens() {
       </p>
     }
     <tabs.Panel id="screens">
-      match bench.screen {
+      match screens.screen {
         :drill => <Drill/>
         :exam => <ExamScreen/>
         :report => <ReportScreen/>

@@ -1,4 +1,4 @@
-// The page's state. Nearly all of it follows from the saved packhouse, so it can't go stale.
+// The saved packhouse, which every tab shares, and the changes that the page makes to it.
 import json
 import storage
 import ./rules/evidence { Judgement }
@@ -7,16 +7,6 @@ import ./rules/packhouse { Change, Packhouse }
 import ./rules/results { Numbered }
 import ./rules/settings { Settings }
 import ./rules/sorter { RecordId, Sorter }
-
-pub table Screen | label: Str {
-  drill          | "Drill"
-  exam           | "Test"
-  report         | "Report"
-  limits         | "Limits"
-  crew           | "Crew"
-}
-
-pub var screen = Screen.drill
 
 const storage_key = "packhouse"
 
@@ -52,12 +42,6 @@ fn save(change: Change) -> ignorable Numbered? {
   kept
 }
 
-// The report is for the sorter at the belt, unless another was picked from the crew.
-var picked_id: Int? = none
-pub live reported = @crew.first_where(person => @picked_id == person.id) else @sorter
-
-pub var rollers_are_on = not Window.matches_media("(prefers-reduced-motion: reduce)")
-
 pub fn record(judgement: Judgement) { save(:record(@sorter.id, judgement, new_seed())) }
 
 pub fn note_references_seen() { save(:note_references_seen(@sorter.id)) }
@@ -69,10 +53,6 @@ pub fn delete_exam(person: Sorter, named: Numbered) {
   save(:delete_exam(person.record_id(), named))
 }
 
-pub fn show(chosen: Screen) { (@screen, @picked_id) = (chosen, none) }
-
-pub fn show_report(id: Int) { (@screen, @picked_id) = (:report, id) }
-
 pub fn set_settings(chosen: Settings) { save(:set_settings(chosen)) }
 
 pub fn add_sorter(name: Str) { save(:add(name, new_seed())) }
@@ -83,11 +63,6 @@ pub fn remove_sorter(id: Int) { save(:remove(id)) }
 
 pub fn clear_record(id: Int) { save(:clear_record(id, new_seed())) }
 
-pub fn switch_to(id: Int) {
-  save(:switch_to(id))
-  show(:drill)
-}
-
-pub fn toggle_rollers() { @rollers_are_on = not @rollers_are_on }
+pub fn switch_to(id: Int) { save(:switch_to(id)) }
 
 pub fn new_seed() -> u32 { u32(Random.below(1 << 32)) }

@@ -4,13 +4,14 @@ import ./rules/assessment { assess }
 import ./rules/drift { find_drift }
 import ./rules/evidence { Judgement }
 import ./rules/grading { Defect, Grade }
+import ./screens
 import ./stopwatch { stopwatch }
 
 pub live on_belt = bench.sorter.on_belt(bench.limits)
 pub live assessments = Defect.all.map(defect => assess(bench.sorter.history, bench.limits, defect))
 pub live drift = find_drift(bench.sorter.history, bench.limits)
 
-live is_belt_in_view = bench.screen == :drill and @drift is none
+live is_belt_in_view = screens.screen == :drill and @drift is none
 live watch = stopwatch()
 
 // Reference oranges are timed too, so that a double click doesn't dismiss them.
@@ -29,12 +30,11 @@ pub fn grade(chosen: Grade, pressed_at: F64) {
   bench.record(Judgement { fruit: @on_belt, chosen, limits: bench.limits, took_ms: u32(look.ms()) })
 }
 
-pub fn leave_references(pressed_at: F64) {
+// Returns false if the press came too soon to count.
+pub fn leave_references(pressed_at: F64) -> Bool {
   claim never uses Clock
 
-  if @watch.look_before(pressed_at) is none { return }
+  if @watch.look_before(pressed_at) is none { return false }
   bench.note_references_seen()
-
-  // She may have scrolled down to the button, and the next orange is at the top.
-  Window.scroll("html", 0, 0)
+  true
 }

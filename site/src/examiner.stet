@@ -6,6 +6,7 @@ import ./rules/grading { Grade }
 import ./rules/paper { paper, paper_size }
 import ./rules/settings { Settings }
 import ./rules/sheet { Attempt, Entrant }
+import ./screens
 import ./stopwatch { stopwatch }
 
 // The page never shows a test's seed, so its own tests have to choose one to know the oranges.
@@ -100,7 +101,7 @@ task abandon_if_hidden {
 }
 
 task move_on_with_the_screen {
-  restart on bench.screen
+  restart on screens.screen
 
   move_on()
 }

@@ -5,6 +5,7 @@ import ../bench
 import ../coach
 import ../rules/grading { Fruit, Grade }
 import ../rules/sorter { count_right, crate_size }
+import ../screens
 import ./orange { Orange }
 
 table purpose(grade: Grade) -> Str {
@@ -21,6 +22,9 @@ pub const bin_keys = Grade.all.map(grade => shortcuts.Command {
 
 pub data Press { bin: Grade, at: F64 }
 
+// It's kept here, and not in the view, so that it lasts from the drill to a test.
+var rollers_are_on = not Window.matches_media("(prefers-reduced-motion: reduce)")
+
 // `children` go on the belt, around the orange.
 pub view Belt(fruit: Fruit, children: view(), on.press: Press) {
   <section class="belt" aria-label="The belt">
@@ -31,13 +35,13 @@ pub view Belt(fruit: Fruit, children: view(), on.press: Press) {
           size={440}
           label="The orange to grade"
           on_belt={true}
-          rolls={bench.rollers_are_on}
+          rolls={@rollers_are_on}
         />
       </div>
       children()
-      <button class="plain rollers" on.click={bench.toggle_rollers()}>
-        <Icon name={if bench.rollers_are_on { icons.pause } else { icons.play }}/>
-        if bench.rollers_are_on { "Stop the rollers" } else { "Start the rollers" }
+      <button class="plain rollers" on.click={@rollers_are_on = not @rollers_are_on}>
+        <Icon name={if @rollers_are_on { icons.pause } else { icons.play }}/>
+        if @rollers_are_on { "Stop the rollers" } else { "Start the rollers" }
       </button>
     </div>
     <div class="bins">
@@ -60,7 +64,7 @@ pub view DrillBelt() {
   <Belt fruit={coach.on_belt} on.press={coach.grade(value.bin, value.at)}>
     <Crate/>
     if bench.sorter.crate().size == crate_size {
-      <button class="primary crate-done" on.click={bench.show(:report)}>
+      <button class="primary crate-done" on.click={screens.show(:report)}>
         "Crate done. See your report"
       </button>
     } else {

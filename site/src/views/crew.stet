@@ -11,6 +11,7 @@ import ../rules/grading { Defect }
 import ../rules/settings { Settings }
 import ../rules/sorter { Sorter, count_right, crate_size }
 import ../rules/standing { standing }
+import ../screens
 import ../words
 import ./name_dialog { NameDialog }
 import ./standing_line { StandingLine }
@@ -112,13 +113,17 @@ pub view CrewScreen() {
 
 view Actions(member: Member, on.rename) {
   <div class="actions">
-    <button class="small" aria-label="Drill {member.name}" on.click={bench.switch_to(member.id)}>
+    <button
+      class="small"
+      aria-label="Drill {member.name}"
+      on.click={screens.start_drill(member.id)}
+    >
       "Drill"
     </button>
     <button
       class="small"
       aria-label="Report for {member.name}"
-      on.click={bench.show_report(member.id)}
+      on.click={screens.show_report(member.id)}
     >
       "Report"
     </button>

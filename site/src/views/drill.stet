@@ -2,6 +2,7 @@
 import ../bench
 import ../coach
 import ../rules/grading { Defect }
+import ../screens
 import ../words { percent }
 import ./belt { DrillBelt }
 import ./feedback { Feedback }
@@ -30,7 +31,7 @@ view Welcome() {
       <strong>"Its worst defect sets its grade."</strong>
     </p>
     <Allowances/>
-    <button class="primary" on.click={bench.show(:limits)}>
+    <button class="primary" on.click={screens.show(:limits)}>
       "See what those limits look like"
     </button>
     <p>

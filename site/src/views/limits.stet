@@ -3,6 +3,7 @@ import widgets/range_slider { Range }
 import ../bench
 import ../rules/grading { Allowance, Defect, Limits, Line }
 import ../rules/settings { Pace, PassMark, Settings, differences, usual_settings }
+import ../screens
 import ../words
 import ./specimen { PatternSwitch, Specimen }
 
@@ -101,7 +102,7 @@ pub view LimitsScreen() {
         </div>
       }
       if @draft is none {
-        <button class="primary" on.click={bench.show(:drill)}>"Go to the belt"</button>
+        <button class="primary" on.click={screens.show(:drill)}>"Go to the belt"</button>
         <button id="change-limits" on.click={start_draft()}>"Change the limits"</button>
         <span class="muted">"They apply to everyone who drills on this device."</span>
       } else {

@@ -3,6 +3,7 @@ import browser
 import ../bench
 import ../coach
 import ../rules/drift { Drift }
+import ../scrolling { go_to_top }
 import ../words
 import ./specimen { PatternSwitch, Specimen }
 
@@ -35,7 +36,7 @@ pub view References(drift: Drift) {
       <button
         class="primary"
         on.mount={element.focus(prevent_scroll: true)}
-        on.click={coach.leave_references(event.time_stamp)}
+        on.click={if coach.leave_references(event.time_stamp) { go_to_top() }}
       >
         "Back to the belt"
       </button>

@@ -301,3 +301,22 @@ test "the longest result prints by itself on one page, with a line to sign or wo
   expect page.height <= 960.0 and line.y + line.height <= page.y + page.height
   expect not tab.overflows_horizontally(css("html"))
 }
+
+test "an open result comes back with the belt, and neither it nor the example outlasts the screen" {
+  set_time_limit(120s)
+  var house = ana_after([Candidate.right.sit()])
+  tab = open_on(house)
+  open_first(tab)
+  house.switch_to(1)
+  tab.store(:local, "packhouse", json.encode(house))
+  tab.click("See an example")
+  for (id, heading) in [(2, "Test result for Ana"), (1, "Report for Guest")] {
+    house.switch_to(id)
+    tab.store(:local, "packhouse", json.encode(house))
+    expect tab.is_visible(heading)
+  }
+
+  tab.click("See an example")
+  for button in ["Crew", "Report for Ana"] { tab.click(button) }
+  expect tab.texts(css(".screen > header h2")) == ["Report for Ana"]
+}
