@@ -3,6 +3,7 @@ import ./rules/assessment { assess }
 import ./rules/drift { find_drift }
 import ./rules/evidence { Judgement }
 import ./rules/grading { Allowance, Limits, usual_limits }
+import ./rules/habit_helpers { twenty_with }
 import ./rules/pretend { Eye, Habit }
 import ./rules/samples { Bins, badly_fooled }
 
@@ -74,4 +75,15 @@ test "someone who never juices is told so, even if spots fool her at the other l
   found = assess(patches.judged_as(false) + spots.judged_as(true), usual_limits, :scar)
   expect advise(found).map(it => it.title)
     == ["Too lenient on scars, at the local line", "Fooled by scattered scars"]
+}
+
+test "someone who is right on patches and fooled by spots is seldom told to move a line" {
+  set_time_limit(120s)
+  in_spots = each(0.5, 2.0, 10_000.0)
+  found = twenty_with(Habit { cutoff: in_spots.sqrt(), spots_look: 1.0 / in_spots }, :scar)
+  titles = found.flat_map(it => advise(it)).map(it => it.title)
+  expect titles.count(it => it.starts_with("Fooled")) == 20
+
+  // She wavers a little, so at a few of these forty lines her patches really do fall 10% off.
+  expect titles.count(it => it.starts_with("Too ")) <= 6
 }

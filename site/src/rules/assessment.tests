@@ -132,13 +132,7 @@ test "a line beyond the oranges that count has a leaning but no figure" {
   expect lenient.local.cutoff?.verdict == :lenient and lenient.local.figure() is none
   expect lenient.export.figure()?.best == 30 and lenient.wobble?.verdict == :steady
 
-  exports_nothing = Bins {
-    export: [],
-    local: [8, 8, 8, 9, 12, 40, 80, 90, 95],
-    juice: [105, 110, 120],
-  }
-
-  strict = assess_scars(exports_nothing.in_both_patterns() + judged(:scar, [25], :export))
+  strict = assess_scars(samples.exports_once)
   expect strict.export.cutoff?.verdict == :strict and strict.export.figure() is none
   expect strict.local.figure() is not none
 }

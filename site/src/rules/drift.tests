@@ -1,7 +1,8 @@
 import random
 import ./grading { Fruit, usual_limits }
+import ./habit_helpers { any_defect, any_limits }
 import ./pretend { Eye, Habit }
-import ./samples { eye_with, judged, varied_limits }
+import ./samples { eye_with, judged }
 
 // Both sides of both of the lines for scars, all graded rightly.
 const grounding = judged(:scar, [12, 15, 18], :export)
@@ -79,8 +80,7 @@ test "a good sorter is seldom stopped, and is caught when she turns strict on gr
 
 test "a turn either way is caught, on any defect and under varied limits" {
   set_time_limit(120s)
-  limits = varied_limits[each(0..varied_limits.size)]
-  defect = each(Defect.scar, Defect.green, Defect.shape)
+  (limits, defect) = (any_limits(), any_defect())
   (cutoff, direction) = each((0.65, Direction.strict), (1.5, Direction.lenient))
   var rng = random.new(each(0..3)), history = List<Judgement>()
   _ = drifts_in(Eye {}, edit history, 100, edit rng, limits: limits)

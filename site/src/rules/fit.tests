@@ -2,7 +2,7 @@ import random
 import ./evidence { Judgement }
 import ./grading { Fruit, usual_limits }
 import ./pretend { Eye, Habit }
-import ./samples { judged }
+import ./samples { judged, sharp_on_scars }
 
 fn fit_scars(history: [Judgement]) -> Fit { fit(Evidence(history, usual_limits, :scar)) }
 
@@ -31,19 +31,12 @@ test "with no evidence, the guess is the limit and the range is wide" {
 }
 
 test "a sharp cutoff is found between the last orange kept and the first sent down" {
-  var history = List<Judgement>()
-  for is_scattered in [false, true] {
-    history += judged(:scar, [14, 16, 17, 18, 19], :export, is_scattered: is_scattered)
-    history += judged(:scar, [21, 22, 24, 28, 110, 120, 130], :local, is_scattered: is_scattered)
-    history += judged(:scar, [150, 160, 170], :juice, is_scattered: is_scattered)
-  }
-
-  found = fit_scars(history)
+  found = fit_scars(sharp_on_scars)
   expect found.export.best == 20 and 130 < found.local.best < 150
   expect found.wobble.high < 15 and found.scatter.best == 100
 
   // One slip of the finger, far from her line, leaves it where it was.
-  expect fit_scars(history + judged(:scar, [80], :export)).export.best == 20
+  expect fit_scars(sharp_on_scars + judged(:scar, [80], :export)).export.best == 20
 }
 
 test "noise widens the wobble and leaves the cutoff, while strictness does the opposite" {

@@ -1,25 +1,8 @@
-// Pretend sorters take the whole drill with each habit on each defect, under varied limits.
-import random
+// Pretend sorters take the whole drill, to see whether it finds the habits that they have.
 import ./assessment { Assessment, Leaning, assess }
-import ./evidence { Evidence, Judgement }
-import ./grading { Defect, Limits, Line }
-import ./pretend { Habit }
-import ./samples { eye_with, varied_limits }
-
-fn drilled(habit: Habit, defect: Defect, limits: Limits, seed: Int) -> List<Judgement> {
-  var rng = random.new(seed), history = List<Judgement>()
-  eye_with(habit, defect).drill(edit history, 220, limits, edit rng)
-  history
-}
-
-// What's found about that defect in twenty such people, once their evidence is full.
-fn twenty_with(habit: Habit, defect: Defect, limits: Limits) -> List<Assessment> {
-  List.filled_by(20, seed => assess(drilled(habit, defect, limits, seed), limits, defect))
-}
-
-fn any_limits() -> Limits { varied_limits[each(0..varied_limits.size)] }
-
-fn any_defect() -> Defect { each(Defect.scar, Defect.green, Defect.shape) }
+import ./grading { Defect, Line, usual_limits }
+import ./habit_helpers { any_defect, any_limits, drilled, twenty_with }
+import ./pretend { Eye, Habit }
 
 fn count_lines(found: [Assessment], verdict: Leaning) -> Int {
   found.sum(it => Line.all.count(line => it.at(line).cutoff?.verdict == verdict))
@@ -30,9 +13,9 @@ fn is_within(share: F64, figure: Int?, truth: F64) -> Bool {
   figure is some(found) and F64(found).is_near(truth, share * truth + 0.5)
 }
 
-fn expect_leaning(cutoff: F64, verdict: Leaning) {
+fn expect_leaning(cutoff: F64, verdict: Leaning) -> List<Assessment> {
   (defect, limits) = (any_defect(), any_limits())
-  found = twenty_with(Habit { cutoff }, defect, limits)
+  found = twenty_with(Habit { cutoff }, defect, limits: limits)
   expect count_lines(found, verdict) == 40
   for line in Line.all {
     own = cutoff * F64(limits.at(defect, line))
@@ -45,30 +28,35 @@ fn expect_leaning(cutoff: F64, verdict: Leaning) {
 
   expect found.count(it => it.wobble?.verdict == :steady) >= 15
   expect found.all(it => it.wobble?.verdict != :inconsistent)
+  found
 }
 
 test "a strict sorter is found to be strict by that much, and steady" {
   set_time_limit(120s)
-  expect_leaning(0.7, :strict)
+  for found in expect_leaning(0.7, :strict) {
+    (own, limit) = (found.local.figure()?.best else 0, found.local.limit)
+    expect 60 * limit <= 100 * own <= 80 * limit
+  }
 }
 
 test "a lenient sorter is found to be lenient by that much, and steady" {
   set_time_limit(120s)
-  expect_leaning(1.4, :lenient)
+  _ = expect_leaning(1.4, :lenient)
 }
 
 test "an inconsistent sorter is found to be inconsistent, and seldom to lean" {
   set_time_limit(120s)
-  found = twenty_with(Habit { noise: 0.8 }, any_defect(), any_limits())
+  found = twenty_with(Habit { noise: 0.8 }, any_defect(), limits: any_limits())
   expect found.count(it => it.wobble?.verdict == :inconsistent) >= 15
   expect found.all(it => it.wobble?.verdict != :steady)
   expect count_lines(found, :strict) + count_lines(found, :lenient) <= 6
+  expect found.count(it => it.export.cutoff?.verdict == :strict) <= 3
 }
 
 test "a sorter whom spots fool is found out, whichever way it is" {
   set_time_limit(120s)
   (spots_look, verdict) = each((0.6, Leaning.lenient), (1.6, Leaning.strict))
-  found = twenty_with(Habit { spots_look }, each(Defect.scar, Defect.green), any_limits())
+  found = twenty_with(Habit { spots_look }, each(Defect.scar, Defect.green), limits: any_limits())
   expect found.all(it => it.scatter?.verdict == verdict)
   expect found.all(
     it => F64(it.scatter?.estimate.best else 0).is_near(100.0 / spots_look, 20.0 / spots_look)
@@ -78,7 +66,7 @@ test "a sorter whom spots fool is found out, whichever way it is" {
 test "a good sorter is told so" {
   set_time_limit(120s)
   defect = any_defect()
-  found = twenty_with(Habit {}, defect, any_limits())
+  found = twenty_with(Habit {}, defect, limits: any_limits())
   expect count_lines(found, :on_the_line) >= 30
   expect found.count(it => it.wobble?.verdict == :steady) >= 15
   if defect.can_scatter {
@@ -86,16 +74,47 @@ test "a good sorter is told so" {
   }
 }
 
-test "the oranges gather round her lines, and keep coming on both sides of each limit" {
+test "however far off she is, the belt goes to her lines, and she's found to be steady" {
   set_time_limit(120s)
-  (cutoff, defect, limits) = (each(0.5, 2.0), any_defect(), any_limits())
-  history = drilled(Habit { cutoff }, defect, limits, 1)
-  own = Line.all.map(line => cutoff * F64(limits.at(defect, line)))
-  latest =
-    Evidence(history, limits, defect).judgements[30..].map(it => F64(it.fruit.amount(defect)))
-  expect latest.count(amount => own.any(it => (amount / it).ln().abs() < 0.35)) >= 18
-  for count in 100..=220 by 10 {
-    evidence = Evidence(history[..count], limits, defect)
-    expect Line.all.all(line => evidence.sides(line).are_both_judged())
+  (cutoff, spots_look) = each((0.33, 1.0), (5.0, 1.0), (1.0, 0.15), (2.0, 5.0))
+  history = drilled(Eye { scar: Habit { cutoff, spots_look, noise: 0.08 } }, each(0..3))
+  found = assess(history, usual_limits, :scar)
+  expect found.wobble?.verdict == :steady
+  expect F64(found.scatter?.estimate.best else 0).is_near(100.0 / spots_look, 20.0 / spots_look)
+
+  latest = found.evidence.judgements[30..]
+  var served = 0
+  for line in Line.all {
+    own = cutoff * F64(usual_limits.at(:scar, line))
+    expect F64(found.at(line).cutoff?.estimate.best else 0).is_near(own, 0.12 * own)
+    served += latest.count(it => {
+      seen = F64(it.fruit.scar) * spots_look.pow(if it.fruit.is_scattered { 0.5 } else { -0.5 })
+      (seen / own).ln().abs() < 0.35
+    })
   }
+
+  // The rest keep both sides of each limit topped up.
+  expect served >= 18
+}
+
+test "someone who wavers is inconsistent, even if she's far off and seldom uses Juice" {
+  set_time_limit(120s)
+  found = twenty_with(Habit { cutoff: 12.0, noise: 0.8 }, :scar)
+  expect found.count(it => it.wobble?.verdict == :inconsistent) >= 15
+  expect found.all(it => it.wobble?.verdict != :steady)
+}
+
+test "someone who puts every scarred orange in one bin is told so at both lines" {
+  set_time_limit(120s)
+  (cutoff, verdict) = each((1000.0, Leaning.lenient), (0.001, Leaning.strict))
+  found = twenty_with(Habit { cutoff }, :scar)
+  expect found.all(it => Line.all.all(line => it.at(line).cutoff?.verdict == verdict))
+  expect found.all(it => it.export.figure() is none and it.local.figure() is none)
+  expect found.all(it => it.wobble is none and it.scatter?.verdict == :unclear)
+}
+
+test "someone who is right on patches and exports all spotted fruit is found out" {
+  set_time_limit(120s)
+  found = twenty_with(Habit { cutoff: 100.0, spots_look: 0.0001 }, :scar)
+  expect found.all(it => it.scatter?.verdict == :lenient)
 }

@@ -1,22 +1,5 @@
 import ./candidates { Candidate }
 
-// She takes a test each day, so its number is its day.
-fn kept_after(count: Size) -> List<Int> {
-  var results = Results()
-  for day in 1..=count { results.add(Candidate.right.sit(day: day)) }
-
-  expect results.kept.all(it => it.number == it.exam.finished_on.day)
-  results.kept.reversed().map(it => it.number)
-}
-
-test kept_after {
-  0 => []
-  1 => [1]
-  5 => [5, 4, 3, 2, 1]
-  6 => [6, 5, 4, 3, 1]
-  7 => [7, 6, 5, 4, 1]
-}
-
 type Step = finish | delete(number: Int)
 
 // Each test is finished on the day of its number.
@@ -34,6 +17,13 @@ fn list_after(steps: [Step]) -> List<Int> {
 }
 
 fn finish(count: Size) -> List<Step> { List.filled(count, :finish) }
+
+test "her first test is kept, and her latest four" {
+  expect list_after([]) == [] and list_after(finish(1)) == [1]
+  expect list_after(finish(5)) == [5, 4, 3, 2, 1]
+  expect list_after(finish(6)) == [6, 5, 4, 3, 1]
+  expect list_after(finish(7)) == [7, 6, 5, 4, 1]
+}
 
 test "once test 1 is deleted, no other takes its place as the one that's never pushed out" {
   without_first = finish(2) + [:delete(1)]

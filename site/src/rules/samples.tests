@@ -105,6 +105,14 @@ pub const juices_once = never_juices
   + Bins { export: [], local: [700, 750, 750] }.in_both_patterns()
   + judged(:scar, [300], :juice)
 
+// She exports nothing, down to the least that can count, but for one slip of the finger.
+pub const exports_once = Bins {
+  export: [],
+  local: [8, 8, 8, 9, 12, 40, 80, 90, 95],
+  juice: [105, 110, 120],
+}.in_both_patterns()
+  + judged(:scar, [25], :export)
+
 // In spots she allows twice as much as in a patch at her export line, and half as much at the
 // other.
 pub const fooled_both_ways = Bins {

@@ -79,13 +79,7 @@ test "a line that's too far out to measure is at the map's edge, with no bar" {
 }
 
 test "so is one that's within a trace, which has no orange either" {
-  bins = samples.Bins {
-    export: [],
-    local: [8, 8, 8, 9, 12, 40, 80, 90, 95],
-    juice: [105, 110, 120],
-  }
-
-  tab = open_report(bins.in_both_patterns() + judged(:scar, [25], :export))
+  tab = open_report(samples.exports_once)
   expect tab.texts(css("#findings-scar .tag"))[..2] == ["Too strict", "On the line"]
   expect tab.texts(css("#findings-scar .part p"))[0]
     == "You draw it too far out to measure, since only oranges from 0.8% to 75.0% count. The limit is 3.0%."
