@@ -1,7 +1,11 @@
+import json
 import test_tabs { css, open_tab, wait }
-import ./drills { belt_colors, on_belt, open_after, open_on, put_in, saved, set_limit }
+import ./page_helpers {
+  belt_colors, house_after, on_belt, open_after, open_on, open_on_text, put_in, saved, set_limit,
+}
 import ./rules/evidence { Judgement }
 import ./rules/grading { Fruit }
+import ./rules/old_saves { saved_without_limits }
 import ./rules/packhouse { Packhouse }
 import ./rules/samples { judged, sharp_on_scars }
 
@@ -153,10 +157,8 @@ test "a full crate offers the report" {
 }
 
 test "saved text that breaks a rule is set aside, and she's told" {
-  tab = open_after(sharp_on_scars)
-  broken = (tab.stored(:local, "packhouse") else "").replace(`"export":30`, `"export":0`)
-  tab.store(:local, "packhouse", broken)
-  tab.reload()
+  broken = json.encode(house_after(sharp_on_scars)).replace(`"export":30`, `"export":0`)
+  tab = open_on_text(broken)
   expect tab.is_visible("The saved records couldn't be read, so the drill has started afresh.")
   put_in(tab, "Local")
   expect saved(tab).current().graded == 1 and tab.stored(:local, "packhouse.unread") == broken
@@ -188,13 +190,8 @@ test "clicking and typing at random never breaks the page" {
   expect not saved(tab).sorters.is_empty()
 }
 
-// This is as the page wrote it, before each choice had its limits.
-const saved_by_version_1 = `{"limits":{"scar":{"export":50,"local":100},"green":{"export":60,"local":180},"shape":{"export":100,"local":240}},"sorters":[{"id":1,"name":"Guest","next_seed":21,"history":[],"graded":0},{"id":3,"name":"Ana","next_seed":9,"history":[{"fruit":{"scar":40,"green":0,"shape":0,"is_scattered":true,"seed":8},"chosen":"export","took_ms":1500,"led_to_references":true}],"graded":41}],"at_belt":1,"next_id":4}`
-
 test "old records open, as graded under the limits that were saved with them" {
-  tab = open_after([])
-  tab.store(:local, "packhouse", saved_by_version_1)
-  tab.reload()
+  tab = open_on_text(saved_without_limits)
   expect tab.texts(css(".feedback h2")) == ["Right: Export"]
   expect tab.is_visible("It counts toward your lines for scars.")
 

@@ -1,7 +1,8 @@
 // Where the page is scrolled to, as screens open and while they stay.
-import json
 import test_tabs { BrowserTab, css, open_tab, role, wait }
-import ./drills { house_after, is_in_sight, open_after, open_on, put_in, saved, scroll }
+import ./page_helpers {
+  house_after, is_in_sight, open_after, open_on, put_in, save_elsewhere, saved, scroll,
+}
 import ./rules/candidates { Candidate }
 import ./rules/packhouse { Packhouse }
 import ./rules/samples { judged, sharp_on_scars }
@@ -76,10 +77,6 @@ fn low_window() -> BrowserTab {
 
 // Unlike a click, this doesn't scroll to the button first.
 fn press(tab: BrowserTab, button: Str) { tab.fire_event(button, "click") }
-
-fn save_elsewhere(tab: BrowserTab, house: Packhouse) {
-  tab.store(:local, "packhouse", json.encode(house))
-}
 
 fn opens_at_top(tab: BrowserTab, open: fn()) -> Bool {
   scroll(tab, 9000)

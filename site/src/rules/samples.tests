@@ -110,8 +110,7 @@ pub const exports_once = Bins {
   export: [],
   local: [8, 8, 8, 9, 12, 40, 80, 90, 95],
   juice: [105, 110, 120],
-}.in_both_patterns()
-  + judged(:scar, [25], :export)
+}.in_both_patterns() + judged(:scar, [25], :export)
 
 // In spots she allows twice as much as in a patch at her export line, and half as much at the
 // other.

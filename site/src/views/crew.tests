@@ -1,11 +1,12 @@
 import test_tabs { BrowserTab, css, open_tab, role }
-import ../drills { house_after, open_after, open_on, put_in, saved }
+import ../exam_helpers { KnownShuffler, ana_after, answer, shown_standing, start }
 import ../examiner { Shuffler }
+import ../page_helpers { house_after, open_after, open_on, open_on_text, put_in, saved }
 import ../rules/candidates { Candidate }
+import ../rules/old_saves { saved_without_tests }
 import ../rules/packhouse { Packhouse }
 import ../rules/samples { limits_of, sharp_on_scars }
 import ../rules/settings { Settings, usual_settings }
-import ../sittings { KnownShuffler, ana_after, answer, shown_standing, start }
 
 with test_tabs
 
@@ -260,15 +261,10 @@ test "at 1024 and 1280 pixels, every heading and button shows whole, however it'
   expect not tab.overflows_horizontally(css("html"))
 }
 
-// This is as the page wrote it, before there were tests.
-const saved_by_version_2 = `{"stet_version":2,"limits":{"scar":{"export":30,"local":100},"green":{"export":60,"local":180},"shape":{"export":100,"local":240}},"sorters":[{"id":1,"name":"Guest","next_seed":21,"history":[],"graded":0},{"id":2,"name":"Ana","next_seed":9,"history":[{"fruit":{"scar":40,"green":0,"shape":0,"is_scattered":true,"seed":8},"chosen":"export","limits":{"scar":{"export":30,"local":100},"green":{"export":60,"local":180},"shape":{"export":100,"local":240}},"took_ms":1500,"led_to_references":false}],"graded":1}],"at_belt":0,"next_id":3}`
-
 test "an old crew opens untested, and someone who has only been tested can be started over"
     with Shuffler = KnownShuffler {} {
   set_time_limit(180s)
-  tab = open_after([])
-  tab.store(:local, "packhouse", saved_by_version_2)
-  tab.reload()
+  tab = open_on_text(saved_without_tests)
   tab.click("Crew")
   ana = saved(tab).sorters[1]
   expect counts(tab) == ["Guest 0", "Ana 1"] and ana.history.map(it => it.fruit.scar) == [40]

@@ -1,5 +1,5 @@
 import test_tabs { css, open_tab }
-import ../drills { open_after, put_in, saved }
+import ../page_helpers { open_after, put_in, saved }
 import ../rules/evidence { Judgement }
 import ../rules/grading { Fruit, usual_limits }
 import ../rules/samples { judged, sharp_on_scars }

@@ -1,14 +1,15 @@
-import json
 import test_tabs { BrowserTab, css, open_tab, role, wait }
-import ../drills { belt_colors, house_after, on_belt, open_on, put_in, saved, set_limit }
+import ../exam_helpers {
+  KnownShuffler, ana_after, answer, known_seed, place, printed, scores, shown_standing, start,
+}
 import ../examiner { Shuffler }
+import ../page_helpers {
+  belt_colors, house_after, on_belt, open_on, put_in, save_elsewhere, saved, saved_text, set_limit,
+}
 import ../rules/candidates { Candidate }
 import ../rules/grading { Grade }
 import ../rules/samples { sharp_on_scars }
 import ../rules/settings { Pace, Settings, usual_settings }
-import ../sittings {
-  KnownShuffler, ana_after, answer, known_seed, place, printed, scores, shown_standing, start,
-}
 
 with test_tabs, Shuffler = KnownShuffler {}
 
@@ -161,7 +162,7 @@ type Leaving = stop | reload | hide
 test "leaving after 77 oranges saves nothing, and her next test starts afresh" {
   set_time_limit(180s)
   tab = open_on(ana_after([Candidate.right.sit()]))
-  before = tab.stored(:local, "packhouse")
+  before = saved_text(tab)
   start(tab)
   answer(tab, :all_in_local, to: 77)
   expect place(tab) == "78 of 78"
@@ -175,7 +176,7 @@ test "leaving after 77 oranges saves nothing, and her next test starts afresh" {
   wait(20s)
   tab.show()
   expect tab.is_visible("The test was abandoned, and nothing was saved.") == (leaving != :reload)
-  expect tab.stored(:local, "packhouse") == before and tab.stored_keys(:local) == ["packhouse"]
+  expect saved_text(tab) == before and tab.stored_keys(:local) == ["packhouse"]
   tab.click(role(:tab, "Test"))
   expect shown_standing(tab) == "Signed off Tested Mar 1, 2027"
   tab.click("Start")
@@ -216,7 +217,7 @@ test "if she's removed or started over meanwhile, it isn't saved, and she's told
   start(tab)
   answer(tab, :right, to: 40)
   if each(false, true) { house.remove(2) } else { house.clear_record(2, 9) }
-  tab.store(:local, "packhouse", json.encode(house))
+  save_elsewhere(tab, house)
   answer(tab, :right, from: 41)
   expect tab.is_visible("This result isn't saved, since Ana has been removed or started over.")
   expect saved(tab) == house and shown_standing(tab) == ""
@@ -237,16 +238,16 @@ test "a fresh result tells of a later test in another tab, even after she's star
   later =
     "Standing now: Not passed | Ana has finished a later test, so this result isn't for signing."
   house.keep_exam(house.current().record_id(), Candidate.asleep.sit())
-  tab.store(:local, "packhouse", json.encode(house))
+  save_elsewhere(tab, house)
   expect printed(tab) == "Test result for Ana Test 1 · Finished on Mar 1, 2027 | {later}"
 
   unsaved = "Test result for Ana Finished on Mar 1, 2027 | "
     + "This result isn't saved, since Ana has been removed or started over."
   house.clear_record(2, 9)
-  tab.store(:local, "packhouse", json.encode(house))
+  save_elsewhere(tab, house)
   expect printed(tab) == "{unsaved} | Ana isn't signed off. | Supervisor's signature"
   house.keep_exam(house.current().record_id(), Candidate.asleep.sit())
-  tab.store(:local, "packhouse", json.encode(house))
+  save_elsewhere(tab, house)
   expect printed(tab) == "{unsaved} | {later}"
 }
 

@@ -1,5 +1,5 @@
 import test_tabs { BrowserTab, css, role }
-import ../drills { open_after, open_report, set_limit }
+import ../page_helpers { on_report, open_after, set_limit }
 import ../rules/evidence { Judgement }
 import ../rules/grading { Fruit, usual_limits }
 import ../rules/samples { Bins, judged, right_on_patches }
@@ -40,7 +40,7 @@ test "she isn't told until the third orange over the limit" {
 }
 
 test "someone who juices everything is too strict, with advice but no figures" {
-  tab = open_report(judged(:scar, [12, 16, 20, 40, 50, 60, 120, 150, 200], :juice))
+  tab = on_report(open_after(judged(:scar, [12, 16, 20, 40, 50, 60, 120, 150, 200], :juice)))
   expect scar_tags(tab) == ["Too strict", "Too strict", "Too early", "Too early"]
   expect tab.texts(css("#findings-scar .part p"))[0]
     == "You've put every one in Local or Juice, so there's no telling where you draw this line. The limit is 3.0%."
@@ -52,13 +52,14 @@ test "someone who juices everything is too strict, with advice but no figures" {
 test "keeping everything is only too lenient once three were a tenth over the limit" {
   set_time_limit(120s)
   (more, verdict) = each((0, "Not sure yet"), (1, "Not sure yet"), (2, "Too lenient"))
-  tab = open_report(judged(:scar, [20, 24, 28, 31, 32] + List.filled(1 + more, 33), :export))
+  history = judged(:scar, [20, 24, 28, 31, 32] + List.filled(1 + more, 33), :export)
+  tab = on_report(open_after(history))
   expect scar_tags(tab) == [verdict, "Too early", "Too early", "Too early"]
   expect advice(tab).size == if more == 2 { 1 } else { 0 }
 }
 
 test "someone who never juices is told so, and keeps her figure for the other line" {
-  tab = open_report(samples.never_juices)
+  tab = on_report(open_after(samples.never_juices))
   expect scar_tags(tab) == ["On the line", "Too lenient", "Steady", "Not fooled"]
   expect advice(tab) == ["Too lenient on scars, at the local line"]
   expect tab.texts(css("#findings-scar .own-label")) == ["You 3.0%"]
@@ -69,14 +70,14 @@ test "someone who never juices is told so, and keeps her figure for the other li
 const exports_all_spots = right_on_patches(Bins { export: [20, 24, 28, 40, 60, 90, 120, 200, 400] })
 
 test "someone who exports all spotted fruit is fooled, beside the belt too, and only told that" {
-  tab = open_report(exports_all_spots)
+  tab = on_report(open_after(exports_all_spots))
   expect scar_tags(tab)[3] == "Fooled" and advice(tab) == ["Fooled by scattered scars"]
   tab.click(role(:tab, "Drill"))
   expect tab.texts(css(".progress dl div"))[3] == "Scattered spots Fooled"
 }
 
 test "her lines then have no figure, range, orange or place, and name the pattern and its bins" {
-  tab = open_report(exports_all_spots)
+  tab = on_report(open_after(exports_all_spots))
   sentences = tab.texts(css("#findings-scar .part p"))
   expect sentences[..2] == [
     "You've put every spotted orange in Export, so there's no telling where you draw this line. The limit is 3.0%.",
@@ -106,7 +107,7 @@ test "a fooled sorter keeps her figure for just a line that she has crossed in b
       "You 9.8%",
     ),
   )
-  tab = open_report(right_on_patches(spots))
+  tab = on_report(open_after(right_on_patches(spots)))
   expect scar_tags(tab)[..2].join(", ") == tags and scar_tags(tab)[3] == "Fooled"
   labels = tab.texts(css("#findings-scar .own-label"))
   expect labels.join(", ") == figures and tab.count(css(".marker")) == labels.size
@@ -131,7 +132,7 @@ test "someone who is right on patches isn't told to move her lines, though they'
     juice: [205, 220, 240],
   }
 
-  tab = open_report(patches.judged_as(false) + spots.judged_as(true))
+  tab = on_report(open_after(patches.judged_as(false) + spots.judged_as(true)))
   expect scar_tags(tab) == ["Too lenient", "Too lenient", "Steady", "Fooled"]
   expect tab.texts(css("#findings-scar .own-label")) == ["You 4.2%", "You 14.1%"]
   expect advice(tab) == ["Fooled by scattered scars"]
@@ -151,7 +152,7 @@ test "someone who is lenient in both patterns is advised on both lines, and on s
     juice: [310, 320, 340],
   }
 
-  tab = open_report(patches.judged_as(false) + spots.judged_as(true))
+  tab = on_report(open_after(patches.judged_as(false) + spots.judged_as(true)))
   told = advice(tab)
   expect told == [
     "Too lenient on scars, at the export line",

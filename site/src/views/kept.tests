@@ -1,12 +1,15 @@
-import json
 import test_tabs { BrowserTab, css, open_tab, role }
-import ../drills { house_after, on_belt, open_on, saved }
+import ../exam_helpers {
+  KnownShuffler, ana_after, answer, delete_test, printed, shown_standing, start,
+}
 import ../examiner { Shuffler }
+import ../page_helpers {
+  house_after, on_belt, on_report, open_on, open_on_text, save_elsewhere, saved, saved_text,
+}
 import ../rules/candidates { Candidate }
 import ../rules/old_saves { saved_without_numbers }
 import ../rules/packhouse { Packhouse }
 import ../rules/samples { sharp_on_scars }
-import ../sittings { KnownShuffler, ana_after, answer, delete_test, printed, shown_standing, start }
 
 with test_tabs, Shuffler = KnownShuffler {}
 
@@ -15,18 +18,6 @@ fn list(tab: BrowserTab) -> Text {
 }
 
 fn question(tab: BrowserTab) -> Text { tab.texts(css("dialog h2, dialog p")).join(" ") }
-
-fn report_on(house: Packhouse) -> BrowserTab {
-  tab = open_on(house)
-  tab.click(role(:tab, "Report"))
-  tab
-}
-
-fn another_report() -> BrowserTab {
-  tab = open_tab("/")
-  tab.click(role(:tab, "Report"))
-  tab
-}
 
 // Her tests are exactly alike, so only their numbers tell them apart.
 fn ana_with_three() -> Packhouse { ana_after(List.filled(3, Candidate.right.sit())) }
@@ -54,7 +45,7 @@ test "a trial run is deleted after a yes, and her other result and her drill rea
     house.keep_exam(house.current().record_id(), exam)
   }
 
-  tab = report_on(house)
+  tab = on_report(open_on(house))
   (before, orange) = (all_but_the_trial(tab), on_belt(tab))
   tab.click("Delete test 1")
   expect question(tab)
@@ -66,7 +57,7 @@ test "a trial run is deleted after a yes, and her other result and her drill rea
 
   delete_test(tab, 1)
   expect list(tab) == "2"
-  expect not (tab.stored(:local, "packhouse") else panic("it was saved")).contains("2027-03-01")
+  expect not saved_text(tab).contains("2027-03-01")
   tab.reload()
   tab.click(role(:tab, "Report"))
   expect list(tab) == "2" and all_but_the_trial(tab) == before and on_belt(tab) == orange
@@ -74,10 +65,7 @@ test "a trial run is deleted after a yes, and her other result and her drill rea
 
 test "a crew that was saved before keeps its numbers, through a deletion and two more tests" {
   set_time_limit(240s)
-  tab = open_on(Packhouse())
-  tab.store(:local, "packhouse", saved_without_numbers(7))
-  tab.reload()
-  tab.click(role(:tab, "Report"))
+  tab = on_report(open_on_text(saved_without_numbers(7)))
   expect list(tab) == "7, 6, 5, 4, 1" and shown_standing(tab) == "Not passed Tested Mar 7, 2027"
   delete_test(tab, 5)
   expect list(tab) == "7, 6, 4, 1"
@@ -111,7 +99,7 @@ test "deleting on Ana's report leaves Guest the belt and her tests" {
 
 test "she can finish a test while another tab deletes her first, and sees it until it's deleted" {
   set_time_limit(180s)
-  (tab, other) = (open_on(both_with_three()), another_report())
+  (tab, other) = (open_on(both_with_three()), on_report(open_tab("/")))
   start(tab)
   answer(tab, :right, to: 39)
   delete_test(other, 1)
@@ -125,7 +113,7 @@ test "she can finish a test while another tab deletes her first, and sees it unt
 }
 
 test "a test that's open goes back to her report when another tab deletes it, and no sooner" {
-  (tab, other) = (report_on(ana_with_three()), another_report())
+  (tab, other) = (on_report(open_on(ana_with_three())), on_report(open_tab("/")))
   tab.click("Open test 2")
   delete_test(other, 2)
   expect tab.is_visible("Report for Ana") and list(tab) == "3, 1"
@@ -136,8 +124,8 @@ test "a test that's open goes back to her report when another tab deletes it, an
 
 test "so does one that her sixth test pushes out, while her first stays open" {
   set_time_limit(180s)
-  on_second = report_on(ana_after(List.filled(5, Candidate.right.sit())))
-  on_first = another_report()
+  on_second = on_report(open_on(ana_after(List.filled(5, Candidate.right.sit()))))
+  on_first = on_report(open_tab("/"))
   on_second.click("Open test 2")
   on_first.click("Open test 1")
   take_test(open_on(saved(on_first)))
@@ -149,7 +137,7 @@ test "so does one that her sixth test pushes out, while her first stays open" {
 }
 
 test "if two tabs delete the same test, no other goes" {
-  tabs = [report_on(ana_with_three()), another_report()]
+  tabs = [on_report(open_on(ana_with_three())), on_report(open_tab("/"))]
   for tab in tabs { tab.click("Delete test 2") }
   for tab in tabs { tab.click("Delete the test") }
 
@@ -158,21 +146,21 @@ test "if two tabs delete the same test, no other goes" {
 
 test "a yes deletes nothing if she has been started over, though she has a test 1 again" {
   var house = ana_with_three()
-  tab = report_on(house)
+  tab = on_report(open_on(house))
   tab.click("Delete test 1")
   house.clear_record(2, 9)
   for _ in 0..2 {
-    tab.store(:local, "packhouse", json.encode(house))
+    save_elsewhere(tab, house)
     house.keep_exam(house.current().record_id(), Candidate.right.sit())
   }
 
-  tab.store(:local, "packhouse", json.encode(house))
+  save_elsewhere(tab, house)
   tab.click("Delete the test")
   expect list(tab) == "2, 1" and saved(tab) == house
 }
 
 test "a yes deletes the test that was named, though another tab has handed over the belt" {
-  (tab, other) = (report_on(both_with_three()), open_tab("/"))
+  (tab, other) = (on_report(open_on(both_with_three())), open_tab("/"))
   tab.click("Delete test 2")
   other.click("Crew")
   other.click("Drill Ana")
@@ -185,7 +173,7 @@ test "a yes deletes the test that was named, though another tab has handed over 
 const standing_note = "Your latest test was deleted, but your standing still goes by it."
 
 test "deleting a failed retest doesn't sign her off, and only starting over clears her standing" {
-  tab = report_on(ana_after([Candidate.right.sit(), Candidate.asleep.sit(day: 2)]))
+  tab = on_report(open_on(ana_after([Candidate.right.sit(), Candidate.asleep.sit(day: 2)])))
   expect not tab.is_visible(standing_note)
   tab.click("Delete test 2")
   expect question(tab)
@@ -206,7 +194,7 @@ test "deleting a failed retest doesn't sign her off, and only starting over clea
 }
 
 test "on a phone, upright or on its side, a test is opened or deleted without scrolling sideways" {
-  tab = report_on(ana_with_three())
+  tab = on_report(open_on(ana_with_three()))
   for (width, height) in [(320, 568), (390, 844), (667, 375), (768, 360), (769, 360), (844, 390)] {
     tab.resize(width, height)
     panel = tab.bounding_box(css(".kept"))

@@ -1,5 +1,7 @@
 import test_tabs { BrowserTab, css, open_tab, role, wait }
-import ../drills { is_in_sight, open_after, put_in, saved, scroll, set_limit }
+import ../page_helpers {
+  changing_limits, is_in_sight, on_belt, open_after, put_in, saved, saved_text, scroll, set_limit,
+}
 import ../rules/grading { Allowance, Defect, Limits, Line, usual_limits }
 import ../rules/samples { judged }
 
@@ -29,8 +31,7 @@ test "the welcome leads to an orange at each limit" {
 test "saved limits grade the next orange, and leave the last one as it was marked" {
   tab = open_after(judged(:green, [70], :export))
   expect tab.texts(css(".feedback h2")) == ["Local, not Export"]
-  tab.click("Limits")
-  tab.click("Change the limits")
+  changing_limits(tab)
   tab.type("Green, export limit in percent", "8")
   tab.type("Green, local limit in percent", "25")
   expect tab.is_visible("25.0% of the peel green")
@@ -46,8 +47,7 @@ test "saved limits grade the next orange, and leave the last one as it was marke
   put_in(tab, "Local")
   expect saved(tab).current().history.map(it => it.limits) == [usual_limits, saved(tab).limits]
 
-  tab.click("Limits")
-  tab.click("Change the limits")
+  changing_limits(tab)
   tab.click("Use the usual ones")
   tab.click("Save the limits")
   expect saved(tab).limits == usual_limits
@@ -84,8 +84,7 @@ test "no change to any limit marks a past choice again, on any screen" {
 
 test "a change that isn't saved grades nothing, outlasts another screen, and can be canceled" {
   tab = open_after(judged(:scar, [40], :export))
-  tab.click("Limits")
-  tab.click("Change the limits")
+  changing_limits(tab)
   tab.type("Scars, export limit in percent", "5")
   tab.click("Drill")
   expect tab.texts(css(".feedback h2")) == ["Local, not Export"]
@@ -109,7 +108,7 @@ test "a limit that isn't saved is listed, with a notice that's in sight however 
   (width, height) = each((1366, 650), (390, 664))
   tab = open_after([])
   tab.resize(width, height)
-  expect unsaved(changing(tab)).is_empty()
+  expect unsaved(changing_limits(tab)).is_empty()
 
   tab.type("Scars, export limit in percent", "6")
   tab.click("Drill")
@@ -146,14 +145,9 @@ const all_changes: List<(Text, Text, Text, Text, Text)> = [
   ("Pass mark", "55%", "The pass mark", "80%", "55%"),
 ]
 
-fn changing(tab: BrowserTab) -> BrowserTab {
-  for button in ["Limits", "Change the limits"] { tab.click(button) }
-  tab
-}
-
 test "every setting that differs from what's saved is listed, whichever tab it was changed in" {
   set_time_limit(120s)
-  (one, other) = (changing(open_after([])), changing(open_tab("/")))
+  (one, other) = (changing_limits(open_after([])), changing_limits(open_tab("/")))
   var listed_in_other = List<Text>()
   for (field, value, name, usual, changed) in all_changes {
     one.type(field, value)
@@ -171,7 +165,7 @@ test "every setting that differs from what's saved is listed, whichever tab it w
 }
 
 test "a tab that's given the mark which another has saved only lists its own pace" {
-  (first, second) = (changing(open_after([])), changing(open_tab("/")))
+  (first, second) = (changing_limits(open_after([])), changing_limits(open_tab("/")))
   first.type("Pass mark", "95%")
   first.click("Save the limits")
   expect unsaved(second) == ["The pass mark, from 95% to 80%"]
@@ -201,9 +195,7 @@ test "settings that the browser wouldn't store aren't shown as saved until it do
 }
 
 test "an export limit can't be put above its local limit" {
-  tab = open_after([])
-  tab.click("Limits")
-  tab.click("Change the limits")
+  tab = changing_limits(open_after([]))
   tab.press_in("Scars, export limit in percent", "end")
   tab.press("right")
   tab.click("Save the limits")
@@ -249,10 +241,10 @@ test "going back to the usual limits changes nothing else, and nothing at all un
   tab.click("Drill Ana")
   for bin in ["Export", "Local", "Juice"] { put_in(tab, bin) }
   set_limit(tab, "Scars, export", 5)
-  (before, text) = (saved(tab), tab.stored(:local, "packhouse"))
+  (before, text) = (saved(tab), saved_text(tab))
 
   for button in ["Change the limits", "Use the usual ones", "Cancel"] { tab.click(button) }
-  expect tab.stored(:local, "packhouse") == text and before.limits != usual_limits
+  expect saved_text(tab) == text and before.limits != usual_limits
 
   for button in ["Change the limits", "Use the usual ones", "Save the limits"] { tab.click(button) }
   expect saved(tab).limits == usual_limits and saved(tab).sorters == before.sorters
@@ -263,7 +255,7 @@ fn pace_and_mark(tab: BrowserTab) -> Text { tab.texts(css(".exam-settings p"))[0
 
 test "the pace and the pass mark are saved with the limits, and leave the drill alone" {
   tab = open_after(judged(:scar, [20, 40, 120], :local))
-  (before, orange) = (saved(tab), drills.on_belt(tab))
+  (before, orange) = (saved(tab), on_belt(tab))
   tab.click("Limits")
   expect pace_and_mark(tab) == "The pace is 8 s an orange, and the pass mark is 80%."
 
@@ -278,7 +270,7 @@ test "the pace and the pass mark are saved with the limits, and leave the drill 
   tab.reload()
   tab.click("Limits")
   expect pace_and_mark(tab) == "The pace is 3 s an orange, and the pass mark is 100%."
-  expect saved(tab).sorters == before.sorters and drills.on_belt(tab) == orange
+  expect saved(tab).sorters == before.sorters and on_belt(tab) == orange
 
   // A change to a limit keeps them, and the usual ones are brought back together.
   set_limit(tab, "Scars, export", 5)
@@ -288,9 +280,7 @@ test "the pace and the pass mark are saved with the limits, and leave the drill 
 }
 
 test "the pace runs from 3 s to 15 s, and the mark from 50% to 100% in fives" {
-  tab = open_after([])
-  tab.click("Limits")
-  tab.click("Change the limits")
+  tab = changing_limits(open_after([]))
   choices = tab.texts(css("option")).map(it => it.replace(" s an orange", ""))
   expect choices.join(" ")
     == "3 4 5 6 7 8 9 10 11 12 13 14 15 50% 55% 60% 65% 70% 75% 80% 85% 90% 95% 100%"

@@ -1,5 +1,5 @@
 import test_tabs { css, role }
-import ../drills { open_report }
+import ../page_helpers { on_report, open_after }
 import ../rules/evidence { Judgement }
 import ../rules/grading { Fruit, usual_limits }
 import ../rules/samples { judged }
@@ -13,9 +13,8 @@ const mixed = Judgement {
 }
 
 test "the log is newest first, and numbers oranges from her very first" {
-  tab = open_report(
-    judged(:scar, List.filled(303, 20), :export) + [mixed] + judged(:shape, [150], :local)
-  )
+  history = judged(:scar, List.filled(303, 20), :export) + [mixed] + judged(:shape, [150], :local)
+  tab = on_report(open_after(history))
   expect tab.texts(css(".log tbody tr"))[..3] == [
     "305 0.0% 0.0% 15.0% Local Local Right Shape Look",
     "304 12.0% 6.5% 0.4% Juice Local Missed Practice only Look",
@@ -24,7 +23,7 @@ test "the log is newest first, and numbers oranges from her very first" {
 }
 
 test "her misses can be picked out, and looked at again" {
-  tab = open_report([mixed] + judged(:green, [20, 30], :export))
+  tab = on_report(open_after([mixed] + judged(:green, [20, 30], :export)))
   tab.click("Filter by Result")
   tab.click(role(:checkbox, "Missed"))
   tab.press("escape")
@@ -38,7 +37,7 @@ test "her misses can be picked out, and looked at again" {
 }
 
 test "grades are sorted by their names, and a miss is marked in red" {
-  tab = open_report(judged(:scar, [20], :export) + judged(:scar, [50, 150], :juice))
+  tab = on_report(open_after(judged(:scar, [20], :export) + judged(:scar, [50, 150], :juice)))
   tab.click(css(".log th button", showing: "True grade"))
   expect tab.texts(css(".log tbody td:nth-child(5)")) == ["Export", "Juice", "Local"]
   expect tab.texts(css(".log tbody tr:has(.danger) td:first-child")) == ["2"]

@@ -1,5 +1,5 @@
 import test_tabs { BrowserTab, css }
-import ../drills { open_report }
+import ../page_helpers { on_report, open_after }
 import ../rules/samples { judged, sharp_on_scars }
 
 with test_tabs
@@ -14,7 +14,7 @@ fn place(tab: BrowserTab, marker: Str) -> (F64, F64) {
 }
 
 test "each leaning gets its own advice, and its place on the map" {
-  tab = open_report(sharp_on_scars)
+  tab = on_report(open_after(sharp_on_scars))
   expect tab.texts(css(".advice li")) == [
     "Too strict on scars, at the export line Fruit that's fit for Export is going to Local. Let it through, right up to the limit.",
     "Too lenient on scars, at the local line Fruit that belongs in Juice is passing as Local. Draw the line sooner.",
@@ -32,7 +32,7 @@ test "each leaning gets its own advice, and its place on the map" {
 }
 
 test "the example's strictness and inconsistency are in different parts of the map" {
-  tab = open_report([])
+  tab = on_report(open_after([]))
   tab.click("See an example")
   expect tab.texts(css(".advice strong")) == [
     "Too strict on scars, at the export line",
@@ -49,20 +49,20 @@ test "the example's strictness and inconsistency are in different parts of the m
 }
 
 test "there's no advice and no marker before she has judged both sides" {
-  tab = open_report(
-    judged(:scar, [10], :export) + judged(:scar, [14, 16, 18, 20, 22, 24, 26, 28], :local)
-  )
+  history = judged(:scar, [10], :export) + judged(:scar, [14, 16, 18, 20, 22, 24, 26, 28], :local)
+  tab = on_report(open_after(history))
   expect tab.count(css(".advice li, .marker")) == 0
     and tab.has_text(css(".overview"), "It's too early to say.")
 }
 
 test "someone with no fault is told how many lines that rests on" {
-  tab = open_report(judged(:scar, [20, 24, 28], :export) + judged(:scar, [33, 38, 44], :local))
+  history = judged(:scar, [20, 24, 28], :export) + judged(:scar, [33, 38, 44], :local)
+  tab = on_report(open_after(history))
   expect tab.has_text(css(".overview"), "Nothing stands out so far, with 1 of your 6 lines found.")
 }
 
 test "the map widens to hold far lines, and a steady sorter is only told to move them" {
-  tab = open_report(samples.juices_over_two_percent)
+  tab = on_report(open_after(samples.juices_over_two_percent))
   expect tab.texts(css(".advice strong"))
     == ["Too strict on scars, at the export line", "Too strict on scars, at the local line"]
   expect tab.has_text(css(".overview .key"), "The map runs from 1/8 of the limit to 8 times it.")
@@ -73,13 +73,13 @@ test "the map widens to hold far lines, and a steady sorter is only told to move
 }
 
 test "a line that's too far out to measure is at the map's edge, with no bar" {
-  tab = open_report(samples.juices_once)
+  tab = on_report(open_after(samples.juices_once))
   expect place(tab, ".local").0.is_near(0.94, 0.005) and tab.count(css(".marker.local line")) == 0
   expect place(tab, ".export").0.is_near(0.5, 0.005) and tab.count(css(".marker.export line")) == 1
 }
 
 test "so is one that's within a trace, which has no orange either" {
-  tab = open_report(samples.exports_once)
+  tab = on_report(open_after(samples.exports_once))
   expect tab.texts(css("#findings-scar .tag"))[..2] == ["Too strict", "On the line"]
   expect tab.texts(css("#findings-scar .part p"))[0]
     == "You draw it too far out to measure, since only oranges from 0.8% to 75.0% count. The limit is 3.0%."
@@ -90,7 +90,7 @@ test "so is one that's within a trace, which has no orange either" {
 }
 
 test "someone whose choices never disagree isn't mapped among the inconsistent" {
-  tab = open_report(samples.crowded)
+  tab = on_report(open_after(samples.crowded))
   (map, wobbly) = (tab.bounding_box(css(".map")), tab.bounding_box(css(".map .wobbly")))
 
   // A defect's two markers are on either side of its wobble.

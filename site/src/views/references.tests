@@ -1,5 +1,5 @@
 import test_tabs { css, wait }
-import ../drills { open_after, saved }
+import ../page_helpers { open_after, saved }
 import ../rules/samples { judged }
 
 with test_tabs

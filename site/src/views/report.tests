@@ -1,6 +1,5 @@
-import json
 import test_tabs { BrowserTab, css }
-import ../drills { open_report, saved }
+import ../page_helpers { on_report, open_after, saved, set_limit }
 import ../rules/evidence { Judgement }
 import ../rules/grading { usual_limits }
 import ../rules/samples { judged, sharp_on_scars }
@@ -8,7 +7,7 @@ import ../rules/samples { judged, sharp_on_scars }
 with test_tabs
 
 test "a sharp sorter's lines are given in figures, and as oranges" {
-  tab = open_report(sharp_on_scars)
+  tab = on_report(open_after(sharp_on_scars))
   expect tab.texts(css("#findings-scar .tag"))
     == ["Too strict", "Too lenient", "Steady", "Not fooled"]
   expect tab.texts(css("#findings-scar .part p"))[0]
@@ -28,7 +27,7 @@ test "the figures at the top count all her oranges, and score and time the last 
     took_ms: if it.fruit.is_scattered { 2500 } else { 9000 },
   })
 
-  expect open_report(timed).texts(css(".figures div"))
+  expect on_report(open_after(timed)).texts(css(".figures div"))
     == ["Oranges graded 30", "Right, of the last 20 11", "Usual time for each 2.5 s"]
 }
 
@@ -39,12 +38,11 @@ test "until she has judged both sides, it says what's missing and gives no line"
     limits: usual_limits,
   }
 
-  tab = open_report(
-    judged(:green, [20], :export)
-      + judged(:green, [30, 70], :local)
-      + [mixed]
-      + judged(:shape, [50, 60, 70, 150, 160], :export)
-  )
+  history = judged(:green, [20], :export)
+    + judged(:green, [30, 70], :local)
+    + [mixed]
+    + judged(:shape, [50, 60, 70, 150, 160], :export)
+  tab = on_report(open_after(history))
   expect tab.has_text(css("#findings-green"), "From 3 oranges with no other defect")
   expect tab.texts(css("#findings-green .part p"))[..2] == [
     "Nothing is said until you've judged 1 more within the limit and 2 more over the limit.",
@@ -57,14 +55,15 @@ test "until she has judged both sides, it says what's missing and gives no line"
 }
 
 test "the example keeps to the usual limits, which its sorter was drilled on" {
-  tab = open_report([])
-  tab.store(:local, "packhouse", json.encode(saved(tab)).replace(`"export":30`, `"export":20`))
+  tab = open_after([])
+  set_limit(tab, "Scars, export", 2)
+  on_report(tab)
   tab.click("See an example")
   expect tab.texts(css("#findings-scar .limit-label"))[0] == "Limit 3.0%"
 }
 
 test "the example finds the pretend sorter's habits, and leaves the real record alone" {
-  tab = open_report([])
+  tab = on_report(open_after([]))
   expect tab.is_visible("You haven't graded any oranges yet, so there's nothing to report.")
   tab.click("See an example")
   expect tab.texts(css("#findings-scar .tag")) == ["Too strict", "Too strict", "Steady", "Fooled"]
@@ -81,7 +80,7 @@ fn middles(tab: BrowserTab, selector: Str) -> List<(F64, F64)> {
 }
 
 test "the chart puts each orange in its chosen row, and her lines between the right ones" {
-  tab = open_report(sharp_on_scars + judged(:green, [70], :local))
+  tab = on_report(open_after(sharp_on_scars + judged(:green, [70], :local)))
   (dots, rows) = (middles(tab, "circle"), middles(tab, ".bin-row"))
   (limits, own) = (middles(tab, ".limit"), middles(tab, ".own"))
   expect dots.size == 30 and middles(tab, "circle.spots") == dots[15..]
@@ -105,14 +104,14 @@ test "the chart puts each orange in its chosen row, and her lines between the ri
 
 test "the chart only draws an orange as spots where its key has them" {
   defect = each(grading.Defect.scar, grading.Defect.green, grading.Defect.shape)
-  tab = open_report(judged(defect, [200], :juice, is_scattered: true))
+  tab = on_report(open_after(judged(defect, [200], :juice, is_scattered: true)))
   part = "#findings-{defect.name}"
   expect tab.count(css("{part} svg circle")) == 1
   expect tab.count(css("{part} circle.spots")) == tab.count(css("{part} .key-spots"))
 }
 
 test "far lines are shown where she draws them, in words, on the chart and as oranges" {
-  tab = open_report(samples.very_lenient)
+  tab = on_report(open_after(samples.very_lenient))
   expect tab.texts(css("#findings-scar .tag"))
     == ["Too lenient", "Too lenient", "Steady", "Not fooled"]
   expect tab.texts(css("#findings-scar .part p"))[0]
@@ -127,13 +126,13 @@ test "far lines are shown where she draws them, in words, on the chart and as or
 }
 
 test "a large effect of spots is given in full" {
-  expect open_report(samples.badly_fooled)
+  expect on_report(open_after(samples.badly_fooled))
     .texts(css("#findings-scar .part p"))[3]
     .starts_with("You allow about 304% more in spots than in one patch.")
 }
 
 test "spots that fool her one way at each line don't cancel out" {
-  tab = open_report(samples.fooled_both_ways)
+  tab = on_report(open_after(samples.fooled_both_ways))
   expect tab.texts(css("#findings-scar .tag"))[3] == "Fooled"
   expect tab.texts(css(".advice strong")) == ["Fooled by scattered scars"]
   expect tab.texts(css("#findings-scar .part p"))[3]
@@ -141,7 +140,7 @@ test "spots that fool her one way at each line don't cancel out" {
 }
 
 test "a line that's too far out to measure says so, and has no figure or orange" {
-  tab = open_report(samples.juices_once)
+  tab = on_report(open_after(samples.juices_once))
   expect tab.texts(css("#findings-scar .tag"))[..3] == ["On the line", "Too lenient", "Steady"]
   expect tab.texts(css("#findings-scar .part p"))[1]
     == "You draw it too far out to measure, since only oranges from 0.8% to 75.0% count. The limit is 10.0%."
@@ -156,9 +155,8 @@ test "the labels of two lines that are close together are apart, and fit a phone
     juice: [720, 740],
   }
 
-  tab = open_report(
-    if each(false, true) { at_the_edge.in_both_patterns() } else { samples.juices_over_two_percent }
-  )
+  history = each(samples.juices_over_two_percent, at_the_edge.in_both_patterns())
+  tab = on_report(open_after(history))
   tab.resize(360, 640)
   [left, right] =
     tab.bounding_boxes(css("#findings-scar .own-label")) else panic("she has two lines")

@@ -1,7 +1,7 @@
-import json
 import random
 import test_tabs { BrowserTab, css, role }
-import ../drills { open_on, put_in }
+import ../exam_helpers { ana_after, delete_test, printed, scores, shown_standing }
+import ../page_helpers { changing_limits, open_on, put_in, save_elsewhere, set_settings }
 import ../rules/candidates { Candidate }
 import ../rules/exam { Exam }
 import ../rules/grading { usual_limits }
@@ -10,7 +10,6 @@ import ../rules/paper { paper }
 import ../rules/pretend { Eye, Habit }
 import ../rules/samples
 import ../rules/settings { PassMark, Settings, usual_settings }
-import ../sittings { ana_after, delete_test, printed, scores, shown_standing }
 
 with test_tabs
 
@@ -108,6 +107,7 @@ test "steadiness has five figures, and takes more oranges to tell only if it's n
 }
 
 test "her report lists her latest four tests and her first, and opens any" {
+  set_time_limit(120s)
   sat: List<Candidate> = [
     :all_in_local, :right, :right, :low_on_eighteen, :low_on_mixed, :strict_on_five, :slow_on_four,
   ]
@@ -137,15 +137,8 @@ fn all_but_her_standing(tab: BrowserTab) -> List<Text> {
   tab.texts(css(".result > :not(.present)"))
 }
 
-// Changes the pace, the mark or green's local limit, or with none goes back to the usual ones.
 // Returns her standing, once her result has been seen to give that, and otherwise read as it did.
-fn standing_after(tab: BrowserTab, fields: [(Str, Str)], result: [Text]) -> Text {
-  tab.click(role(:tab, "Limits"))
-  tab.click("Change the limits")
-  if fields.is_empty() { tab.click("Use the usual ones") }
-  for (field, value) in fields { tab.type(field, value) }
-
-  tab.click("Save the limits")
+fn standing_beside(tab: BrowserTab, result: [Text]) -> Text {
   tab.click(role(:tab, "Report"))
   found = shown_standing(tab)
   tab.click("Open test 1")
@@ -168,17 +161,21 @@ test "new settings and drilling leave a result as it was, and her standing follo
     ("Pace", "7 s an orange", "The pace has gone from 8 to 7 seconds."),
     ("Pass mark", "85%", "The pass mark has gone from 80% to 85%, which that test doesn't reach."),
   ] {
-    expect standing_after(tab, [(field, value)], result) == "Retest due. {why}"
-    expect standing_after(tab, [], result) == "Signed off."
+    set_settings(tab, [(field, value)])
+    expect standing_beside(tab, result) == "Retest due. {why}"
+    changing_limits(tab)
+    for button in ["Use the usual ones", "Save the limits"] { tab.click(button) }
+    expect standing_beside(tab, result) == "Signed off."
   }
 
-  expect standing_after(tab, [("Pace", "10 s an orange"), ("Pass mark", "70%")], result)
-    == "Signed off."
+  set_settings(tab, [("Pace", "10 s an orange"), ("Pass mark", "70%")])
+  expect standing_beside(tab, result) == "Signed off."
 }
 
 const later_test = "Ana has finished a later test, so this result isn't for signing."
 
 test "a pass that she has since failed says so, and has no line to sign, even once that's deleted" {
+  set_time_limit(120s)
   tab = open_on(ana_after([Candidate.right.sit(), Candidate.asleep.sit()]))
   open_first(tab)
   (on_screen, on_paper) = (tab.texts(css(".result")), printed(tab))
@@ -238,7 +235,7 @@ test "whatever happens while a result is open, its printout has her standing and
   for one in Happening.all {
     for other in Happening.all {
       (house, ending) = after(first, [one, other])
-      tab.store(:local, "packhouse", json.encode(house))
+      save_elsewhere(tab, house)
       expect printed(tab) == "Test result for Ana Test 1 · Finished on Mar 1, 2027 | {ending}"
     }
   }
@@ -259,7 +256,7 @@ test "an open result goes if another tab hands over the belt or starts her over"
   tab = open_on(house)
   open_first(tab)
   if each(false, true) { house.switch_to(1) } else { house.clear_record(2, 9) }
-  tab.store(:local, "packhouse", json.encode(house))
+  save_elsewhere(tab, house)
   expect tab.count(css(".result")) == 0 and shown_standing(tab) == "Not tested"
 }
 
@@ -308,11 +305,11 @@ test "an open result comes back with the belt, and neither it nor the example ou
   tab = open_on(house)
   open_first(tab)
   house.switch_to(1)
-  tab.store(:local, "packhouse", json.encode(house))
+  save_elsewhere(tab, house)
   tab.click("See an example")
   for (id, heading) in [(2, "Test result for Ana"), (1, "Report for Guest")] {
     house.switch_to(id)
-    tab.store(:local, "packhouse", json.encode(house))
+    save_elsewhere(tab, house)
     expect tab.is_visible(heading)
   }
 

@@ -1,9 +1,11 @@
-// What the page tests share.
+// Helpers that the page's tests share.
 import json
 import test_tabs { BrowserTab, css, open_blank_tab, role, wait }
 import ./rules/evidence { Judgement }
 import ./rules/grading { Fruit }
 import ./rules/packhouse { Packhouse }
+
+const storage_key = "packhouse"
 
 // Opens the page for someone who has already made these choices. The rollers are off, since
 // painting every frame would only slow the tests.
@@ -20,24 +22,30 @@ pub fn house_after(history: [Judgement]) -> Packhouse {
 }
 
 pub fn open_on(house: Packhouse, zone: Str = "UTC") -> BrowserTab {
+  open_on_text(json.encode(house), zone: zone)
+}
+
+// The text may be damaged, or what an older release wrote.
+pub fn open_on_text(stored: Str, zone: Str = "UTC") -> BrowserTab {
   tab = open_blank_tab()
   tab.set_time_zone(zone)
   tab.set_reduced_motion(true)
   tab.visit("/")
-  tab.store(:local, "packhouse", json.encode(house))
+  tab.store(:local, storage_key, stored)
   tab.reload()
   tab
 }
 
-pub fn open_report(history: [Judgement]) -> BrowserTab {
-  tab = open_after(history)
-  tab.click("Report")
-  tab
+// The page hears of it as another tab's save.
+pub fn save_elsewhere(tab: BrowserTab, house: Packhouse) {
+  tab.store(:local, storage_key, json.encode(house))
 }
 
-pub fn saved(tab: BrowserTab) -> Packhouse {
-  json.decode<Packhouse>(tab.stored(:local, "packhouse") else panic("nothing is saved"))
+pub fn saved_text(tab: BrowserTab) -> Text {
+  tab.stored(:local, storage_key) else panic("nothing is saved")
 }
+
+pub fn saved(tab: BrowserTab) -> Packhouse { json.decode<Packhouse>(saved_text(tab)) }
 
 pub fn on_belt(tab: BrowserTab) -> Fruit { saved(tab).current().on_belt(saved(tab).limits) }
 
@@ -47,12 +55,29 @@ pub fn put_in(tab: BrowserTab, bin: Str) {
   tab.click(css(".bin", showing: bin))
 }
 
-// The supervisor moves one slider, which is named as in "Scars, export", and saves the limits.
-pub fn set_limit(tab: BrowserTab, slider: Str, percent: Int) {
+// These two return the tab, so that a test can open one and go there in a line.
+pub fn changing_limits(tab: BrowserTab) -> ignorable BrowserTab {
   tab.click(role(:tab, "Limits"))
   tab.click("Change the limits")
-  tab.type("{slider} limit in percent", "{percent}")
+  tab
+}
+
+pub fn on_report(tab: BrowserTab) -> ignorable BrowserTab {
+  tab.click(role(:tab, "Report"))
+  tab
+}
+
+// The supervisor puts each value in its field, and saves them.
+pub fn set_settings(tab: BrowserTab, fields: [(Str, Str)]) {
+  changing_limits(tab)
+  for (field, value) in fields { tab.type(field, value) }
+
   tab.click("Save the limits")
+}
+
+// The slider is named as in "Scars, export".
+pub fn set_limit(tab: BrowserTab, slider: Str, percent: Int) {
+  set_settings(tab, [("{slider} limit in percent", "{percent}")])
 }
 
 // The colors on a grid of points over the orange on the belt.

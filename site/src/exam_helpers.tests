@@ -1,4 +1,4 @@
-// What the page tests of the Test screen share.
+// Helpers for the page's tests of taking a test, and of its result.
 import test_tabs { BrowserTab, css, role, wait }
 import ./examiner { Shuffler }
 import ./rules/candidates { Candidate }
